@@ -1,0 +1,44 @@
+// All that the editors maintain. It's one plain value, so it can be saved, undone and compared.
+import json { Json }
+import ./links { Link, ModelCode, PartNumber }
+
+pub table Category | label: Str {
+  belt             | "Belts"
+  pulley           | "Pulleys"
+  bearing          | "Bearings"
+  blade            | "Blades"
+  fuel             | "Fuel system"
+  filter           | "Filters"
+  ignition         | "Ignition"
+  cable            | "Cables"
+  seal             | "Seals"
+  bracket          | "Brackets"
+  fastener         | "Fasteners"
+  other            | "Other"
+}
+
+pub Category is Json
+
+pub type Cents = Int where 0 <= it <= 99_999_999_999, "must be from 0 to 999,999,999.99 dollars"
+
+pub data Part is Json {
+  name: Text,
+  category: Category = :other,
+  cents: Cents = 0,
+  is_on_sale: Bool,
+}
+
+// `manual` has the numbers that were printed in the machine's own parts list.
+pub data Model is Json { name: Text, years: Text = "", manual: List<PartNumber> = [] }
+
+pub data Catalog is Json {
+  parts: Map<PartNumber, Part>,
+  models: Map<ModelCode, Model>,
+  links: List<Link>,
+}
+
+pub fn Catalog.empty() -> Catalog { Catalog { parts: Map(), models: Map(), links: [] } }
+
+pub fn Catalog.is_on_sale(self, number: Str) -> Bool {
+  @parts.get(number) is some(part) and part.is_on_sale
+}
