@@ -1,0 +1,59 @@
+import ./fixtures { Tangle, catalog_of, item, link, numbers }
+
+fn answered(catalog: Catalog, model: Str = "M") -> Text {
+  guide = Guide(catalog, model)
+  numbers.filter(number => guide.has_answer(number)).join("")
+}
+
+test "a one-way link isn't followed in reverse, and nor is a set or an adapter" {
+  expect answered(catalog_of("B", [link("A", :one_way("B"))])) == "AB"
+  expect answered(catalog_of("A", [link("A", :one_way("B"))])) == "A"
+  expect answered(catalog_of("A", [link("A", :set([item(1, "B")]))])) == "A"
+  expect answered(catalog_of("AC", [link("A", :adapted("B", item(1, "C")))])) == "AC"
+  expect answered(catalog_of("A", [link("A", :both_ways("B"))])) == "AB"
+}
+
+test "a part is no answer without its adapter, and nor is half of a set" {
+  expect answered(catalog_of("B", [link("A", :adapted("B", item(1, "C")))])) == "B"
+  expect answered(catalog_of("B", [link("A", :set([item(1, "B"), item(1, "C")]))])) == "B"
+}
+
+test "one link for another machine breaks the chain" {
+  links = [
+    link("A", :one_way("B")),
+    link("B", :one_way("C"), only: ["N"]),
+    link("C", :one_way("D")),
+  ]
+  expect answered(catalog_of("D", links), "N") == "ABCD"
+  expect answered(catalog_of("D", links), "M") == "CD"
+}
+
+test "a circle of discontinued parts has no answer" {
+  expect answered(catalog_of("F", [link("A", :one_way("B")), link("B", :one_way("A"))])) == "F"
+}
+
+// Tries every link from the old number forward, which is the opposite of how a Guide works.
+fn can_order(catalog: Catalog, number: Str, links_left: Int) -> Bool {
+  if catalog.parts[number].is_on_sale { return true }
+  if links_left == 0 { return false }
+  catalog.links.any(candidate => {
+    next: List<Text> = match candidate.replacement {
+      :both_ways(other) if other == number => [candidate.original]
+      _ if candidate.original != number => return false
+      :one_way(other) | :both_ways(other) => [other]
+      :set(items) => items.map(piece => piece.part)
+      :adapted(other, adapter) => [other, adapter.part]
+    }
+
+    candidate.scope != :only(["N"]) and next.all(part => can_order(catalog, part, links_left - 1))
+  })
+}
+
+test "each route is as short as a search of every chain finds" (tangle: Tangle) {
+  catalog = tangle.catalog()
+  guide = Guide(catalog, "M")
+  for number in numbers {
+    shortest = [0, 1, 2, 3, 4, 5].find_where(depth => can_order(catalog, number, depth))
+    expect guide.routes.get(number)?.depth == shortest
+  }
+}
