@@ -19,7 +19,7 @@ pub type Guide {
   claim is_grounded(@catalog, @model, @routes)
   claim is_complete(@catalog, @model, @routes)
 
-pub spec fn is_usable(catalog: Catalog, model: Str, step: Step) -> Bool {
+spec fn is_usable(catalog: Catalog, model: Str, step: Step) -> Bool {
   catalog.links.has(step.link)
     and step.link.applies_to(model)
     and (step == step.link.forward() or step.link.backward() == step)
@@ -41,7 +41,7 @@ spec fn is_grounded(catalog: Catalog, model: Str, routes: Routes) -> Bool {
   }
 }
 
-pub spec fn is_spent(routes: Routes, step: Step) -> Bool {
+spec fn is_spent(routes: Routes, step: Step) -> Bool {
   if every item in step.items { routes.has(item.part) } { routes.has(step.source) }
 }
 

@@ -1,0 +1,69 @@
+// Follows a number to what can be ordered, and keeps each link that led there.
+import ./guide { Guide }
+import ./links { Link, PartNumber, Quantity }
+import ./promises { is_sound }
+
+// `quantity` of `part` are wanted. With no `link` they're ordered as they are, and with one they're
+// replaced by all of `next`.
+pub data Chain { part: PartNumber, quantity: Quantity, link: Link?, next: List<Chain> }
+
+// Sets inside sets can double a chain at each link, so a few dozen of them would hang the page.
+pub const max_chain_size = 500
+
+// The chain has more entries than `max_chain_size`, or a quantity that doesn't fit in 64 bits.
+pub data TooLarge {}
+
+// Returns none if nothing can be ordered in place of the number.
+pub fn follow(guide: Guide, number: Str, quantity: Quantity) -> Chain? {
+  claim if succeeds and result is some(chain) {
+    chain.part == number
+      and chain.quantity == quantity
+      and is_sound(guide.catalog, guide.model, chain)
+  }
+
+  claim (succeeds and result is none) == not guide.has_answer(number)
+
+  if not guide.has_answer(number) { return none }
+  var room = max_chain_size
+  grow(guide, number, quantity, edit room)
+}
+
+fn grow(guide: Guide, part: Str, quantity: Quantity, edit room: Int) -> Chain fails TooLarge {
+  proved require guide.has_answer(part)
+  claim if succeeds {
+    result.part == part
+      and result.quantity == quantity
+      and is_sound(guide.catalog, guide.model, result)
+  }
+
+  if room <= 0 { fail TooLarge {} }
+  room -= 1
+  step = guide.routes[part].step else return Chain { part, quantity, link: none, next: [] }
+  var next = List<Chain>()
+  for at, item in step.items {
+    invariant next.size == at
+    invariant every i in 0..at {
+      next[i].part == step.items[i].part
+        and next[i].quantity == quantity * step.items[i].quantity
+        and is_sound(guide.catalog, guide.model, next[i])
+    }
+
+    needed = quantity.checked_mul(item.quantity) else fail TooLarge {}
+    next.push(grow(guide, item.part, needed, edit room))
+  }
+
+  Chain { part, quantity, link: step.link, next }
+}
+
+// No customer is turned away while some chain would have served them.
+pub proof fn no_answer_is_missed(guide: Guide, chain: Chain) {
+  require is_sound(guide.catalog, guide.model, chain)
+  claim guide.has_answer(chain.part)
+
+  prove every i in 0..chain.next.size { guide.has_answer(chain.next[i].part) } by {
+    no_answer_is_missed(guide, chain.next[i])
+  }
+}
+
+// Each part that the chain passes through or ends at, as often as it does so.
+pub fn Chain.parts(self) -> List<PartNumber> { [@part] + @next.flat_map(branch => branch.parts()) }
