@@ -48,3 +48,9 @@ pub spec fn follows(link: Link, chain: Chain) -> Bool {
 spec fn asks_for(chain: Chain, part: Str, quantity: Int) -> Bool {
   chain.part == part and chain.quantity == quantity
 }
+
+// How many of a part the chain ends at, over all of its branches.
+pub spec fn needed(chain: Chain, part: Str) -> Int {
+  if chain.link is not none { return chain.next.sum(branch => needed(branch, part)) }
+  if chain.part == part { chain.quantity } else { 0 }
+}

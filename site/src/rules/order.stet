@@ -1,0 +1,92 @@
+// Turns a chain into the list that a customer orders from.
+import ./catalog { Catalog }
+import ./chain { Chain, TooLarge, follow }
+import ./guide { Guide }
+import ./links { PartNumber, Quantity }
+import ./promises { is_sound, needed }
+
+// How many of each part to order.
+pub type Lines = Map<PartNumber, Quantity>
+
+pub data Order { chain: Chain, lines: Lines }
+
+pub type Answer = found(Order) | nothing | too_large
+
+pub fn answer(guide: Guide, number: Str, quantity: Quantity = 1) -> Answer {
+  claim (result is :nothing) == not guide.has_answer(number)
+  claim if result is :found(order) {
+    order.chain.part == number and order.chain.quantity == quantity and is_right(guide, order)
+  }
+
+  // Whatever the chain says, nobody is told to order a part that can't be bought.
+  claim if result is :found(order) {
+    every part, _ in order.lines { guide.catalog.is_on_sale(part) }
+  }
+
+  found = follow(guide, number, quantity) catch _ { return :too_large }
+  chain = found else return :nothing
+  proof ends_on_sale(guide.catalog, guide.model, chain)
+  :found(order_for(chain) catch _ { return :too_large })
+}
+
+pub spec fn is_right(guide: Guide, order: Order) -> Bool {
+  is_sound(guide.catalog, guide.model, order.chain)
+    and every part: Text { count_in(order.lines, part) == needed(order.chain, part) }
+}
+
+spec fn count_in(lines: Lines, part: Str) -> Int { lines.get(part) else 0 }
+
+fn order_for(chain: Chain) -> Order {
+  claim if succeeds {
+    identical(result.chain, chain)
+      and every part: Text { count_in(result.lines, part) == needed(chain, part) }
+  }
+
+  var lines = Lines()
+  add_ends(edit lines, chain)
+  Order { chain, lines }
+}
+
+// A part that several branches end at gets one line, with their sum.
+fn add_ends(edit lines: Lines, chain: Chain) fails TooLarge {
+  claim if succeeds {
+    every part: Text {
+      count_in(lines, part) == count_in(old lines, part) + needed(chain, part)
+    }
+  }
+
+  if chain.link is none {
+    so_far: Int = lines.get(chain.part) else 0
+    lines[chain.part] = so_far.checked_add(chain.quantity) else fail TooLarge {}
+    return
+  }
+
+  for at, branch in chain.next {
+    invariant every part: Text {
+      count_in(lines, part)
+        == count_in(old lines, part) + chain.next[..at].sum(it => needed(it, part))
+    }
+
+    add_ends(edit lines, branch)
+  }
+}
+
+proof fn ends_on_sale(catalog: Catalog, model: Str, chain: Chain) {
+  require is_sound(catalog, model, chain)
+  claim every part: Text { catalog.is_on_sale(part) or needed(chain, part) == 0 }
+
+  prove every branch in chain.next {
+    every part: Text { catalog.is_on_sale(part) or needed(branch, part) == 0 }
+  } by {
+    ends_on_sale(catalog, model, branch)
+  }
+}
+
+// Costs are 128 bits wide, since a quantity alone may fill 64.
+pub fn line_cents(catalog: Catalog, part: Str, quantity: Int) -> i128 {
+  i128(catalog.parts[part].cents) * quantity
+}
+
+pub fn Order.cents(self, catalog: Catalog) -> i128 {
+  @lines.map((part, quantity) => line_cents(catalog, part, quantity)).sum()
+}
