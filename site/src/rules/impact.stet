@@ -1,0 +1,97 @@
+// What a change to the catalog would cost each machine, worked out before it's made.
+import ./catalog { Catalog }
+import ./guide { Guide }
+import ./links { ModelCode, PartNumber }
+
+// A number in a machine's manual that has an answer now, and would have none.
+pub data Loss { model: ModelCode, number: PartNumber }
+
+pub fn losses(before: Catalog, after: Catalog) -> List<Loss> {
+  claim every loss: Loss { result.has(loss) == is_lost(before, after, loss) }
+
+  var found = List<Loss>()
+  for code, model in after.models {
+    invariant every loss: Loss {
+      found.has(loss) == (not _rest.has(loss.model) and is_lost(before, after, loss))
+    }
+
+    found += losses_among(model.manual, Guide(before, code), Guide(after, code))
+  }
+
+  found
+}
+
+spec fn is_lost(before: Catalog, after: Catalog, loss: Loss) -> Bool {
+  after.models.get(loss.model) is some(model)
+    and model.manual.has(loss.number)
+    and Guide(before, loss.model).has_answer(loss.number)
+    and not Guide(after, loss.model).has_answer(loss.number)
+}
+
+fn losses_among(manual: [PartNumber], before: Guide, after: Guide) -> List<Loss> {
+  claim every loss: Loss {
+    result.has(loss)
+      == (loss.model == after.model
+        and manual.has(loss.number)
+        and before.has_answer(loss.number)
+        and not after.has_answer(loss.number))
+  }
+
+  var found = List<Loss>()
+  for number in manual {
+    if before.has_answer(number) and not after.has_answer(number) {
+      found.push(Loss { model: after.model, number })
+    }
+  }
+
+  found
+}
+
+// The catalog as it would be with the batch discontinued.
+pub fn without(catalog: Catalog, batch: [PartNumber]) -> Catalog {
+  claim every number: Text {
+    result.is_on_sale(number) == (catalog.is_on_sale(number) and not batch.has(number))
+  }
+
+  claim identical(result.links, catalog.links) and identical(result.models, catalog.models)
+
+  var after = catalog
+  for number in batch {
+    if edit after.parts.get(number) is some(part) { part.is_on_sale = false }
+  }
+
+  after
+}
+
+// Discontinues the batch, unless that would cause a loss which the editor wasn't `shown`, as it may
+// if another tab has changed the catalog since.
+pub fn discontinue(edit catalog: Catalog, batch: [PartNumber], shown: [Loss]) -> Bool {
+  claim identical(catalog, if result { without(old catalog, batch) } else { old catalog })
+  claim result == every loss in losses(old catalog, without(old catalog, batch)) { shown.has(loss) }
+
+  // No machine loses an answer unseen.
+  claim if result {
+    every loss: Loss {
+      if is_lost(old catalog, catalog, loss) { shown.has(loss) }
+    }
+  }
+
+  after = without(catalog, batch)
+  if not losses(catalog, after).all(loss => shown.has(loss)) { return false }
+  catalog = after
+  true
+}
+
+// Goes through the batch in order, and keeps each part that can go along with those kept so far.
+pub fn harmless_share(catalog: Catalog, batch: [PartNumber]) -> List<PartNumber> {
+  claim result.is_empty() or losses(catalog, without(catalog, result)).is_empty()
+  claim every number in result { batch.has(number) }
+
+  var kept = List<PartNumber>()
+  for number in batch {
+    tried = kept + [number]
+    if losses(catalog, without(catalog, tried)).is_empty() { kept = tried }
+  }
+
+  kept
+}
