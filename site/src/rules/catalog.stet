@@ -6,6 +6,7 @@ pub table Category | label: Str {
   belt             | "Belts"
   pulley           | "Pulleys"
   bearing          | "Bearings"
+  spindle          | "Spindles"
   blade            | "Blades"
   fuel             | "Fuel system"
   filter           | "Filters"
