@@ -1,6 +1,6 @@
 // All that the editors maintain. It's one plain value, so it can be saved, undone and compared.
 import json { Json }
-import ./links { Link, ModelCode, PartNumber }
+import ./links { Link, ModelCode, PartNumber, Step }
 
 pub table Category | label: Str {
   belt             | "Belts"
@@ -42,4 +42,30 @@ pub fn Catalog.empty() -> Catalog { Catalog { parts: Map(), models: Map(), links
 
 pub fn Catalog.is_on_sale(self, number: Str) -> Bool {
   @parts.get(number) is some(part) and part.is_on_sale
+}
+
+// Every way to follow a link, on any machine, by the part that it starts from.
+pub fn Catalog.steps_by_source(self) -> Map<PartNumber, List<Step>> {
+  var steps = Map<PartNumber, List<Step>>()
+  for link in @links {
+    for step in link.steps() { steps.get_or_insert(step.source, []).push(step) }
+  }
+
+  steps
+}
+
+// The numbers that could be fitted to a machine: those in its manual, and all that replace them.
+pub fn Catalog.numbers_on(self, model: Str) -> Set<PartNumber> {
+  steps = @steps_by_source()
+  var found = Set<PartNumber>()
+  var waiting = copy (@models.get(model) else return found).manual
+  while waiting.pop() is some(number) {
+    if found.has(number) { continue }
+    found.add(number)
+    for step in steps.get(number) else continue {
+      if step.link.applies_to(model) { waiting += step.items.map(item => item.part) }
+    }
+  }
+
+  found
 }

@@ -70,3 +70,25 @@ pub fn Link.steps(self) -> List<Step> {
 pub fn Link.parts(self) -> List<PartNumber> {
   [@original] + @replacement.items().map(item => item.part)
 }
+
+// A Replacement's case, without its parts.
+pub table Kind | label: Str {
+  one_way      | "One way"
+  both_ways    | "Both ways"
+  set          | "Set"
+  adapted      | "With adapter"
+}
+
+pub fn Replacement.kind(self) -> Kind {
+  match self {
+    :one_way(_) => :one_way
+    :both_ways(_) => :both_ways
+    :set(_) => :set
+    :adapted(_, _) => :adapted
+  }
+}
+
+// Whether the item at this position among `items` is the adapter.
+pub fn Replacement.is_adapter_at(self, position: Int) -> Bool {
+  self is :adapted(_, _) and position == 1
+}

@@ -1,0 +1,114 @@
+// One number, and what to order in its place for the chosen machine.
+import ../frame { Frame }
+import ../rules/catalog { Part }
+import ../rules/guide { Guide }
+import ../rules/links { Quantity }
+import ../rules/order { Answer, answer }
+import ../store
+import ../views/chain_view { ChainView }
+import ../views/drawing { Drawing }
+import ../views/labels { SaleStatus }
+import ../views/order_slip { OrderSlip }
+import ../wording
+
+view PartScreen(
+  number: Text,
+  edit model: Text = "",
+  edit quantity: Quantity = 1,
+) at "/parts/{number}" in Frame {
+  <title>"{number} · Successor"</title>
+  if store.catalog.parts.get(number) is some(part) {
+    <Heading number={number} part={part}/>
+    <div class="choices screen-only">
+      <div class="machines" role="group" aria-label="Machine">
+        for code, _ in store.catalog.models {
+          <MachineButton
+            number={number}
+            code={code}
+            is_chosen={code == @model}
+            on.choose={@model = code}
+          />
+        }
+      </div>
+      <label>"How many" <input type="number" min="1" value={edit @quantity}/></label>
+    </div>
+    if store.catalog.models.has(@model) {
+      <Outcome number={number} model={@model} quantity={@quantity}/>
+    } else {
+      <p class="alert primary">
+        "Choose the machine to see what to order. The answer can differ from one to the next."
+      </p>
+    }
+  } else {
+    <div class="empty">
+      <h1>"{number} isn't in the catalog"</h1>
+      <a href="/">"Look up another number"</a>
+    </div>
+  }
+}
+
+view Heading(number: Str, part: Part) {
+  <header class="heading">
+    <div class="plate"><Drawing category={part.category}/></div>
+    <hgroup>
+      <p class="row">
+        <span class="part-number">{number}</span><SaleStatus is_on_sale={part.is_on_sale}/>
+      </p>
+      <h1>{part.name}</h1>
+    </hgroup>
+  </header>
+}
+
+view MachineButton(number: Str, code: Str, is_chosen: Bool, on.choose) {
+  live is_listed = store.catalog.numbers_on(code).has(number)
+
+  <button
+    class="plain machine"
+    class.unlisted={not @is_listed}
+    aria-pressed={is_chosen}
+    on.click={on.choose()}
+  >
+    <b>{code}</b>
+    <small>{store.catalog.models.get(code)?.name else ""}</small>
+    if @is_listed {
+      match answer(Guide(store.catalog, code), number) {
+        :found(order) => <small class="verdict success">
+          "{order.lines.size.with_noun("part", "parts")} to order"
+        </small>
+        :nothing => <small class="verdict danger">"No answer"</small>
+        :too_large => <small class="verdict warning">"Too large to list"</small>
+      }
+    } else {
+      <small class="verdict">"Not listed"</small>
+    }
+  </button>
+}
+
+view Outcome(number: Str, model: Str, quantity: Quantity) {
+  live guide = Guide(store.catalog, model)
+
+  if not store.catalog.numbers_on(model).has(number) {
+    <p class="alert warning">{wording.unlisted(number, model)}</p>
+  }
+  match answer(@guide, number, quantity) {
+    :found(order) => <div class="answer">
+      <OrderSlip order={order} model={model}/>
+      <section class="stack">
+        <h2>
+          if order.chain.link is none {
+            "This number is still on sale"
+          } else {
+            "The chain that leads there"
+          }
+        </h2>
+        <ChainView chain={order.chain} model={model}/>
+      </section>
+    </div>
+    :nothing => <p class="alert danger">
+      "Nothing can be ordered in place of {number} for the {model}."
+    </p>
+    :too_large => <p class="alert warning">
+      "There is a replacement, but it's too large to list exactly."
+    </p>
+  }
+}

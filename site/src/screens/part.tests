@@ -1,0 +1,62 @@
+import test_tabs { css, open_tab }
+
+with test_tabs
+
+test "an old number opens on its order, and the chain that led there" {
+  tab = open_tab("/parts/41-2207?model=GT-12")
+  expect tab.texts(css(".slip li b"))
+    == ["1 × 73-4410", "1 × 73-4419", "4 × 90-0820", "1 × 58-1152", "2 × 20-6204"]
+  expect tab.texts(css(".slip .cost")) == ["$38.90", "$14.20", "$2.60", "$24.50", "$17.50"]
+  expect tab.texts(css(".slip .each")) == ["$0.65 each", "$8.75 each"]
+  expect tab.texts(css(".total b")) == ["$97.70"]
+  expect tab.texts(css(".stop a")).join(" ")
+    == "41-2207 41-2207B 58-1140 73-4410 73-4418 73-4419 90-0820 58-1152 20-6203 20-6204"
+  expect tab.texts(css(".stop:has(.badge) a")) == ["73-4418"]
+  expect tab.texts(css(".hop .badge"))
+    == ["One way", "Set", "With adapter", "Only GT-12, GT-16", "Set", "Both ways"]
+}
+
+test "a quantity multiplies all the way down, and outlasts a reload" {
+  tab = open_tab("/parts/45-0310?model=GT-16")
+  tab.type("How many", "5")
+  expect tab.texts(css(".count b")) == ["×5", "×15", "×15", "×15", "×15", "×30"]
+  expect tab.texts(css(".count small")) == ["5 × 3", "5 × 3", "15 × 2"]
+  tab.reload()
+  expect tab.texts(css(".slip li b")) == ["15 × 75-0312", "15 × 90-1030", "30 × 90-1031"]
+  expect tab.texts(css(".total b")) == ["$309.75"]
+}
+
+test "a quantity that makes no sense orders nothing odd" {
+  tab = open_tab("/parts/12-0448?model=GT-12")
+  tab.type("How many", each("0", "-3", "1.5", ""))
+  expect tab.texts(css(".slip li b")) == ["2 × 12-0451"]
+}
+
+test "a quantity that's too large to multiply is refused" {
+  tab = open_tab("/parts/12-0448?model=GT-12&quantity=9000000000000000000")
+  expect tab.is_visible("There is a replacement, but it's too large to list exactly.")
+}
+
+test "no order shows until a machine is chosen, and each machine gets its own" {
+  tab = open_tab("/parts/33-1075")
+  expect tab.count(css(".slip")) == 0
+  expect tab.texts(css(".verdict"))
+    == ["2 parts to order", "2 parts to order", "Not listed", "No answer", "1 part to order"]
+  tab.click(css(".machine b", text: "SB-24"))
+  expect tab.texts(css(".slip li b")) == ["1 × 66-2350"]
+  tab.click(css(".machine b", text: "GT-16"))
+  expect tab.texts(css(".slip li b")) == ["1 × 66-2300", "1 × 66-2310"]
+  tab.click(css(".machine b", text: "RT-5"))
+  expect tab.count(css(".slip")) == 0
+  expect tab.is_visible("Nothing can be ordered in place of 33-1075 for the RT-5.")
+}
+
+test "a part that's only reached by another machine's link comes with a warning" {
+  expect open_tab("/parts/66-2350?model=SB-24").count(css(".alert.warning")) == 0
+  expect open_tab("/parts/66-2350?model=GT-12")
+    .has_text(css(".alert.warning"), "Check that it fits.")
+}
+
+test "an unknown number says so" {
+  expect open_tab("/parts/00-0000").is_visible("00-0000 isn't in the catalog")
+}

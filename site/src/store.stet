@@ -1,0 +1,4 @@
+// The catalog that the page shows.
+import ./sample
+
+pub live catalog = sample.catalog()
