@@ -33,3 +33,9 @@ a.part-number { color: inherit; text-decoration-color: var(--input) }
   body { background: none }
   .screen-only { display: none !important }
 }
+
+.field > label { margin-bottom: 0.4rem }
+.field input[role="combobox"] { width: 100% }
+.part-options { min-width: min(27rem, 92vw) }
+.part-options [role="option"] { display: flex; align-items: center; gap: 0.75rem }
+.part-options .part-name { flex: 1 }

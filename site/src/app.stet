@@ -1,5 +1,6 @@
 import calls { CallError }
 import ./frame { Frame }
+import ./screens/home
 import ./screens/part
 
 view Missing(error: CallError) at else in Frame {

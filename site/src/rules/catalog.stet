@@ -44,6 +44,8 @@ pub fn Catalog.is_on_sale(self, number: Str) -> Bool {
   @parts.get(number) is some(part) and part.is_on_sale
 }
 
+pub fn Catalog.name_of(self, number: Str) -> Str { @parts.get(number)?.name else "" }
+
 // Every way to follow a link, on any machine, by the part that it starts from.
 pub fn Catalog.steps_by_source(self) -> Map<PartNumber, List<Step>> {
   var steps = Map<PartNumber, List<Step>>()

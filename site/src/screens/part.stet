@@ -4,10 +4,11 @@ import ../rules/catalog { Part }
 import ../rules/guide { Guide }
 import ../rules/links { Quantity }
 import ../rules/order { Answer, answer }
+import ../rules/search { find_parts }
 import ../store
 import ../views/chain_view { ChainView }
 import ../views/drawing { Drawing }
-import ../views/labels { SaleStatus }
+import ../views/labels { PartLink, SaleStatus }
 import ../views/order_slip { OrderSlip }
 import ../wording
 
@@ -40,11 +41,27 @@ view PartScreen(
       </p>
     }
   } else {
-    <div class="empty">
-      <h1>"{number} isn't in the catalog"</h1>
-      <a href="/">"Look up another number"</a>
-    </div>
+    <Unknown number={number} model={@model}/>
   }
+}
+
+view Unknown(number: Str, model: Str) {
+  live near = find_parts(store.catalog, number)
+
+  <h1>"{number} isn't in the catalog"</h1>
+  if not @near.is_empty() {
+    <p>"Could it be one of these?"</p>
+    <ul class="list">
+      for other in @near {
+        <li>
+          <div>
+            <PartLink number={other} model={model}/><small>{store.catalog.name_of(other)}</small>
+          </div>
+        </li>
+      }
+    </ul>
+  }
+  <p><a href="/?model={model}">"Look up another number"</a></p>
 }
 
 view Heading(number: Str, part: Part) {

@@ -1,0 +1,66 @@
+// Finds a part from a number that was read off a worn page or over the phone.
+import text_search
+import ./catalog { Catalog }
+import ./links { PartNumber }
+
+// A number without its punctuation or case. No two parts may have the same one.
+pub fn bare(number: Str) -> Text {
+  var kept = ""
+  for letter in number.upper_ascii().chars {
+    if letter is 'A'..='Z' | '0'..='9' { kept.push_char(letter) }
+  }
+
+  kept
+}
+
+// From the best match to the worst.
+type Closeness = same | look_alike | start | inside | by_name | one_slip
+
+// Returns the best matches first.
+pub fn find_parts(catalog: Catalog, typed: Str, limit: Size = 12) -> List<PartNumber> {
+  var found = List<(Int, PartNumber)>()
+  for number, part in catalog.parts {
+    if closeness(typed, number, part.name) is some(rank) { found.push((Int(rank), number)) }
+  }
+
+  found.sort()
+  found.truncate(limit)
+  found.map(((_, number)) => number)
+}
+
+// The part that has just this number, however it's punctuated.
+pub fn exact_part(catalog: Catalog, typed: Str) -> PartNumber? {
+  if catalog.parts.has(typed) { return typed }
+  wanted = bare(typed)
+  catalog.parts.keys().first_where(number => bare(number) == wanted)
+}
+
+fn closeness(typed: Str, number: Str, name: Str) -> Closeness? {
+  (wanted, printed) = (as_digits(bare(typed)), as_digits(bare(number)))
+  if not wanted.is_empty() {
+    if bare(typed) == bare(number) { return :same }
+    if printed == wanted { return :look_alike }
+    if printed.starts_with(wanted) { return :start }
+    if printed.contains(wanted) { return :inside }
+  }
+
+  if typed.words().all(word => text_search.contains(name, word)) { return :by_name }
+  if is_one_slip(wanted, printed) { :one_slip } else { none }
+}
+
+fn as_digits(number: Str) -> Text { number.replace("O", "0").replace("I", "1").replace("L", "1") }
+
+// One character is wrong, or two neighbors are swapped. Short numbers would match too much.
+fn is_one_slip(a: Str, b: Str) -> Bool {
+  if a.size != b.size or a.size < 5 { return false }
+  var wrong = List<Int>()
+  for at in 0..a.size {
+    if a[at] != b[at] { wrong.push(at) }
+  }
+
+  match wrong {
+    [_] => true
+    [first, second] => second == first + 1 and a[first] == b[second] and a[second] == b[first]
+    else => false
+  }
+}

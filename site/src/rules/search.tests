@@ -1,0 +1,18 @@
+import ../sample
+
+test "a number is found however it's punctuated, and ahead of longer ones" {
+  typed = each("41-2207", "412207", " 41 2207 ", "41–2207", "4l-22O7")
+  expect find_parts(sample.catalog(), typed) == ["41-2207", "41-2207B"]
+}
+
+test "a slip is suggested, but never taken for the number itself" {
+  typed = each("41-2270", "41-2807")
+  expect find_parts(sample.catalog(), typed) == ["41-2207"]
+  expect exact_part(sample.catalog(), typed) is none
+  expect exact_part(sample.catalog(), "41 2207b") == "41-2207B"
+}
+
+test "a name is found by its words in any order" {
+  expect find_parts(sample.catalog(), "cable THROTTLE") == ["52-7701", "52-7740"]
+  expect find_parts(sample.catalog(), "???").is_empty()
+}
