@@ -1,5 +1,6 @@
 // How the page puts amounts, links and orders into words.
-import ./rules/links { Scope }
+import ./rules/links { Scope, Step }
+import ./rules/obstacles { Obstacle }
 
 pub fn money(cents: i128) -> Text { "${with_commas(cents / 100)}.{Int(cents % 100).zero_pad(2)}" }
 
@@ -20,4 +21,27 @@ pub fn machines(scope: Scope) -> Text {
 
 pub fn unlisted(number: Str, model: Str) -> Text {
   "{number} isn't in the {model}'s manual, and replaces nothing that is. Check that it fits."
+}
+
+// What a step leads to, as in "A + 2 × B".
+pub fn successors(step: Step) -> Text {
+  joint = if step.link.replacement is :adapted(_, _) { " with adapter " } else { " + " }
+  step.items.map(item => amount(item.part, item.quantity)).join(joint)
+}
+
+fn amount(part: Str, quantity: Int) -> Text {
+  if quantity == 1 { part } else { "{quantity.with_commas()} × {part}" }
+}
+
+pub fn obstacle(found: Obstacle) -> Text {
+  match found {
+    :no_successor(part) => "{part} is discontinued, and no link leads on from it."
+    :other_machines(step) => "The link from {step.source} to {successors(step)} isn't for this machine. {machines(step.link.scope)} can use it."
+    :incomplete(step, missing) => {
+      verb = if missing.size == 1 { "has" } else { "have" }
+      "{step.source} leads to {successors(step)}, but {missing.join(" and ")} {verb} no answer."
+    }
+    :wrong_way(link) =>
+      "Don't order {link.original} instead. This part replaces it, but that only works one way."
+  }
 }

@@ -7,6 +7,7 @@ import ../rules/order { Answer, answer }
 import ../rules/search { find_parts }
 import ../store
 import ../views/chain_view { ChainView }
+import ../views/dead_end { DeadEnd }
 import ../views/drawing { Drawing }
 import ../views/labels { PartLink, SaleStatus }
 import ../views/order_slip { OrderSlip }
@@ -121,9 +122,7 @@ view Outcome(number: Str, model: Str, quantity: Quantity) {
         <ChainView chain={order.chain} model={model}/>
       </section>
     </div>
-    :nothing => <p class="alert danger">
-      "Nothing can be ordered in place of {number} for the {model}."
-    </p>
+    :nothing => <DeadEnd guide={@guide} number={number}/>
     :too_large => <p class="alert warning">
       "There is a replacement, but it's too large to list exactly."
     </p>

@@ -60,3 +60,20 @@ test "a part that's only reached by another machine's link comes with a warning"
 test "an unknown number says so" {
   expect open_tab("/parts/00-0000").is_visible("00-0000 isn't in the catalog")
 }
+
+test "a one-way link isn't offered in reverse, and the page says why" {
+  tab = open_tab("/parts/52-7740?model=RM-30")
+  expect tab.count(css(".slip")) == 0
+  expect tab.texts(css(".dead-end li span")) == [
+    "52-7740 is discontinued, and no link leads on from it.",
+    "Don't order 52-7701 instead. This part replaces it, but that only works one way.",
+  ]
+}
+
+test "a dead end names the links that are for other machines" {
+  expect open_tab("/parts/33-1050?model=RT-5").texts(css(".dead-end li span")) == [
+    "33-1050 leads to 33-1075, but 33-1075 has no answer.",
+    "The link from 33-1075 to 66-2300 with adapter 66-2310 isn't for this machine. Only GT-12, GT-16 can use it.",
+    "The link from 33-1075 to 66-2350 isn't for this machine. Only SB-24 can use it.",
+  ]
+}
