@@ -1,5 +1,6 @@
 // What goes round every screen.
 import icons { Icon }
+import widgets/toasts
 
 pub view Frame(children: view()) {
   <div class="shell">
@@ -7,5 +8,6 @@ pub view Frame(children: view()) {
       <a class="brand" href="/"><Icon name={icons.waypoints}/>"Successor"</a>
     </header>
     <main class="flow">children()</main>
+    <toasts.ToastList/>
   </div>
 }

@@ -1,6 +1,8 @@
 // How the page puts amounts, links and orders into words.
+import ./rules/catalog { Catalog }
 import ./rules/links { Scope, Step }
 import ./rules/obstacles { Obstacle }
+import ./rules/order { Order, line_cents }
 
 pub fn money(cents: i128) -> Text { "${with_commas(cents / 100)}.{Int(cents % 100).zero_pad(2)}" }
 
@@ -31,6 +33,24 @@ pub fn successors(step: Step) -> Text {
 
 fn amount(part: Str, quantity: Int) -> Text {
   if quantity == 1 { part } else { "{quantity.with_commas()} × {part}" }
+}
+
+pub fn summary(order: Order) -> Text {
+  order.lines.map((part, quantity) => amount(part, quantity)).join(" + ")
+}
+
+// The order as plain text, to paste into a message.
+pub fn order_text(catalog: Catalog, order: Order, model: Str) -> Text {
+  quoted = order.chain.part
+  var text = "For {order.chain.quantity} × {quoted} on the {model}:\n"
+  for part, quantity in order.lines {
+    cost = money(line_cents(catalog, part, quantity))
+    text += "{quantity} × {part} {catalog.name_of(part)}, {cost}\n"
+  }
+
+  text += "Total {money(order.cents(catalog))}"
+  if not catalog.numbers_on(model).has(quoted) { text += "\n{unlisted(quoted, model)}" }
+  text
 }
 
 pub fn obstacle(found: Obstacle) -> Text {

@@ -1,6 +1,6 @@
 // Follows a number to what can be ordered, and keeps each link that led there.
-import ./guide { Guide }
-import ./links { Link, PartNumber, Quantity }
+import ./guide { Guide, is_usable }
+import ./links { Link, PartNumber, Quantity, Step }
 import ./promises { is_sound }
 
 // `quantity` of `part` are wanted. With no `link` they're ordered as they are, and with one they're
@@ -39,6 +39,20 @@ fn grow(guide: Guide, part: Str, quantity: Quantity, edit room: Int) -> Chain fa
   if room <= 0 { fail TooLarge {} }
   room -= 1
   step = guide.routes[part].step else return Chain { part, quantity, link: none, next: [] }
+  grow_from(guide, step, quantity, edit room)
+}
+
+// The chain that begins with this step. `room` counts down the entries that it may still have.
+pub fn grow_from(guide: Guide, step: Step, quantity: Quantity, edit room: Int) -> Chain
+    fails TooLarge {
+  proved require is_usable(guide.catalog, guide.model, step)
+  proved require every item in step.items { guide.has_answer(item.part) }
+  claim if succeeds {
+    result.part == step.source
+      and result.quantity == quantity
+      and is_sound(guide.catalog, guide.model, result)
+  }
+
   var next = List<Chain>()
   for at, item in step.items {
     invariant next.size == at
@@ -52,7 +66,7 @@ fn grow(guide: Guide, part: Str, quantity: Quantity, edit room: Int) -> Chain fa
     next.push(grow(guide, item.part, needed, edit room))
   }
 
-  Chain { part, quantity, link: step.link, next }
+  Chain { part: step.source, quantity, link: step.link, next }
 }
 
 // No customer is turned away while some chain would have served them.
@@ -63,6 +77,21 @@ pub proof fn no_answer_is_missed(guide: Guide, chain: Chain) {
   prove every i in 0..chain.next.size { guide.has_answer(chain.next[i].part) } by {
     no_answer_is_missed(guide, chain.next[i])
   }
+}
+
+// The parts that are in the chain as an adapter, or in place of one.
+pub fn Chain.adapter_parts(self) -> List<PartNumber> {
+  link = @link else return []
+  var found = List<PartNumber>()
+  for at, branch in @next {
+    found += if link.replacement.is_adapter_at(at) {
+      branch.parts()
+    } else {
+      branch.adapter_parts()
+    }
+  }
+
+  found
 }
 
 // Each part that the chain passes through or ends at, as often as it does so.

@@ -19,7 +19,7 @@ pub type Guide {
   claim is_grounded(@catalog, @model, @routes)
   claim is_complete(@catalog, @model, @routes)
 
-spec fn is_usable(catalog: Catalog, model: Str, step: Step) -> Bool {
+pub spec fn is_usable(catalog: Catalog, model: Str, step: Step) -> Bool {
   catalog.links.has(step.link)
     and step.link.applies_to(model)
     and (step == step.link.forward() or step.link.backward() == step)
@@ -79,7 +79,7 @@ pub fn Guide.new(catalog: Catalog, model: Str) -> Guide {
 
 pub fn Guide.has_answer(self, number: Str) -> Bool { @routes.has(number) }
 
-fn usable_steps(catalog: Catalog, model: Str) -> List<Step> {
+pub fn usable_steps(catalog: Catalog, model: Str) -> List<Step> {
   claim every step in result { is_usable(catalog, model, step) }
   claim every link in catalog.links {
     if link.applies_to(model) {

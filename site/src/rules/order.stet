@@ -1,7 +1,7 @@
 // Turns a chain into the list that a customer orders from.
 import ./catalog { Catalog }
-import ./chain { Chain, TooLarge, follow }
-import ./guide { Guide }
+import ./chain { Chain, TooLarge, follow, grow_from, max_chain_size }
+import ./guide { Guide, usable_steps }
 import ./links { PartNumber, Quantity }
 import ./promises { is_sound, needed }
 
@@ -14,9 +14,7 @@ pub type Answer = found(Order) | nothing | too_large
 
 pub fn answer(guide: Guide, number: Str, quantity: Quantity = 1) -> Answer {
   claim (result is :nothing) == not guide.has_answer(number)
-  claim if result is :found(order) {
-    order.chain.part == number and order.chain.quantity == quantity and is_right(guide, order)
-  }
+  claim if result is :found(order) { is_right(guide, number, quantity, order) }
 
   // Whatever the chain says, nobody is told to order a part that can't be bought.
   claim if result is :found(order) {
@@ -29,8 +27,27 @@ pub fn answer(guide: Guide, number: Str, quantity: Quantity = 1) -> Answer {
   :found(order_for(chain) catch _ { return :too_large })
 }
 
-pub spec fn is_right(guide: Guide, order: Order) -> Bool {
-  is_sound(guide.catalog, guide.model, order.chain)
+// An order for each link from the number that leads to one. A way that only comes back round to the
+// number itself is left out.
+pub fn orders_by_link(guide: Guide, number: Str, quantity: Quantity) -> List<Order> {
+  claim every order in result { is_right(guide, number, quantity, order) }
+
+  var orders = List<Order>()
+  for step in usable_steps(guide.catalog, guide.model) {
+    if step.source != number or not step.items.all(item => guide.has_answer(item.part)) { continue }
+    var room = max_chain_size
+    chain = grow_from(guide, step, quantity, edit room) catch _ { continue }
+    if chain.parts()[1..].has(number) { continue }
+    orders.push(order_for(chain) catch _ { continue })
+  }
+
+  orders
+}
+
+spec fn is_right(guide: Guide, number: Str, quantity: Int, order: Order) -> Bool {
+  order.chain.part == number
+    and order.chain.quantity == quantity
+    and is_sound(guide.catalog, guide.model, order.chain)
     and every part: Text { count_in(order.lines, part) == needed(order.chain, part) }
 }
 

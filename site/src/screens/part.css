@@ -30,13 +30,6 @@
 .machine.unlisted { border-style: dashed; background: none; color: var(--muted-foreground) }
 .machine[aria-pressed="true"] { border-color: var(--ring); background: var(--selected); box-shadow: 0 0 0 2px var(--ring) }
 
-.answer { display: grid; grid-template-columns: minmax(0, 1fr); gap: 2.5rem; align-items: start; padding-top: 1rem }
-
-@media screen and (min-width: 58rem) {
-  .answer { grid-template-columns: 22rem minmax(0, 1fr) }
-  .answer > :global(.slip) { position: sticky; top: 4.5rem }
-}
-
 @media (max-width: 40rem) {
   .machines { --tile: 6.5rem }
 }

@@ -3,15 +3,12 @@ import ../frame { Frame }
 import ../rules/catalog { Part }
 import ../rules/guide { Guide }
 import ../rules/links { Quantity }
-import ../rules/order { Answer, answer }
+import ../rules/order { answer }
 import ../rules/search { find_parts }
 import ../store
-import ../views/chain_view { ChainView }
-import ../views/dead_end { DeadEnd }
 import ../views/drawing { Drawing }
 import ../views/labels { PartLink, SaleStatus }
-import ../views/order_slip { OrderSlip }
-import ../wording
+import ../views/outcome { Outcome }
 
 view PartScreen(
   number: Text,
@@ -35,7 +32,7 @@ view PartScreen(
       <label>"How many" <input type="number" min="1" value={edit @quantity}/></label>
     </div>
     if store.catalog.models.has(@model) {
-      <Outcome number={number} model={@model} quantity={@quantity}/>
+      <Outcome key={@model} number={number} model={@model} quantity={@quantity}/>
     } else {
       <p class="alert primary">
         "Choose the machine to see what to order. The answer can differ from one to the next."
@@ -100,31 +97,4 @@ view MachineButton(number: Str, code: Str, is_chosen: Bool, on.choose) {
       <small class="verdict">"Not listed"</small>
     }
   </button>
-}
-
-view Outcome(number: Str, model: Str, quantity: Quantity) {
-  live guide = Guide(store.catalog, model)
-
-  if not store.catalog.numbers_on(model).has(number) {
-    <p class="alert warning">{wording.unlisted(number, model)}</p>
-  }
-  match answer(@guide, number, quantity) {
-    :found(order) => <div class="answer">
-      <OrderSlip order={order} model={model}/>
-      <section class="stack">
-        <h2>
-          if order.chain.link is none {
-            "This number is still on sale"
-          } else {
-            "The chain that leads there"
-          }
-        </h2>
-        <ChainView chain={order.chain} model={model}/>
-      </section>
-    </div>
-    :nothing => <DeadEnd guide={@guide} number={number}/>
-    :too_large => <p class="alert warning">
-      "There is a replacement, but it's too large to list exactly."
-    </p>
-  }
 }

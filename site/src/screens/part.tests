@@ -77,3 +77,43 @@ test "a dead end names the links that are for other machines" {
     "The link from 33-1075 to 66-2350 isn't for this machine. Only SB-24 can use it.",
   ]
 }
+
+test "another way can be picked, and is only offered where its link applies" {
+  tab = open_tab("/parts/18-5520?model=GT-12")
+  expect tab.texts(css(".slip li b")) == ["1 × 18-5520"]
+  tab.click("68-5525 + 2 × 68-5530 for $18.60")
+  tab.type("How many", "3")
+  expect tab.texts(css(".slip li b")) == ["3 × 68-5525", "6 × 68-5530"]
+  tab.click(css(".machine b", text: "SB-24"))
+  expect tab.texts(css(".slip li b")) == ["3 × 18-5520"] and tab.count(css(".ways")) == 0
+}
+
+test "a way that only comes back to the same number isn't offered" {
+  expect open_tab("/parts/{each("20-6204", "30-0815")}?model=GT-12").count(css(".ways")) == 0
+  expect open_tab("/parts/62-0451?model=GT-12").texts(css(".ways button"))
+    == ["62-0451 for $22.80", "12-0451 for $16.40"]
+}
+
+test "the parts that stand in for an adapter are marked on the list" {
+  tab = open_tab("/parts/41-2207?model=GT-12")
+  expect tab.texts(css(".slip li:has(.badge) b")) == ["1 × 73-4419", "4 × 90-0820"]
+}
+
+test "the copied list has the adapter, and any warning" {
+  tab = open_tab("/parts/27-3300?model=RT-5&quantity=2")
+  tab.click("Copy the list")
+  expect tab.copied() == """
+    For 2 × 27-3300 on the RT-5:
+    2 × 71-9000 Digital ignition module, $108.50
+    2 × 71-9012 Two-pin wiring adapter, $13.80
+    Total $122.30
+    """
+  tab.visit("/parts/49-2210?model=RT-5")
+  tab.click("Copy the list")
+  expect tab.copied() == """
+    For 1 × 49-2210 on the RT-5:
+    1 × 49-2210 Shear pin, $2.10
+    Total $2.10
+    49-2210 isn't in the RT-5's manual, and replaces nothing that is. Check that it fits.
+    """
+}

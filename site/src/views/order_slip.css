@@ -22,6 +22,7 @@ li {
 }
 
 li .part-number { white-space: normal }
+li .badge { grid-column: 1 / -1; justify-self: start; margin-top: 0.2rem }
 small { color: var(--muted-foreground) }
 .cost, .each { text-align: end; font-variant-numeric: tabular-nums }
 

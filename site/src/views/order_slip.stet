@@ -1,9 +1,13 @@
 // The list to order, with its total.
+import icons { Icon }
+import widgets/toasts
 import ../rules/order { Order, line_cents }
 import ../store
 import ../wording { money }
 
 pub view OrderSlip(order: Order, model: Str) {
+  live adapters = order.chain.adapter_parts()
+
   <aside class="slip" aria-label="What to order">
     <header>
       <h2>"What to order"</h2>
@@ -19,9 +23,26 @@ pub view OrderSlip(order: Order, model: Str) {
           <span class="cost">{money(line_cents(store.catalog, number, quantity))}</span>
           <small>{part.name}</small>
           if quantity > 1 { <small class="each">"{money(part.cents)} each"</small> }
+          if @adapters.has(number) { <span class="badge warning">"Needed to make it fit"</span> }
         </li>
       }
     </ul>
     <p class="total"><span>"Total"</span><b>{money(order.cents(store.catalog))}</b></p>
+    <div class="row screen-only">
+      <button class="primary" on.click={copy_list(wording.order_text(store.catalog, order, model))}>
+        <Icon name={icons.clipboard_list}/>"Copy the list"
+      </button>
+      <button on.click={Window.print()}><Icon name={icons.printer}/>"Print"</button>
+    </div>
   </aside>
+}
+
+action copy_list(text: Text) {
+  skip if running
+
+  if await Clipboard.write(text) {
+    toasts.show("Copied the list", kind: :success)
+  } else {
+    toasts.show("This browser wouldn't copy it.", kind: :error)
+  }
 }
