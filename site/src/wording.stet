@@ -31,7 +31,7 @@ pub fn successors(step: Step) -> Text {
   step.items.map(item => amount(item.part, item.quantity)).join(joint)
 }
 
-fn amount(part: Str, quantity: Int) -> Text {
+pub fn amount(part: Str, quantity: Int) -> Text {
   if quantity == 1 { part } else { "{quantity.with_commas()} × {part}" }
 }
 
@@ -64,4 +64,9 @@ pub fn obstacle(found: Obstacle) -> Text {
     :wrong_way(link) =>
       "Don't order {link.original} instead. This part replaces it, but that only works one way."
   }
+}
+
+// For a drawing, where text can't wrap.
+pub fn shortened(text: Str, most: Int) -> Text {
+  if text.char_count() <= most { text } else { "{text.first_bytes(most - 1)}…" }
 }

@@ -117,3 +117,16 @@ test "the copied list has the adapter, and any warning" {
     49-2210 isn't in the RT-5's manual, and replaces nothing that is. Check that it fits.
     """
 }
+
+test "the map marks the chain that's shown, and the links that are for other machines" {
+  tab = open_tab("/parts/58-1140?model=RM-30")
+  expect tab.texts(css(".node.chosen .part-number")) == ["73-4412", "58-1140"]
+  expect tab.texts(css(".node.barred .part-number"))
+    == ["73-4410", "73-4419", "4 × 90-0820", "73-4418"]
+  tab.click(css(".machine b", text: "GT-12"))
+  expect tab.texts(css(".node.barred .part-number")) == ["73-4412"]
+  expect tab.texts(css(".joint.barred text")) == ["One way", "RM-30"]
+  expect tab.bounding_box(css(".node.barred rect")).width > 100.0
+  tab.click(css(".node.barred"))
+  expect tab.address() == "/parts/73-4412?model=GT-12"
+}

@@ -6,6 +6,7 @@ import ../store
 import ../wording
 import ./chain_view { ChainView }
 import ./dead_end { DeadEnd }
+import ./family_map { FamilyMap }
 import ./order_slip { OrderSlip }
 
 pub view Outcome(number: Str, model: Str, quantity: Quantity) {
@@ -29,6 +30,7 @@ pub view Outcome(number: Str, model: Str, quantity: Quantity) {
   } else {
     <DeadEnd guide={@guide} number={number}/>
   }
+  <FamilyMap number={number} model={model} chain={@shown?.chain}/>
 }
 
 // The catalog's own answer comes first.
