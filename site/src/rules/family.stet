@@ -97,7 +97,7 @@ fn Layout.place_links(
     standing = standing_of(step.link, @model, above, chain)
     var to_rows = List<F64>()
     for at, item in step.items {
-      rest: Chain? = if standing == :chosen { chain?.next.get(at) } else { none }
+      rest: Chain? = if standing == :chosen { copy chain?.next.get(at) } else { none }
       to_rows.push(@place(item, column + 1, standing, rest, step.link.id))
     }
 

@@ -7,10 +7,16 @@ import ./links { PartNumber }
 pub fn bare(number: Str) -> Text {
   var kept = ""
   for letter in number.upper_ascii().chars {
-    if letter is 'A'..='Z' | '0'..='9' { kept.push_char(letter) }
+    if not is_punctuation(letter) { kept.push_char(letter) }
   }
 
   kept
+}
+
+// Letters of other alphabets count, but not the dashes and spaces that come with pasted text.
+fn is_punctuation(letter: Char) -> Bool {
+  if letter is 'A'..='Z' | '0'..='9' { return false }
+  Int(letter) is 0..=0xbf | 0x2000..=0x206f | 0x2212
 }
 
 // From the best match to the worst.

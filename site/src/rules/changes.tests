@@ -1,0 +1,58 @@
+import ../sample
+import ./fixtures { catalog_of, item, link }
+
+fn small() -> Catalog {
+  catalog_of("CD", [link("A", :adapted("C", item(1, "D")), only: ["M"])])
+}
+
+fn refusal(change: Change) -> Text {
+  _ = changed(small(), change) catch refused { return refused.message }
+  "accepted"
+}
+
+test "the sample passes every check" { check_catalog(sample.catalog()) }
+
+test "a new part can't be mistaken for an old one" {
+  part = Part { name: "Pin", is_on_sale: true }
+  expect refusal(:save_part("-a-", part, none)) == "The catalog already has A."
+  expect refusal(:save_part("--", part, none)) == "A part number needs a letter or a digit."
+  expect refusal(:save_part("1,2", part, none)) == "A part number can't have a comma."
+  expect refusal(:save_part("ÖA", part, none)) == "accepted"
+}
+
+test "a link needs real and different parts, and a real machine" {
+  expect refusal(:save_link(link("A", :one_way("A")), none)) == "A can't replace itself."
+  expect refusal(:save_link(link("A", :adapted("B", item(1, "B"))), none))
+    == "B is in the link twice."
+  expect refusal(:save_link(link("A", :one_way("Z")), none)).starts_with("Z isn't in the catalog.")
+  expect refusal(:save_link(link("A", :one_way("B"), only: ["X"]), none))
+    == "There's no machine called X."
+  expect refusal(:save_link(small().links[0], none)).starts_with("That link is already")
+}
+
+test "a part can only be deleted once nothing refers to it" {
+  number = each("B", "D")
+  expect refusal(:remove_part(number))
+    == "{number} can't be deleted while a link or a manual has it."
+  expect changed(small(), :remove_part("E")).parts.keys().join("") == "ABCDF"
+}
+
+test "a link whose only machine is deleted applies to none" {
+  expect changed(small(), :remove_model("M")).links[0].scope == :only([])
+}
+
+test "a form that was opened before someone else's change doesn't overwrite it" {
+  (part, model) = (Part { name: "Old", is_on_sale: true }, Model { name: "Old" })
+  stale = Link { ..small().links[0], note: "Old" }
+  expect refusal(:save_part("C", part, part)) == out_of_date.message
+  expect refusal(:save_model("M", model, model)) == out_of_date.message
+  expect refusal(:save_link(link("A", :one_way("B")), stale)) == out_of_date.message
+  expect refusal(:remove_link(stale)) == out_of_date.message
+}
+
+test "a new link gets an id of its own after a deletion" {
+  var catalog = changed(small(), :save_link(link("A", :one_way("B")), none))
+  catalog = changed(catalog, :remove_link(catalog.links[0]))
+  catalog = changed(catalog, :save_link(link("A", :one_way("E")), none))
+  expect catalog.links.map(it => it.id) == [2, 3]
+}
