@@ -35,7 +35,9 @@ a.part-number { color: inherit; text-decoration-color: var(--input) }
 }
 
 .field > label { margin-bottom: 0.4rem }
-.field input[role="combobox"] { width: 100% }
-.part-options { min-width: min(27rem, 92vw) }
-.part-options [role="option"] { display: flex; align-items: center; gap: 0.75rem }
-.part-options .part-name { flex: 1 }
+.field > input[role="combobox"] { width: 100% }
+.field .multi-select { max-height: 16rem; overflow-y: auto }
+.field .multi-select input { min-width: 9rem }
+.floating-panel:has(.part-name) { min-width: min(27rem, 92vw) }
+[role="option"]:has(.part-name) { display: flex; align-items: center; gap: 0.75rem }
+.part-name { flex: 1 }

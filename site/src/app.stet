@@ -1,5 +1,6 @@
 import calls { CallError }
 import ./frame { Frame }
+import ./screens/discontinue
 import ./screens/home
 import ./screens/part
 

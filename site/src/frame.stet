@@ -1,13 +1,55 @@
 // What goes round every screen.
 import icons { Icon }
+import router
 import widgets/toasts
+import ./store
 
 pub view Frame(children: view()) {
   <div class="shell">
     <header>
       <a class="brand" href="/"><Icon name={icons.waypoints}/>"Successor"</a>
+      <Sections/>
+      <div class="row tools screen-only">
+        <button
+          class="ghost icon"
+          aria-label="Undo"
+          disabled={not store.can_undo}
+          on.click={store.step_back()}
+        >
+          <Icon name={icons.undo_2}/>
+        </button>
+        <button
+          class="ghost icon"
+          aria-label="Redo"
+          disabled={not store.can_redo}
+          on.click={store.step_forward()}
+        >
+          <Icon name={icons.redo_2}/>
+        </button>
+      </div>
     </header>
-    <main class="flow">children()</main>
+    <main class="flow">
+      if store.is_unreadable {
+        <p class="alert danger">
+          "The catalog that's saved in this browser can't be read, so this is the sample."
+        </p>
+      }
+      children()
+    </main>
     <toasts.ToastList/>
   </div>
+}
+
+view Sections() {
+  // A part's own screen belongs to looking up, and not to the editors' list of parts.
+  live section: Text = if router.segments() is [only] { only } else { "" }
+
+  <nav>
+    <a href="/" aria-current={if @section == "" { "page" }}>
+      <Icon name={icons.search}/>"Look up"
+    </a>
+    <a href="/discontinue" aria-current={if @section == "discontinue" { "page" }}>
+      <Icon name={icons.package_x}/>"Discontinue"
+    </a>
+  </nav>
 }

@@ -1,6 +1,9 @@
-// The catalog that a new visitor starts with. Halden and its garden machines are made up.
+// The catalog that a new visitor starts with. Its garden machines are made up.
 import ./rules/catalog { Catalog, Category, Cents, Model, Part }
 import ./rules/links { Item, Link, ModelCode, PartNumber, Quantity, Replacement, Scope }
+
+// A batch to try discontinuing, which strands some machines and reroutes others.
+pub const closing_supplier: List<PartNumber> = ["12-0451", "18-5520", "73-4419"]
 
 pub fn catalog() -> Catalog {
   var made = Catalog.empty()

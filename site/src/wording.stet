@@ -2,7 +2,7 @@
 import ./rules/catalog { Catalog }
 import ./rules/links { Scope, Step }
 import ./rules/obstacles { Obstacle }
-import ./rules/order { Order, line_cents }
+import ./rules/order { Answer, Order, line_cents }
 
 pub fn money(cents: i128) -> Text { "${with_commas(cents / 100)}.{Int(cents % 100).zero_pad(2)}" }
 
@@ -35,8 +35,17 @@ pub fn amount(part: Str, quantity: Int) -> Text {
   if quantity == 1 { part } else { "{quantity.with_commas()} × {part}" }
 }
 
-pub fn summary(order: Order) -> Text {
-  order.lines.map((part, quantity) => amount(part, quantity)).join(" + ")
+pub fn summary(catalog: Catalog, order: Order) -> Text {
+  parts = order.lines.map((part, quantity) => amount(part, quantity)).join(" + ")
+  "{parts} for {money(order.cents(catalog))}"
+}
+
+pub fn outcome(catalog: Catalog, answer: Answer) -> Text {
+  match answer {
+    :found(order) => summary(catalog, order)
+    :nothing => "Nothing to order"
+    :too_large => "Too large to list"
+  }
 }
 
 // The order as plain text, to paste into a message.

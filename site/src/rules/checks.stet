@@ -1,4 +1,5 @@
 // What makes an entry fit to be in the catalog, whether it comes from a form or from a file.
+import json
 import ./catalog { Catalog, Model, Part }
 import ./links { Link }
 import ./search { bare }
@@ -30,6 +31,13 @@ pub fn check_link(catalog: Catalog, link: Link) {
       and codes.first_where(it => not catalog.models.has(it)) is some(code) {
     fail Refusal { message: "There's no machine called {code}." }
   }
+}
+
+// Unknown fields are refused, since a misspelled "scope" would open a link to every machine.
+pub fn read_catalog(text: Str) -> Catalog fails Refusal {
+  catalog = json.decode_strict<Catalog>(text) catch error { fail Refusal { message: "{error}" } }
+  check_catalog(catalog)
+  catalog
 }
 
 pub fn check_catalog(catalog: Catalog) {

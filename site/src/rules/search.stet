@@ -3,6 +3,8 @@ import text_search
 import ./catalog { Catalog }
 import ./links { PartNumber }
 
+const max_matches = 12
+
 // A number without its punctuation or case. No two parts may have the same one.
 pub fn bare(number: Str) -> Text {
   var kept = ""
@@ -23,14 +25,15 @@ fn is_punctuation(letter: Char) -> Bool {
 type Closeness = same | look_alike | start | inside | by_name | one_slip
 
 // Returns the best matches first.
-pub fn find_parts(catalog: Catalog, typed: Str, limit: Size = 12) -> List<PartNumber> {
+pub fn find_parts(catalog: Catalog, typed: Str, only_on_sale: Bool = false) -> List<PartNumber> {
   var found = List<(Int, PartNumber)>()
   for number, part in catalog.parts {
+    if only_on_sale and not part.is_on_sale { continue }
     if closeness(typed, number, part.name) is some(rank) { found.push((Int(rank), number)) }
   }
 
   found.sort()
-  found.truncate(limit)
+  found.truncate(max_matches)
   found.map(((_, number)) => number)
 }
 

@@ -46,7 +46,7 @@ view Ways(orders: [Order], shown: Order, on.pick: Int?) {
     for at, order in orders key at {
       link_id = order.chain.link?.id
       <button aria-pressed={link_id == shown.chain.link?.id} on.click={on.pick(link_id)}>
-        "{wording.summary(order)} for {wording.money(order.cents(store.catalog))}"
+        {wording.summary(store.catalog, order)}
       </button>
     }
   </div>

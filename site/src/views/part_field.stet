@@ -1,6 +1,6 @@
 // Fields that pick parts by their numbers or names.
-import widgets/combobox { Combobox }
-import ../rules/search { find_parts }
+import widgets/combobox { Combobox, MultiSelect, Option }
+import ../rules/search { exact_part, find_parts }
 import ../store
 import ./labels { SaleStatus }
 
@@ -20,7 +20,6 @@ pub view PartField(
       placeholder={placeholder}
       text={@text}
       options={@options}
-      popup_class="part-options"
       on.input={@text = value}
       on.pick={
         @text = value
@@ -30,6 +29,56 @@ pub view PartField(
       view row(number) { <PartOption number={number}/> }
     </Combobox>
   </div>
+}
+
+// Parts can be picked from the list, or typed or pasted with commas or line breaks between them.
+pub view PartsField(
+  id: HtmlName,
+  label: Str,
+  chosen: [Text],
+  only_on_sale: Bool = false,
+  on.change: List<Text>,
+) {
+  var typed = ""
+  var left_out = List<Text>()
+
+  fn choose(options: [Option]) {
+    var numbers = List<Text>()
+    @left_out = []
+    for option in options {
+      match exact_part(store.catalog, option.value) {
+        some(number) if numbers.has(number) => {}
+        some(number) if not only_on_sale or store.catalog.is_on_sale(number) => numbers.push(number)
+        else => @left_out.push(option.value)
+      }
+    }
+
+    on.change(numbers)
+  }
+
+  <div class="field">
+    <label for={id}>{label}</label>
+    <MultiSelect
+      id={id}
+      placeholder="Number or name"
+      allows_custom={true}
+      chosen={chosen.map(number => option_for(number))}
+      options={find_parts(store.catalog, @typed, only_on_sale: only_on_sale)
+        .map(number => option_for(number))}
+      on.search={@typed = value}
+      on.change={choose(value)}
+    >
+      view row(option) { <PartOption number={option.value}/> }
+    </MultiSelect>
+    if not @left_out.is_empty() {
+      reason = if only_on_sale { "not on sale" } else { "not in the catalog" }
+      <small class="danger" role="alert">"Left out as {reason}: {@left_out.join(", ")}"</small>
+    }
+  </div>
+}
+
+fn option_for(number: Str) -> Option {
+  Option { value: number, label: "{number} {store.catalog.name_of(number)}" }
 }
 
 view PartOption(number: Str) {

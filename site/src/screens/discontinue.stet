@@ -1,0 +1,86 @@
+// The one place where parts go off sale, and only after what that would do has been shown.
+import ../frame { Frame }
+import ../rules/impact { Loss, harmless_share, losses, without }
+import ../rules/review { reviews }
+import ../sample
+import ../store
+import ../views/part_field { PartsField }
+import ../views/review_card { ReviewCard }
+
+view Discontinue() at "/discontinue" in Frame {
+  live after = without(store.catalog, store.batch)
+  live lost = losses(store.catalog, @after)
+
+  <title>"Discontinue · Successor"</title>
+  <header>
+    <hgroup>
+      <h1>"Discontinue parts"</h1>
+      <p>"See which machines would be left without an answer, before anything changes."</p>
+    </hgroup>
+  </header>
+  <div class="workbench">
+    <div class="batch card stack">
+      <PartsField
+        id="batch"
+        label="Parts to discontinue"
+        chosen={store.batch}
+        only_on_sale={true}
+        on.change={store.set_batch(value)}
+      />
+      if store.batch.is_empty() {
+        <Suggestion/>
+      } else {
+        <Decision lost={@lost}/>
+      }
+    </div>
+    <div class="stack">
+      for review in reviews(store.catalog, @after, @lost) { <ReviewCard review={review}/> }
+    </div>
+  </div>
+}
+
+view Suggestion() {
+  <p class="muted">
+    "Pick parts by number or name. Each machine's tiles are the numbers in its manual, and one turns red if it would lose its answer."
+  </p>
+  if sample.closing_supplier.all(number => store.catalog.is_on_sale(number)) {
+    <button on.click={store.set_batch(sample.closing_supplier)}>"Try it: a supplier closes"</button>
+  }
+}
+
+view Decision(lost: List<Loss>) {
+  // The tick holds the losses that it was given for, so it lapses when they change.
+  var accepted = List<Loss>()
+
+  live stranded = store.catalog.models.keys().filter(code => lost.any(loss => loss.model == code))
+  live parts = store.batch.size.with_noun("part", "parts")
+
+  fn confirm() {
+    if store.apply_or_tell(:discontinue(store.batch, @accepted), "Discontinued {@parts}") {
+      store.set_batch([])
+    }
+  }
+
+  if lost.is_empty() {
+    <p class="alert success" role="status">"No number in any manual would lose its answer."</p>
+  } else {
+    machines = @stranded.size.with_noun("machine", "machines")
+    <p class="alert danger" role="status">
+      "{machines} would be left without an answer: {@stranded.join(", ")}"
+    </p>
+    <button on.click={store.set_batch(harmless_share(store.catalog, store.batch))}>
+      "Spare the parts that they need"
+    </button>
+    <label>
+      <input
+        type="checkbox"
+        checked={@accepted == lost}
+        on.change={@accepted = if checked { lost } else { [] }}
+      />
+      "Leave them without an answer"
+    </label>
+  }
+  <button class="danger" disabled={not lost.is_empty() and @accepted != lost} on.click={confirm()}>
+    "Discontinue {@parts}"
+  </button>
+}
