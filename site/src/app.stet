@@ -3,6 +3,7 @@ import ./frame { Frame }
 import ./screens/discontinue
 import ./screens/home
 import ./screens/part
+import ./screens/parts
 
 view Missing(error: CallError) at else in Frame {
   <title>"Not found · Successor"</title>

@@ -8,7 +8,11 @@ pub view Frame(children: view()) {
   <div class="shell">
     <header>
       <a class="brand" href="/"><Icon name={icons.waypoints}/>"Successor"</a>
-      <Sections/>
+      <nav>
+        <Section path=""><Icon name={icons.search}/>"Look up"</Section>
+        <Section path="parts"><Icon name={icons.cog}/>"Parts"</Section>
+        <Section path="discontinue"><Icon name={icons.package_x}/>"Discontinue"</Section>
+      </nav>
       <div class="row tools screen-only">
         <button
           class="ghost icon"
@@ -40,16 +44,14 @@ pub view Frame(children: view()) {
   </div>
 }
 
-view Sections() {
+view Section(path: Str, children: view()) {
   // A part's own screen belongs to looking up, and not to the editors' list of parts.
-  live section: Text = if router.segments() is [only] { only } else { "" }
+  live current: Text = match router.segments() {
+    [] | ["parts", _] => ""
+    [first, ..] => first
+  }
 
-  <nav>
-    <a href="/" aria-current={if @section == "" { "page" }}>
-      <Icon name={icons.search}/>"Look up"
-    </a>
-    <a href="/discontinue" aria-current={if @section == "discontinue" { "page" }}>
-      <Icon name={icons.package_x}/>"Discontinue"
-    </a>
-  </nav>
+  <a href="/{path}" aria-current={if path == @current { "page" }}>
+    children()
+  </a>
 }

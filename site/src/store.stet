@@ -63,7 +63,8 @@ pub fn step_forward() {
 
 pub fn set_batch(numbers: [PartNumber]) { @picked = numbers }
 
+// Adds to the batch, so that one can be gathered over several searches, and shows what it would do.
 pub fn review_batch(numbers: [PartNumber]) {
-  set_batch(numbers)
+  set_batch(@batch + numbers.filter(number => not @batch.has(number)))
   router.push("/discontinue")
 }

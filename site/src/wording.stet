@@ -13,6 +13,10 @@ fn with_commas(number: i128) -> Text {
 
 expect money(5) == "$0.05" and money(100_200_340) == "$1,002,003.40"
 
+pub fn sale_status(is_on_sale: Bool) -> Str {
+  if is_on_sale { "On sale" } else { "Discontinued" }
+}
+
 pub fn machines(scope: Scope) -> Text {
   match scope {
     :all_models => "All machines"

@@ -20,7 +20,10 @@ pub table Category | label: Str {
 
 pub Category is Json
 
-pub type Cents = Int where 0 <= it <= 99_999_999_999, "must be from 0 to 999,999,999.99 dollars"
+// This is low enough that no total can overflow.
+pub const max_cents = 99_999_999_999
+
+pub type Cents = Int where 0 <= it <= max_cents, "must be from 0 to 999,999,999.99 dollars"
 
 pub data Part is Json {
   name: Text,

@@ -1,6 +1,7 @@
 // The small labels that every screen uses for a part or a link.
 import icons { Icon }
 import ../rules/links { Kind }
+import ../wording
 
 pub view PartLink(number: Str, model: Str = "") {
   <a class="part-number" href={part_address(number, model)}>{number}</a>
@@ -11,9 +12,7 @@ pub fn part_address(number: Str, model: Str) -> Href {
 }
 
 pub view SaleStatus(is_on_sale: Bool) {
-  <span class="status" class.success={is_on_sale}>
-    if is_on_sale { "On sale" } else { "Discontinued" }
-  </span>
+  <span class="status" class.success={is_on_sale}>{wording.sale_status(is_on_sale)}</span>
 }
 
 pub view KindBadge(kind: Kind) {
@@ -26,4 +25,10 @@ pub view KindBadge(kind: Kind) {
     }
     {kind.label}
   </span>
+}
+
+pub view EditButton(name: Str, on.click) {
+  <button class="ghost icon small" aria-label="Edit {name}" on.click={on.click()}>
+    <Icon name={icons.pencil}/>
+  </button>
 }
