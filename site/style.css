@@ -8,12 +8,10 @@
   --font-sans: Inter, "Helvetica Neue", Arial, sans-serif;
   --font-heading: Charter, "Bitstream Charter", Georgia, "DejaVu Serif", serif;
   --font-number: ui-monospace, "SF Mono", Menlo, Consolas, "Liberation Mono", monospace;
-  --desk: light-dark(#f7f5ef, #161614);
   --old-paper: light-dark(#f3e8cb, #2e2a1f);
   --old-ink: light-dark(#3d3220, #e8dcbb);
 }
 
-body { background: var(--desk) }
 main.flow { max-width: 76rem }
 main.flow section { border-top: 0; padding-top: 0 }
 h1 { font-size: 1.9rem; overflow-wrap: anywhere }
@@ -30,11 +28,11 @@ a.part-number { color: inherit; text-decoration-color: var(--input) }
 }
 
 @media print {
-  body { background: none }
   .screen-only { display: none !important }
 }
 
-.field > label { margin-bottom: 0.4rem }
+.field-top { display: flex; align-items: baseline; justify-content: space-between; gap: 1rem }
+.field label { margin-bottom: 0.4rem }
 .field > input[role="combobox"] { width: 100% }
 .field .multi-select { max-height: 16rem; overflow-y: auto }
 .field .multi-select input { min-width: 9rem }

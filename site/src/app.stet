@@ -2,6 +2,7 @@ import calls { CallError }
 import ./frame { Frame }
 import ./screens/discontinue
 import ./screens/home
+import ./screens/links
 import ./screens/part
 import ./screens/parts
 

@@ -34,6 +34,11 @@ fn read_saved(text: Str) -> Catalog? {
   read_catalog(text) catch _ { return none }
 }
 
+// The catalog as the change would leave it, or none if that would be refused.
+pub fn preview(change: Change) -> Catalog? {
+  changed(@catalog, change) catch _ { return none }
+}
+
 // Makes the change and says `done`, or fails with a Refusal and changes nothing.
 pub fn apply(change: Change, done: Str) {
   before = @saved.change(it => replace(edit it, changed(it, change)))

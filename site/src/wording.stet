@@ -1,5 +1,6 @@
 // How the page puts amounts, links and orders into words.
 import ./rules/catalog { Catalog }
+import ./rules/impact { Loss }
 import ./rules/links { Scope, Step }
 import ./rules/obstacles { Obstacle }
 import ./rules/order { Answer, Order, line_cents }
@@ -64,6 +65,12 @@ pub fn order_text(catalog: Catalog, order: Order, model: Str) -> Text {
   text += "Total {money(order.cents(catalog))}"
   if not catalog.numbers_on(model).has(quoted) { text += "\n{unlisted(quoted, model)}" }
   text
+}
+
+pub fn places(losses: [Loss]) -> Text {
+  named = losses[..min(losses.size, 6)].map(loss => "{loss.number} on the {loss.model}")
+  rest = losses.size - named.size
+  if rest == 0 { named.join(", ") } else { "{named.join(", ")} and {rest} more" }
 }
 
 pub fn obstacle(found: Obstacle) -> Text {

@@ -3,8 +3,8 @@
   margin: 0;
   padding: 1.5rem 1.5rem 1.5rem 2.75rem;
   background:
-    radial-gradient(circle at 1.3rem 22%, var(--desk) 0.4rem, transparent 0.45rem),
-    radial-gradient(circle at 1.3rem 78%, var(--desk) 0.4rem, transparent 0.45rem),
+    radial-gradient(circle at 1.3rem 22%, var(--background) 0.4rem, transparent 0.45rem),
+    radial-gradient(circle at 1.3rem 78%, var(--background) 0.4rem, transparent 0.45rem),
     radial-gradient(circle at 90% 92%, transparent 3rem, #8a5a2020 3.15rem, transparent 3.5rem),
     var(--old-paper);
   box-shadow: inset 0 0 3rem #8a5a2024, 0 16px 30px -18px #0008;

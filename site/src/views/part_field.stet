@@ -14,7 +14,12 @@ pub view PartField(
   live options = if @text.is_blank() { [] } else { find_parts(store.catalog, @text) }
 
   <div class="field">
-    <label for={id}>{label}</label>
+    <div class="field-top">
+      <label for={id}>{label}</label>
+      if exact_part(store.catalog, @text) is some(number) {
+        <small class="muted">{store.catalog.name_of(number)}</small>
+      }
+    </div>
     <Combobox
       id={id}
       placeholder={placeholder}
