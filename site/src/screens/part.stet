@@ -9,6 +9,7 @@ import ../store
 import ../views/drawing { Drawing }
 import ../views/labels { PartLink, SaleStatus }
 import ../views/outcome { Outcome }
+import ../views/part_tools { PartTools }
 
 view PartScreen(
   number: Text,
@@ -38,6 +39,7 @@ view PartScreen(
         "Choose the machine to see what to order. The answer can differ from one to the next."
       </p>
     }
+    <PartTools number={number}/>
   } else {
     <Unknown number={number} model={@model}/>
   }

@@ -130,3 +130,19 @@ test "the map marks the chain that's shown, and the links that are for other mac
   tab.click(css(".node.barred"))
   expect tab.address() == "/parts/73-4412?model=GT-12"
 }
+
+test "a dead end can be mended where it's found" {
+  tab = open_tab("/parts/52-7740?model=RM-30")
+  tab.click("Add a replacement")
+  expect tab.value(css("#original")) == "52-7740"
+  tab.type("New part", "71-9012")
+  tab.press("enter")
+  expect tab.texts(css(".slip li b")) == ["1 × 71-9012"]
+  expect tab.texts(css(".part-tools tbody a")) == ["52-7701", "52-7740"]
+}
+
+test "a single part goes through the same preview as a batch" {
+  tab = open_tab("/parts/90-0820")
+  tab.click("Discontinue…")
+  expect tab.is_visible("3 machines would be left without an answer: GT-12, GT-16, RT-5")
+}
