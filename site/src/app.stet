@@ -3,6 +3,7 @@ import ./frame { Frame }
 import ./screens/discontinue
 import ./screens/home
 import ./screens/links
+import ./screens/machines
 import ./screens/part
 import ./screens/parts
 

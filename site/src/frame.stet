@@ -12,6 +12,7 @@ pub view Frame(children: view()) {
         <Section path=""><Icon name={icons.search}/>"Look up"</Section>
         <Section path="parts"><Icon name={icons.cog}/>"Parts"</Section>
         <Section path="links"><Icon name={icons.link}/>"Links"</Section>
+        <Section path="machines"><Icon name={icons.tractor}/>"Machines"</Section>
         <Section path="discontinue"><Icon name={icons.package_x}/>"Discontinue"</Section>
       </nav>
       <div class="row tools screen-only">

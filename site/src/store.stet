@@ -34,6 +34,11 @@ fn read_saved(text: Str) -> Catalog? {
   read_catalog(text) catch _ { return none }
 }
 
+// For a screen that always shows some machine, whatever its address says.
+pub fn model_or_first(code: Str) -> Text {
+  if @catalog.models.has(code) { code } else { @catalog.models.keys().first() else "" }
+}
+
 // The catalog as the change would leave it, or none if that would be refused.
 pub fn preview(change: Change) -> Catalog? {
   changed(@catalog, change) catch _ { return none }

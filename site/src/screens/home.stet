@@ -10,11 +10,7 @@ import ../views/part_field { PartField }
 
 view Home(edit model: Text = "") at "/" in Frame {
   var typed = ""
-  live chosen: Text = if store.catalog.models.has(@model) {
-    @model
-  } else {
-    store.catalog.models.keys().first() else ""
-  }
+  live chosen = store.model_or_first(@model)
 
   fn open(number: Str) {
     if bare(number).is_empty() { return }

@@ -1,0 +1,99 @@
+// The machines, and how much of each one's manual can still be supplied.
+import fields
+import icons { Icon }
+import extra/data_table { column }
+import ../forms/machine_form { MachineForm }
+import ../frame { Frame }
+import ../rules/catalog { Model }
+import ../rules/guide { Guide }
+import ../rules/order { answer }
+import ../store
+import ../views/labels { PartLink }
+import ../wording
+
+view Machines(edit model: Text = "") at "/machines" in Frame {
+  var is_adding = false
+  var editing: Text? = none
+
+  live chosen = store.model_or_first(@model)
+
+  <title>"Machines · Successor"</title>
+  <header>
+    <hgroup><h1>"Machines"</h1><p>"How much of each manual can still be supplied."</p></hgroup>
+    <button class="primary" on.click={@is_adding = true}>
+      <Icon name={icons.plus}/>"Add a machine"
+    </button>
+  </header>
+  <div class="fleet">
+    for code, machine in store.catalog.models {
+      <button class="plain" aria-pressed={code == @chosen} on.click={@model = code}>
+        <Coverage code={code} machine={machine}/>
+      </button>
+    }
+  </div>
+  if store.catalog.models.get(@chosen) is some(machine) {
+    <div class="row">
+      <h2>"The {@chosen}'s manual today"</h2>
+      <button class="end" on.click={@editing = @chosen}>
+        <Icon name={icons.pencil}/>"Edit machine"
+      </button>
+    </div>
+    <ManualTable key={@chosen} code={@chosen} machine={machine}/>
+  } else {
+    <p class="empty">"There are no machines yet."</p>
+  }
+  if @is_adding {
+    <MachineForm existing={none} on.close={@is_adding = false}/>
+  }
+  if @editing is some(code) {
+    <MachineForm existing={code} on.close={@editing = none}/>
+  }
+}
+
+view Coverage(code: Str, machine: Model) {
+  live guide = Guide(store.catalog, code)
+  live answered = machine.manual.count(number => @guide.has_answer(number))
+
+  <b>{code}</b>
+  <span>{machine.name}</span>
+  <small class="muted">{machine.years}</small>
+  <span class="bar" aria-hidden="true">
+    <span class="answered" style.flex-grow="{@answered}"></span>
+    <span class="unanswered" style.flex-grow="{machine.manual.size - @answered}"></span>
+  </span>
+  <small class="coverage">"{@answered} of {machine.manual.size} answered"</small>
+}
+
+data Row { number: Text, name: Text, today: Text, has_answer: Bool }
+pub Row is fields.Fields
+
+fn row_for(guide: Guide, number: Str) -> Row {
+  Row {
+    number,
+    name: guide.catalog.name_of(number),
+    today: wording.outcome(guide.catalog, answer(guide, number)),
+    has_answer: guide.has_answer(number),
+  }
+}
+
+view ManualTable(code: Str, machine: Model) {
+  live guide = Guide(store.catalog, code)
+  live rows = machine.manual.map(number => row_for(@guide, number))
+  live columns = [
+    column("number", "In the manual"),
+    column("name", "Part", cell_class: "wrap"),
+    column("today", "To order", cell_class: "wrap"),
+  ]
+  live table = data_table.table(@rows, row => row.number, @columns)
+
+  <data_table.Table table={@table} label="Manual" empty="This manual lists no parts yet.">
+    view cell(row, field) {
+      match field {
+        "number" => <PartLink number={row.number} model={code}/>
+        "today" => <span class="today" class.danger={not row.has_answer}>{row.today}</span>
+        else => "{row.name}"
+      }
+    }
+  </data_table.Table>
+  if @table.page_count > 1 { <data_table.Footer table={@table}/> }
+}

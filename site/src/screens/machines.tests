@@ -1,0 +1,42 @@
+import test_tabs { css, open_tab }
+
+with test_tabs
+
+test "each machine counts its answers, and its manual says what to order" {
+  tab = open_tab("/machines")
+  expect tab.texts(css(".coverage")).map(text => text.replace(" answered", ""))
+    == ["8 of 8", "8 of 8", "5 of 6", "5 of 6", "6 of 6"]
+  tab.click(css(".fleet b", text: "RT-5"))
+  expect tab.texts(css(".today")) == [
+    "4 × 77-0901 + 4 × 77-0902 + 8 × 90-0820 for $80.40",
+    "Nothing to order",
+    "71-9000 + 71-9012 for $61.15",
+    "64-0820 + 64-0821 for $16.20",
+    "20-6204 for $8.75",
+    "24-1100 for $5.60",
+  ]
+}
+
+test "a new machine gets the links for all machines, and not a deleted namesake's" {
+  tab = open_tab("/machines?model=SB-24")
+  tab.click("Edit machine")
+  tab.click("Delete")
+  tab.click("Add a machine")
+  tab.type("Model code", "SB-24")
+  tab.type("Name", "Sweeper")
+  tab.paste("Numbers in its manual", "33-1075, 12-0448,")
+  tab.click("Save")
+  expect tab.texts(css(".today")) == ["Nothing to order", "2 × 12-0451 for $32.80"]
+}
+
+test "a form that was left open doesn't overwrite another tab's change" {
+  (slow, quick) = (open_tab("/machines"), open_tab("/machines"))
+  slow.click("Edit machine")
+  quick.click("Edit machine")
+  quick.type("Name", "Lawn tractor")
+  quick.click("Save")
+  slow.type("Years made", "1987")
+  slow.click("Save")
+  expect slow.has_text(css("dialog .alert"), "changed in another tab")
+  expect quick.is_visible("Lawn tractor")
+}
