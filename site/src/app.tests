@@ -1,5 +1,39 @@
-import test_tabs { open_tab }
+import test_tabs { css, open_tab }
 
-test "an address that leads nowhere offers a way back" with test_tabs {
+with test_tabs
+
+test "an address that leads nowhere offers a way back" {
   expect open_tab("/nowhere").is_visible("Look up a number")
+}
+
+test "every screen says what's missing from an empty catalog, and Undo brings it all back" {
+  tab = open_tab("/")
+  tab.click("Catalog file")
+  tab.click("Start empty")
+  tab.click("Replace")
+  expect tab.is_visible("There are no machines yet.")
+  for section in ["Parts", "Links", "Machines"] {
+    tab.click(section)
+    expect tab.is_visible("There are no {section.lower_ascii()} yet.")
+  }
+
+  tab.click("Undo")
+  expect tab.count(css(".coverage")) == 5
+}
+
+test "a saved catalog that can't be read isn't passed off as the sample" {
+  tab = open_tab("/")
+  tab.store(:unsent, "catalog", "\{")
+  tab.reload()
+  expect tab.has_text(css(".alert"), "can't be read")
+}
+
+test "a change that can't be saved isn't called saved" {
+  tab = open_tab("/parts")
+  is_full = each(false, true)
+  tab.set_storage_full(is_full)
+  tab.click("Edit 12-0451")
+  tab.type("Name", "Belt")
+  tab.click("Save")
+  expect tab.is_visible("Saved 12-0451") == not is_full
 }

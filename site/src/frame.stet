@@ -1,10 +1,14 @@
 // What goes round every screen.
 import icons { Icon }
 import router
+import widgets/dialog
 import widgets/toasts
+import ./forms/file_dialog { FileDialog }
 import ./store
 
 pub view Frame(children: view()) {
+  var shows_file = false
+
   <div class="shell">
     <header>
       <a class="brand" href="/"><Icon name={icons.waypoints}/>"Successor"</a>
@@ -15,7 +19,7 @@ pub view Frame(children: view()) {
         <Section path="machines"><Icon name={icons.tractor}/>"Machines"</Section>
         <Section path="discontinue"><Icon name={icons.package_x}/>"Discontinue"</Section>
       </nav>
-      <div class="row tools screen-only">
+      <div class="row screen-only">
         <button
           class="ghost icon"
           aria-label="Undo"
@@ -32,6 +36,9 @@ pub view Frame(children: view()) {
         >
           <Icon name={icons.redo_2}/>
         </button>
+        <button class="ghost" aria-label="Catalog file" on.click={@shows_file = true}>
+          <Icon name={icons.folder_open}/><span class="wide-only">"File"</span>
+        </button>
       </div>
     </header>
     <main class="flow">
@@ -42,6 +49,8 @@ pub view Frame(children: view()) {
       }
       children()
     </main>
+    if @shows_file { <FileDialog on.close={@shows_file = false}/> }
+    <dialog.ConfirmDialog/>
     <toasts.ToastList/>
   </div>
 }

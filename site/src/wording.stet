@@ -67,6 +67,12 @@ pub fn order_text(catalog: Catalog, order: Order, model: Str) -> Text {
   text
 }
 
+pub fn contents(catalog: Catalog) -> Text {
+  parts = catalog.parts.size.with_noun("part", "parts")
+  links = catalog.links.size.with_noun("link", "links")
+  "{parts}, {links} and {catalog.models.size.with_noun("machine", "machines")}"
+}
+
 pub fn places(losses: [Loss]) -> Text {
   named = losses[..min(losses.size, 6)].map(loss => "{loss.number} on the {loss.model}")
   rest = losses.size - named.size

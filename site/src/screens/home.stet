@@ -46,7 +46,14 @@ view Home(edit model: Text = "") at "/" in Frame {
         </div>
       </form>
     </div>
-    <ManualPage code={@chosen}/>
+    if store.catalog.models.is_empty() {
+      <div class="empty">
+        <h2>"There are no machines yet."</h2>
+        <a href="/parts">"Add some parts, and then a machine that uses them"</a>
+      </div>
+    } else {
+      <ManualPage code={@chosen}/>
+    }
   </div>
   <Examples/>
 }

@@ -1,0 +1,87 @@
+// Takes the whole catalog out of the browser, or puts another in its place.
+import browser
+import icons { Icon }
+import json
+import uploads
+import widgets/dialog
+import ../rules/catalog { Catalog }
+import ../rules/checks { read_catalog }
+import ../rules/impact { losses }
+import ../sample
+import ../store
+import ../wording
+
+pub view FileDialog(on.close) {
+  var problem = ""
+
+  fn offer(other: Catalog) {
+    is_sure = await dialog.confirm(
+      "Replace the whole catalog?",
+      detail: consequences(other),
+      accept: "Replace",
+      is_destructive: true,
+    )
+    if is_sure and store.apply_or_tell(:replace_all(other), "Replaced the catalog") {
+      await on.close()
+    }
+  }
+
+  action open(file: File) {
+    skip if running
+
+    @problem = ""
+    text = (await Files.read_text(file)) else {
+      @problem = "That file can't be read as text."
+      return
+    }
+
+    opened = read_catalog(text) catch refusal {
+      @problem = "That file can't be used. {refusal.message}"
+      return
+    }
+
+    await offer(opened)
+  }
+
+  <dialog.Dialog aria-label="The catalog as a file" on.close={on.close()}>
+    <div class="stack">
+      <h2>"The catalog as a file"</h2>
+      <p>
+        "It has {wording.contents(store.catalog)}, and is kept only in this browser. Download it to back it up or pass it on."
+      </p>
+      <div class="row">
+        <button class="primary" on.click={download()}>
+          <Icon name={icons.download}/>"Download"
+        </button>
+        <uploads.FileButton
+          accept=".json"
+          multiple={false}
+          on.files={for file in value { open(file) }}
+        >
+          <Icon name={icons.upload}/>"Open a file"
+        </uploads.FileButton>
+      </div>
+      if not @problem.is_empty() { <p class="alert danger" role="alert">{@problem}</p> }
+      <div class="row">
+        <button on.click={await offer(Catalog.empty())}>"Start empty"</button>
+        <button on.click={await offer(sample.catalog())}>"Restore the sample"</button>
+        <button class="ghost end" on.click={on.close()}>"Close"</button>
+      </div>
+    </div>
+  </dialog.Dialog>
+}
+
+fn download() {
+  Files.download(File([json.pretty(json.encode(store.catalog))], "catalog.json"))
+}
+
+fn consequences(other: Catalog) -> Text {
+  lost = losses(store.catalog, other)
+  warning = if lost.is_empty() {
+    ""
+  } else {
+    " It would leave no answer for {wording.places(lost)}."
+  }
+
+  "The new one has {wording.contents(other)}.{warning}"
+}
