@@ -14,7 +14,7 @@
 
 main.flow { max-width: 76rem }
 main.flow section { border-top: 0; padding-top: 0 }
-h1 { font-size: 1.9rem; overflow-wrap: anywhere }
+h1 { font-size: clamp(1.45rem, 4vw, 1.9rem); overflow-wrap: anywhere }
 .brand { font-family: var(--font-heading); font-size: 1.15rem }
 
 .part-number { font-family: var(--font-number); font-weight: 600; white-space: nowrap }

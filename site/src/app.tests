@@ -37,3 +37,15 @@ test "a change that can't be saved isn't called saved" {
   tab.click("Save")
   expect tab.is_visible("Saved 12-0451") == not is_full
 }
+
+test "every screen fits a phone" {
+  set_time_limit(120s)
+  tab = open_tab("/discontinue")
+  tab.resize(360, 740)
+  tab.click("Try it: a supplier closes")
+  expect not tab.overflows_horizontally(css("html"))
+  for address in ["/", "/parts/41-2207?model=GT-12", "/parts", "/links", "/machines"] {
+    tab.visit(address)
+    expect not tab.overflows_horizontally(css("html"))
+  }
+}

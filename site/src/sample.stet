@@ -168,7 +168,7 @@ fn add_drive_parts(edit to: Catalog) {
     edit to,
     "18-5520",
     :adapted("68-5525", of(2, "68-5530")),
-    "It turns brittle in frost.",
+    "The new one can't be used in frost.",
     only: ["GT-12", "GT-16"],
   )
   link(

@@ -1,5 +1,6 @@
 .family { margin-top: 2.5rem }
 header { margin: 0 }
+h2 { flex: 1 1 20rem }
 .family :global(.zoomable-frame) { border: 1px solid var(--border); border-radius: var(--radius); background: var(--card) }
 .map { display: block; width: 100%; min-height: 9rem; padding-block: 2.5rem }
 

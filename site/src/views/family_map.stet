@@ -20,16 +20,19 @@ pub view FamilyMap(number: Str, model: Str, chain: Chain?) {
   <section class="family stack screen-only">
     <header class="row">
       <h2>"Every link from this number"</h2>
-      <span class="key chosen end">"The chain above"</span>
+      if chain is not none { <span class="key chosen">"The chain above"</span> }
       <span class="key open">"Not taken"</span>
       <span class="key barred">"Not for the {model}"</span>
     </header>
     <Zoomable label="Map of links">
-      <svg class="map" viewBox="0 0 {@width} {@height}" style.max-height="{@height + 80}px">
+      <svg class="map" viewBox="0 0 {@width} {@height}" style.max-height="{@height * 5 / 4 + 80}px">
         for at, joint in @family.joints key at { <JointShape joint={joint}/> }
         for at, node in @family.nodes key at { <NodeShape node={node} model={model}/> }
       </svg>
     </Zoomable>
+    <small class="muted">
+      "A quantity here is for one of the part to its left. Shaded parts are discontinued."
+    </small>
   </section>
 }
 
