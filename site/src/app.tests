@@ -49,3 +49,8 @@ test "every screen fits a phone" {
     expect not tab.overflows_horizontally(css("html"))
   }
 }
+
+test "clicking and typing at random breaks nothing" {
+  set_time_limit(300s)
+  open_tab(each("/parts/41-2207?model=GT-12", "/links", "/discontinue")).run_random_steps(40)
+}

@@ -11,7 +11,7 @@ pub view Frame(children: view()) {
 
   <div class="shell">
     <header>
-      <a class="brand" href="/"><Icon name={icons.waypoints}/>"Successor"</a>
+      <a class="brand" href={@home}><Icon name={icons.waypoints}/>"Successor"</a>
       <nav>
         <Section path=""><Icon name={icons.search}/>"Look up"</Section>
         <Section path="parts"><Icon name={icons.cog}/>"Parts"</Section>
@@ -55,6 +55,9 @@ pub view Frame(children: view()) {
   </div>
 }
 
+// The machine comes along, or the next number would quietly be looked up for another one.
+live home: Href = if router.query("model") is some(model) { "/?model={model}" } else { "/" }
+
 view Section(path: Str, children: view()) {
   // A part's own screen belongs to looking up, and not to the editors' list of parts.
   live current: Text = match router.segments() {
@@ -62,7 +65,9 @@ view Section(path: Str, children: view()) {
     [first, ..] => first
   }
 
-  <a href="/{path}" aria-current={if path == @current { "page" }}>
+  live address: Href = if path.is_empty() { @home } else { "/{path}" }
+
+  <a href={@address} aria-current={if path == @current { "page" }}>
     children()
   </a>
 }

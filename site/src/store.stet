@@ -48,7 +48,7 @@ pub fn preview(change: Change) -> Catalog? {
 pub fn apply(change: Change, done: Str) {
   before = @saved.change(it => replace(edit it, changed(it, change)))
   if before != @catalog { @history.record(before) }
-  if not @saved.has_failed { toasts.show(done, kind: :success) }
+  announce(done)
 }
 
 // The same, for a change that has no form in which to show a refusal.
@@ -63,12 +63,22 @@ pub fn apply_or_tell(change: Change, done: Str) -> ignorable Bool {
 
 pub fn step_back() {
   var value = copy @catalog
-  if @history.undo(edit value) { @saved.set(value) }
+  if @history.undo(edit value) { restore(value, "Undid the last change") }
 }
 
 pub fn step_forward() {
   var value = copy @catalog
-  if @history.redo(edit value) { @saved.set(value) }
+  if @history.redo(edit value) { restore(value, "Made the change again") }
+}
+
+fn restore(version: Catalog, done: Str) {
+  @saved.set(version)
+  announce(done)
+}
+
+// If the save has failed, the slot shows a notice of its own.
+fn announce(done: Str) {
+  if not @saved.has_failed { toasts.show(done, kind: :success) }
 }
 
 pub fn set_batch(numbers: [PartNumber]) { @picked = numbers }

@@ -42,3 +42,9 @@ test "a search with no letters or digits goes nowhere" {
   tab.press("enter")
   expect tab.address() == "/"
 }
+
+test "the machine stays chosen for the next number" {
+  tab = open_tab("/parts/30-0816?model=RT-5")
+  tab.click("Look up")
+  expect tab.texts(css(".manual strong")) == ["RT-5 Rotary tiller"]
+}

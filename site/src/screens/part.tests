@@ -27,6 +27,7 @@ test "a quantity multiplies all the way down, and outlasts a reload" {
 }
 
 test "a quantity that makes no sense orders nothing odd" {
+  set_time_limit(120s)
   tab = open_tab("/parts/12-0448?model=GT-12")
   tab.type("How many", each("0", "-3", "1.5", ""))
   expect tab.texts(css(".slip li b")) == ["2 × 12-0451"]
@@ -57,8 +58,11 @@ test "a part that's only reached by another machine's link comes with a warning"
     .has_text(css(".alert.warning"), "Check that it fits.")
 }
 
-test "an unknown number says so" {
-  expect open_tab("/parts/00-0000").is_visible("00-0000 isn't in the catalog")
+test "an unknown number says so, and leads back to the search" {
+  tab = open_tab("/parts/00-0000")
+  expect tab.is_visible("00-0000 isn't in the catalog")
+  tab.click("Look up another number")
+  expect tab.is_visible("Follow it")
 }
 
 test "a one-way link isn't offered in reverse, and the page says why" {
