@@ -1,7 +1,6 @@
 // What goes round every screen.
 import icons { Icon }
 import router
-import widgets/dialog
 import widgets/toasts
 import ./forms/file_dialog { FileDialog }
 import ./store
@@ -50,7 +49,6 @@ pub view Frame(children: view()) {
       children()
     </main>
     if @shows_file { <FileDialog on.close={@shows_file = false}/> }
-    <dialog.ConfirmDialog/>
     <toasts.ToastList/>
   </div>
 }

@@ -13,18 +13,7 @@ import ../wording
 
 pub view FileDialog(on.close) {
   var problem = ""
-
-  fn offer(other: Catalog) {
-    is_sure = await dialog.confirm(
-      "Replace the whole catalog?",
-      detail: consequences(other),
-      accept: "Replace",
-      is_destructive: true,
-    )
-    if is_sure and store.apply_or_tell(:replace_all(other), "Replaced the catalog") {
-      await on.close()
-    }
-  }
+  var offered: Catalog? = none
 
   action open(file: File) {
     skip if running
@@ -40,7 +29,7 @@ pub view FileDialog(on.close) {
       return
     }
 
-    await offer(opened)
+    @offered = opened
   }
 
   <dialog.Dialog aria-label="The catalog as a file" on.close={on.close()}>
@@ -63,12 +52,35 @@ pub view FileDialog(on.close) {
       </div>
       if not @problem.is_empty() { <p class="alert danger" role="alert">{@problem}</p> }
       <div class="row">
-        <button on.click={await offer(Catalog.empty())}>"Start empty"</button>
-        <button on.click={await offer(sample.catalog())}>"Restore the sample"</button>
+        <button on.click={@offered = Catalog.empty()}>"Start empty"</button>
+        <button on.click={@offered = sample.catalog()}>"Restore the sample"</button>
         <button class="ghost end" on.click={on.close()}>"Close"</button>
       </div>
     </div>
   </dialog.Dialog>
+  if @offered is some(other) {
+    <Question other={other} on.cancel={@offered = none} on.replaced={on.close()}/>
+  }
+}
+
+// This isn't dialog.confirm, since its warning has to follow any change from another tab.
+view Question(other: Catalog, on.cancel, on.replaced) {
+  fn accept() {
+    if store.apply_or_tell(:replace_all(other), "Replaced the catalog") { on.replaced() }
+  }
+
+  <dialog.AlertDialog
+    class="confirm"
+    aria-label="Replace the whole catalog?"
+    on.close={on.cancel()}
+  >
+    <h2>"Replace the whole catalog?"</h2>
+    <p>{consequences(other)}</p>
+    <div class="confirm-buttons">
+      <button autofocus on.click={on.cancel()}>"Cancel"</button>
+      <button class="danger" on.click={accept()}>"Replace"</button>
+    </div>
+  </dialog.AlertDialog>
 }
 
 fn download() {
