@@ -124,9 +124,8 @@ fn add_routes(edit routes: Routes, steps: [Step], depth: Size) -> Bool {
   claim result or every step in steps { is_spent(routes, step) }
 
   var has_added = false
-  for at, step in steps {
+  for step in steps {
     invariant has_added or identical(routes, old routes)
-    invariant has_added or every done in 0..at { is_spent(old routes, steps[done]) }
 
     if routes.has(step.source) { continue }
     if step.items.all(item => routes.get(item.part) is some(route) and route.depth < depth) {
