@@ -18,7 +18,7 @@ It opens on a sample catalog of made-up garden machines.
 
 ## What's proved
 
-These hold for every catalog. The first four are written out in [promises.stet](site/src/rules/promises.stet), which shares no function with the search.
+These hold for every catalog, given that the search comes to an end. The first four are written out in [promises.stet](site/src/rules/promises.stet), which shares no function with the search.
 
 - A one-way replacement is never offered in reverse. Nor is a set or an adapter link.
 - Quantities multiply exactly through sets, and the list to order is the exact sum of the chain's ends.

@@ -57,3 +57,10 @@ test "a chain that doubles fifty times is refused without being built" {
 
   expect followed(catalog_of("B", links)) fails TooLarge {}
 }
+
+test "a chain of 500 entries is listed, and one of 501 isn't" {
+  var links = [link("A", :one_way("2"))].list()
+  for at in 2..500 { links.push(link("{at}", :one_way("{at + 1}"))) }
+  expect followed(catalog_of("B", links + [link("499", :one_way("B"))])) is not none
+  expect followed(catalog_of("B", links + [link("500", :one_way("B"))])) fails TooLarge {}
+}

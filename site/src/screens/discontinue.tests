@@ -81,3 +81,10 @@ test "a supplier's list can be pasted, and what's left out of it is named" {
   expect tab.is_disabled("Discontinue 2 parts")
   expect tab.texts(css(".difference.lost a")) == ["33-1075", "49-2210"]
 }
+
+test "each tile is colored by what would become of its number" {
+  tab = open_tab("/discontinue")
+  tab.click("Try it: a supplier closes")
+  counts = ["lost", "rerouted", "unanswered", "kept"].map(fate => tab.count(css(".tile.{fate}")))
+  expect counts == [3, 6, 2, 23]
+}

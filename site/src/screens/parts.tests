@@ -69,3 +69,10 @@ test "a batch is gathered over several searches, from the ticked parts that are 
   expect tab.is_visible("2 machines would be left without an answer: GT-12, SB-24")
   expect tab.is_disabled("Discontinue 2 parts")
 }
+
+test "the table gives a price only for a part that's on sale" {
+  tab = open_tab("/parts")
+  tab.type(css("input[type=search]"), "throttle")
+  expect tab.texts(css("tbody td")).filter(text => not text.is_empty()).join(" | ")
+    == "52-7701 | Short throttle cable | Cables | On sale | $13.10 | 52-7740 | Long throttle cable | Cables | Discontinued"
+}
