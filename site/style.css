@@ -31,7 +31,9 @@ a.part-number { color: inherit; text-decoration-color: var(--input) }
   .screen-only { display: none !important }
 }
 
-.field-top { display: flex; align-items: baseline; justify-content: space-between; gap: 1rem }
+.field-top { display: flex; align-items: baseline; gap: 0.6rem; white-space: nowrap; contain: inline-size }
+.field-top small { overflow: hidden; text-overflow: ellipsis }
+.field-top label { flex: none }
 .field label { margin-bottom: 0.4rem }
 .field > input[role="combobox"] { width: 100% }
 .field .multi-select { max-height: 16rem; overflow-y: auto }
