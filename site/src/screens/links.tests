@@ -74,3 +74,92 @@ test "a link is found by its adapter, and its row says all that it needs" {
   expect tab.texts(css("tbody td"))[..4].join(" | ")
     == "18-5520 Steel idler pulley | With adapter | 68-5525 with adapter 2 × 68-5530 | Only GT-12, GT-16"
 }
+
+fn save_for(tab: BrowserTab, model: Str) {
+  tab.click("Only for some machines")
+  tab.click(model)
+  tab.click("Save")
+}
+
+// The sample also has a one-way link between these two blades, for all machines.
+fn with_blade_adapter() -> BrowserTab {
+  tab = start_link("45-0312", "With adapter")
+  enter(tab, "New part", "75-0312")
+  enter(tab, "Adapter", "68-5530")
+  save_for(tab, "GT-12")
+  tab
+}
+
+test "an adapter for one machine outranks a plain link there, and nowhere else" {
+  set_time_limit(120s)
+  tab = with_blade_adapter()
+  tab.visit("/parts/45-0310?model=GT-12")
+  expect tab.texts(css(".slip li b"))
+    == ["2 × 75-0312", "2 × 68-5530", "2 × 90-1030", "4 × 90-1031"]
+  expect tab.texts(css(".total b")) == ["$45.00"]
+  tab.visit("/parts/45-0312?model=GT-12")
+  expect tab.texts(css(".slip li b")) == ["1 × 75-0312", "1 × 68-5530"]
+  expect tab.texts(css(".total b")) == ["$19.80"] and tab.count(css(".ways")) == 0
+  tab.visit("/parts/45-0310?model=GT-16")
+  expect tab.texts(css(".slip li b")) == ["3 × 75-0312", "3 × 90-1030", "6 × 90-1031"]
+  expect tab.texts(css(".total b")) == ["$61.95"]
+  tab.visit("/machines?model=GT-12")
+  expect tab.texts(css(".today"))[1]
+    == "2 × 75-0312 + 2 × 68-5530 + 2 × 90-1030 + 4 × 90-1031 for $45.00"
+}
+
+test "a plain link doesn't hide the loss of an adapter from a batch" {
+  tab = with_blade_adapter()
+  tab.visit("/parts/68-5530")
+  tab.click("Discontinue…")
+  expect tab.is_visible("1 machine would be left without an answer: GT-12")
+  expect tab.texts(css(".difference.lost a")) == ["45-0310"]
+  expect tab.is_disabled("Discontinue 1 part")
+  tab.click("Leave them without an answer")
+  expect tab.is_enabled("Discontinue 1 part")
+}
+
+test "a later plain link doesn't drop an adapter, but a second adapter is another way" {
+  set_time_limit(120s)
+  tab = start_link("27-3390", "One way")
+  enter(tab, "New part", "71-9000")
+  tab.click("Save")
+  tab.visit("/parts/27-3390?model=GT-16")
+  expect tab.texts(css(".slip li b")) == ["1 × 71-9000", "1 × 71-9012"]
+  expect tab.texts(css(".total b")) == ["$61.15"] and tab.count(css(".ways")) == 0
+
+  tab.click("Add a replacement")
+  tab.click(role(:radio, "With adapter"))
+  enter(tab, "New part", "71-9000")
+  enter(tab, "Adapter", "90-0820")
+  tab.click("Save")
+  expect tab.texts(css(".ways button"))
+    == ["71-9000 + 71-9012 for $61.15", "71-9000 + 90-0820 for $54.90"]
+}
+
+test "a set is only offered once it has enough of the adapter" {
+  set_time_limit(120s)
+  ways: List<Text> = ["18-5520 for $19.75", "68-5525 + 2 × 68-5530 for $18.60"]
+  tab = start_link("18-5520", "Set")
+  enter(tab, "Part 1", "68-5525")
+  enter(tab, "Part 2", "68-5530")
+  tab.click("Save")
+  tab.visit("/parts/18-5520?model=GT-12")
+  expect tab.texts(css(".ways button")) == ways
+
+  tab.click("Edit 18-5520 to 68-5525 + 68-5530")
+  tab.type("Part 2 quantity", "2")
+  tab.click("Add to the set")
+  enter(tab, "Part 3", "90-1030")
+  tab.click("Save")
+  expect tab.texts(css(".ways button")) == ways + ["68-5525 + 2 × 68-5530 + 90-1030 for $20.40"]
+}
+
+test "a link's form counts the plain link that its adapter would rule out" {
+  tab = start_link("45-0312", "With adapter")
+  enter(tab, "New part", "75-0312")
+  enter(tab, "Adapter", "52-7740")
+  tab.click("Only for some machines")
+  tab.click("GT-12")
+  expect tab.texts(css(".effect")) == ["Saving would leave no answer for 45-0310 on the GT-12."]
+}
