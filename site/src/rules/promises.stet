@@ -2,10 +2,10 @@
 // deliberately shares no function with the search, which is proved to keep it.
 import ./catalog { Catalog }
 import ./chain { Chain }
-import ./links { Link }
+import ./links { Item, Link }
 
 // Every branch ends at a part that's on sale, and every link on the way is the catalog's own,
-// applies to the machine and is followed as it's written.
+// applies to the machine, is followed as it's written and goes against no stricter link.
 pub spec fn is_sound(catalog: Catalog, model: Str, chain: Chain) -> Bool {
   match chain.link {
     none =>
@@ -13,6 +13,7 @@ pub spec fn is_sound(catalog: Catalog, model: Str, chain: Chain) -> Bool {
     some(link) => catalog.links.has(link)
       and covers(link, model)
       and follows(link, chain)
+      and is_allowed(catalog, model, link, chain.part)
       and every i in 0..chain.next.size { is_sound(catalog, model, chain.next[i]) }
   }
 }
@@ -47,6 +48,56 @@ pub spec fn follows(link: Link, chain: Chain) -> Bool {
 
 spec fn asks_for(chain: Chain, part: Str, quantity: Int) -> Bool {
   chain.part == part and chain.quantity == quantity
+}
+
+// Where two links for a machine disagree, the stricter one wins. `from` is the part to replace.
+pub spec fn is_allowed(catalog: Catalog, model: Str, link: Link, from: Str) -> Bool {
+  match link.replacement {
+    :one_way(other) | :both_ways(other) => {
+      to = if from == link.original { other } else { link.original }
+      not needs_adapter(catalog, model, from, to)
+    }
+    :set(items) => every item in items {
+      if needs_adapter(catalog, model, from, item.part) {
+        has_adapter(catalog, model, from, item.part, items)
+      }
+    }
+    :adapted(_, _) => true
+  }
+}
+
+spec fn needs_adapter(catalog: Catalog, model: Str, from: Str, to: Str) -> Bool {
+  any link in catalog.links { adapter_between(link, model, from, to) is not none }
+}
+
+// Any one of the adapters will do, if the set has enough of it for every new part.
+spec fn has_adapter(catalog: Catalog, model: Str, from: Str, to: Str, items: [Item]) -> Bool {
+  any link in catalog.links {
+    adapter_between(link, model, from, to) is some(adapter)
+      and in_set(items, adapter.part) >= in_set(items, to) * adapter.quantity
+  }
+}
+
+spec fn adapter_between(link: Link, model: Str, from: Str, to: Str) -> Item? {
+  :adapted(successor, adapter) = link.replacement else return none
+  if covers(link, model) and link.original == from and successor == to { adapter } else { none }
+}
+
+spec fn in_set(items: [Item], part: Str) -> Int {
+  items.sum(item => if item.part == part { item.quantity } else { 0 })
+}
+
+// The harm, from the customer's side: if the catalog says that a new part needs an adapter on my
+// machine, no plain link or set hands me that part without one. It holds at each step of a chain.
+pub proof fn no_part_comes_bare(catalog: Catalog, model: Str, chain: Chain, said: Link, at: Int) {
+  require is_sound(catalog, model, chain) and 0 <= at < chain.next.size
+  require chain.link is some(taken) and taken.replacement is not :adapted(_, _)
+  require catalog.links.has(said) and covers(said, model) and said.original == chain.part
+  require said.replacement is :adapted(successor, _) and successor == chain.next[at].part
+  claim any link in catalog.links {
+    adapter_between(link, model, chain.part, chain.next[at].part) is some(adapter)
+      and any branch in chain.next { branch.part == adapter.part }
+  }
 }
 
 // How many of a part the chain ends at, over all of its branches.
