@@ -3,7 +3,9 @@
 // The search starts at the parts that are on sale and works back toward the old numbers. That way
 // a circle of links needs no special care, and a set only counts once all of its parts do.
 import ./catalog { Catalog }
+import ./conflicts { restrictions_on, ruled_out_by }
 import ./links { Item, ModelCode, PartNumber, Step }
+import ./promises { is_allowed }
 
 // What to do with a number: order it if there's no `step`, or else follow that. `depth` is the most
 // links that lie between it and a part to order.
@@ -20,6 +22,10 @@ pub type Guide {
   claim is_complete(@catalog, @model, @routes)
 
 pub spec fn is_usable(catalog: Catalog, model: Str, step: Step) -> Bool {
+  is_written(catalog, model, step) and is_allowed(catalog, model, step.link, step.source)
+}
+
+spec fn is_written(catalog: Catalog, model: Str, step: Step) -> Bool {
   catalog.links.has(step.link)
     and step.link.applies_to(model)
     and (step == step.link.forward() or step.link.backward() == step)
@@ -54,10 +60,10 @@ spec fn has_all_on_sale(catalog: Catalog, routes: Routes) -> Bool {
 // No part and no link is left that would give one more number a route.
 spec fn is_complete(catalog: Catalog, model: Str, routes: Routes) -> Bool {
   has_all_on_sale(catalog, routes) and every link in catalog.links {
-    if link.applies_to(model) {
-      is_spent(routes, link.forward())
-        and (if link.backward() is some(back) { is_spent(routes, back) })
-    }
+    (if is_usable(catalog, model, link.forward()) { is_spent(routes, link.forward()) })
+      and (if link.backward() is some(back) and is_usable(catalog, model, back) {
+        is_spent(routes, back)
+      })
   }
 }
 
@@ -80,7 +86,16 @@ pub fn Guide.new(catalog: Catalog, model: Str) -> Guide {
 pub fn Guide.has_answer(self, number: Str) -> Bool { @routes.has(number) }
 
 pub fn usable_steps(catalog: Catalog, model: Str) -> List<Step> {
-  claim every step in result { is_usable(catalog, model, step) }
+  claim every step: Step { result.has(step) == is_usable(catalog, model, step) }
+
+  restrictions = restrictions_on(catalog, model)
+  var steps = written_steps(catalog, model)
+  steps.retain(step => ruled_out_by(restrictions, step) is none)
+  steps
+}
+
+fn written_steps(catalog: Catalog, model: Str) -> List<Step> {
+  claim every step in result { is_written(catalog, model, step) }
   claim every link in catalog.links {
     if link.applies_to(model) {
       result.has(link.forward()) and (if link.backward() is some(back) { result.has(back) })
@@ -97,7 +112,9 @@ pub fn usable_steps(catalog: Catalog, model: Str) -> List<Step> {
 
 fn routes_on_sale(catalog: Catalog) -> Routes {
   claim has_all_on_sale(catalog, result)
-  claim every number, route in result { route.step is none and catalog.is_on_sale(number) }
+  claim every number, route in result {
+    route.step is none and route.depth == 0 and catalog.is_on_sale(number)
+  }
 
   var routes = Routes()
   for number, part in catalog.parts {

@@ -83,7 +83,7 @@ spec fn adapter_between(link: Link, model: Str, from: Str, to: Str) -> Item? {
   if covers(link, model) and link.original == from and successor == to { adapter } else { none }
 }
 
-spec fn in_set(items: [Item], part: Str) -> Int {
+pub spec fn in_set(items: [Item], part: Str) -> Int {
   items.sum(item => if item.part == part { item.quantity } else { 0 })
 }
 
