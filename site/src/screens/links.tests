@@ -163,3 +163,33 @@ test "a link's form counts the plain link that its adapter would rule out" {
   tab.click("GT-12")
   expect tab.texts(css(".effect")) == ["Saving would leave no answer for 45-0310 on the GT-12."]
 }
+
+// The sample also has a link that works both ways between these two belts, for all machines.
+test "a one-way link for one machine stops the way back there, and nowhere else" {
+  set_time_limit(120s)
+  tab = start_link("62-0451", "One way")
+  enter(tab, "New part", "12-0451")
+  save_for(tab, "SB-24")
+  tab.visit("/parts/12-0451?model=SB-24")
+  expect tab.texts(css(".slip li b")) == ["1 × 12-0451"] and tab.count(css(".ways")) == 0
+  tab.visit("/parts/12-0451?model=RM-30")
+  expect tab.texts(css(".ways button")) == ["12-0451 for $16.40", "62-0451 for $22.80"]
+  tab.click("Discontinue…")
+  expect tab.is_visible("1 machine would be left without an answer: SB-24")
+}
+
+test "a second link doesn't reverse a one-way link, until that one is deleted" {
+  set_time_limit(120s)
+  tab = start_link("52-7740", each("Both ways", "One way"))
+  enter(tab, "New part", "52-7701")
+  expect tab.count(css(".effect")) == 0
+  tab.click("Save")
+  tab.visit("/parts/52-7740?model=RM-30")
+  expect tab.is_visible("Nothing can be ordered in place of 52-7740 for the RM-30.")
+
+  tab.click("Edit 52-7701 to 52-7740")
+  expect tab.texts(css(".effect")) == ["Deleting would give an answer to 52-7740 on the RM-30."]
+  tab.click("Delete")
+  expect tab.texts(css(".slip li b")) == ["1 × 52-7701"]
+  expect tab.texts(css(".total b")) == ["$13.10"]
+}
