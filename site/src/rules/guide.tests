@@ -53,16 +53,17 @@ fn can_order(catalog: Catalog, number: Str, links_left: Int) -> Bool {
 }
 
 fn is_outranked(catalog: Catalog, candidate: Link, from: Str, to: Str) -> Bool {
-  var adapters = List<Item>()
+  var adapters = List<Item>(), is_reversed = false
   for other in catalog.links {
     if other.scope == :only(["N"]) { continue }
+    if other.original == to and other.replacement == :one_way(from) { is_reversed = true }
     if other.original == from and other.replacement is :adapted(part, adapter) and part == to {
       adapters.push(adapter)
     }
   }
 
   match candidate.replacement {
-    :one_way(_) | :both_ways(_) => not adapters.is_empty()
+    :one_way(_) | :both_ways(_) => is_reversed or not adapters.is_empty()
     :set(items) => {
       each_piece = items.flat_map(piece => List.filled(piece.quantity, piece.part))
       not adapters.is_empty() and adapters.all(adapter => {

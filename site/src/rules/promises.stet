@@ -55,7 +55,7 @@ pub spec fn is_allowed(catalog: Catalog, model: Str, link: Link, from: Str) -> B
   match link.replacement {
     :one_way(other) | :both_ways(other) => {
       to = if from == link.original { other } else { link.original }
-      not needs_adapter(catalog, model, from, to)
+      not needs_adapter(catalog, model, from, to) and not is_one_way(catalog, model, to, from)
     }
     :set(items) => every item in items {
       if needs_adapter(catalog, model, from, item.part) {
@@ -63,6 +63,12 @@ pub spec fn is_allowed(catalog: Catalog, model: Str, link: Link, from: Str) -> B
       }
     }
     :adapted(_, _) => true
+  }
+}
+
+spec fn is_one_way(catalog: Catalog, model: Str, from: Str, to: Str) -> Bool {
+  any link in catalog.links {
+    covers(link, model) and link.original == from and link.replacement is :one_way(part) and part == to
   }
 }
 
@@ -98,6 +104,16 @@ pub proof fn no_part_comes_bare(catalog: Catalog, model: Str, chain: Chain, said
     adapter_between(link, model, chain.part, chain.next[at].part) is some(adapter)
       and any branch in chain.next { branch.part == adapter.part }
   }
+}
+
+// Likewise, if the catalog says that my part replaces an older one only one way on my machine, no
+// plain link hands me the older one for it.
+pub proof fn no_part_comes_in_reverse(catalog: Catalog, model: Str, chain: Chain, said: Link) {
+  require is_sound(catalog, model, chain)
+  require chain.link is some(taken) and taken.replacement is (:one_way(_) | :both_ways(_))
+  require catalog.links.has(said) and covers(said, model)
+  require said.replacement is :one_way(successor) and successor == chain.part
+  claim every branch in chain.next { branch.part != said.original }
 }
 
 // How many of a part the chain ends at, over all of its branches.
