@@ -1,6 +1,6 @@
 // Where two links for a machine disagree about the same two parts, the stricter one wins.
 import ./catalog { Catalog }
-import ./links { Item, Link, ModelCode, Step }
+import ./links { Item, Link, Step }
 import ./promises { in_set, is_allowed }
 
 // One machine's links that restrict how a part may be replaced, by that part. They're borrowed,
@@ -30,7 +30,8 @@ pub fn restrictions_on(catalog: Catalog, model: Str) -> Restrictions {
 fn restricted_part(link: Link) -> Str? {
   match link.replacement {
     :adapted(_, _) => link.original
-    :one_way(_) | :both_ways(_) | :set(_) => none
+    :one_way(part) => part
+    :both_ways(_) | :set(_) => none
   }
 }
 
@@ -44,8 +45,7 @@ pub fn ruled_out_by(restrictions: Restrictions, step: Step) -> Link? {
 
   stricter = try restrictions.get(step.source)
   match step.link.replacement {
-    :one_way(_) | :both_ways(_) =>
-      return stricter.first_where(link => adapter_for(link, step.items[0].part) is not none)
+    :one_way(_) | :both_ways(_) => return stricter.first_where(it => forbids(it, step.items[0].part))
     :set(items) => for item in items {
       link = stricter.first_where(it => adapter_for(it, item.part) is not none) else continue
       if not stricter.any(it => has_enough(items, item.part, it)) { return link }
@@ -54,6 +54,11 @@ pub fn ruled_out_by(restrictions: Restrictions, step: Step) -> Link? {
   }
 
   none
+}
+
+// Whether a restriction on a part keeps a plain link from leading to this other one.
+fn forbids(link: Link, to: Str) -> Bool {
+  (link.replacement is :one_way(_) and link.original == to) or adapter_for(link, to) is not none
 }
 
 fn adapter_for(link: Link, part: Str) -> read Item? {
