@@ -83,6 +83,11 @@ pub fn obstacle(found: Obstacle) -> Text {
   match found {
     :no_successor(part) => "{part} is discontinued, and no link leads on from it."
     :other_machines(step) => "The link from {step.source} to {successors(step)} isn't for this machine. {machines(step.link.scope)} can use it."
+    :ruled_out(step, stricter) => {
+      kind = if stricter.replacement is :one_way(_) { "one-way link" } else { "link" }
+      winner = "the {kind} from {stricter.original} to {successors(stricter.forward())}"
+      "The link from {step.source} to {successors(step)} is ruled out by {winner}."
+    }
     :incomplete(step, missing) => {
       verb = if missing.size == 1 { "has" } else { "have" }
       "{step.source} leads to {successors(step)}, but {missing.join(" and ")} {verb} no answer."

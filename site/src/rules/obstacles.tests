@@ -18,7 +18,24 @@ test "a link that works both ways is only walked once" {
     == ["A leads to B, but B has no answer.", "B is discontinued, and no link leads on from it."]
 }
 
+test "a link that's ruled out names the stricter one, wherever it is on the trail" {
+  catalog = catalog_of("C", [
+    link("A", :one_way("B")),
+    link("C", :both_ways("B")),
+    link("B", :set([item(2, "C")])),
+    link("B", :adapted("C", item(1, "D"))),
+  ])
+  expect reasons(catalog) == [
+    "A leads to B, but B has no answer.",
+    "The link from B to C is ruled out by the link from B to C with adapter D.",
+    "The link from B to 2 × C is ruled out by the link from B to C with adapter D.",
+    "B leads to C with adapter D, but D has no answer.",
+    "D is discontinued, and no link leads on from it.",
+  ]
+}
+
 test "a number with no answer always has a reason" (tangle: Tangle) {
   guide = Guide(tangle.catalog(), "M")
   expect guide.has_answer("A") or not obstacles(guide, "A").is_empty()
+  expect guide.has_answer("A") or not obstacles(guide, "A").any(it => it is :incomplete(_, []))
 }

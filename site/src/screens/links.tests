@@ -186,7 +186,23 @@ test "a second link doesn't reverse a one-way link, until that one is deleted" {
   tab.click("Save")
   tab.visit("/parts/52-7740?model=RM-30")
   expect tab.is_visible("Nothing can be ordered in place of 52-7740 for the RM-30.")
+  reasons: List<Text> = [
+    "The link from 52-7740 to 52-7701 is ruled out by the one-way link from 52-7701 to 52-7740.",
+    "Don't order 52-7701 instead. This part replaces it, but that only works one way.",
+  ]
+  expect tab.texts(css(".dead-end li span")) == reasons
 
+  tab.click("Catalog file")
+  tab.click("Download")
+  other = open_tab("/parts/52-7740?model=RM-30", browser: "other")
+  other.click("Catalog file")
+  other.add_file("both.json", "application/json", tab.downloads()[0].text().bytes)
+  other.type(css("input[type=file]"), "both.json")
+  other.click("Replace")
+  other.visit("/parts/52-7740?model=RM-30")
+  expect other.texts(css(".dead-end li span")) == reasons
+
+  tab.reload()
   tab.click("Edit 52-7701 to 52-7740")
   expect tab.texts(css(".effect")) == ["Deleting would give an answer to 52-7740 on the RM-30."]
   tab.click("Delete")
