@@ -2,16 +2,24 @@
 // A part's links are drawn just once, so no lines cross and a circle of links comes to an end.
 import ./catalog { Catalog }
 import ./chain { Chain }
+import ./conflicts { Restrictions, restrictions_on, ruled_out_by }
 import ./links { Item, Link, PartNumber, Step }
 
-// A branch is `barred` if any link on the way to it is for other machines.
+// A branch is `barred` if any link on the way to it is for other machines, or is ruled out.
 pub type Standing = chosen | open | barred
 
 // `has_more` says that the part has links which aren't drawn here.
 pub data Node { item: Item, column: Int, row: F64, standing: Standing, has_more: Bool }
 
 // A link, which is drawn to the right of its source's column.
-pub data Joint { link: Link, column: Int, from_row: F64, to_rows: List<F64>, standing: Standing }
+pub data Joint {
+  link: Link,
+  column: Int,
+  from_row: F64,
+  to_rows: List<F64>,
+  standing: Standing,
+  is_ruled_out: Bool,
+}
 
 pub fn Joint.row(self) -> F64 { middle(@to_rows) }
 
@@ -28,6 +36,7 @@ const max_links = 40
 pub fn family_of(catalog: Catalog, model: Str, number: Str, chain: Chain?) -> Family {
   var layout = Layout {
     steps: catalog.steps_by_source(),
+    restrictions: restrictions_on(catalog, model),
     model,
     on_chain: Set.of(chain?.parts() else []),
   }
@@ -44,6 +53,7 @@ pub fn family_of(catalog: Catalog, model: Str, number: Str, chain: Chain?) -> Fa
 
 type Layout {
   steps: Map<PartNumber, List<Step>>,
+  restrictions: Restrictions,
   model: Text,
   on_chain: Set<PartNumber>,
   opened: Set<PartNumber> = Set(),
@@ -93,20 +103,32 @@ fn Layout.place_links(
 ) -> F64 {
   @links_drawn += steps.size
   var joints = List<Joint>()
-  for step in steps {
-    standing = standing_of(step.link, @model, above, chain)
+
+  // A link that's ruled out comes last, so that its part is opened along the stricter one.
+  for step in steps.sorted_by(step => @is_ruled_out(step)) {
+    is_ruled_out = @is_ruled_out(step)
+    standing = if is_ruled_out {
+      Standing.barred
+    } else {
+      standing_of(step.link, @model, above, chain)
+    }
+
     var to_rows = List<F64>()
     for at, item in step.items {
       rest: Chain? = if standing == :chosen { copy chain?.next.get(at) } else { none }
       to_rows.push(@place(item, column + 1, standing, rest, step.link.id))
     }
 
-    joints.push(Joint { link: step.link, column, from_row: 0.0, to_rows, standing })
+    joints.push(Joint { link: step.link, column, from_row: 0.0, to_rows, standing, is_ruled_out })
   }
 
   from_row = middle(joints.map(joint => joint.row()))
   for joint in joints { @family.joints.push(Joint { ..joint, from_row }) }
   from_row
+}
+
+fn Layout.is_ruled_out(self, step: Step) -> Bool {
+  step.link.applies_to(@model) and ruled_out_by(@restrictions, step) is not none
 }
 
 fn standing_of(link: Link, model: Str, above: Standing, chain: Chain?) -> Standing {

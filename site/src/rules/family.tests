@@ -1,6 +1,6 @@
 import ./chain { follow }
-import ./fixtures { Tangle, catalog_of, link }
-import ./guide { Guide }
+import ./fixtures { Tangle, catalog_of, item, link }
+import ./guide { Guide, usable_steps }
 
 fn family_of_a(catalog: Catalog) -> Family {
   family_of(catalog, "M", "A", follow(Guide(catalog, "M"), "A", 1))
@@ -11,6 +11,29 @@ test "all that lies beyond another machine's link is barred" {
     family_of_a(catalog_of("C", [link("A", :one_way("B"), only: ["N"]), link("B", :one_way("C"))]))
   expect family.nodes.map(node => "{node.item.part} {node.standing.name}")
     == ["C barred", "B barred", "A open"]
+}
+
+test "a link that's ruled out is barred, and the way on is drawn from the stricter one" {
+  family = family_of_a(catalog_of("ACD", [
+    link("A", :one_way("B")),
+    link("A", :adapted("B", item(1, "C"))),
+    link("B", :one_way("D")),
+  ]))
+  expect family.nodes.map(node => "{node.item.part} {node.standing.name}")
+    == ["D open", "B open", "C open", "B barred", "A chosen"]
+  expect family.joints.filter(joint => joint.is_ruled_out).map(joint => joint.link.id) == [1]
+}
+
+test "a link that isn't barred is one that the search may take" (tangle: Tangle) {
+  usable = usable_steps(tangle.catalog(), "M")
+  family = family_of_a(tangle.catalog())
+  for joint in family.joints {
+    from = family.nodes.first_where(
+      node => node.column == joint.column and node.row == joint.from_row
+    ) else panic("a link starts at a part")
+    expect joint.standing == :barred
+      or usable.any(step => step.link == joint.link and step.source == from.item.part)
+  }
 }
 
 test "no two parts overlap, and the chosen ones are the chain's" (tangle: Tangle) {

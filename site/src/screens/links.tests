@@ -100,6 +100,8 @@ test "an adapter for one machine outranks a plain link there, and nowhere else" 
   tab.visit("/parts/45-0312?model=GT-12")
   expect tab.texts(css(".slip li b")) == ["1 × 75-0312", "1 × 68-5530"]
   expect tab.texts(css(".total b")) == ["$19.80"] and tab.count(css(".ways")) == 0
+  expect tab.texts(css(".joint.barred text")) == ["One way", "Ruled out"]
+  expect tab.count(css(".joint.open")) == 0
   tab.visit("/parts/45-0310?model=GT-16")
   expect tab.texts(css(".slip li b")) == ["3 × 75-0312", "3 × 90-1030", "6 × 90-1031"]
   expect tab.texts(css(".total b")) == ["$61.95"]

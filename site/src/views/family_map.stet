@@ -50,6 +50,7 @@ view JointShape(joint: Joint) {
     }
     <rect x={start + 16} y={y - 10.0} width={gap - 32} height="20" rx="10"/>
     <text x={center} y={y + 3.5}>{joint.link.replacement.kind().label}</text>
+    if joint.is_ruled_out { <text x={center} y={y - 15.0}>"Ruled out"</text> }
     if joint.link.scope is :only(models) {
       <text x={center} y={y + 23.0}>{wording.shortened(models.join(", "), 13)}</text>
     }
