@@ -1,5 +1,6 @@
 // All that the editors maintain. It's one plain value, so it can be saved, undone and compared.
 import json { Json }
+import ./conflicts { restrictions_on, ruled_out_by }
 import ./links { Link, ModelCode, PartNumber, Step }
 
 pub table Category | label: Str {
@@ -61,14 +62,16 @@ pub fn Catalog.steps_by_source(self) -> Map<PartNumber, List<Step>> {
 
 // The numbers that could be fitted to a machine: those in its manual, and all that replace them.
 pub fn Catalog.numbers_on(self, model: Str) -> Set<PartNumber> {
-  steps = @steps_by_source()
+  (steps, restrictions) = (@steps_by_source(), restrictions_on(self, model))
   var found = Set<PartNumber>()
   var waiting = copy (@models.get(model) else return found).manual
   while waiting.pop() is some(number) {
     if found.has(number) { continue }
     found.add(number)
     for step in steps.get(number) else continue {
-      if step.link.applies_to(model) { waiting += step.items.map(item => item.part) }
+      if step.link.applies_to(model) and ruled_out_by(restrictions, step) is none {
+        waiting += step.items.map(item => item.part)
+      }
     }
   }
 

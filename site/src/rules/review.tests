@@ -20,3 +20,9 @@ test "a successor that loses its answer is listed for the machines that it fits"
   expect found.map(written) == ["M: A kept", "N: A kept, B unanswered"]
   expect found[0].lost_successors == ["C"] and found[1].lost_successors.is_empty()
 }
+
+test "a part that's only reached by a link that's ruled out is no successor" {
+  catalog = catalog_of("C", [link("A", :both_ways("C")), link("C", :one_way("A"), only: ["M"])])
+  expect reviewed(catalog, ["C"]).map(it => "{it.model}: {it.lost_successors.join(" ")}")
+    == ["N: C", "M: "]
+}

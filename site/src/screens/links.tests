@@ -174,6 +174,8 @@ test "a one-way link for one machine stops the way back there, and nowhere else"
   save_for(tab, "SB-24")
   tab.visit("/parts/12-0451?model=SB-24")
   expect tab.texts(css(".slip li b")) == ["1 × 12-0451"] and tab.count(css(".ways")) == 0
+  tab.visit("/parts/62-0451?model=SB-24")
+  expect tab.has_text(css(".alert.warning"), "Check that it fits.")
   tab.visit("/parts/12-0451?model=RM-30")
   expect tab.texts(css(".ways button")) == ["12-0451 for $16.40", "62-0451 for $22.80"]
   tab.click("Discontinue…")
