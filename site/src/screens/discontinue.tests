@@ -1,4 +1,4 @@
-import test_tabs { BrowserTab, css, open_tab }
+import test_tabs { BrowserTab, css, open_tab, role }
 
 with test_tabs
 
@@ -87,4 +87,22 @@ test "each tile is colored by what would become of its number" {
   tab.click("Try it: a supplier closes")
   counts = ["lost", "rerouted", "unanswered", "kept"].map(fate => tab.count(css(".tile.{fate}")))
   expect counts == [3, 6, 2, 23]
+}
+
+test "Enter takes a whole number as it's typed, and a name's best match" {
+  tab = open_tab("/discontinue")
+  pick(tab, "20-6203")
+  expect tab.is_visible("Left out as not on sale: 20-6203")
+  expect tab.is_visible("Try it: a supplier closes")
+  pick(tab, "770902")
+  pick(tab, "shear")
+  expect tab.is_visible("Remove: 77-0902 Right tine")
+    and tab.is_visible("Remove: 49-2210 Shear pin")
+  expect tab.is_visible("Discontinue 2 parts")
+}
+
+test "Enter after a number and its comma adds nothing more" {
+  tab = open_tab("/discontinue")
+  pick(tab, "77-0902,")
+  expect tab.is_visible("Discontinue 1 part") and tab.count(role(:alert)) == 0
 }

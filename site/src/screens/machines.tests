@@ -40,3 +40,13 @@ test "a form that was left open doesn't overwrite another tab's change" {
   expect slow.has_text(css("dialog .alert"), "changed in another tab")
   expect quick.is_visible("Lawn tractor")
 }
+
+test "Enter on an unknown number leaves the manual as it was, and the form open" {
+  tab = open_tab("/machines?model=GT-12")
+  tab.click("Edit machine")
+  tab.type("Numbers in its manual", "77-0903")
+  tab.press("enter")
+  expect tab.is_visible("Left out as not in the catalog: 77-0903")
+  tab.click("Save")
+  expect tab.count(css(".today")) == 8
+}
