@@ -1,0 +1,63 @@
+import test_tabs { BrowserTab, css, open_tab }
+import ../sample
+
+with test_tabs
+
+// The GT-12's manual starts with eight numbers, and a batch with none.
+fn open_field(address: Str) -> BrowserTab {
+  tab = open_tab(address)
+  if address == "/machines" { tab.click("Edit machine") }
+  tab
+}
+
+fn enter(tab: BrowserTab, text: Str) {
+  tab.type(css(".multi-select input"), text)
+  tab.press("enter")
+}
+
+fn chosen(tab: BrowserTab) -> List<Text> {
+  tab.texts(css(".multi-select .chip")).map(chip => Text(chip.cut(' ').0))
+}
+
+// A slip, a misreading, and then the number itself twice, since a chosen part is no longer listed.
+fn spellings(number: Str) -> List<Text> {
+  [
+    "{number[..number.size - 1]}7",
+    number.replace("0", "O").replace("1", "l"),
+    number.replace("-", ""),
+    number,
+  ]
+}
+
+test "Enter on a whole number does just what pasting it does" {
+  set_time_limit(300s)
+  address = each("/discontinue", "/machines")
+  (typing, pasting) = (open_field(address), open_field(address))
+  for number, _ in sample.catalog().parts {
+    for text in spellings(number) {
+      enter(typing, text)
+      pasting.paste(css(".multi-select input"), "{text}\n")
+      expect chosen(typing) == chosen(pasting)
+      expect typing.texts(css(".field .danger")) == pasting.texts(css(".field .danger"))
+    }
+  }
+
+  expect chosen(typing).size == if address == "/machines" { 43 } else { 26 }
+}
+
+test "a near miss is added by a click, or by moving to it" {
+  tab = open_field(each("/discontinue", "/machines"))
+  before = chosen(tab)
+  tab.type(css(".multi-select input"), "77-0903")
+  tab.press("down")
+  tab.press("enter")
+  tab.type(css(".multi-select input"), "20-6205")
+  tab.click(css("[role=option]", showing: "20-6204"))
+  expect chosen(tab) == before + ["77-0901", "20-6204"]
+}
+
+test "Enter on a name or a piece of a number adds the first match that isn't chosen" {
+  tab = open_field("/discontinue")
+  for text in ["77-09", "77-09", "2350", "washer cupped", "M10"] { enter(tab, text) }
+  expect chosen(tab) == ["77-0901", "77-0902", "66-2350", "90-1031", "90-1030"]
+}
