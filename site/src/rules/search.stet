@@ -44,6 +44,29 @@ pub fn exact_part(catalog: Catalog, typed: Str) -> PartNumber? {
   catalog.parts.keys().first_where(number => bare(number) == wanted)
 }
 
+// Whether the part may be taken for what was typed, without being chosen. A whole number only means
+// itself, while a name or a piece of a number means any part that has it.
+pub fn is_meant(catalog: Catalog, typed: Str, number: Str) -> Bool {
+  wanted = as_digits(bare(typed))
+  if catalog.parts.any((other, _) => as_digits(bare(other)) == wanted) {
+    return bare(number) == bare(typed)
+  }
+
+  match closeness(typed, number, catalog.name_of(number)) else return false {
+    :same | :start | :inside => true
+    :look_alike | :one_slip => false
+
+    // A name may mention another part's number.
+    :by_name => not typed.is_blank() and not has_form_of(bare(typed), bare(number))
+  }
+}
+
+// Whether the two are as long as each other, and have digits in just the same places.
+fn has_form_of(a: Str, b: Str) -> Bool {
+  digits = a.bytes.map(it => it.is_digit())
+  digits.has(true) and digits == b.bytes.map(it => it.is_digit())
+}
+
 fn closeness(typed: Str, number: Str, name: Str) -> Closeness? {
   (wanted, printed) = (as_digits(bare(typed)), as_digits(bare(number)))
   if not wanted.is_empty() {

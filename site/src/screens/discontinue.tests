@@ -105,4 +105,6 @@ test "Enter after a number and its comma adds nothing more" {
   tab = open_tab("/discontinue")
   pick(tab, "77-0902,")
   expect tab.is_visible("Discontinue 1 part") and tab.count(role(:alert)) == 0
+  pick(tab, "77-0903,")
+  expect tab.is_visible("Discontinue 1 part") and tab.is_visible("Left out as not on sale: 77-0903")
 }

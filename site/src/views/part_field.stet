@@ -1,6 +1,6 @@
 // Fields that pick parts by their numbers or names.
 import widgets/combobox { Combobox, MultiSelect, Option }
-import ../rules/search { exact_part, find_parts }
+import ../rules/search { exact_part, find_parts, is_meant }
 import ../store
 import ./labels { SaleStatus }
 
@@ -47,14 +47,19 @@ pub view PartsField(
   var typed = ""
   var left_out = List<Text>()
 
-  fn choose(options: [Option]) {
+  live matches = find_parts(store.catalog, @typed, only_on_sale: only_on_sale)
+    .filter(number => not chosen.has(number))
+  live options = options_for(@typed, @matches)
+
+  fn choose(picked: [Option]) {
+    if picked.any(option => option.value.is_blank()) { return }
     var numbers = List<Text>()
     @left_out = []
-    for option in options {
+    for option in picked {
       match exact_part(store.catalog, option.value) {
         some(number) if numbers.has(number) => {}
         some(number) if not only_on_sale or store.catalog.is_on_sale(number) => numbers.push(number)
-        else => @left_out.push(option.value)
+        else => @left_out.push(option.value.trim())
       }
     }
 
@@ -68,12 +73,11 @@ pub view PartsField(
       placeholder="Number or name"
       allows_custom={true}
       chosen={chosen.map(number => option_for(number))}
-      options={find_parts(store.catalog, @typed, only_on_sale: only_on_sale)
-        .map(number => option_for(number))}
+      options={@options}
       on.search={@typed = value}
       on.change={choose(value)}
     >
-      view row(option) { <PartOption number={option.value}/> }
+      view row(option) { <OptionRow text={option.value.trim()}/> }
     </MultiSelect>
     if not @left_out.is_empty() {
       reason = if only_on_sale { "not on sale" } else { "not in the catalog" }
@@ -82,8 +86,30 @@ pub view PartsField(
   </div>
 }
 
+// MultiSelect gives Enter its first option, so what was typed goes ahead of a match that it didn't
+// mean. The space after it keeps that from being hidden if the number is already chosen.
+fn options_for(typed: Str, matches: [Text]) -> List<Option> {
+  options = matches.map(number => option_for(number))
+  if matches.first() is some(best) and not is_meant(store.catalog, typed, best) {
+    return [Option { value: "{typed} ", label: typed }] + options
+  }
+
+  options
+}
+
 fn option_for(number: Str) -> Option {
   Option { value: number, label: "{number} {store.catalog.name_of(number)}" }
+}
+
+view OptionRow(text: Str) {
+  if exact_part(store.catalog, text) is some(number) {
+    <PartOption number={number}/>
+  } else if text.is_empty() {
+    <span class="part-name muted">"Type a number or a name"</span>
+  } else {
+    <span class="part-number">{text}</span>
+    <span class="part-name muted">"Not in the catalog"</span>
+  }
 }
 
 view PartOption(number: Str) {
