@@ -45,7 +45,8 @@ pub fn ruled_out_by(restrictions: Restrictions, step: Step) -> Link? {
 
   stricter = try restrictions.get(step.source)
   match step.link.replacement {
-    :one_way(_) | :both_ways(_) => return stricter.first_where(it => forbids(it, step.items[0].part))
+    :one_way(_) | :both_ways(_) =>
+      return stricter.first_where(it => forbids(it, step.items[0].part))
     :set(items) => for item in items {
       link = stricter.first_where(it => adapter_for(it, item.part) is not none) else continue
       if not stricter.any(it => has_enough(items, item.part, it)) { return link }

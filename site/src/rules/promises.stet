@@ -68,7 +68,10 @@ pub spec fn is_allowed(catalog: Catalog, model: Str, link: Link, from: Str) -> B
 
 spec fn is_one_way(catalog: Catalog, model: Str, from: Str, to: Str) -> Bool {
   any link in catalog.links {
-    covers(link, model) and link.original == from and link.replacement is :one_way(part) and part == to
+    covers(link, model)
+      and link.original == from
+      and link.replacement is :one_way(part)
+      and part == to
   }
 }
 
