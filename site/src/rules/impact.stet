@@ -15,7 +15,10 @@ pub fn losses(before: Catalog, after: Catalog) -> List<Loss> {
       found.has(loss) == (not _rest.has(loss.model) and is_lost(before, after, loss))
     }
 
-    found += losses_among(model.manual, Guide(before, code), Guide(after, code))
+    // Most machines lose nothing, which takes only one of the two searches to see.
+    guide = Guide(after, code)
+    if model.manual.all(number => guide.has_answer(number)) { continue }
+    found += losses_among(model.manual, Guide(before, code), guide)
   }
 
   found
