@@ -16,16 +16,33 @@ It opens on a sample catalog of made-up garden machines.
 - **Discontinue.** Pick parts, paste a list, or tick them under Parts. Before anything changes, you see the machines that would be left without an answer, and the orders that would change. Then spare the parts that they need, or accept the loss.
 - **File** downloads the catalog, opens another or starts an empty one. The catalog is kept only in this browser. Undo goes back 50 changes, until the page is reloaded or another tab saves.
 
+## When links disagree
+
+The stricter link wins on the machines that both apply to, whichever was entered first. Both stay in the catalog. A dead end names the stricter one, and the map marks the other as ruled out.
+
+- **A With adapter link from X to Y** rules out any One way or Both ways link from X to Y. It rules out a set from X that has Y too, unless the set has enough of that adapter for every Y. If there are several such links, any one of their adapters will do, but not a mixture.
+- **A One way link from X to Y** rules out any One way or Both ways link from Y to X, even if it's ruled out itself. So two opposite One way links rule each other out.
+
+**Only links that lead straight from one part to the other are compared,** since a longer way round may really need no adapter. So X can still reach Y without one by way of a third part, and Y can reach X.
+
+Each new part in a set is checked by itself, so two different parts that need the same adapter may share it. A With adapter link is never ruled out, even if its own adapter is a part that would need one to replace X.
+
+## Typing a number
+
+In a batch or a manual, Enter treats a whole number as a paste does: that very part is added, or it's named as left out. A near miss, such as one wrong digit or an O for a 0, is only added by a click or with the arrow keys. Enter on a name, or on a piece of a number that isn't itself in the catalog, adds the first match. In an empty field it adds nothing.
+
 ## What's proved
 
-These hold for every catalog, given that the search comes to an end. The first four are written out in [promises.stet](site/src/rules/promises.stet), which shares no function with the search.
+These hold for every catalog, given that the search comes to an end. The first six are written out in [promises.stet](site/src/rules/promises.stet), which shares no function with the search.
 
 - A one-way replacement is never offered in reverse. Nor is a set or an adapter link.
 - Quantities multiply exactly through sets, and the list to order is the exact sum of the chain's ends.
 - A required adapter is never omitted. If it's discontinued too, it's followed like any other part.
 - A chain is offered for a machine only if every link in it applies to that machine.
+- If a With adapter link leads from an old part to a new one on a machine, no plain link between them is followed there, and no set from the old part that has the new one without enough of an adapter for it.
+- If a One way link leads from one part to another on a machine, no plain link is followed straight back there.
 - Every part on a list to order is on sale.
-- A number is never said to have no answer while some chain would serve it.
+- A number is never said to have no answer while some chain that keeps these rules would serve it.
 - The losses that are worked out for a batch are exactly the numbers in each manual that have an answer now and would have none. The batch is refused unless each of those is among the ones that the editor accepted.
 - What's left of a batch after sparing the needed parts causes no such loss.
 - Saving a part, a link or a machine never takes a part off sale.
@@ -35,7 +52,8 @@ These hold for every catalog, given that the search comes to an end. The first f
 - All that the page draws, and that its controls pass the right machine, quantity and accepted losses to the rules.
 - That the search ends, and finds the shortest chain. It's compared with a search of every chain, on generated catalogs.
 - That an answer is called too large only when it is: over 500 entries in its chain, or a quantity beyond 64 bits.
-- Prices and totals, finding a mistyped number, the reasons for a dead end, which other ways are offered, and the map.
+- Prices and totals, finding a mistyped number, the reasons for a dead end, which other ways are offered, the warning to check that a part fits, and the map.
+- That Enter never adds a near miss. It's compared with pasting, on four spellings of each number in the sample.
 - In the preview, the orders that change and the numbers outside a manual that lose their answers.
 - The checks on forms and files, saving, Undo, and two tabs at once.
 
@@ -49,7 +67,7 @@ These hold for every catalog, given that the search comes to an end. The first f
 
 ## The code
 
-site/src/rules has the rules, with no state or views. Read links, promises, guide, chain, order and impact, in that order. store.stet has the saved catalog, and screens/, forms/ and views/ draw the page.
+site/src/rules has the rules, with no state or views. Read links, promises, conflicts, guide, chain, order and impact, in that order. store.stet has the saved catalog, and screens/, forms/ and views/ draw the page.
 
 It uses Stet's look, icons, data_table, combobox, dialog, toasts, uploads, zoomable and undo. It leaves out:
 
