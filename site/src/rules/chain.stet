@@ -1,7 +1,7 @@
 // Follows a number to what can be ordered, and keeps each link that led there.
 import ./guide { Guide, is_usable }
 import ./links { Link, PartNumber, Quantity, Step }
-import ./promises { is_sound }
+import ./promises { is_sound, visits }
 
 // `quantity` of `part` are wanted. With no `link` they're ordered as they are, and with one they're
 // replaced by all of `next`.
@@ -72,6 +72,7 @@ pub fn grow_from(guide: Guide, step: Step, quantity: Quantity, edit room: Int) -
 // No customer is turned away while some chain would have served them.
 pub proof fn no_answer_is_missed(guide: Guide, chain: Chain) {
   require is_sound(guide.catalog, guide.model, chain)
+  require if guide.avoided is some(number) { not visits(chain, number) }
   claim guide.has_answer(chain.part)
 
   prove every i in 0..chain.next.size { guide.has_answer(chain.next[i].part) } by {

@@ -13,13 +13,16 @@ pub data Route { step: Step?, depth: Size }
 
 pub type Routes = Map<PartNumber, Route>
 
+// No route starts at the `avoided` number, so none leads through it or ends there either.
 pub type Guide {
   pub readonly catalog: Catalog,
   pub readonly model: ModelCode,
+  pub readonly avoided: PartNumber?,
   pub readonly routes: Routes,
 }
   claim is_grounded(@catalog, @model, @routes)
-  claim is_complete(@catalog, @model, @routes)
+  claim is_complete(@catalog, @model, @avoided, @routes)
+  claim every number, _ in @routes { @avoided != number }
 
 pub spec fn is_usable(catalog: Catalog, model: Str, step: Step) -> Bool {
   is_written(catalog, model, step) and is_allowed(catalog, model, step.link, step.source)
@@ -51,36 +54,39 @@ spec fn is_spent(routes: Routes, step: Step) -> Bool {
   if every item in step.items { routes.has(item.part) } { routes.has(step.source) }
 }
 
-spec fn has_all_on_sale(catalog: Catalog, routes: Routes) -> Bool {
+spec fn has_all_on_sale(catalog: Catalog, avoided: PartNumber?, routes: Routes) -> Bool {
   every number, part in catalog.parts {
-    if part.is_on_sale { routes.has(number) }
+    if part.is_on_sale and avoided != number { routes.has(number) }
   }
 }
 
 // No part and no link is left that would give one more number a route.
-spec fn is_complete(catalog: Catalog, model: Str, routes: Routes) -> Bool {
-  has_all_on_sale(catalog, routes) and every link in catalog.links {
-    (if is_usable(catalog, model, link.forward()) { is_spent(routes, link.forward()) })
+spec fn is_complete(catalog: Catalog, model: Str, avoided: PartNumber?, routes: Routes) -> Bool {
+  has_all_on_sale(catalog, avoided, routes) and every link in catalog.links {
+    (if is_usable(catalog, model, link.forward()) {
+      avoided == link.original or is_spent(routes, link.forward())
+    })
       and (if link.backward() is some(back) and is_usable(catalog, model, back) {
-        is_spent(routes, back)
+        avoided == back.source or is_spent(routes, back)
       })
   }
 }
 
-pub fn Guide.new(catalog: Catalog, model: Str) -> Guide {
-  claim identical(result.catalog, catalog) and result.model == model
+pub fn Guide.new(catalog: Catalog, model: Str, avoided: PartNumber? = none) -> Guide {
+  claim identical(result.catalog, catalog) and result.model == model and result.avoided == avoided
 
-  steps = usable_steps(catalog, model)
-  var routes = routes_on_sale(catalog)
+  var steps = usable_steps(catalog, model)
+  if avoided is some(number) { steps.retain(step => step.source != number) }
+  var routes = routes_on_sale(catalog, avoided)
   var depth: Size = 1
   while add_routes(edit routes, steps, depth) {
-    invariant is_grounded(catalog, model, routes) and has_all_on_sale(catalog, routes)
-    invariant every _, route in routes { route.depth < depth }
+    invariant is_grounded(catalog, model, routes) and has_all_on_sale(catalog, avoided, routes)
+    invariant every number, route in routes { route.depth < depth and avoided != number }
 
     depth += 1
   }
 
-  Guide { catalog, model, routes }
+  Guide { catalog, model, avoided, routes }
 }
 
 pub fn Guide.has_answer(self, number: Str) -> Bool { @routes.has(number) }
@@ -110,15 +116,15 @@ fn written_steps(catalog: Catalog, model: Str) -> List<Step> {
   steps
 }
 
-fn routes_on_sale(catalog: Catalog) -> Routes {
-  claim has_all_on_sale(catalog, result)
+fn routes_on_sale(catalog: Catalog, avoided: PartNumber?) -> Routes {
+  claim has_all_on_sale(catalog, avoided, result)
   claim every number, route in result {
-    route.step is none and route.depth == 0 and catalog.is_on_sale(number)
+    route.step is none and route.depth == 0 and catalog.is_on_sale(number) and avoided != number
   }
 
   var routes = Routes()
   for number, part in catalog.parts {
-    if part.is_on_sale { routes[number] = Route { step: none, depth: 0 } }
+    if part.is_on_sale and avoided != number { routes[number] = Route { step: none, depth: 0 } }
   }
 
   routes

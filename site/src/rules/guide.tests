@@ -1,5 +1,5 @@
 import ./fixtures { Tangle, catalog_of, item, link, numbers }
-import ./links { Link }
+import ./plain
 
 fn answered(catalog: Catalog, model: Str = "M") -> Text {
   guide = Guide(catalog, model)
@@ -31,48 +31,6 @@ test "one link for another machine breaks the chain" {
 
 test "a circle of discontinued parts has no answer" {
   expect answered(catalog_of("F", [link("A", :one_way("B")), link("B", :one_way("A"))])) == "F"
-}
-
-// Tries every link from the old number forward, which is the opposite of how a Guide works.
-fn can_order(catalog: Catalog, number: Str, links_left: Int) -> Bool {
-  if catalog.parts[number].is_on_sale { return true }
-  if links_left == 0 { return false }
-  catalog.links.any(candidate => {
-    next: List<Text> = match candidate.replacement {
-      :both_ways(other) if other == number => [candidate.original]
-      _ if candidate.original != number => return false
-      :one_way(other) | :both_ways(other) => [other]
-      :set(items) => items.map(piece => piece.part)
-      :adapted(other, adapter) => [other, adapter.part]
-    }
-
-    candidate.scope != :only(["N"])
-      and next.all(part => not is_outranked(catalog, candidate, number, part))
-      and next.all(part => can_order(catalog, part, links_left - 1))
-  })
-}
-
-fn is_outranked(catalog: Catalog, candidate: Link, from: Str, to: Str) -> Bool {
-  var adapters = List<Item>(), is_reversed = false
-  for other in catalog.links {
-    if other.scope == :only(["N"]) { continue }
-    if other.original == to and other.replacement == :one_way(from) { is_reversed = true }
-    if other.original == from and other.replacement is :adapted(part, adapter) and part == to {
-      adapters.push(adapter)
-    }
-  }
-
-  match candidate.replacement {
-    :one_way(_) | :both_ways(_) => is_reversed or not adapters.is_empty()
-    :set(items) => {
-      each_piece = items.flat_map(piece => List.filled(piece.quantity, piece.part))
-      not adapters.is_empty() and adapters.all(adapter => {
-        each_piece.count(it => it == adapter.part)
-          < each_piece.count(it => it == to) * adapter.quantity
-      })
-    }
-    :adapted(_, _) => false
-  }
 }
 
 test "each route is as short as a search of every chain finds" (tangle: Tangle) {
@@ -109,7 +67,6 @@ test "so is each route where three links join the same two parts" {
 fn expect_shortest_routes(catalog: Catalog) {
   guide = Guide(catalog, "M")
   for number in numbers {
-    shortest = [0, 1, 2, 3, 4, 5].find_where(depth => can_order(catalog, number, depth))
-    expect guide.routes.get(number)?.depth == shortest
+    expect guide.routes.get(number)?.depth == plain.fewest_links(catalog, "M", number)
   }
 }

@@ -1,7 +1,7 @@
 // Turns a chain into the list that a customer orders from.
 import ./catalog { Catalog }
-import ./chain { Chain, TooLarge, follow, grow_from, max_chain_size }
-import ./guide { Guide, usable_steps }
+import ./chain { Chain, TooLarge, follow }
+import ./guide { Guide }
 import ./links { PartNumber, Quantity }
 import ./promises { is_sound, needed }
 
@@ -27,24 +27,7 @@ pub fn answer(guide: Guide, number: Str, quantity: Quantity = 1) -> Answer {
   :found(order_for(chain) catch _ { return :too_large })
 }
 
-// An order for each link from the number that leads to one. A way that only comes back round to the
-// number itself is left out.
-pub fn orders_by_link(guide: Guide, number: Str, quantity: Quantity) -> List<Order> {
-  claim every order in result { is_right(guide, number, quantity, order) }
-
-  var orders = List<Order>()
-  for step in usable_steps(guide.catalog, guide.model) {
-    if step.source != number or not step.items.all(item => guide.has_answer(item.part)) { continue }
-    var room = max_chain_size
-    chain = grow_from(guide, step, quantity, edit room) catch _ { continue }
-    if chain.parts()[1..].has(number) { continue }
-    orders.push(order_for(chain) catch _ { continue })
-  }
-
-  orders
-}
-
-spec fn is_right(guide: Guide, number: Str, quantity: Int, order: Order) -> Bool {
+pub spec fn is_right(guide: Guide, number: Str, quantity: Int, order: Order) -> Bool {
   order.chain.part == number
     and order.chain.quantity == quantity
     and is_sound(guide.catalog, guide.model, order.chain)
@@ -53,7 +36,7 @@ spec fn is_right(guide: Guide, number: Str, quantity: Int, order: Order) -> Bool
 
 spec fn count_in(lines: Lines, part: Str) -> Int { lines.get(part) else 0 }
 
-fn order_for(chain: Chain) -> Order {
+pub fn order_for(chain: Chain) -> Order {
   claim if succeeds {
     identical(result.chain, chain)
       and every part: Text { count_in(result.lines, part) == needed(chain, part) }

@@ -119,6 +119,11 @@ pub proof fn no_part_comes_in_reverse(catalog: Catalog, model: Str, chain: Chain
   claim every branch in chain.next { branch.part != said.original }
 }
 
+// Whether the chain passes through the number, or ends at it.
+pub spec fn visits(chain: Chain, number: Str) -> Bool {
+  chain.part == number or any i in 0..chain.next.size { visits(chain.next[i], number) }
+}
+
 // How many of a part the chain ends at, over all of its branches.
 pub spec fn needed(chain: Chain, part: Str) -> Int {
   if chain.link is not none { return chain.next.sum(branch => needed(branch, part)) }

@@ -1,7 +1,8 @@
 // What a number comes to on one machine: an order with its chain, or the reason that there's none.
 import ../rules/guide { Guide }
 import ../rules/links { Quantity }
-import ../rules/order { Order, answer, orders_by_link }
+import ../rules/order { Order, answer }
+import ../rules/ways { orders_by_link }
 import ../store
 import ../wording
 import ./chain_view { ChainView }

@@ -1,0 +1,93 @@
+// A slow and plain reading of README.md's rules, for tests to compare with. It tries every chain
+// from the old number forward, which is the opposite of how a Guide works, and calls none of the
+// rules.
+import ./catalog { Catalog }
+import ./chain { Chain }
+import ./links { Item, Link }
+
+// What the link puts in place of one of the number on the machine, if it may be followed.
+pub fn leads_to(catalog: Catalog, model: Str, candidate: Link, number: Str) -> List<Item>? {
+  next: List<Item> = match candidate.replacement {
+    :both_ways(other) if other == number => [Item { part: candidate.original }]
+    _ if candidate.original != number => return none
+    :one_way(other) | :both_ways(other) => [Item { part: other }]
+    :set(items) => items
+    :adapted(other, adapter) => [Item { part: other }, adapter]
+  }
+
+  if is_for_others(candidate, model) { return none }
+  if next.any(item => is_outranked(catalog, model, candidate, number, item.part)) { return none }
+  next
+}
+
+fn is_for_others(link: Link, model: Str) -> Bool {
+  link.scope is :only(models) and not models.has(model)
+}
+
+fn is_outranked(catalog: Catalog, model: Str, candidate: Link, from: Str, to: Str) -> Bool {
+  var adapters = List<Item>(), is_reversed = false
+  for other in catalog.links {
+    if is_for_others(other, model) { continue }
+    if other.original == to and other.replacement == :one_way(from) { is_reversed = true }
+    if other.original == from and other.replacement is :adapted(part, adapter) and part == to {
+      adapters.push(adapter)
+    }
+  }
+
+  match candidate.replacement {
+    :one_way(_) | :both_ways(_) => is_reversed or not adapters.is_empty()
+    :set(items) => {
+      each_piece = items.flat_map(piece => List.filled(piece.quantity, piece.part))
+      not adapters.is_empty() and adapters.all(adapter => {
+        each_piece.count(it => it == adapter.part)
+          < each_piece.count(it => it == to) * adapter.quantity
+      })
+    }
+    :adapted(_, _) => false
+  }
+}
+
+// `behind` has the numbers that the chain may not come to.
+fn can_order(catalog: Catalog, model: Str, number: Str, behind: [Text], links_left: Int) -> Bool {
+  if behind.has(number) { return false }
+  if catalog.parts[number].is_on_sale { return true }
+  links_left > 0 and catalog.links.any(candidate => {
+    next = leads_to(catalog, model, candidate, number) else return false
+    next.all(item => can_order(catalog, model, item.part, behind + [number], links_left - 1))
+  })
+}
+
+// The fewest links that the longest branch of a chain from the number can have.
+pub fn fewest_links(catalog: Catalog, model: Str, number: Str, behind: [Text] = []) -> Int? {
+  for depth in 0..catalog.parts.size {
+    if can_order(catalog, model, number, behind, depth) { return depth }
+  }
+
+  none
+}
+
+// The shortest chain, and of those the one with the earliest link.
+pub fn best_chain(catalog: Catalog, model: Str, wanted: Item, behind: [Text] = []) -> Chain? {
+  depth = try fewest_links(catalog, model, wanted.part, behind)
+  if depth == 0 {
+    return Chain { part: wanted.part, quantity: wanted.quantity, link: none, next: [] }
+  }
+
+  first = try catalog.links.first_where(candidate => {
+    next = leads_to(catalog, model, candidate, wanted.part) else return false
+    next.all(item => can_order(catalog, model, item.part, behind, depth - 1))
+  })
+
+  chain_by(catalog, model, first, wanted, behind)
+}
+
+// The best chain that begins with this link.
+pub fn chain_by(catalog: Catalog, model: Str, first: Link, wanted: Item, behind: [Text]) -> Chain? {
+  var next = List<Chain>()
+  for item in try leads_to(catalog, model, first, wanted.part) {
+    needed = Item { part: item.part, quantity: wanted.quantity * item.quantity }
+    next.push(try best_chain(catalog, model, needed, behind))
+  }
+
+  Chain { part: wanted.part, quantity: wanted.quantity, link: first, next }
+}

@@ -1,0 +1,62 @@
+import ./catalog { Catalog }
+import ./fixtures { Tangle, catalog_of, item, link, numbers }
+import ./plain
+
+fn offered(catalog: Catalog) -> List<Text> {
+  orders_by_link(Guide(catalog, "M"), "A", 1).map(order => order.chain.parts().join(""))
+}
+
+test "a way is offered though its part's own answer is the number itself" {
+  links = [link("A", :both_ways("B")), link("B", :one_way("C"))].list()
+  expect offered(catalog_of("AC", each(links, links.reversed()))) == ["ABC"]
+}
+
+test "so is a way whose part could go back through the number in fewer links" {
+  catalog = catalog_of("CF", [
+    link("A", :one_way("C")),
+    link("A", :both_ways("B")),
+    link("B", :one_way("D")),
+    link("D", :one_way("E")),
+    link("E", :one_way("F")),
+  ])
+  expect offered(catalog) == ["AC", "ABDEF"]
+}
+
+test "the ways are those that a search of every chain finds" (tangle: Tangle) {
+  expect_plain_ways(tangle.catalog())
+}
+
+// A Tangle seldom has a way that could turn back, so this tries every three of these, in each
+// order.
+test "so are the ways among links that lead back and forth" {
+  choices = [
+    link("A", :both_ways("B")),
+    link("A", :one_way("B")),
+    link("A", :one_way("C")),
+    link("B", :one_way("C")),
+    link("B", :one_way("C"), only: ["N"]),
+    link("B", :set([item(2, "A"), item(1, "D")])),
+    link("A", :set([item(1, "D"), item(2, "B")])),
+    link("A", :adapted("B", item(1, "D"))),
+    link("D", :both_ways("B")),
+  ]
+
+  on_sale = each("C", "AC", "CD", "ACD")
+  for first in choices {
+    for second in choices {
+      for third in choices {
+        expect_plain_ways(catalog_of(on_sale, [first, second, third]))
+      }
+    }
+  }
+}
+
+fn expect_plain_ways(catalog: Catalog) {
+  guide = Guide(catalog, "M")
+  for number in numbers {
+    expected = catalog.links.filter_map(
+      first => plain.chain_by(catalog, "M", first, item(3, number), behind: [number])
+    )
+    expect orders_by_link(guide, number, 3).map(order => order.chain) == expected
+  }
+}
