@@ -97,3 +97,6 @@ pub fn Chain.adapter_parts(self) -> List<PartNumber> {
 
 // Each part that the chain passes through or ends at, as often as it does so.
 pub fn Chain.parts(self) -> List<PartNumber> { [@part] + @next.flat_map(branch => branch.parts()) }
+
+// How many links its longest branch has.
+pub fn Chain.depth(self) -> Int { @next.map(branch => branch.depth() + 1).max() else 0 }

@@ -91,3 +91,24 @@ pub fn chain_by(catalog: Catalog, model: Str, first: Link, wanted: Item, behind:
 
   Chain { part: wanted.part, quantity: wanted.quantity, link: first, next }
 }
+
+// Each part that the chain ends at, once for each one that's wanted.
+fn pieces(chain: Chain) -> List<Text> {
+  if chain.next.is_empty() { return List.filled(chain.quantity, chain.part) }
+  chain.next.flat_map(pieces).sorted()
+}
+
+fn longest_branch(chain: Chain) -> Int {
+  var longest = 0
+  for branch in chain.next { longest = max(longest, longest_branch(branch) + 1) }
+  longest
+}
+
+// The best chain, and then the best for each other list that one of the number's links leads to.
+pub fn offered_chains(catalog: Catalog, model: Str, wanted: Item) -> List<Chain> {
+  best = best_chain(catalog, model, wanted) else return []
+  all = [best] + catalog.links.filter_map(it => chain_by(catalog, model, it, wanted, [wanted.part]))
+  Set.of(all.map(pieces))
+    .keys()
+    .filter_map(list => all.filter(chain => pieces(chain) == list).min_by(longest_branch))
+}

@@ -3,12 +3,12 @@ import ./fixtures { Tangle, catalog_of, item, link, numbers }
 import ./plain
 
 fn offered(catalog: Catalog) -> List<Text> {
-  orders_by_link(Guide(catalog, "M"), "A", 1).map(order => order.chain.parts().join(""))
+  all_orders(Guide(catalog, "M"), "A", 1).map(order => order.chain.parts().join(""))
 }
 
 test "a way is offered though its part's own answer is the number itself" {
   links = [link("A", :both_ways("B")), link("B", :one_way("C"))].list()
-  expect offered(catalog_of("AC", each(links, links.reversed()))) == ["ABC"]
+  expect offered(catalog_of("AC", each(links, links.reversed()))) == ["A", "ABC"]
 }
 
 test "so is a way whose part could go back through the number in fewer links" {
@@ -20,6 +20,20 @@ test "so is a way whose part could go back through the number in fewer links" {
     link("E", :one_way("F")),
   ])
   expect offered(catalog) == ["AC", "ABDEF"]
+}
+
+test "ways with the same list are offered once, by the shortest chain" {
+  links = [link("A", :one_way("C")), link("A", :one_way("B")), link("B", :one_way("C"))].list()
+  expect offered(catalog_of("AC", each(links, links.reversed()))) == ["A", "AC"]
+}
+
+test "lists are the same in any order, but not if a quantity differs" {
+  catalog = catalog_of("ACD", [
+    link("A", :set([item(1, "C"), item(2, "D")])),
+    link("A", :set([item(2, "D"), item(1, "C")])),
+    link("A", :set([item(1, "D"), item(2, "C")])),
+  ])
+  expect all_orders(Guide(catalog, "M"), "A", 1).map(order => order.chain.link?.id) == [none, 1, 3]
 }
 
 test "the ways are those that a search of every chain finds" (tangle: Tangle) {
@@ -58,5 +72,7 @@ fn expect_plain_ways(catalog: Catalog) {
       first => plain.chain_by(catalog, "M", first, item(3, number), behind: [number])
     )
     expect orders_by_link(guide, number, 3).map(order => order.chain) == expected
+    expect all_orders(guide, number, 3).map(order => order.chain)
+      == plain.offered_chains(catalog, "M", item(3, number))
   }
 }

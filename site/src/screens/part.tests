@@ -1,6 +1,16 @@
-import test_tabs { css, open_tab }
+import json
+import test_tabs { BrowserTab, css, open_tab }
+import ../rules/catalog { Catalog }
+import ../rules/fixtures { catalog_of, link }
 
 with test_tabs
+
+fn open_with(catalog: Catalog, address: Str) -> BrowserTab {
+  tab = open_tab("/")
+  tab.store(:unsent, "catalog", json.encode(catalog))
+  tab.visit(address)
+  tab
+}
 
 test "an old number opens on its order, and the chain that led there" {
   tab = open_tab("/parts/41-2207?model=GT-12")
@@ -96,6 +106,28 @@ test "a way that only comes back to the same number isn't offered" {
   expect open_tab("/parts/{each("20-6204", "30-0815")}?model=GT-12").count(css(".ways")) == 0
   expect open_tab("/parts/62-0451?model=GT-12").texts(css(".ways button"))
     == ["62-0451 for $22.80", "12-0451 for $16.40"]
+}
+
+test "a way that could turn back is offered by the link that goes on" {
+  catalog = catalog_of("AC", [link("A", :both_ways("B")), link("B", :one_way("C"))])
+  tab = open_with(catalog, "/parts/A?model=M")
+  tab.click("C for $1.00")
+  expect tab.texts(css(".slip li b")) == ["1 × C"]
+  expect tab.texts(css(".stop a")) == ["A", "B", "C"]
+  expect tab.texts(css(".node.chosen .part-number")) == ["C", "B", "A"]
+}
+
+test "no two buttons read alike" {
+  links = [link("A", :one_way("C")), link("A", :one_way("B")), link("B", :one_way("C"))]
+  expect open_with(catalog_of("AC", links), "/parts/A?model=M").texts(css(".ways button"))
+    == ["A for $1.00", "C for $1.00"]
+}
+
+test "a way that was picked for one number isn't picked for the next" {
+  tab = open_tab("/parts/62-0451?model=GT-12")
+  tab.click("12-0451 for $16.40")
+  tab.click(css(".stop a", text: "12-0451"))
+  expect tab.texts(css(".slip li b")) == ["1 × 12-0451"]
 }
 
 test "the parts that stand in for an adapter are marked on the list" {

@@ -1,8 +1,8 @@
 // What a number comes to on one machine: an order with its chain, or the reason that there's none.
 import ../rules/guide { Guide }
 import ../rules/links { Quantity }
-import ../rules/order { Order, answer }
-import ../rules/ways { orders_by_link }
+import ../rules/order { Order }
+import ../rules/ways { all_orders }
 import ../store
 import ../wording
 import ./chain_view { ChainView }
@@ -32,13 +32,6 @@ pub view Outcome(number: Str, model: Str, quantity: Quantity) {
     <DeadEnd guide={@guide} number={number}/>
   }
   <FamilyMap number={number} model={model} chain={@shown?.chain}/>
-}
-
-// The catalog's own answer comes first.
-fn all_orders(guide: Guide, number: Str, quantity: Quantity) -> List<Order> {
-  others = orders_by_link(guide, number, quantity)
-  :found(best) = answer(guide, number, quantity) else return others
-  [best] + others.filter(order => order.lines != best.lines)
 }
 
 view Ways(orders: [Order], shown: Order, on.pick: Int?) {
