@@ -37,7 +37,7 @@ fn orders_by_link(guide: Guide, number: Str, quantity: Quantity) -> List<Order> 
       continue
     }
 
-    var room = max_chain_size
+    var room = max_chain_size - 1  // The number itself is the first entry.
     chain = grow_from(detour, step, quantity, edit room) catch _ { continue }
     orders.push(order_for(chain) catch _ { continue })
   }

@@ -36,6 +36,14 @@ test "lists are the same in any order, but not if a quantity differs" {
   expect all_orders(Guide(catalog, "M"), "A", 1).map(order => order.chain.link?.id) == [none, 1, 3]
 }
 
+test "a way of 500 entries is offered, and one of 501 isn't" {
+  var links = [link("A", :one_way("2"))].list()
+  for at in 2..500 { links.push(link("{at}", :one_way("{at + 1}"))) }
+  on_sale = each("B", "AB")
+  expect offered(catalog_of(on_sale, links + [link("499", :one_way("B"))])).size == on_sale.size
+  expect offered(catalog_of(on_sale, links + [link("500", :one_way("B"))])).size == on_sale.size - 1
+}
+
 test "the ways are those that a search of every chain finds" (tangle: Tangle) {
   expect_plain_ways(tangle.catalog())
 }
