@@ -1,7 +1,7 @@
 // Follows a number to what can be ordered, and keeps each link that led there.
 import ./guide { Guide, is_usable }
 import ./links { Link, PartNumber, Quantity, Step }
-import ./promises { is_sound, visits }
+import ./promises { is_sound, never_returns, visits }
 
 // `quantity` of `part` are wanted. With no `link` they're ordered as they are, and with one they're
 // replaced by all of `next`.
@@ -21,6 +21,7 @@ pub fn follow(guide: Guide, number: Str, quantity: Quantity) -> Chain? {
       and is_sound(guide.catalog, guide.model, chain)
   }
 
+  claim if succeeds and result is some(chain) { never_returns(chain) }
   claim (succeeds and result is none) == not guide.has_answer(number)
 
   if not guide.has_answer(number) { return none }
@@ -35,6 +36,8 @@ fn grow(guide: Guide, part: Str, quantity: Quantity, edit room: Int) -> Chain fa
       and result.quantity == quantity
       and is_sound(guide.catalog, guide.model, result)
   }
+
+  claim if succeeds { never_returns(result) and keeps_to_routes(guide, result) }
 
   if room <= 0 { fail TooLarge {} }
   room -= 1
@@ -53,6 +56,14 @@ pub fn grow_from(guide: Guide, step: Step, quantity: Quantity, edit room: Int) -
       and is_sound(guide.catalog, guide.model, result)
   }
 
+  claim if succeeds {
+    result.link == step.link
+      and result.next.size == step.items.size
+      and every i in 0..step.items.size {
+        result.next[i].part == step.items[i].part and keeps_to_routes(guide, result.next[i])
+      }
+  }
+
   var next = List<Chain>()
   for at, item in step.items {
     invariant next.size == at
@@ -60,6 +71,7 @@ pub fn grow_from(guide: Guide, step: Step, quantity: Quantity, edit room: Int) -
       next[i].part == step.items[i].part
         and next[i].quantity == quantity * step.items[i].quantity
         and is_sound(guide.catalog, guide.model, next[i])
+        and keeps_to_routes(guide, next[i])
     }
 
     needed = quantity.checked_mul(item.quantity) else fail TooLarge {}
@@ -67,6 +79,15 @@ pub fn grow_from(guide: Guide, step: Step, quantity: Quantity, edit room: Int) -
   }
 
   Chain { part: step.source, quantity, link: step.link, next }
+}
+
+// Each part in the chain has a route, which is no longer than the first part's.
+pub spec fn keeps_to_routes(guide: Guide, chain: Chain) -> Bool {
+  every part: Text {
+    if visits(chain, part) {
+      guide.has_answer(part) and guide.routes[part].depth <= guide.routes[chain.part].depth
+    }
+  }
 }
 
 // No customer is turned away while some chain would have served them.

@@ -3,7 +3,7 @@ import ./catalog { Catalog }
 import ./chain { Chain, TooLarge, follow }
 import ./guide { Guide }
 import ./links { PartNumber, Quantity }
-import ./promises { is_sound, needed }
+import ./promises { is_sound, needed, never_returns }
 
 // How many of each part to order.
 pub type Lines = Map<PartNumber, Quantity>
@@ -31,6 +31,7 @@ pub spec fn is_right(guide: Guide, number: Str, quantity: Int, order: Order) -> 
   order.chain.part == number
     and order.chain.quantity == quantity
     and is_sound(guide.catalog, guide.model, order.chain)
+    and never_returns(order.chain)
     and every part: Text { count_in(order.lines, part) == needed(order.chain, part) }
 }
 
@@ -71,7 +72,7 @@ fn add_ends(edit lines: Lines, chain: Chain) fails TooLarge {
   }
 }
 
-proof fn ends_on_sale(catalog: Catalog, model: Str, chain: Chain) {
+pub proof fn ends_on_sale(catalog: Catalog, model: Str, chain: Chain) {
   require is_sound(catalog, model, chain)
   claim every part: Text { catalog.is_on_sale(part) or needed(chain, part) == 0 }
 

@@ -124,6 +124,11 @@ pub spec fn visits(chain: Chain, number: Str) -> Bool {
   chain.part == number or any i in 0..chain.next.size { visits(chain.next[i], number) }
 }
 
+// The chain doesn't come back to the number that it starts from.
+pub spec fn never_returns(chain: Chain) -> Bool {
+  every i in 0..chain.next.size { not visits(chain.next[i], chain.part) }
+}
+
 // How many of a part the chain ends at, over all of its branches.
 pub spec fn needed(chain: Chain, part: Str) -> Int {
   if chain.link is not none { return chain.next.sum(branch => needed(branch, part)) }

@@ -1,21 +1,66 @@
 // The ways to replace a number that a customer can choose between.
+import ./catalog { Catalog }
 import ./chain { grow_from, max_chain_size }
 import ./guide { Guide, usable_steps }
 import ./links { Quantity }
-import ./order { Order, answer, is_right, order_for }
+import ./order { Order, answer, ends_on_sale, is_right, order_for }
 
 // What the customer is offered: the catalog's own answer first, and then each different list that
 // another link leads to.
 pub fn all_orders(guide: Guide, number: Str, quantity: Quantity) -> List<Order> {
+  claim every order in result { is_right(guide, number, quantity, order) }
+  claim every order in result { is_on_sale(guide.catalog, order) }
+  claim if answer(guide, number, quantity) is :found(best) { result.first() == best }
+  claim have_different_lists(result)
+  claim has_every_list(result, orders_by_link(guide, number, quantity))
+
   others = one_for_each_list(orders_by_link(guide, number, quantity))
   :found(best) = answer(guide, number, quantity) else return others
-  [best] + others.filter(order => order.lines != best.lines)
+  led_by(best, others)
+}
+
+fn led_by(best: Order, others: [Order]) -> List<Order> {
+  proved require have_different_lists(others)
+  claim result.first() == best and every order in result { order == best or others.has(order) }
+  claim have_different_lists(result) and has_every_list(result, others)
+
+  var orders = [best].list()
+  for done, order in others {
+    invariant orders.first() == best and have_different_lists(orders)
+    invariant every kept in orders { kept == best or others[..done].has(kept) }
+    invariant has_every_list(orders, others[..done])
+
+    if order.lines != best.lines { orders.push(order) }
+  }
+
+  orders
+}
+
+spec fn is_on_sale(catalog: Catalog, order: Order) -> Bool {
+  every part, _ in order.lines { catalog.is_on_sale(part) }
+}
+
+spec fn have_different_lists(orders: [Order]) -> Bool {
+  every later in 0..orders.size {
+    every earlier in 0..later { orders[earlier].lines != orders[later].lines }
+  }
+}
+
+spec fn has_every_list(offered: [Order], orders: [Order]) -> Bool {
+  every order in orders {
+    any other in offered { other.lines == order.lines }
+  }
 }
 
 // Of the orders that have the same list, keeps the one with the shortest chain, and then the first.
 fn one_for_each_list(orders: [Order]) -> List<Order> {
+  claim every order in result { orders.has(order) }
+  claim have_different_lists(result) and has_every_list(result, orders)
+
   var kept = List<Order>()
-  for order in orders {
+  for done, order in orders {
+    invariant have_different_lists(kept) and has_every_list(kept, orders[..done])
+
     match kept.find_where(other => other.lines == order.lines) {
       none => kept.push(order)
       some(at) => if order.chain.depth() < kept[at].chain.depth() { kept[at] = order }
@@ -28,6 +73,7 @@ fn one_for_each_list(orders: [Order]) -> List<Order> {
 // An order for each link from the number that leads to one without coming back to the number.
 fn orders_by_link(guide: Guide, number: Str, quantity: Quantity) -> List<Order> {
   claim every order in result { is_right(guide, number, quantity, order) }
+  claim every order in result { is_on_sale(guide.catalog, order) }
 
   // The guide's own routes won't do, since a part's shortest may lead back through the number.
   detour = Guide(guide.catalog, guide.model, avoided: number)
@@ -39,6 +85,7 @@ fn orders_by_link(guide: Guide, number: Str, quantity: Quantity) -> List<Order> 
 
     var room = max_chain_size - 1  // The number itself is the first entry.
     chain = grow_from(detour, step, quantity, edit room) catch _ { continue }
+    proof ends_on_sale(guide.catalog, guide.model, chain)
     orders.push(order_for(chain) catch _ { continue })
   }
 
