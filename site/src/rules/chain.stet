@@ -38,6 +38,8 @@ fn grow(guide: Guide, part: Str, quantity: Quantity, edit room: Int) -> Chain fa
   }
 
   claim if succeeds { never_returns(result) and keeps_to_routes(guide, result) }
+  claim room <= old room
+  decreases (max(room, 0), 0)
 
   if room <= 0 { fail TooLarge {} }
   room -= 1
@@ -64,9 +66,12 @@ pub fn grow_from(guide: Guide, step: Step, quantity: Quantity, edit room: Int) -
       }
   }
 
+  claim room <= old room
+  decreases (max(room, 0), 1)
+
   var next = List<Chain>()
   for at, item in step.items {
-    invariant next.size == at
+    invariant next.size == at and room <= old room
     invariant every i in 0..at {
       next[i].part == step.items[i].part
         and next[i].quantity == quantity * step.items[i].quantity

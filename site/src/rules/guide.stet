@@ -74,12 +74,14 @@ spec fn is_complete(catalog: Catalog, model: Str, avoided: PartNumber?, routes: 
 
 pub fn Guide.new(catalog: Catalog, model: Str, avoided: PartNumber? = none) -> Guide {
   claim identical(result.catalog, catalog) and result.model == model and result.avoided == avoided
+  claim terminates
 
   var steps = usable_steps(catalog, model)
   if avoided is some(number) { steps.retain(step => step.source != number) }
   var routes = routes_on_sale(catalog, avoided)
   var depth: Size = 1
   while add_routes(edit routes, steps, depth) {
+    decreases unrouted(steps, routes)
     invariant is_grounded(catalog, model, routes) and has_all_on_sale(catalog, avoided, routes)
     invariant every number, route in routes { route.depth < depth and avoided != number }
 
@@ -145,10 +147,12 @@ fn add_routes(edit routes: Routes, steps: [Step], depth: Size) -> Bool {
   }
 
   claim result or every step in steps { is_spent(routes, step) }
+  claim if result { unrouted(steps, routes) < unrouted(steps, old routes) }
 
   var has_added = false
   for step in steps {
     invariant has_added or identical(routes, old routes)
+    invariant if has_added { unrouted(steps, routes) < unrouted(steps, old routes) }
 
     if routes.has(step.source) { continue }
     if step.items.all(item => routes.get(item.part) is some(route) and route.depth < depth) {
@@ -158,4 +162,9 @@ fn add_routes(edit routes: Routes, steps: [Step], depth: Size) -> Bool {
   }
 
   has_added
+}
+
+// Each round of the search makes this smaller, so the search ends.
+spec fn unrouted(steps: [Step], routes: Routes) -> Int {
+  steps.count(step => not routes.has(step.source))
 }

@@ -8,6 +8,7 @@ pub data Loss { model: ModelCode, number: PartNumber }
 
 pub fn losses(before: Catalog, after: Catalog) -> List<Loss> {
   claim every loss: Loss { result.has(loss) == is_lost(before, after, loss) }
+  claim terminates
 
   var found = List<Loss>()
   for code, model in after.models {

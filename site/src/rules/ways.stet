@@ -13,6 +13,7 @@ pub fn all_orders(guide: Guide, number: Str, quantity: Quantity) -> List<Order> 
   claim if answer(guide, number, quantity) is :found(best) { result.first() == best }
   claim have_different_lists(result)
   claim has_every_list(result, orders_by_link(guide, number, quantity))
+  claim terminates
 
   others = one_for_each_list(orders_by_link(guide, number, quantity))
   :found(best) = answer(guide, number, quantity) else return others
