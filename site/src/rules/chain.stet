@@ -1,7 +1,8 @@
 // Follows a number to what can be ordered, and keeps each link that led there.
 import ./guide { Guide, is_usable }
 import ./links { Link, PartNumber, Quantity, Step }
-import ./promises { is_sound, never_returns, visits }
+import ./promises { is_sound, needed, never_returns, visits }
+import ./sizes { can_be_listed, entries, entries_of, pieces, pieces_of }
 
 // `quantity` of `part` are wanted. With no `link` they're ordered as they are, and with one they're
 // replaced by all of `next`.
@@ -23,6 +24,10 @@ pub fn follow(guide: Guide, number: Str, quantity: Quantity) -> Chain? {
 
   claim if succeeds and result is some(chain) { never_returns(chain) }
   claim (succeeds and result is none) == not guide.has_answer(number)
+  claim if can_be_listed(entries(guide, number), pieces(guide, number, quantity)) { succeeds }
+  claim if succeeds and result is some(chain) {
+    needs_at_most(chain, pieces(guide, number, quantity))
+  }
 
   if not guide.has_answer(number) { return none }
   var room = max_chain_size
@@ -38,7 +43,14 @@ fn grow(guide: Guide, part: Str, quantity: Quantity, edit room: Int) -> Chain fa
   }
 
   claim if succeeds { never_returns(result) and keeps_to_routes(guide, result) }
-  claim room <= old room
+  claim if entries(guide, part) <= old room and pieces(guide, part, quantity) <= Int.max_value() {
+    succeeds
+  }
+
+  claim if succeeds {
+    room == old room - entries(guide, part) and needs_at_most(result, pieces(guide, part, quantity))
+  }
+
   decreases (max(room, 0), 0)
 
   if room <= 0 { fail TooLarge {} }
@@ -66,12 +78,26 @@ pub fn grow_from(guide: Guide, step: Step, quantity: Quantity, edit room: Int) -
       }
   }
 
-  claim room <= old room
+  claim if entries_of(guide, step.items) <= old room
+      and pieces_of(guide, step.items, quantity) <= Int.max_value() {
+    succeeds
+  }
+
+  claim if succeeds {
+    room == old room - entries_of(guide, step.items)
+      and needs_at_most(result, pieces_of(guide, step.items, quantity))
+  }
+
   decreases (max(room, 0), 1)
 
   var next = List<Chain>()
   for at, item in step.items {
     invariant next.size == at and room <= old room
+    invariant room == old room - entries_of(guide, step.items[..at])
+    invariant every part: Text {
+      next.sum(branch => needed(branch, part)) <= pieces_of(guide, step.items[..at], quantity)
+    }
+
     invariant every i in 0..at {
       next[i].part == step.items[i].part
         and next[i].quantity == quantity * step.items[i].quantity
@@ -79,8 +105,8 @@ pub fn grow_from(guide: Guide, step: Step, quantity: Quantity, edit room: Int) -
         and keeps_to_routes(guide, next[i])
     }
 
-    needed = quantity.checked_mul(item.quantity) else fail TooLarge {}
-    next.push(grow(guide, item.part, needed, edit room))
+    wanted = quantity.checked_mul(item.quantity) else fail TooLarge {}
+    next.push(grow(guide, item.part, wanted, edit room))
   }
 
   Chain { part: step.source, quantity, link: step.link, next }
@@ -93,6 +119,10 @@ pub spec fn keeps_to_routes(guide: Guide, chain: Chain) -> Bool {
       guide.has_answer(part) and guide.routes[part].depth <= guide.routes[chain.part].depth
     }
   }
+}
+
+pub spec fn needs_at_most(chain: Chain, most: Int) -> Bool {
+  every part: Text { needed(chain, part) <= most }
 }
 
 // No customer is turned away while some chain would have served them.

@@ -1,9 +1,10 @@
 // Turns a chain into the list that a customer orders from.
 import ./catalog { Catalog }
-import ./chain { Chain, TooLarge, follow }
+import ./chain { Chain, TooLarge, follow, needs_at_most }
 import ./guide { Guide }
 import ./links { PartNumber, Quantity }
 import ./promises { is_sound, needed, never_returns }
+import ./sizes { can_be_listed, entries, pieces }
 
 // How many of each part to order.
 pub type Lines = Map<PartNumber, Quantity>
@@ -15,6 +16,9 @@ pub type Answer = found(Order) | nothing | too_large
 pub fn answer(guide: Guide, number: Str, quantity: Quantity = 1) -> Answer {
   claim (result is :nothing) == not guide.has_answer(number)
   claim if result is :found(order) { is_right(guide, number, quantity, order) }
+  claim if result is :too_large {
+    not can_be_listed(entries(guide, number), pieces(guide, number, quantity))
+  }
 
   // Whatever the chain says, nobody is told to order a part that can't be bought.
   claim if result is :found(order) {
@@ -43,6 +47,8 @@ pub fn order_for(chain: Chain) -> Order {
       and every part: Text { count_in(result.lines, part) == needed(chain, part) }
   }
 
+  claim if needs_at_most(chain, Int.max_value()) { succeeds }
+
   var lines = Lines()
   add_ends(edit lines, chain)
   Order { chain, lines }
@@ -54,6 +60,12 @@ fn add_ends(edit lines: Lines, chain: Chain) fails TooLarge {
     every part: Text {
       count_in(lines, part) == count_in(old lines, part) + needed(chain, part)
     }
+  }
+
+  claim if every part: Text {
+    count_in(old lines, part) + needed(chain, part) <= Int.max_value()
+  } {
+    succeeds
   }
 
   if chain.link is none {

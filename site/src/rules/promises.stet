@@ -131,6 +131,8 @@ pub spec fn never_returns(chain: Chain) -> Bool {
 
 // How many of a part the chain ends at, over all of its branches.
 pub spec fn needed(chain: Chain, part: Str) -> Int {
+  claim result >= 0
+
   if chain.link is not none { return chain.next.sum(branch => needed(branch, part)) }
   if chain.part == part { chain.quantity } else { 0 }
 }
