@@ -1,9 +1,11 @@
 // The ways to replace a number that a customer can choose between.
 import ./catalog { Catalog }
-import ./chain { grow_from, max_chain_size }
-import ./guide { Guide, usable_steps }
-import ./links { Quantity }
+import ./chain { Chain, grow_from, max_chain_size, no_answer_is_missed }
+import ./guide { Guide, is_usable, usable_steps }
+import ./links { Quantity, Step }
 import ./order { Order, answer, ends_on_sale, is_right, order_for }
+import ./promises { is_sound, never_returns }
+import ./sizes { can_be_listed, entries_of, pieces_of }
 
 // What the customer is offered: the catalog's own answer first, and then each different list that
 // another link leads to.
@@ -75,11 +77,23 @@ fn one_for_each_list(orders: [Order]) -> List<Order> {
 fn orders_by_link(guide: Guide, number: Str, quantity: Quantity) -> List<Order> {
   claim every order in result { is_right(guide, number, quantity, order) }
   claim every order in result { is_on_sale(guide.catalog, order) }
+  claim every step: Step {
+    if is_open(Guide(guide.catalog, guide.model, avoided: number), step, quantity) {
+      any order in result { order.chain.link == step.link }
+    }
+  }
 
   // The guide's own routes won't do, since a part's shortest may lead back through the number.
   detour = Guide(guide.catalog, guide.model, avoided: number)
   var orders = List<Order>()
-  for step in usable_steps(guide.catalog, guide.model) {
+  steps = usable_steps(guide.catalog, guide.model)
+  for done, step in steps {
+    invariant every earlier in steps[..done] {
+      if is_open(detour, earlier, quantity) {
+        any order in orders { order.chain.link == earlier.link }
+      }
+    }
+
     if step.source != number or not step.items.all(item => detour.has_answer(item.part)) {
       continue
     }
@@ -91,4 +105,35 @@ fn orders_by_link(guide: Guide, number: Str, quantity: Quantity) -> List<Order> 
   }
 
   orders
+}
+
+// The step leads from the number that the detour avoids to an order that's small enough to list.
+spec fn is_open(detour: Guide, step: Step, quantity: Int) -> Bool {
+  is_usable(detour.catalog, detour.model, step)
+    and detour.avoided == step.source
+    and (every item in step.items { detour.has_answer(item.part) })
+    and is_small(detour, step, quantity)
+}
+
+spec fn is_small(detour: Guide, step: Step, quantity: Int) -> Bool {
+  can_be_listed(1 + entries_of(detour, step.items), pieces_of(detour, step.items, quantity))
+}
+
+// No link is passed over while some chain by it would serve the customer without coming back to the
+// number. That link gets an order, and that order's list is among those that are offered.
+pub proof fn no_way_is_missed(guide: Guide, chain: Chain, step: Step) {
+  require is_sound(guide.catalog, guide.model, chain) and never_returns(chain)
+  require chain.link == step.link and step.link.steps().has(step) and step.source == chain.part
+  require is_small(Guide(guide.catalog, guide.model, avoided: chain.part), step, chain.quantity)
+  claim if orders_by_link(guide, chain.part, chain.quantity) returns ways
+      and all_orders(guide, chain.part, chain.quantity) returns offered {
+    (any way in ways { way.chain.link == chain.link }) and has_every_list(offered, ways)
+  }
+
+  detour = Guide(guide.catalog, guide.model, avoided: chain.part)
+  prove every i in 0..chain.next.size { detour.has_answer(chain.next[i].part) } by {
+    no_answer_is_missed(detour, chain.next[i])
+  }
+
+  prove is_open(detour, step, chain.quantity)
 }
