@@ -1,7 +1,8 @@
 // Every way in which an editor can change the catalog.
 import ./catalog { Catalog, Model, Part }
 import ./checks { Refusal, check_catalog, check_link, check_model, check_part }
-import ./impact { Loss, discontinue }
+import ./guide { Guide }
+import ./impact { Loss, discontinue, losses, without }
 import ./links { Link, ModelCode, PartNumber }
 import ./search { bare, exact_part }
 
@@ -27,6 +28,29 @@ pub fn changed(before: Catalog, change: Change) -> Catalog fails Refusal {
     every number: Text {
       if before.is_on_sale(number) { result.is_on_sale(number) or change == :remove_part(number) }
     }
+  }
+
+  // A batch is made whole if all of its losses were shown, and otherwise not at all.
+  claim if change is :discontinue(batch, shown) {
+    succeeds == (every loss in losses(before, without(before, batch)) { shown.has(loss) })
+      and (if succeeds { identical(result, without(before, batch)) })
+  }
+
+  // No machine loses an answer unseen.
+  claim if succeeds and change is :discontinue(_, shown) {
+    every code, model in before.models {
+      every number in model.manual {
+        if Guide(before, code).has_answer(number) and not shown.has(Loss { model: code, number }) {
+          Guide(result, code).has_answer(number)
+        }
+      }
+    }
+  }
+
+  // Nor is deleting a part a way round, since it has to be in no link and no manual.
+  claim if succeeds and change is :remove_part(number) {
+    (every link in before.links { not link.parts().has(number) })
+      and every _, model in before.models { not model.manual.has(number) }
   }
 
   var catalog = before

@@ -56,3 +56,11 @@ test "a new link gets an id of its own after a deletion" {
   catalog = changed(catalog, :save_link(link("A", :one_way("E")), none))
   expect catalog.links.map(it => it.id) == [2, 3]
 }
+
+test "a batch is made only once all of its losses have been shown" {
+  loss = Loss { model: "M", number: "A" }
+  expect refusal(:discontinue(["D"], [])) == out_of_date.message
+  expect refusal(:discontinue(["D"], [Loss { ..loss, model: "N" }])) == out_of_date.message
+  after = changed(small(), :discontinue(["D"], [loss]))
+  expect after.is_on_sale("C") and not after.is_on_sale("D")
+}

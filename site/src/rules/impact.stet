@@ -1,5 +1,5 @@
 // What a change to the catalog would cost each machine, worked out before it's made.
-import ./catalog { Catalog }
+import ./catalog { Catalog, Part }
 import ./guide { Guide }
 import ./links { ModelCode, PartNumber }
 
@@ -51,6 +51,15 @@ fn losses_among(manual: [PartNumber], before: Guide, after: Guide) -> List<Loss>
   found
 }
 
+// The machines that have any of these losses, in the catalog's order.
+pub fn stranded(catalog: Catalog, lost: [Loss]) -> List<ModelCode> {
+  claim every code: Text {
+    result.has(code) == (catalog.models.has(code) and any loss in lost { loss.model == code })
+  }
+
+  catalog.models.keys().filter(code => lost.any(loss => loss.model == code))
+}
+
 // The catalog as it would be with the batch discontinued.
 pub fn without(catalog: Catalog, batch: [PartNumber]) -> Catalog {
   claim every number: Text {
@@ -58,6 +67,9 @@ pub fn without(catalog: Catalog, batch: [PartNumber]) -> Catalog {
   }
 
   claim identical(result.links, catalog.links) and identical(result.models, catalog.models)
+  claim every number, part in catalog.parts {
+    result.parts.get(number) == Part { ..part, is_on_sale: result.is_on_sale(number) }
+  }
 
   var after = catalog
   for number in batch {

@@ -1,6 +1,6 @@
 // The one place where parts go off sale, and only after what that would do has been shown.
 import ../frame { Frame }
-import ../rules/impact { Loss, harmless_share, losses, without }
+import ../rules/impact { Loss, harmless_share, losses, stranded, without }
 import ../rules/review { reviews }
 import ../sample
 import ../store
@@ -52,7 +52,7 @@ view Decision(lost: List<Loss>) {
   // The tick holds the losses that it was given for, so it lapses when they change.
   var accepted = List<Loss>()
 
-  live stranded = store.catalog.models.keys().filter(code => lost.any(loss => loss.model == code))
+  live codes = stranded(store.catalog, lost)
   live parts = store.batch.size.with_noun("part", "parts")
 
   fn confirm() {
@@ -64,9 +64,9 @@ view Decision(lost: List<Loss>) {
   if lost.is_empty() {
     <p class="alert success" role="status">"No number in any manual would lose its answer."</p>
   } else {
-    machines = @stranded.size.with_noun("machine", "machines")
+    machines = @codes.size.with_noun("machine", "machines")
     <p class="alert danger" role="status">
-      "{machines} would be left without an answer: {@stranded.join(", ")}"
+      "{machines} would be left without an answer: {@codes.join(", ")}"
     </p>
     <button on.click={store.set_batch(harmless_share(store.catalog, store.batch))}>
       "Spare the parts that they need"

@@ -1,3 +1,4 @@
+import json
 import test_tabs { BrowserTab, css, open_tab, role }
 
 with test_tabs
@@ -72,6 +73,16 @@ test "two tabs can't each discontinue one of the last two belts unwarned" {
   second.click("Leave them without an answer")
   second.click("Discontinue 1 part")
   expect first.is_disabled("Undo")
+}
+
+test "nor can a tab that hasn't heard of the other's change" {
+  tab = open_tab("/discontinue")
+  pick(tab, "62-0451")
+  elsewhere = json.encode(without(sample.catalog(), ["12-0451"]))
+  tab.store(:unsent, "catalog", elsewhere, is_heard: false)
+  tab.click("Discontinue 1 part")
+  expect tab.stored(:unsent, "catalog") == elsewhere
+  expect tab.is_visible("4 machines would be left without an answer: GT-12, GT-16, RM-30, SB-24")
 }
 
 test "a supplier's list can be pasted, and what's left out of it is named" {
