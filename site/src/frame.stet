@@ -42,8 +42,9 @@ pub view Frame(children: view()) {
     </header>
     <main class="flow">
       if store.is_unreadable {
+        shown = if store.is_stand_in { "the sample" } else { "the last one that could be" }
         <p class="alert danger">
-          "The catalog that's saved in this browser can't be read, so this is the sample."
+          "The catalog that's saved in this browser can't be read, so this is {shown}. Nothing can be changed until you replace it under File, where you can download it first."
         </p>
       }
       children()

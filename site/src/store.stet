@@ -1,19 +1,23 @@
 // The catalog as this browser keeps it, and the only way to change it.
+import json
 import router
 import storage
 import extra/undo
 import widgets/toasts
 import ./rules/catalog { Catalog }
 import ./rules/changes { Change, changed }
-import ./rules/checks { read_catalog }
+import ./rules/checks { Refusal, read_catalog }
 import ./rules/links { PartNumber }
 import ./sample
+
+const storage_key = "catalog"
+const set_aside_key = "catalog.unread"
 
 var history = undo.History<Catalog>.new(max_steps: 50)
 
 // After another tab has saved, an Undo here would erase its work.
 live saved = storage.slot(
-  "catalog",
+  storage_key,
   sample.catalog(),
   from_text: read_saved,
   area: :unsent,
@@ -22,8 +26,11 @@ live saved = storage.slot(
 
 pub live catalog = @saved.value
 pub live is_unreadable = @saved.is_unreadable
-pub live can_undo = @history.can_undo()
-pub live can_redo = @history.can_redo()
+
+// A tab that was already open goes on showing the last catalog that it could read.
+pub live is_stand_in = @is_unreadable and @saved.found is none
+pub live can_undo = @history.can_undo() and not @is_unreadable
+pub live can_redo = @history.can_redo() and not @is_unreadable
 
 var picked = List<PartNumber>()
 
@@ -32,6 +39,11 @@ pub live batch = @picked.filter(number => @catalog.is_on_sale(number))
 
 fn read_saved(text: Str) -> Catalog? {
   read_catalog(text) catch _ { return none }
+}
+
+// The saved text if it can't be read, or else the last one that couldn't be and was replaced.
+pub fn unreadable_text() -> Text? {
+  Storage.get(:unsent, if @is_unreadable { storage_key } else { set_aside_key })
 }
 
 // For a screen that always shows some machine, whatever its address says.
@@ -46,12 +58,36 @@ pub fn preview(change: Change) -> Catalog? {
 
 // Makes the change and says `done`, or fails with a Refusal and changes nothing.
 pub fn apply(change: Change, done: Str) {
-  before = @saved.change(it => replace(edit it, changed(it, change)))
-  if before != @catalog { @history.record(before) }
+  // What can't be read may be the editor's only copy. So it only gives way to a whole catalog, and
+  // only if the page knew in time to warn them.
+  may_discard = @is_unreadable and change is :replace_all(_)
+  catch_up()
+  if not @is_unreadable {
+    before = @saved.change(it => replace(edit it, changed(it, change)))
+    if before != @catalog { @history.record(before) }
+  } else if may_discard {
+    save_over_unreadable(changed(@catalog, change))
+  } else {
+    fail Refusal { message: "Nothing can be changed while the saved catalog can't be read." }
+  }
+
   announce(done)
 }
 
-// The same, for a change that has no form in which to show a refusal.
+// The slot won't do for this, since it doesn't save a catalog that's the same as the one it shows.
+fn save_over_unreadable(other: Catalog) {
+  text = unreadable_text()
+  if not Storage.set(:unsent, storage_key, json.encode(other)) {
+    fail Refusal { message: "This browser has no room for it, so nothing was replaced." }
+  }
+
+  // There may be no room for this copy, which is why the editor is told to download it first.
+  _ = Storage.set(:unsent, set_aside_key, text)
+  @saved.read_again()
+  @history.clear()
+}
+
+// The same as `apply`, for a change that has no form in which to show a refusal.
 pub fn apply_or_tell(change: Change, done: Str) -> ignorable Bool {
   apply(change, done) catch refusal {
     toasts.show(refusal.message, kind: :error)
@@ -62,13 +98,22 @@ pub fn apply_or_tell(change: Change, done: Str) -> ignorable Bool {
 }
 
 pub fn step_back() {
+  catch_up()
   var value = copy @catalog
-  if @history.undo(edit value) { restore(value, "Undid the last change") }
+  if @can_undo and @history.undo(edit value) { restore(value, "Undid the last change") }
 }
 
 pub fn step_forward() {
+  catch_up()
   var value = copy @catalog
-  if @history.redo(edit value) { restore(value, "Made the change again") }
+  if @can_redo and @history.redo(edit value) { restore(value, "Made the change again") }
+}
+
+// A tab that was asleep may not have heard of another's save.
+fn catch_up() {
+  known = copy @saved.found
+  @saved.read_again()
+  if @saved.found != known { @history.clear() }
 }
 
 fn restore(version: Catalog, done: Str) {

@@ -14,6 +14,7 @@ import ../wording
 pub view FileDialog(on.close) {
   var problem = ""
   var offered: Catalog? = none
+  var has_unreadable = store.unreadable_text() is not none
 
   action open(file: File) {
     skip if running
@@ -35,13 +36,27 @@ pub view FileDialog(on.close) {
   <dialog.Dialog aria-label="The catalog as a file" on.close={on.close()}>
     <div class="stack">
       <h2>"The catalog as a file"</h2>
-      <p>
-        "It has {wording.contents(store.catalog)}, and is kept only in this browser. Download it to back it up or pass it on."
-      </p>
+      if store.is_stand_in {
+        <p>
+          "The saved one can't be read. You can download it as it is, mend it and open it again."
+        </p>
+      } else {
+        <p>
+          "It has {wording.contents(store.catalog)}, and is kept only in this browser. Download it to back it up or pass it on."
+        </p>
+      }
       <div class="row">
-        <button class="primary" on.click={download()}>
-          <Icon name={icons.download}/>"Download"
-        </button>
+        // The sample mustn't be taken for a backup.
+        if not store.is_stand_in {
+          <button class="primary" on.click={download()}>
+            <Icon name={icons.download}/>"Download"
+          </button>
+        }
+        if store.is_unreadable or @has_unreadable {
+          <button on.click={download_unreadable()}>
+            <Icon name={icons.download}/>"Download the one that can't be read"
+          </button>
+        }
         <uploads.FileButton
           accept=".json"
           multiple={false}
@@ -87,9 +102,17 @@ fn download() {
   Files.download(File([json.pretty(json.encode(store.catalog))], "catalog.json"))
 }
 
+fn download_unreadable() {
+  if store.unreadable_text() is some(text) {
+    Files.download(File([text], "unreadable-catalog.json"))
+  }
+}
+
 fn consequences(other: Catalog) -> Text {
   lost = losses(store.catalog, other)
-  warning = if lost.is_empty() {
+  warning = if store.is_unreadable {
+    " It takes the place of the saved catalog that can't be read, and Undo won't bring that back. Download that first."
+  } else if lost.is_empty() {
     ""
   } else {
     " It would leave no answer for {wording.places(lost)}."
