@@ -6,6 +6,11 @@ import ./screens/links
 import ./screens/machines
 import ./screens/part
 import ./screens/parts
+import ./store
+
+// No screen saves anything by itself, so each change passes the rules in `changed`, or is an Undo
+// or a Redo.
+claim never uses Storage.set except [store.apply, store.step_back, store.step_forward]
 
 view Missing(error: CallError) at else in Frame {
   <title>"Not found · Successor"</title>
