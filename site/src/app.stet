@@ -7,6 +7,9 @@ import ./screens/machines
 import ./screens/part
 import ./screens/parts
 import ./store
+import ./views/order_slip { BrowserPrinter, Printer }
+
+with Printer = BrowserPrinter {}
 
 // No screen saves anything by itself, so each change passes the rules in `changed`, or is an Undo
 // or a Redo.

@@ -58,3 +58,8 @@
   .stop { gap: 0.5rem; padding-inline: 0.5rem }
   .stop :global(.status) { display: none }
 }
+
+/* Paper can't be scrolled, so each set is indented less. */
+@media print {
+  .chain { --rail: 0.4rem; --arm: 0.5rem }
+}

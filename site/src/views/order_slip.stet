@@ -5,6 +5,17 @@ import ../rules/order { Order, line_cents }
 import ../store
 import ../wording { money }
 
+// A test can't see the browser's print dialog, so it puts its own provider here.
+pub port Printer {
+  print()
+}
+
+pub data BrowserPrinter {}
+
+pub BrowserPrinter is Printer {
+  fn print(self) { Window.print() }
+}
+
 pub view OrderSlip(order: Order, model: Str) {
   live adapters = order.chain.adapter_parts()
 
@@ -32,7 +43,7 @@ pub view OrderSlip(order: Order, model: Str) {
       <button class="primary" on.click={copy_list(wording.order_text(store.catalog, order, model))}>
         <Icon name={icons.clipboard_list}/>"Copy the list"
       </button>
-      <button on.click={Window.print()}><Icon name={icons.printer}/>"Print"</button>
+      <button on.click={Printer.print()}><Icon name={icons.printer}/>"Print"</button>
     </div>
   </aside>
 }

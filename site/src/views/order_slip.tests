@@ -1,0 +1,85 @@
+import json
+import test_tabs { BrowserTab, css, open_tab }
+import ../rules/catalog { Part }
+import ../rules/fixtures { catalog_of, item, link }
+
+with test_tabs
+
+// Gives the page its print styles, at the width of an A4 sheet inside its margins.
+fn put_on_paper(tab: BrowserTab) {
+  tab.resize(718, 1047)
+  tab.set_printing(true)
+}
+
+// Whether the sheet has all of each match. A box that scrolls on a screen is cut off on paper.
+fn is_whole(tab: BrowserTab, part: Str, box: Str) -> Bool {
+  around = tab.bounding_box(css(box))
+  not tab.overflows_horizontally(css("html, {box}")) and tab.bounding_boxes(css(part)).all(it => {
+    it.x >= around.x
+      and it.x + it.width <= around.x + around.width + 1.0
+      and it.y + it.height <= around.y + around.height + 1.0
+  })
+}
+
+test "a printout has the machine, every line with its adapters, the total and the chain" {
+  set_time_limit(120s)
+  tab = open_tab("/parts/41-2207?model=GT-12&quantity=3")
+  expect tab.is_visible("Print") and tab.is_visible("Edit part")
+  put_on_paper(tab)
+  expect tab.texts(css(".slip header p")) == ["For 3 × 41-2207 on the GT-12"]
+  expect tab.texts(css(".slip li > *")) == [
+    "3 × 73-4410", "$116.70", "Four-bolt housing", "$38.90 each",
+    "3 × 73-4419", "$42.60", "Deck adapter plate", "$14.20 each", "Needed to make it fit",
+    "12 × 90-0820", "$7.80", "Flange bolt, M8", "$0.65 each", "Needed to make it fit",
+    "3 × 58-1152", "$73.50", "Spindle shaft", "$24.50 each",
+    "6 × 20-6204", "$52.50", "Sealed bearing", "$8.75 each",
+  ]
+  expect tab.texts(css(".total > *")) == ["Total", "$293.10"]
+  expect tab.texts(css(".stop a")).join(" ")
+    == "41-2207 41-2207B 58-1140 73-4410 73-4418 73-4419 90-0820 58-1152 20-6203 20-6204"
+  expect tab.texts(css(".stop .badge")) == ["Required adapter"]
+  expect is_whole(tab, ".slip li, .total", ".slip") and is_whole(tab, ".stop", ".chain")
+  expect tab.texts(css("button")).is_empty()
+}
+
+test "a printout is of the way that was picked, and keeps the warning to check that it fits" {
+  set_time_limit(120s)
+  tab = open_tab("/parts/12-0451?model=RT-5")
+  tab.click("62-0451 for $22.80")
+  put_on_paper(tab)
+  expect tab.texts(css(".slip header p, .slip li b, .total b"))
+    == ["For 1 × 12-0451 on the RT-5", "1 × 62-0451", "$22.80"]
+  expect tab.has_text(css(".alert.warning"), "Check that it fits.")
+}
+
+test "nothing is cut off a printout of sets that are fifteen deep" {
+  set_time_limit(120s)
+  var links = [link("A", :one_way("K0")), link("K15", :one_way("B"))].list()
+  for at in 0..15 {
+    links.push(link("K{at}", :adapted("K{at + 1}", item(1, "S{at}"))))
+  }
+
+  var catalog = catalog_of("B", links)
+  for at in 0..=15 {
+    catalog.parts["K{at}"] = Part { name: "Carburetor kit", is_on_sale: false }
+    catalog.parts["S{at}"] = Part { name: "Intake spacer", cents: 10, is_on_sale: true }
+  }
+
+  tab = open_tab("/parts/A?model=M")
+  tab.store(:unsent, "catalog", json.encode(catalog))
+  put_on_paper(tab)
+  expect tab.texts(css(".slip li .badge")).size == 15 and tab.texts(css(".total b")) == ["$2.50"]
+  expect is_whole(tab, ".slip li, .total", ".slip")
+  expect is_whole(tab, ".stop", ".chain")
+}
+
+type FakePrinter {}
+
+FakePrinter is Printer {
+  fn print(self) {}
+}
+
+test "the Print button prints" with Printer = FakePrinter {} {
+  open_tab("/parts/41-2207?model=GT-12").click("Print")
+  expect Printer.print.calls.size == 1
+}
