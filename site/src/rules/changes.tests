@@ -1,5 +1,7 @@
+import json
 import ../sample
-import ./fixtures { catalog_of, item, link }
+import ./checks { read_catalog }
+import ./fixtures { Knot, Pick, catalog_of, item, link }
 
 fn small() -> Catalog {
   catalog_of("CD", [link("A", :adapted("C", item(1, "D")), only: ["M"])])
@@ -63,4 +65,49 @@ test "a batch is made only once all of its losses have been shown" {
   expect refusal(:discontinue(["D"], [Loss { ..loss, model: "N" }])) == out_of_date.message
   after = changed(small(), :discontinue(["D"], [loss]))
   expect after.is_on_sale("C") and not after.is_on_sale("D")
+}
+
+// What an editor might try. The names include twins of the catalog's own, and some that won't do.
+type Edit =
+  | part(name: Pick, is_new: Bool, is_on_sale: Bool)
+  | machine(name: Pick, is_new: Bool, manual: List<Pick>)
+  | link(knot: Knot, over: Pick?)
+  | delete_part(Pick)
+  | delete_machine(Pick)
+  | delete_link(Pick)
+  | batch(List<Pick>)
+
+const part_names: List<Text> = ["C", "F", "G", "f-", " H", "Ö\"1"]
+const machine_names: List<Text> = ["M", "N", "P", "m.", "Q,", "-"]
+
+fn Edit.change(self, catalog: Catalog) -> Change? {
+  match self {
+    :part(name, is_new, is_on_sale) => {
+      was: Part? = if is_new { none } else { catalog.parts.get(part_names[name]) }
+      :save_part(part_names[name], Part { name: "Pin", is_on_sale }, was)
+    }
+    :machine(name, is_new, manual) => {
+      was: Model? = if is_new { none } else { catalog.models.get(machine_names[name]) }
+      model = Model { name: "Tiller", manual: manual.map(pick => part_names[pick]) }
+      :save_model(machine_names[name], model, was)
+    }
+    :link(knot, over) => :save_link(knot.link(), catalog.links.get(over else -1))
+    :delete_part(name) => :remove_part(part_names[name])
+    :delete_machine(name) => :remove_model(machine_names[name])
+    :delete_link(at) => :remove_link(try catalog.links.get(at))
+    :batch(picks) => {
+      batch = picks.map(pick => part_names[pick])
+      :discontinue(batch, losses(catalog, without(catalog, batch)))
+    }
+  }
+}
+
+// The saved catalog is read like a file, so one that broke a check would be lost at the next
+// reload.
+test "whatever edits are accepted, the catalog reads back" (knots: List<Knot>, edits: List<Edit>) {
+  var catalog = small()
+  for attempt in knots.map(knot => Edit.link(knot, none)) + edits {
+    catalog = changed(catalog, attempt.change(catalog) else continue) catch _ { continue }
+    expect read_catalog(json.encode(catalog)) == catalog
+  }
 }

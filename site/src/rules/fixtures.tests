@@ -43,7 +43,7 @@ pub type Shape = one_way | both_ways | set | adapted
 pub type Reach = everywhere | only_m | only_n
 pub data Knot { from: Pick, to: Pick, extra: Pick, count: Few, shape: Shape, reach: Reach }
 
-fn Knot.link(self) -> Link {
+pub fn Knot.link(self) -> Link {
   (to, extra) = (numbers[@to], item(@count, numbers[@extra]))
   replacement: Replacement = match @shape {
     :one_way => :one_way(to)

@@ -1,4 +1,4 @@
-import ./fixtures { catalog_of, item, link }
+import ./fixtures { Tangle, catalog_of, item, link, numbers }
 
 fn lost(catalog: Catalog, batch: [Text]) -> List<Text> {
   losses(catalog, without(catalog, batch)).map(loss => "{loss.model} {loss.number}")
@@ -34,4 +34,13 @@ test "a batch is refused until every one of its losses has been shown" {
   expect catalog == two_ways()
   expect discontinue(edit catalog, ["C", "D"], [on_m, on_n])
   expect not catalog.is_on_sale("D") and catalog.is_on_sale("E")
+}
+
+// Sparing every part would keep harmless_share's claims too.
+test "a part is only spared if a machine needs it" (tangle: Tangle) {
+  catalog = tangle.catalog()
+  going = harmless_share(catalog, numbers)
+  for number in numbers {
+    expect going.has(number) == lost(catalog, going + [number]).is_empty()
+  }
 }

@@ -1,4 +1,5 @@
-import ./fixtures { catalog_of, item, link }
+import ./fixtures { Tangle, catalog_of, item, link, numbers }
+import ./plain
 
 test "a part that two branches need gets one line, and the total counts them all" {
   var catalog = catalog_of("CD", [
@@ -19,4 +20,23 @@ test "an unknown or stranded number has nothing to order" {
 test "lines that only overflow when they're added up are refused" {
   half = item(5_000_000_000_000_000_000, "B")
   expect answer(Guide(catalog_of("B", [link("A", :set([half, half]))]), "M"), "A") is :too_large
+}
+
+test "the total is the price of each piece, added up one at a time" (tangle: Tangle) {
+  var catalog = tangle.catalog()
+  for at, number in numbers {
+    catalog.parts[number].cents = [1, 37, 250, 0, 9999, 1205][at]
+  }
+
+  for number in numbers {
+    :found(order) = answer(Guide(catalog, "M"), number, quantity: 2) else continue
+    expect order.cents(catalog) == plain.pieces(order.chain).sum(it => catalog.parts[it].cents)
+  }
+}
+
+test "the largest quantity at the highest price is totaled exactly" {
+  var catalog = catalog_of("BC", [link("A", :adapted("B", item(1, "C")))])
+  for number in ["B", "C"] { catalog.parts[number].cents = 99_999_999_999 }
+  :found(order) = answer(Guide(catalog, "M"), "A", Int.max_value()) else panic("A has an answer")
+  expect "{order.cents(catalog)}" == "1844674407352508417326290448386"
 }

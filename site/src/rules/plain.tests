@@ -93,7 +93,7 @@ pub fn chain_by(catalog: Catalog, model: Str, first: Link, wanted: Item, behind:
 }
 
 // Each part that the chain ends at, once for each one that's wanted.
-fn pieces(chain: Chain) -> List<Text> {
+pub fn pieces(chain: Chain) -> List<Text> {
   if chain.next.is_empty() { return List.filled(chain.quantity, chain.part) }
   chain.next.flat_map(pieces).sorted()
 }
@@ -111,4 +111,18 @@ pub fn offered_chains(catalog: Catalog, model: Str, wanted: Item) -> List<Chain>
   Set.of(all.map(pieces))
     .keys()
     .filter_map(list => all.filter(chain => pieces(chain) == list).min_by(longest_branch))
+}
+
+// The manual's numbers, and all that their links lead to.
+pub fn fitted(catalog: Catalog, model: Str) -> Set<Text> {
+  var found = Set.of(catalog.models[model].manual)
+  for _ in 0..catalog.parts.size {
+    for number in found.keys() {
+      for candidate in catalog.links {
+        for item in leads_to(catalog, model, candidate, number) else continue { found.add(item.part) }
+      }
+    }
+  }
+
+  found
 }

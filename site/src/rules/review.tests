@@ -1,5 +1,7 @@
-import ./fixtures { catalog_of, link }
+import ./fixtures { Tangle, catalog_of, link, numbers }
 import ./impact { losses, without }
+import ./links { Item }
+import ./plain
 
 fn reviewed(catalog: Catalog, batch: [Text]) -> List<Review> {
   after = without(catalog, batch)
@@ -25,4 +27,43 @@ test "a part that's only reached by a link that's ruled out is no successor" {
   catalog = catalog_of("C", [link("A", :both_ways("C")), link("C", :one_way("A"), only: ["M"])])
   expect reviewed(catalog, ["C"]).map(it => "{it.model}: {it.lost_successors.join(" ")}")
     == ["N: C", "M: "]
+}
+
+fn plain_list(catalog: Catalog, model: Str, number: Str) -> List<Text>? {
+  plain.best_chain(catalog, model, Item { part: number }).map(plain.pieces)
+}
+
+test "the preview is what a search of every chain finds, before and after" (tangle: Tangle) {
+  before = tangle.catalog()
+  on_sale = numbers.filter(number => before.is_on_sale(number))
+  for count in 0..=on_sale.size {
+    after = catalog_of(on_sale[count..].join(""), before.links)
+    found = reviewed(before, on_sale[..count])
+    expect found.map(machine => machine.model).sorted() == ["M", "N"]
+    for machine in found { expect_plain_review(before, after, machine) }
+  }
+}
+
+fn expect_plain_review(before: Catalog, after: Catalog, machine: Review) {
+  (manual, fitted) = (before.models[machine.model].manual, plain.fitted(before, machine.model))
+  var fates = List<Fate>(), lost_successors = List<Text>()
+  for number in numbers {
+    was = plain_list(before, machine.model, number)
+    will_be = plain_list(after, machine.model, number)
+    fate: Fate = match (was, will_be) {
+      (none, _) => :unanswered
+      (_, none) => :lost
+      else => if was == will_be { :kept } else { :rerouted }
+    }
+
+    if manual.has(number) {
+      fates.push(fate)
+    } else if fate == :lost and fitted.has(number) {
+      lost_successors.push(number)
+    }
+  }
+
+  expect machine.entries.map(entry => entry.fate) == fates
+  expect machine.lost_successors == lost_successors
+  expect before.numbers_on(machine.model) == fitted
 }
