@@ -152,6 +152,8 @@ fn add_routes(edit routes: Routes, steps: [Step], depth: Size) -> Bool {
   var has_added = false
   for step in steps {
     invariant has_added or identical(routes, old routes)
+
+    // A new route is for the source of a step that had none.
     invariant if has_added { unrouted(steps, routes) < unrouted(steps, old routes) }
 
     if routes.has(step.source) { continue }

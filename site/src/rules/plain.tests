@@ -119,7 +119,9 @@ pub fn fitted(catalog: Catalog, model: Str) -> Set<Text> {
   for _ in 0..catalog.parts.size {
     for number in found.keys() {
       for candidate in catalog.links {
-        for item in leads_to(catalog, model, candidate, number) else continue { found.add(item.part) }
+        for item in leads_to(catalog, model, candidate, number) else continue {
+          found.add(item.part)
+        }
       }
     }
   }

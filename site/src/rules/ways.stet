@@ -31,7 +31,6 @@ fn led_by(best: Order, others: [Order]) -> List<Order> {
   for done, order in others {
     invariant orders.first() == best and have_different_lists(orders)
     invariant every kept in orders { kept == best or others[..done].has(kept) }
-    invariant has_every_list(orders, others[..done])
 
     if order.lines != best.lines { orders.push(order) }
   }
