@@ -68,6 +68,13 @@ pub fn Link.steps(self) -> List<Step> {
 
 // Every part that the link names, with the original first.
 pub fn Link.parts(self) -> List<PartNumber> {
+  claim result.first() == @original
+  claim match @replacement {
+    :one_way(part) | :both_ways(part) => result.has(part)
+    :set(items) => every item in items { result.has(item.part) }
+    :adapted(part, adapter) => result.has(part) and result.has(adapter.part)
+  }
+
   [@original] + @replacement.items().map(item => item.part)
 }
 
