@@ -31,9 +31,15 @@ Each new part in a set is checked by itself, so two different parts that need th
 
 In a batch or a manual, Enter treats a whole number as a paste does: that very part is added, or it's named as left out. A near miss, such as one wrong digit or an O for a 0, is only added by a click or with the arrow keys. Enter on a name, or on a piece of a number that isn't itself in the catalog, adds the first match. In an empty field it adds nothing.
 
+## When the saved catalog can't be read
+
+It may be the editor's only copy, so the page shows a warning and refuses every change. A new tab shows the sample, and one that was open keeps the last catalog that it could read. File downloads the unreadable text as it is. Opening a file, starting empty or restoring the sample replaces it, after a warning, and Undo can't take that back. If the browser has room, the last text that was replaced can still be downloaded afterward.
+
 ## What's proved
 
-These hold for every catalog, given that the search comes to an end. The first six are written out in [promises.stet](site/src/rules/promises.stet), which shares no function with the search.
+These hold for every catalog, unless the browser runs out of memory or stack. What makes a chain sound is written out in [promises.stet](site/src/rules/promises.stet), which shares no function with the search.
+
+**A number's answer, and each other way that's offered beside it.** The proofs go as far as `all_orders`, which gives the lists that a part's screen draws.
 
 - A one-way replacement is never offered in reverse. Nor is a set or an adapter link.
 - Quantities multiply exactly through sets, and the list to order is the exact sum of the chain's ends.
@@ -42,32 +48,47 @@ These hold for every catalog, given that the search comes to an end. The first s
 - If a With adapter link leads from an old part to a new one on a machine, no plain link between them is followed there, and no set from the old part that has the new one without enough of an adapter for it.
 - If a One way link leads from one part to another on a machine, no plain link is followed straight back there.
 - Every part on a list to order is on sale.
-- A number is never said to have no answer while some chain that keeps these rules would serve it.
-- The losses that are worked out for a batch are exactly the numbers in each manual that have an answer now and would have none. The batch is refused unless each of those is among the ones that the editor accepted.
+- No chain comes back to the number that it starts from, and no two ways have the same list.
+- The search ends, and a number is never said to have no answer while some chain that keeps these rules would serve it.
+- The search's answer is listed, and comes first, if its chain has at most 500 entries and its quantities add up to a number that fits in 64 bits.
+- If such a chain begins with one of the number's links and doesn't come back to the number, a list that this link leads to is offered. The same two limits apply, to the chain that the search picks for that link.
+
+**Changes.** The proofs go as far as `changed`, which the store calls for every edit.
+
+- The losses that are worked out for a batch are exactly the numbers in each manual that have an answer now and would have none. The machines that are named are exactly those that have such a loss. An answer that's too large to list still counts as an answer.
+- A batch is refused unless each of its losses is among the ones that the editor accepted. If they all are, just its parts go off sale, and no name, price, link or manual changes.
 - What's left of a batch after sparing the needed parts causes no such loss.
-- Saving a part, a link or a machine never takes a part off sale.
+- Saving a part, a link or a machine never takes a part off sale, and no part is deleted while a link or a manual has it.
+
+The compiler checks that nothing is saved except by the store's three functions for a change, Undo and Redo. What those do is only tested. Editing a link or opening a file can cost a machine an answer too. Those show a warning and need no tick, and no proof covers them.
+
+## What's checked as it runs
+
+A form, a file and the saved catalog all pass the checks in [checks.stet](site/src/rules/checks.stet), such as that a link names real parts and that no two numbers are alike. Quantities and prices are checked as they're entered or read.
 
 ## What's only tested
 
-- All that the page draws, and that its controls pass the right machine, quantity and accepted losses to the rules.
-- That the search ends, and finds the shortest chain. It's compared with a search of every chain, on generated catalogs.
-- That an answer is called too large only when it is: over 500 entries in its chain, or a quantity beyond 64 bits.
-- Prices and totals, finding a mistyped number, the reasons for a dead end, which other ways are offered, the warning to check that a part fits, and the map.
+- All that the page draws or copies, and that its controls pass the right machine, quantity and accepted losses to the rules.
+- Which chain wins: the shortest, and then the earliest link. The answer and the other ways are compared with a search of every chain, on generated catalogs.
+- In the preview, the orders that change and the numbers outside a manual that lose their answers. These, and the numbers that get no warning to check that they fit, are compared with that search too.
+- That sparing keeps only parts that a machine needs, and that a chain of over 500 entries is refused.
+- Prices and totals, the marks on adapters, finding a mistyped number, the reasons for a dead end, and the map.
+- That a printout has the machine, every line with its adapters, the total, the chain and the warning to check that it fits. It's read back under the print styles at A4's width, with sets up to 15 deep. A much deeper chain can run off the side. The browser's print dialog and its page breaks aren't tested.
 - That Enter never adds a near miss. It's compared with pasting, on four spellings of each number in the sample.
-- In the preview, the orders that change and the numbers outside a manual that lose their answers.
-- The checks on forms and files, saving, Undo, and two tabs at once.
+- That the checks refuse what they should, and that the catalog reads back after any run of accepted edits.
+- Saving, Undo, two tabs at once, a tab that missed another's save, and that no edit is saved over a catalog that can't be read.
 
 ## Where the brief was silent
 
 - **A machine is left without an answer** when any number in its manual loses its last one. Later numbers that would lose theirs are listed too, but need no tick.
-- **A part that's on sale is its own answer.** Otherwise the chain whose longest branch is shortest wins, and then the earliest link. The number's other links are offered beside it, if they lead to an order without coming back to it.
+- **A part that's on sale is its own answer.** Otherwise the chain whose longest branch is shortest wins, and then the earliest link. The number's other links are offered beside it, if they lead to an order without coming back to it. Ways that have the same list are shown once, by the chain that wins among them. One that's too large to list is left out.
 - **A number that a machine never had** still gets its answer, with a warning to check that it fits.
 - **Case and punctuation don't tell numbers apart,** so 41-2207 and 412207 can't both exist. A number or a model code can't be changed, and a part can only be deleted when no link or manual has it.
 - **Anyone who opens the page can edit** their own copy. Prices are in dollars.
 
 ## The code
 
-site/src/rules has the rules, with no state or views. Read links, promises, conflicts, guide, chain, order and impact, in that order. store.stet has the saved catalog, and screens/, forms/ and views/ draw the page.
+site/src/rules has the rules, with no state or views. Read links, promises, conflicts, guide, chain, order, ways, impact and changes, in that order. plain.tests has the search of every chain. store.stet has the saved catalog, and screens/, forms/ and views/ draw the page.
 
 It uses Stet's look, icons, data_table, combobox, dialog, toasts, uploads, zoomable and undo. It leaves out:
 
