@@ -70,8 +70,8 @@ A form, a file and the saved catalog all pass the checks in [checks.stet](site/s
 
 - All that the page draws or copies, and that its controls pass the right machine, quantity and accepted losses to the rules.
 - Which chain wins: the shortest, and then the earliest link. The answer and the other ways are compared with a search of every chain, on generated catalogs.
-- In the preview, the orders that change and the numbers outside a manual that lose their answers. These, and the numbers that get no warning to check that they fit, are compared with that search too.
-- That sparing keeps only parts that a machine needs, and that a chain of over 500 entries is refused.
+- In the preview, the orders that change and the numbers outside a manual that lose their answers. These, and which numbers get the warning to check that they fit, are compared with that search too.
+- That a part is only spared if a machine needs it, and that a chain of over 500 entries is refused.
 - Prices and totals, the marks on adapters, finding a mistyped number, the reasons for a dead end, and the map.
 - That a printout has the machine, every line with its adapters, the total, the chain and the warning to check that it fits. It's read back under the print styles at A4's width, with sets up to 15 deep. A much deeper chain can run off the side. The browser's print dialog and its page breaks aren't tested.
 - That Enter never adds a near miss. It's compared with pasting, on four spellings of each number in the sample.
