@@ -213,3 +213,20 @@ test "a second link doesn't reverse a one-way link, until that one is deleted" {
   expect tab.texts(css(".slip li b")) == ["1 × 52-7701"]
   expect tab.texts(css(".total b")) == ["$13.10"]
 }
+
+test "nor does a set that's just one of the older part" {
+  set_time_limit(120s)
+  tab = start_link("52-7740", "Set")
+  enter(tab, "Part 1", "52-7701")
+  tab.click("Save")
+  tab.visit("/parts/52-7740?model=RM-30")
+  expect tab.texts(css(".slip li b")).is_empty()
+  expect tab.texts(css(".dead-end li span"))[0]
+    == "The link from 52-7740 to 52-7701 is ruled out by the one-way link from 52-7701 to 52-7740."
+
+  // Two of them is something that the one-way link doesn't speak of.
+  tab.click("Edit 52-7740 to 52-7701")
+  tab.type("Part 1 quantity", "2")
+  tab.click("Save")
+  expect tab.texts(css(".slip li b")) == ["2 × 52-7701"]
+}
