@@ -48,6 +48,8 @@ test "so is each route where three links join the same two parts" {
     link("A", :adapted("B", item(2, "C"))),
     link("A", :adapted("B", item(1, "D")), only: ["M"]),
     link("A", :adapted("B", item(1, "D")), only: ["N"]),
+    link("A", :set([item(1, "B")])),
+    link("A", :set([item(2, "B")])),
     link("A", :set([item(2, "B"), item(3, "C")])),
     link("A", :set([item(2, "B"), item(4, "C")])),
   ]

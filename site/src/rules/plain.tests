@@ -38,6 +38,7 @@ fn is_outranked(catalog: Catalog, model: Str, candidate: Link, from: Str, to: St
     :one_way(_) | :both_ways(_) => is_reversed or not adapters.is_empty()
     :set(items) => {
       each_piece = items.flat_map(piece => List.filled(piece.quantity, piece.part))
+      if is_reversed and each_piece.size == 1 { return true }
       not adapters.is_empty() and adapters.all(adapter => {
         each_piece.count(it => it == adapter.part)
           < each_piece.count(it => it == to) * adapter.quantity

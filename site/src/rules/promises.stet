@@ -110,10 +110,10 @@ pub proof fn no_part_comes_bare(catalog: Catalog, model: Str, chain: Chain, said
 }
 
 // Likewise, if the catalog says that my part replaces an older one only one way on my machine, no
-// plain link hands me the older one for it.
+// link of any kind swaps it for just the older one.
 pub proof fn no_part_comes_in_reverse(catalog: Catalog, model: Str, chain: Chain, said: Link) {
   require is_sound(catalog, model, chain)
-  require chain.link is some(taken) and taken.replacement is (:one_way(_) | :both_ways(_))
+  require chain.next.size == 1 and chain.next[0].quantity == chain.quantity
   require catalog.links.has(said) and covers(said, model)
   require said.replacement is :one_way(successor) and successor == chain.part
   claim every branch in chain.next { branch.part != said.original }
