@@ -21,7 +21,7 @@ It opens on a sample catalog of made-up garden machines.
 The stricter link wins on the machines that both apply to, whichever was entered first. Both stay in the catalog. A dead end names the stricter one, and the map marks the other as ruled out.
 
 - **A With adapter link from X to Y** rules out any One way or Both ways link from X to Y. It rules out a set from X that has Y too, unless the set has enough of that adapter for every Y. If there are several such links, any one of their adapters will do, but not a mixture.
-- **A One way link from X to Y** rules out any One way or Both ways link from Y to X, even if it's ruled out itself. So two opposite One way links rule each other out.
+- **A One way link from X to Y** rules out any One way or Both ways link from Y to X, and a set from Y that's just one X. It does that even if it's ruled out itself, so two opposite One way links rule each other out.
 
 **Only links that lead straight from one part to the other are compared,** since a longer way round may really need no adapter. So X can still reach Y without one by way of a third part, and Y can reach X.
 
@@ -46,7 +46,7 @@ These hold for every catalog, unless the browser runs out of memory or stack. Wh
 - A required adapter is never omitted. If it's discontinued too, it's followed like any other part.
 - A chain is offered for a machine only if every link in it applies to that machine.
 - If a With adapter link leads from an old part to a new one on a machine, no plain link between them is followed there, and no set from the old part that has the new one without enough of an adapter for it.
-- If a One way link leads from one part to another on a machine, no plain link is followed straight back there.
+- If a One way link leads from one part to another on a machine, no link there swaps the newer part straight back for just the older one.
 - Every part on a list to order is on sale.
 - No chain comes back to the number that it starts from, and no two ways have the same list.
 - The search ends, and a number is never said to have no answer while some chain that keeps these rules would serve it.

@@ -47,9 +47,18 @@ pub fn ruled_out_by(restrictions: Restrictions, step: Step) -> Link? {
   match step.link.replacement {
     :one_way(_) | :both_ways(_) =>
       return stricter.first_where(it => forbids(it, step.items[0].part))
-    :set(items) => for item in items {
-      link = stricter.first_where(it => adapter_for(it, item.part) is not none) else continue
-      if not stricter.any(it => has_enough(items, item.part, it)) { return link }
+    :set(items) => {
+      // A set of a single piece is a plain link under another name.
+      if items is [only]
+          and only.quantity == 1
+          and stricter.first_where(it => is_one_way_from(it, only.part)) is some(link) {
+        return link
+      }
+
+      for item in items {
+        link = stricter.first_where(it => adapter_for(it, item.part) is not none) else continue
+        if not stricter.any(it => has_enough(items, item.part, it)) { return link }
+      }
     }
     :adapted(_, _) => {}
   }
@@ -59,7 +68,11 @@ pub fn ruled_out_by(restrictions: Restrictions, step: Step) -> Link? {
 
 // Whether a restriction on a part keeps a plain link from leading to this other one.
 fn forbids(link: Link, to: Str) -> Bool {
-  (link.replacement is :one_way(_) and link.original == to) or adapter_for(link, to) is not none
+  is_one_way_from(link, to) or adapter_for(link, to) is not none
+}
+
+fn is_one_way_from(link: Link, part: Str) -> Bool {
+  link.replacement is :one_way(_) and link.original == part
 }
 
 fn adapter_for(link: Link, part: Str) -> read Item? {

@@ -58,9 +58,12 @@ pub spec fn is_allowed(catalog: Catalog, model: Str, link: Link, from: Str) -> B
       not needs_adapter(catalog, model, from, to) and not is_one_way(catalog, model, to, from)
     }
     :set(items) => every item in items {
-      if needs_adapter(catalog, model, from, item.part) {
+      (if needs_adapter(catalog, model, from, item.part) {
         has_adapter(catalog, model, from, item.part, items)
-      }
+      })
+        and (if items.size == 1 and item.quantity == 1 {
+          not is_one_way(catalog, model, item.part, from)
+        })
     }
     :adapted(_, _) => true
   }
