@@ -1,5 +1,5 @@
 import json
-import test_tabs { BrowserTab, css, open_tab, role }
+import test_tabs { BrowserTab, css, open_tab, role, wait }
 import ./rules/fixtures { catalog_of }
 import ./rules/impact { without }
 
@@ -115,4 +115,18 @@ test "Undo goes back 50 changes, and no further" {
   for count in 1..=51 { rename(tab, "Name {count}", number: "A") }
   for _ in 0..50 { tab.click("Undo") }
   expect tab.is_disabled("Undo") and tab.is_visible("Name 1")
+}
+
+test "a second change that can't be saved isn't passed over in silence" {
+  tab = open_tab("/parts")
+  tab.set_storage_full(true)
+  rename(tab, "Belt")
+  dismiss_notices(tab)
+  rename(tab, "Drive belt")
+  expect tab.is_visible("Drive belt") and tab.has_text(css("body"), "couldn't be saved")
+}
+
+fn dismiss_notices(tab: BrowserTab) {
+  if tab.is_visible("Dismiss") { tab.click("Dismiss") }
+  wait(1m)
 }
