@@ -127,6 +127,41 @@ test "a second change that can't be saved isn't passed over in silence" {
 }
 
 fn dismiss_notices(tab: BrowserTab) {
-  if tab.is_visible("Dismiss") { tab.click("Dismiss") }
   wait(1m)
+  if tab.is_visible("Dismiss") { tab.click("Dismiss") }
+}
+
+// The dialog is the only place that gives the whole of the catalog that the tab has.
+fn held(tab: BrowserTab) -> Catalog {
+  for button in ["Catalog file", "Download", "Close"] { tab.click(button) }
+  read_catalog((tab.downloads().last() else panic("one was just made")).text())
+}
+
+fn take_step(tab: BrowserTab, step: Str) {
+  match step {
+    "Edit" => rename(tab, "Seal", number: "B")
+    "Replace" => for button in ["Catalog file", "Start empty", "Replace"] { tab.click(button) }
+    "Other tab" => tab.store(:unsent, "catalog", json.encode(catalog_of("AB", [])))
+    "Room" => tab.set_storage_full(false)
+    button => if tab.is_enabled(button) { tab.click(button) }
+  }
+}
+
+test "the page warns for just as long as it has changes that aren't saved" {
+  set_time_limit(300s)
+  tab = open_with(json.encode(catalog_of("A", [])))
+  rename(tab, "Belt", number: "A")
+  tab.set_storage_full(true)
+  steps = each(
+    "Edit, Edit, Room, Edit, Undo",
+    "Edit, Undo, Undo, Redo, Room, Redo",
+    "Undo, Replace, Undo, Room, Undo",
+    "Edit, Room, Other tab, Edit",
+  )
+  for step in steps.split_text(", ") {
+    take_step(tab, step)
+    dismiss_notices(tab)
+    is_saved = read_saved(tab.stored(:unsent, "catalog") else "") == held(tab)
+    expect tab.has_text(css("body"), "couldn't be saved") == not is_saved
+  }
 }
