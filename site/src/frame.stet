@@ -47,6 +47,11 @@ pub view Frame(children: view()) {
           "The catalog that's saved in this browser can't be read, so this is {shown}. Nothing can be changed until you replace it under File, where you can download it first."
         </p>
       }
+      if store.has_unsaved_changes {
+        <p class="alert danger screen-only">
+          "Your latest changes couldn't be saved in this browser. They'll be lost when this tab is reloaded or closed, or another one saves. To keep them, download the catalog under File."
+        </p>
+      }
       children()
     </main>
     if @shows_file { <FileDialog on.close={@shows_file = false}/> }

@@ -21,11 +21,13 @@ live saved = storage.slot(
   sample.catalog(),
   from_text: read_saved,
   area: :unsent,
+  shows_notice: false,
   on.outside_change: @history.clear(),
 )
 
 pub live catalog = @saved.value
 pub live is_unreadable = @saved.is_unreadable
+pub live has_unsaved_changes = @saved.has_failed
 
 // A tab that was already open goes on showing the last catalog that it could read.
 pub live is_stand_in = @is_unreadable and @saved.found is none
@@ -121,9 +123,13 @@ fn restore(version: Catalog, done: Str) {
   announce(done)
 }
 
-// If the save has failed, the slot shows a notice of its own.
+// The frame has a lasting warning too, but that may be scrolled out of sight.
 fn announce(done: Str) {
-  if not @saved.has_failed { toasts.show(done, kind: :success) }
+  if @has_unsaved_changes {
+    toasts.show("That change couldn't be saved in this browser.", kind: :error)
+  } else {
+    toasts.show(done, kind: :success)
+  }
 }
 
 pub fn set_batch(numbers: [PartNumber]) { @picked = numbers }
