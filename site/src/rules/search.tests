@@ -1,4 +1,5 @@
 import ../sample
+import ./catalog { Part }
 
 test "a number is found however it's punctuated, and ahead of longer ones" {
   typed = each("41-2207", "412207", " 41 2207 ", "41–2207", "4l-22O7")
@@ -25,4 +26,24 @@ test "a whole number means no other part, even one that starts with it or mentio
   expect find_parts(catalog, "88-1234") == ["77-0901"]
   expect not is_meant(catalog, "88-1234", "77-0901")
   expect is_meant(catalog, "0455", "77-0901") and is_meant(catalog, "left t", "77-0901")
+}
+
+fn sample_with(added: [Text]) -> Catalog {
+  var catalog = sample.catalog()
+  for number in added {
+    catalog.parts[number] = Part { name: "Hose", is_on_sale: true }
+  }
+
+  catalog
+}
+
+test "a hose of one size isn't taken for another" {
+  catalog = sample_with(["HOSE-½"])
+  expect exact_part(catalog, "hose ½") == "HOSE-½"
+  expect exact_part(catalog, each("HOSE-¾", "HOSE")) is none
+}
+
+test "a number is found in small letters, in any alphabet" {
+  (number, typed) = each(("ÖL-12", "öl 12"), ("ЖК-12", "жк12"))
+  expect exact_part(sample_with([number]), typed) == number
 }
