@@ -22,6 +22,16 @@ test "a new part can't be mistaken for an old one" {
   expect refusal(:save_part("ÖA", part, none)) == "accepted"
 }
 
+// A catalog may have been saved with both, and refusing it would lock its editor out.
+test "numbers that only differ by case beyond A to Z can be read, but not added" {
+  part = Part { name: "Pin", is_on_sale: true }
+  var catalog = changed(small(), :save_part("Ö1", part, none))
+  expect changed(catalog, :save_part("ö1", part, none)) fails _
+  catalog.parts["ö1"] = part
+  expect read_catalog(json.encode(catalog)) == catalog
+  expect exact_part(catalog, "Ö1") == "Ö1" and exact_part(catalog, "ö1") == "ö1"
+}
+
 test "a link needs real and different parts, and a real machine" {
   expect refusal(:save_link(link("A", :one_way("A")), none)) == "A can't replace itself."
   expect refusal(:save_link(link("A", :adapted("B", item(1, "B"))), none))

@@ -1,3 +1,4 @@
+import unicode
 import ../sample
 import ./catalog { Part }
 
@@ -46,4 +47,12 @@ test "a hose of one size isn't taken for another" {
 test "a number is found in small letters, in any alphabet" {
   (number, typed) = each(("ÖL-12", "öl 12"), ("ЖК-12", "жк12"))
   expect exact_part(sample_with([number]), typed) == number
+}
+
+test "every letter and numeral tells numbers apart, and no change of case does" {
+  for code in 0..0xd800 {
+    letter = Char(code)
+    if unicode.category(letter).label[0] is 'L' | 'N' { expect bare("A{letter}1") != bare("A1") }
+    expect bare("A{letter}1") == bare("a{unicode.fold_char(letter)}1")
+  }
 }
