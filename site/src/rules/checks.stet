@@ -2,7 +2,7 @@
 import json
 import ./catalog { Catalog, Model, Part }
 import ./links { Link }
-import ./search { bare }
+import ./search { bare, without_punctuation }
 
 pub data Refusal { message: Text }
 
@@ -44,10 +44,13 @@ pub fn check_catalog(catalog: Catalog) {
   for number, part in catalog.parts { check_part(number, part) }
   for code, model in catalog.models { check_model(catalog, code, model) }
   for link in catalog.links { check_link(catalog, link) }
-  check_distinct(catalog.parts.keys().map(it => bare(it)), "parts have the number")
-  check_distinct(catalog.models.keys().map(it => bare(it)), "machines have the code")
+  check_distinct(catalog.parts.keys().map(it => saved_form(it)), "parts have the number")
+  check_distinct(catalog.models.keys().map(it => saved_form(it)), "machines have the code")
   check_distinct(catalog.links.map(link => "{link.id}"), "links have the id")
 }
+
+// This is laxer than `bare`, since a saved catalog may have both Ö1 and ö1, and has to open.
+fn saved_form(code: Str) -> Text { without_punctuation(code).upper_ascii() }
 
 // Commas are ruled out since they separate the numbers in a pasted list.
 fn check_code(code: Str, what: Str) {

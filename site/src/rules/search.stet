@@ -1,23 +1,27 @@
 // Finds a part from a number that was read off a worn page or over the phone.
 import text_search
+import unicode
 import ./catalog { Catalog }
 import ./links { PartNumber }
 
 const max_matches = 12
 
-// A number without its punctuation or case. No two parts may have the same one.
-pub fn bare(number: Str) -> Text {
+// A number without its punctuation or case. A new part can't have the same one as another.
+pub fn bare(number: Str) -> Text { unicode.fold_simple(without_punctuation(number)) }
+
+pub fn without_punctuation(number: Str) -> Text {
   var kept = ""
-  for letter in number.upper_ascii().chars {
+  for letter in number.chars {
     if not is_punctuation(letter) { kept.push_char(letter) }
   }
 
   kept
 }
 
-// Letters of other alphabets count, but not the dashes and spaces that come with pasted text.
+// Other letters and numerals count, but not the dashes and spaces that come with pasted text.
 fn is_punctuation(letter: Char) -> Bool {
-  if letter is 'A'..='Z' | '0'..='9' { return false }
+  if letter is 'A'..='Z' | 'a'..='z' | '0'..='9' { return false }
+  if unicode.is_letter(letter) or unicode.category(letter) == :other_number { return false }
   Int(letter) is 0..=0xbf | 0x2000..=0x206f | 0x2212
 }
 
@@ -49,7 +53,7 @@ pub fn exact_part(catalog: Catalog, typed: Str) -> PartNumber? {
 pub fn is_meant(catalog: Catalog, typed: Str, number: Str) -> Bool {
   wanted = as_digits(bare(typed))
   if catalog.parts.any((other, _) => as_digits(bare(other)) == wanted) {
-    return bare(number) == bare(typed)
+    return exact_part(catalog, typed) == number
   }
 
   match closeness(typed, number, catalog.name_of(number)) else return false {
@@ -80,7 +84,7 @@ fn closeness(typed: Str, number: Str, name: Str) -> Closeness? {
   if is_one_slip(wanted, printed) { :one_slip } else { none }
 }
 
-fn as_digits(number: Str) -> Text { number.replace("O", "0").replace("I", "1").replace("L", "1") }
+fn as_digits(number: Str) -> Text { number.replace("o", "0").replace("i", "1").replace("l", "1") }
 
 // One character is wrong, or two neighbors are swapped. Short numbers would match too much.
 fn is_one_slip(a: Str, b: Str) -> Bool {
