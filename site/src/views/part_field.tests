@@ -1,4 +1,6 @@
+import json
 import test_tabs { BrowserTab, css, open_tab }
+import ../rules/catalog { Part }
 import ../sample
 
 with test_tabs
@@ -60,4 +62,20 @@ test "Enter on a name or a piece of a number adds the first match that isn't cho
   tab = open_field("/discontinue")
   for text in ["77-09", "77-09", "2350", "washer cupped", "M10"] { enter(tab, text) }
   expect chosen(tab) == ["77-0901", "77-0902", "66-2350", "90-1031", "90-1030"]
+}
+
+fn add_hoses(tab: BrowserTab, numbers: [Text]) {
+  var catalog = sample.catalog()
+  for number in numbers {
+    catalog.parts[number] = Part { name: "Hose", is_on_sale: true }
+  }
+
+  tab.store(:unsent, "catalog", json.encode(catalog))
+}
+
+test "Enter on oil adds the oil seal, and not a number that has 011 in it" {
+  tab = open_field("/discontinue")
+  add_hoses(tab, ["30-1120"])
+  enter(tab, "oil")
+  expect chosen(tab) == ["24-1100"]
 }
