@@ -56,3 +56,19 @@ test "every letter and numeral tells numbers apart, and no change of case does" 
     expect bare("A{letter}1") == bare("a{unicode.fold_char(letter)}1")
   }
 }
+
+test "what's found first and meant has the very text, whichever characters look alike" {
+  var catalog = sample_with(["30-1120", "L0-55", "7-OIL"])
+  catalog.parts["77-0901"].name = "Roll pin, 10 mm"
+  letters: List<Text> = ["o", "0", "i", "l", "1", "5"]
+  for typed in letters.flat_map(a => letters.flat_map(b => (letters + [""]).map(c => a + b + c))) {
+    having = catalog.parts.keys().filter(number => {
+      "{number.replace("-", "")} {catalog.name_of(number)}".lower_ascii().contains(typed)
+    })
+
+    for at, number in find_parts(catalog, typed) {
+      expect having.has(number) == (at < having.size)
+      expect is_meant(catalog, typed, number) == having.has(number)
+    }
+  }
+}
