@@ -26,7 +26,7 @@ fn is_punctuation(letter: Char) -> Bool {
 }
 
 // From the best match to the worst.
-type Closeness = same | look_alike | start | inside | by_name | one_slip
+type Closeness = same | look_alike | start | inside | by_name | misread_piece | one_slip
 
 // Returns the best matches first.
 pub fn find_parts(catalog: Catalog, typed: Str, only_on_sale: Bool = false) -> List<PartNumber> {
@@ -58,7 +58,7 @@ pub fn is_meant(catalog: Catalog, typed: Str, number: Str) -> Bool {
 
   match closeness(typed, number, catalog.name_of(number)) else return false {
     :same | :start | :inside => true
-    :look_alike | :one_slip => false
+    :look_alike | :misread_piece | :one_slip => false
 
     // A name may mention another part's number.
     :by_name => not typed.is_blank() and not has_form_of(bare(typed), bare(number))
@@ -72,16 +72,18 @@ fn has_form_of(a: Str, b: Str) -> Bool {
 }
 
 fn closeness(typed: Str, number: Str, name: Str) -> Closeness? {
-  (wanted, printed) = (as_digits(bare(typed)), as_digits(bare(number)))
+  (wanted, printed) = (bare(typed), bare(number))
+  (wanted_digits, printed_digits) = (as_digits(wanted), as_digits(printed))
   if not wanted.is_empty() {
-    if bare(typed) == bare(number) { return :same }
-    if printed == wanted { return :look_alike }
+    if printed == wanted { return :same }
+    if printed_digits == wanted_digits { return :look_alike }
     if printed.starts_with(wanted) { return :start }
     if printed.contains(wanted) { return :inside }
   }
 
   if typed.words().all(word => text_search.contains(name, word)) { return :by_name }
-  if is_one_slip(wanted, printed) { :one_slip } else { none }
+  if not wanted.is_empty() and printed_digits.contains(wanted_digits) { return :misread_piece }
+  if is_one_slip(wanted_digits, printed_digits) { :one_slip } else { none }
 }
 
 fn as_digits(number: Str) -> Text { number.replace("o", "0").replace("i", "1").replace("l", "1") }
