@@ -79,3 +79,13 @@ test "Enter on oil adds the oil seal, and not a number that has 011 in it" {
   enter(tab, "oil")
   expect chosen(tab) == ["24-1100"]
 }
+
+test "a thirteenth match can be added" {
+  set_time_limit(120s)
+  tab = open_field("/discontinue")
+  hoses = List.filled_by(13, at => "99-{10 + at}")
+  add_hoses(tab, hoses)
+  tab.paste(css(".multi-select input"), "{hoses[..12].join(",")},")
+  enter(tab, "hose")
+  expect chosen(tab) == hoses
+}
