@@ -89,3 +89,17 @@ test "a thirteenth match can be added" {
   enter(tab, "hose")
   expect chosen(tab) == hoses
 }
+
+test "the list has the best twelve that aren't chosen, however many are" {
+  set_time_limit(120s)
+  tab = open_field(each("/discontinue", "/machines"))
+  hoses = List.filled_by(30, at => "99-{10 + at}")
+  add_hoses(tab, hoses)
+  for count in 6..=30 by 6 {
+    tab.paste(css(".multi-select input"), "{hoses[count - 6..count].join(",")},")
+    tab.type(css(".multi-select input"), "hose")
+    expect tab.texts(css("[role=option] .part-number")).filter(it => hoses.has(it))
+      == hoses[count..min(count + 12, 30)]
+    tab.type(css(".multi-select input"), "")
+  }
+}
