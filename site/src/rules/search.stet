@@ -28,11 +28,17 @@ fn is_punctuation(letter: Char) -> Bool {
 // From the best match to the worst.
 type Closeness = same | look_alike | start | inside | by_name | misread_piece | one_slip
 
-// Returns the best matches first.
-pub fn find_parts(catalog: Catalog, typed: Str, only_on_sale: Bool = false) -> List<PartNumber> {
+// Returns the best matches first, apart from those that are already `chosen`.
+pub fn find_parts(
+  catalog: Catalog,
+  typed: Str,
+  only_on_sale: Bool = false,
+  chosen: [PartNumber] = [],
+) -> List<PartNumber> {
+  passed_over = Set.of(chosen)
   var found = List<(Int, PartNumber)>()
   for number, part in catalog.parts {
-    if only_on_sale and not part.is_on_sale { continue }
+    if passed_over.has(number) or (only_on_sale and not part.is_on_sale) { continue }
     if closeness(typed, number, part.name) is some(rank) { found.push((Int(rank), number)) }
   }
 

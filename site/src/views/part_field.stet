@@ -47,8 +47,7 @@ pub view PartsField(
   var typed = ""
   var left_out = List<Text>()
 
-  live matches = find_parts(store.catalog, @typed, only_on_sale: only_on_sale)
-    .filter(number => not chosen.has(number))
+  live matches = find_parts(store.catalog, @typed, only_on_sale: only_on_sale, chosen: chosen)
   live options = options_for(@typed, @matches)
 
   fn choose(picked: [Option]) {
