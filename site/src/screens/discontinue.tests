@@ -119,3 +119,16 @@ test "Enter after a number and its comma adds nothing more" {
   pick(tab, "77-0903,")
   expect tab.is_visible("Discontinue 1 part") and tab.is_visible("Left out as not on sale: 77-0903")
 }
+
+test "a number that's still in the field isn't discontinued before it's been shown" {
+  set_time_limit(120s)
+  tab = open_tab("/discontinue")
+  pick(tab, "77-0901")
+  tab.click("Leave them without an answer")
+  tab.type("Parts to discontinue", "12-0451")
+  tab.press("escape")
+  tab.click("Discontinue 1 part")
+  expect tab.stored(:unsent, "catalog") is none
+  expect tab.texts(css(".rerouted .after")).has("2 × 62-0451 for $45.60")
+  expect tab.is_enabled("Discontinue 2 parts")
+}

@@ -50,3 +50,12 @@ test "Enter on an unknown number leaves the manual as it was, and the form open"
   tab.click("Save")
   expect tab.count(css(".today")) == 8
 }
+
+test "an unknown number that's still in the field at Save is named as left out" {
+  set_time_limit(120s)
+  tab = open_tab("/machines?model=GT-12")
+  tab.click("Edit machine")
+  tab.type("Numbers in its manual", "99-9999")
+  tab.click("Save")
+  expect tab.has_text(css("body"), "Left out as not in the catalog: 99-9999")
+}
