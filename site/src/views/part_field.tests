@@ -1,6 +1,8 @@
 import json
-import test_tabs { BrowserTab, css, open_tab }
-import ../rules/catalog { Part }
+import test_tabs { BrowserTab, css, open_blank_tab, open_tab }
+import ../rules/catalog { Catalog, Part }
+import ../rules/checks { read_catalog }
+import ../rules/impact { without }
 import ../sample
 
 with test_tabs
@@ -102,4 +104,39 @@ test "the list has the best twelve that aren't chosen, however many are" {
       == hoses[count..min(count + 12, 30)]
     tab.type(css(".multi-select input"), "")
   }
+}
+
+// Types the text without entering it, and then presses the button. Returns what's saved.
+fn press_after_typing(tab: BrowserTab, text: Str, button: Str, by_finger: Bool) -> Catalog {
+  tab.type(css(".multi-select input"), text)
+  if tab.count(css("[role=option]")) > 0 { tab.press("escape") }
+  if by_finger { tab.tap(button) } else { tab.click(button) }
+  read_catalog(tab.stored(:unsent, "catalog") else return sample.catalog())
+}
+
+fn open_touch_screen(address: Str) -> BrowserTab {
+  tab = open_blank_tab()
+  tab.add_touch_screen()
+  tab.visit(address)
+  tab
+}
+
+test "whatever is still in the field, only parts that were shown go off sale" {
+  set_time_limit(300s)
+  tab = open_touch_screen("/discontinue")
+  enter(tab, "62-0451")
+  text = each("68-5525", "12-0451", "99-9999")
+  saved = press_after_typing(tab, text, "Discontinue 1 part", by_finger: each(false, true))
+  expect saved == sample.catalog() or saved == without(sample.catalog(), ["62-0451"])
+  expect chosen(tab).has(text) or tab.is_visible("Left out as not on sale: {text}")
+}
+
+test "whatever is still in the field at Save is in the manual, or is named as left out" {
+  set_time_limit(300s)
+  tab = open_touch_screen("/machines")
+  tab.click("Edit machine")
+  text = each("77-0902", "99-9999", "shear")
+  saved = press_after_typing(tab, text, "Save", by_finger: each(false, true))
+  expect tab.has_text(css("body"), "Left out as not in the catalog: {text}")
+    == not saved.models["GT-12"].manual.has(text)
 }
