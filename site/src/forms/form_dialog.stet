@@ -1,15 +1,17 @@
 // The dialog that the forms for parts, machines and links share.
 import widgets/dialog
+import widgets/toasts
 import ../rules/changes { Change }
 import ../store
 
-// `name` is what the notices call the entry. A click outside doesn't close the dialog, since that
-// would lose a form that's half filled in.
+// `name` is what the notices call the entry, and any `warning` is shown once it's saved. A click
+// outside doesn't close the dialog, since that would lose a form that's half filled in.
 pub view FormDialog(
   title: Str,
   name: Str,
   save: Change,
   delete: Change?,
+  warning: Str = "",
   on.close,
   children: view(),
 ) {
@@ -22,6 +24,7 @@ pub view FormDialog(
       return
     }
 
+    if change == save and not warning.is_empty() { toasts.show(warning, kind: :warning, duration: 0s) }
     on.close()
   }
 

@@ -9,6 +9,9 @@ pub view MachineForm(existing: Text?, on.close) {
   var code: Text = existing else ""
   var draft: Model = @was else Model { name: "" }
 
+  // A press on Save enters any number that's still in the field, too late for its warning to be read.
+  var warning = ""
+
   live model = Model { ..@draft, name: @draft.name.trim(), years: @draft.years.trim() }
 
   <FormDialog
@@ -16,6 +19,7 @@ pub view MachineForm(existing: Text?, on.close) {
     name="the {@code.trim()}"
     save={:save_model(@code.trim(), @model, @was)}
     delete={if existing is none { none } else { :remove_model(@code) }}
+    warning={@warning}
     on.close={on.close()}
   >
     if existing is none {
@@ -28,6 +32,7 @@ pub view MachineForm(existing: Text?, on.close) {
       label="Numbers in its manual"
       chosen={@draft.manual}
       on.change={@draft.manual = value}
+      on.warn={@warning = value}
     />
   </FormDialog>
 }

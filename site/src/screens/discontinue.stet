@@ -80,7 +80,14 @@ view Decision(lost: List<Loss>) {
       "Leave them without an answer"
     </label>
   }
-  <button class="danger" disabled={not lost.is_empty() and @accepted != lost} on.click={confirm()}>
+
+  // If a press took the focus, a number that's still in the field would join the batch unseen.
+  <button
+    class="danger"
+    on.mousedown={event.prevent_default()}
+    disabled={not lost.is_empty() and @accepted != lost}
+    on.click={confirm()}
+  >
     "Discontinue {@parts}"
   </button>
 }

@@ -128,7 +128,15 @@ test "a number that's still in the field isn't discontinued before it's been sho
   tab.type("Parts to discontinue", "12-0451")
   tab.press("escape")
   tab.click("Discontinue 1 part")
-  expect tab.stored(:unsent, "catalog") is none
-  expect tab.texts(css(".rerouted .after")).has("2 × 62-0451 for $45.60")
-  expect tab.is_enabled("Discontinue 2 parts")
+  expect tab.stored(:unsent, "catalog") == json.encode(without(sample.catalog(), ["77-0901"]))
+  expect tab.value("Parts to discontinue") == "12-0451"
+}
+
+test "Tab enters a number too, and goes on to the button" {
+  set_time_limit(120s)
+  tab = open_tab("/discontinue")
+  pick(tab, "62-0451")
+  tab.type("Parts to discontinue", "68-5525")
+  tab.press("tab")
+  expect tab.is_focused("Discontinue 2 parts")
 }

@@ -37,31 +37,35 @@ pub view PartField(
 }
 
 // Parts can be picked from the list, or typed or pasted with commas or line breaks between them.
+// `on.warn` is given the line that names what was left out, which is empty if nothing was.
 pub view PartsField(
   id: HtmlName,
   label: Str,
   chosen: [Text],
   only_on_sale: Bool = false,
   on.change: List<Text>,
+  on.warn: Text,
 ) {
   var typed = ""
-  var left_out = List<Text>()
+  var warning = ""
 
   live matches = find_parts(store.catalog, @typed, only_on_sale: only_on_sale, chosen: chosen)
   live options = options_for(@typed, @matches)
 
   fn choose(picked: [Option]) {
     if picked.any(option => option.value.is_blank()) { return }
-    var numbers = List<Text>()
-    @left_out = []
+    var numbers = List<Text>(), left_out = List<Text>()
     for option in picked {
       match exact_part(store.catalog, option.value) {
         some(number) if numbers.has(number) => {}
         some(number) if not only_on_sale or store.catalog.is_on_sale(number) => numbers.push(number)
-        else => @left_out.push(option.value.trim())
+        else => left_out.push(option.value.trim())
       }
     }
 
+    reason = if only_on_sale { "not on sale" } else { "not in the catalog" }
+    @warning = if left_out.is_empty() { "" } else { "Left out as {reason}: {left_out.join(", ")}" }
+    on.warn(@warning)
     on.change(numbers)
   }
 
@@ -78,10 +82,7 @@ pub view PartsField(
     >
       view row(option) { <OptionRow text={option.value.trim()}/> }
     </MultiSelect>
-    if not @left_out.is_empty() {
-      reason = if only_on_sale { "not on sale" } else { "not in the catalog" }
-      <small class="danger" role="alert">"Left out as {reason}: {@left_out.join(", ")}"</small>
-    }
+    if not @warning.is_empty() { <small class="danger" role="alert">{@warning}</small> }
   </div>
 }
 

@@ -127,8 +127,8 @@ test "whatever is still in the field, only parts that were shown go off sale" {
   enter(tab, "62-0451")
   text = each("68-5525", "12-0451", "99-9999")
   saved = press_after_typing(tab, text, "Discontinue 1 part", by_finger: each(false, true))
-  expect saved == sample.catalog() or saved == without(sample.catalog(), ["62-0451"])
-  expect chosen(tab).has(text) or tab.is_visible("Left out as not on sale: {text}")
+  expect saved == without(sample.catalog(), ["62-0451"])
+  expect tab.value(css(".multi-select input")) == text
 }
 
 test "whatever is still in the field at Save is in the manual, or is named as left out" {
