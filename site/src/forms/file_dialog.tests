@@ -1,4 +1,5 @@
 import test_tabs { BrowserTab, css, open_tab }
+import ../rules/changes { changed }
 import ../rules/impact { without }
 
 with test_tabs
@@ -39,4 +40,16 @@ test "a damaged file is refused" {
   )
   tab = open_file(json.encode(sample.catalog()).replace(sound, damaged))
   expect tab.has_text(css("dialog .alert"), "That file can't be used.")
+}
+
+test "a file that lacks a number or a machine altogether says what that would strand" {
+  var older = sample.catalog()
+  older.parts.retain((number, _) => number != "49-2210")
+  older.models["SB-24"].manual.retain(number => number != "49-2210")
+  expect open_file(json.encode(older))
+    .has_text(css(".confirm"), "It would leave no answer for 49-2210 on the SB-24.")
+  expect open_file(json.encode(changed(sample.catalog(), :remove_model("RT-5")))).has_text(
+    css(".confirm"),
+    "It would leave no answer for 47-0900 on the RT-5, 27-3300 on the RT-5, 30-0816 on the RT-5,",
+  )
 }
