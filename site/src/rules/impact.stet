@@ -10,6 +10,15 @@ pub fn losses(before: Catalog, after: Catalog) -> List<Loss> {
   claim every loss: Loss { result.has(loss) == is_lost(before, after, loss) }
   claim terminates
 
+  // Whatever the new catalog lacks, no customer who's answered today is turned away unannounced.
+  claim every code, model in before.models {
+    every number in model.manual {
+      if Guide(before, code).has_answer(number) and not result.has(Loss { model: code, number }) {
+        after.models.has(code) and Guide(after, code).has_answer(number)
+      }
+    }
+  }
+
   var found = List<Loss>()
   for code, model in after.models {
     invariant every loss: Loss {
