@@ -24,7 +24,10 @@ pub view FormDialog(
       return
     }
 
-    if change == save and not warning.is_empty() { toasts.show(warning, kind: :warning, duration: 0s) }
+    if change == save and not warning.is_empty() {
+      toasts.show(warning, kind: :warning, duration: 0s)
+    }
+
     on.close()
   }
 

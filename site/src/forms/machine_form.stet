@@ -9,7 +9,8 @@ pub view MachineForm(existing: Text?, on.close) {
   var code: Text = existing else ""
   var draft: Model = @was else Model { name: "" }
 
-  // A press on Save enters any number that's still in the field, too late for its warning to be read.
+  // A press on Save enters any number that's still in the field, too late for its warning to be
+  // read.
   var warning = ""
 
   live model = Model { ..@draft, name: @draft.name.trim(), years: @draft.years.trim() }
