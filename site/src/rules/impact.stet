@@ -20,13 +20,15 @@ pub fn losses(before: Catalog, after: Catalog) -> List<Loss> {
   }
 
   var found = List<Loss>()
-  for code, model in after.models {
+  for code, model in before.models {
     invariant every loss: Loss {
       found.has(loss) == (not _rest.has(loss.model) and is_lost(before, after, loss))
     }
 
+    // A machine that's gone has nothing to order from.
+    guide = if after.models.has(code) { Guide(after, code) } else { Guide(Catalog.empty(), code) }
+
     // Most machines lose nothing, which takes only one of the two searches to see.
-    guide = Guide(after, code)
     if model.manual.all(number => guide.has_answer(number)) { continue }
     found += losses_among(model.manual, Guide(before, code), guide)
   }
@@ -35,10 +37,10 @@ pub fn losses(before: Catalog, after: Catalog) -> List<Loss> {
 }
 
 spec fn is_lost(before: Catalog, after: Catalog, loss: Loss) -> Bool {
-  after.models.get(loss.model) is some(model)
+  before.models.get(loss.model) is some(model)
     and model.manual.has(loss.number)
     and Guide(before, loss.model).has_answer(loss.number)
-    and not Guide(after, loss.model).has_answer(loss.number)
+    and not (after.models.has(loss.model) and Guide(after, loss.model).has_answer(loss.number))
 }
 
 fn losses_among(manual: [PartNumber], before: Guide, after: Guide) -> List<Loss> {
