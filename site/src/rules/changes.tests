@@ -42,6 +42,13 @@ test "a link needs real and different parts, and a real machine" {
   expect refusal(:save_link(small().links[0], none)).starts_with("That link is already")
 }
 
+test "a link that a file has once for each machine can be edited" {
+  twins = [link("A", :one_way("B"), only: ["M"]), link("A", :one_way("B"), only: ["N"])]
+  catalog = read_catalog(json.encode(catalog_of("B", twins)))
+  noted = Link { ..catalog.links[0], note: "Grease it." }
+  expect changed(catalog, :save_link(noted, catalog.links[0])).links == [noted, catalog.links[1]]
+}
+
 test "a part can only be deleted once nothing refers to it" {
   number = each("B", "D")
   expect refusal(:remove_part(number))
