@@ -1,7 +1,7 @@
 import json
 import ../sample
 import ./checks { read_catalog }
-import ./fixtures { Knot, Pick, catalog_of, item, link }
+import ./fixtures { Knot, Pick, Tangle, catalog_of, item, link }
 
 fn small() -> Catalog {
   catalog_of("CD", [link("A", :adapted("C", item(1, "D")), only: ["M"])])
@@ -127,4 +127,19 @@ test "whatever edits are accepted, the catalog reads back" (knots: List<Knot>, e
     catalog = changed(catalog, attempt.change(catalog) else continue) catch _ { continue }
     expect read_catalog(json.encode(catalog)) == catalog
   }
+}
+
+test "each link that a file can have can be edited, and nothing else changes" (tangle: Tangle) {
+  allowed = tangle.catalog().links.filter(it => Set.of(it.parts()).size == it.parts().size)
+  catalog = read_catalog(json.encode(catalog_of("", allowed + allowed)))
+  for at, was in catalog.links {
+    var expected = copy catalog
+    expected.links[at] = Link { ..was, note: "Grease it.", scope: :only(["N"]) }
+    expect changed(catalog, :save_link(expected.links[at], was)) == expected
+  }
+}
+
+test "an edit can't turn one link into a copy of another" {
+  catalog = catalog_of("", [link("A", :one_way("B")), link("A", :one_way("C"))])
+  expect changed(catalog, :save_link(catalog.links[0], catalog.links[1])) fails _
 }
