@@ -101,11 +101,10 @@ fn save_model(edit catalog: Catalog, code: Str, model: Model, was: Model?) {
 fn save_link(edit catalog: Catalog, link: Link, was: Link?) {
   check_link(catalog, link)
   if link.scope == :only([]) { fail Refusal { message: "Choose at least one machine." } }
-  if catalog.links.any(
-    other => other != was
-      and other.original == link.original
-      and other.replacement == link.replacement
-  ) {
+
+  // A file may have the same link twice, and each has to stay editable.
+  is_as_before = was is some(opened) and says_the_same(opened, link)
+  if not is_as_before and catalog.links.any(other => says_the_same(other, link)) {
     fail Refusal { message: "That link is already in the catalog. Edit it to change its machines." }
   }
 
@@ -115,6 +114,10 @@ fn save_link(edit catalog: Catalog, link: Link, was: Link?) {
   } else {
     catalog.links.push(Link { ..link, id: unused_id(catalog.links) })
   }
+}
+
+fn says_the_same(a: Link, b: Link) -> Bool {
+  a.original == b.original and a.replacement == b.replacement
 }
 
 fn unused_id(links: [Link]) -> Int {
