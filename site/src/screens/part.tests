@@ -182,3 +182,14 @@ test "a single part goes through the same preview as a batch" {
   tab.click("Discontinue…")
   expect tab.is_visible("3 machines would be left without an answer: GT-12, GT-16, RT-5")
 }
+
+test "an address finds its number without the dash" {
+  expect open_tab("/parts/412207?model=GT-12").texts(css(".total b")) == ["$97.70"]
+}
+
+test "a number with a dot between slashes can be looked up" {
+  tab = open_tab("/")
+  tab.type("Part number", "41/./2208")
+  tab.press("enter")
+  expect tab.has_text(css("h1"), "isn't in the catalog")
+}
