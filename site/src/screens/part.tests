@@ -1,6 +1,6 @@
 import json
 import test_tabs { BrowserTab, css, open_tab }
-import ../rules/catalog { Catalog }
+import ../rules/catalog { Catalog, Part }
 import ../rules/fixtures { catalog_of, link }
 
 with test_tabs
@@ -192,4 +192,22 @@ test "a number with a dot between slashes can be looked up" {
   tab.type("Part number", "41/./2208")
   tab.press("enter")
   expect tab.has_text(css("h1"), "isn't in the catalog")
+}
+
+test "each number that's allowed opens from the table, and after a reload" {
+  set_time_limit(300s)
+  marks: List<Text> = ["/", ".", "..", "%2F", "?", "#", "\\", " "]
+  (first, last) = (each("", "../", "./"), each("", "/..", "/"))
+  var catalog = Catalog.empty()
+  for at, mark in marks {
+    catalog.parts["{first}X{at}/{mark}/Y{last}"] = Part { name: "Odd {at}", is_on_sale: true }
+  }
+
+  tab = open_with(catalog, "/parts")
+  for number, part in catalog.parts {
+    tab.click(number)
+    tab.reload()
+    expect tab.texts(css(".heading .part-number, h1")) == [number, part.name]
+    tab.click("Parts")
+  }
 }
