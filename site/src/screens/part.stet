@@ -4,7 +4,7 @@ import ../rules/catalog { Part }
 import ../rules/guide { Guide }
 import ../rules/links { Quantity }
 import ../rules/order { answer }
-import ../rules/search { find_parts }
+import ../rules/search { exact_part, find_parts }
 import ../store
 import ../views/drawing { Drawing }
 import ../views/labels { PartLink, SaleStatus }
@@ -12,10 +12,12 @@ import ../views/outcome { Outcome }
 import ../views/part_tools { PartTools }
 
 view PartScreen(
-  number: Text,
+  quoted: Text,
   edit model: Text = "",
   edit quantity: Quantity = 1,
-) at "/parts/{number}" in Frame {
+) at "/parts/{quoted}" in Frame {
+  number: Text = exact_part(store.catalog, quoted) else quoted
+
   <title>"{number} · Successor"</title>
   if store.catalog.parts.get(number) is some(part) {
     <Heading number={number} part={part}/>

@@ -8,7 +8,10 @@ pub view PartLink(number: Str, model: Str = "") {
 }
 
 pub fn part_address(number: Str, model: Str) -> Href {
-  if model.is_empty() { "/parts/{number}" } else { "/parts/{number}?model={model}" }
+  // An address can't have . or .. between slashes, and the screen finds the number without them.
+  has_dots = number.split('/').list().any(piece => piece is "." | "..")
+  path: Text = if has_dots { number.replace("/", " ") } else { number }
+  if model.is_empty() { "/parts/{path}" } else { "/parts/{path}?model={model}" }
 }
 
 pub view SaleStatus(is_on_sale: Bool) {
