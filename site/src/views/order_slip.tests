@@ -52,15 +52,15 @@ test "a printout is of the way that was picked, and keeps the warning to check t
   expect tab.has_text(css(".alert.warning"), "Check that it fits.")
 }
 
-test "nothing is cut off a printout of sets that are fifteen deep" {
-  set_time_limit(120s)
-  var links = [link("A", :one_way("K0")), link("K15", :one_way("B"))].list()
-  for at in 0..15 {
+// A leads to B through this many links that each need an adapter, and through two plain ones.
+fn print_deep_chain(depth: Int) -> BrowserTab {
+  var links = [link("A", :one_way("K0")), link("K{depth}", :one_way("B"))].list()
+  for at in 0..depth {
     links.push(link("K{at}", :adapted("K{at + 1}", item(1, "S{at}"))))
   }
 
   var catalog = catalog_of("B", links)
-  for at in 0..=15 {
+  for at in 0..=depth {
     catalog.parts["K{at}"] = Part { name: "Carburetor kit", is_on_sale: false }
     catalog.parts["S{at}"] = Part { name: "Intake spacer", cents: 10, is_on_sale: true }
   }
@@ -68,7 +68,14 @@ test "nothing is cut off a printout of sets that are fifteen deep" {
   tab = open_tab("/parts/A?model=M")
   tab.store(:unsent, "catalog", json.encode(catalog))
   put_on_paper(tab)
-  expect tab.texts(css(".slip li .badge")).size == 15 and tab.texts(css(".total b")) == ["$2.50"]
+  tab
+}
+
+test "nothing is cut off a printout of sets that are deeply nested" {
+  set_time_limit(120s)
+  (depth, total) = each((15, "$2.50"), (25, "$3.50"), (248, "$25.80"))
+  tab = print_deep_chain(depth)
+  expect tab.texts(css(".slip li .badge")).size == depth and tab.texts(css(".total b")) == [total]
   expect is_whole(tab, ".slip li, .total", ".slip")
   expect is_whole(tab, ".stop", ".chain")
 }
