@@ -1,7 +1,10 @@
 import json
 import test_tabs { BrowserTab, css, open_tab }
 import ../rules/catalog { Part }
+import ../rules/chain { Chain, follow }
 import ../rules/fixtures { catalog_of, item, link }
+import ../rules/guide { Guide }
+import ../rules/links { Link, Replacement }
 
 with test_tabs
 
@@ -79,6 +82,36 @@ test "nothing is cut off a printout of sets that are deeply nested" {
   expect is_whole(tab, ".slip li, .total", ".slip")
   expect is_whole(tab, ".stop", ".chain")
 }
+
+test "the largest chain of each shape is drawn whole, in order, and fits the sheet" {
+  set_time_limit(300s)
+  shape = each("plain", "set", "adapter")
+  var catalog = catalog_of("AB", [])
+  var below: Text = "A"
+  for at in 0..(if shape == "plain" { 499 } else { 249 }) {
+    replacement: Replacement = match shape {
+      "plain" => :one_way(below)
+      "set" => :set([item(if at % 50 == 0 { 2 } else { 1 }, below), item(3, "B")])
+      else => :adapted("B", item(1, below))
+    }
+
+    below = "K{at}"
+    catalog.parts[below] = Part { name: "Carburetor kit", is_on_sale: false }
+    catalog.links.push(Link { id: at, original: below, replacement })
+  }
+
+  tab = open_tab("/parts/{below}?model=M")
+  tab.store(:unsent, "catalog", json.encode(catalog))
+  put_on_paper(tab)
+  chain = follow(Guide(catalog, "M"), below, 1) else panic("it ends at parts that are on sale")
+  expect tab.texts(css(".stop a")) == chain.parts()
+  expect tab.texts(css(".count b")) == counts(chain)
+  expect tab.count(css(".hop")) == catalog.links.size
+  expect tab.count(css(".stop .badge")) == if shape == "adapter" { 249 } else { 0 }
+  expect is_whole(tab, ".stop", ".chain")
+}
+
+fn counts(chain: Chain) -> List<Text> { ["×{chain.quantity}"] + chain.next.flat_map(counts) }
 
 type FakePrinter {}
 
