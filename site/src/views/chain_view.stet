@@ -1,60 +1,89 @@
 // The chain from a quoted number to the parts to order, read from the top down.
 import ../rules/chain { Chain }
-import ../rules/links { Kind, Link }
+import ../rules/links { Item, Kind, Link }
 import ../store
 import ../wording
 import ./drawing { Drawing }
 import ./labels { KindBadge, PartLink, SaleStatus }
 
-pub view ChainView(chain: Chain, model: Str) {
-  <div class="chain"><Branch chain={chain} model={model}/></div>
+// Past this many links, a chain is drawn as a flat list. Nesting it further would run off a sheet,
+// and in the end out of stack.
+const max_nesting = 15
+
+// One part of a chain. `replaced` is the part above it, and how many there were of that.
+data Entry { wanted: Item, link: Link?, replaced: Item? = none, is_adapter: Bool = false }
+
+fn entry_at(chain: Chain, at: Int) -> Entry {
+  branch = chain.next[at]
+  Entry {
+    wanted: item_of(branch),
+    link: branch.link,
+    replaced: item_of(chain),
+    is_adapter: chain.link is some(link) and link.replacement.is_adapter_at(at),
+  }
 }
 
-// `replaced` is how many there were of the part above.
-view Branch(chain: Chain, model: Str, replaced: Int = 1, is_adapter: Bool = false) {
-  <Stop chain={chain} model={model} replaced={replaced} is_adapter={is_adapter}/>
+fn item_of(chain: Chain) -> Item { Item { part: chain.part, quantity: chain.quantity } }
 
-  link = chain.link else return
+fn entries_below(chain: Chain) -> List<Entry> {
+  var entries = List<Entry>()
+  for at, branch in chain.next { entries += [entry_at(chain, at)] + entries_below(branch) }
+  entries
+}
 
-  <Hop link={link}/>
-  if chain.next is [only] {
-    <Branch chain={only} model={model} replaced={chain.quantity}/>
-  } else {
+pub view ChainView(chain: Chain, model: Str) {
+  <div class="chain">
+    <Branch
+      chain={chain}
+      top={Entry { wanted: item_of(chain), link: chain.link }}
+      model={model}
+      depth={0}
+    />
+  </div>
+}
+
+view Branch(chain: Chain, top: Entry, model: Str, depth: Int) {
+  <Stop entry={top} model={model}/>
+  if depth == max_nesting {
+    for at, entry in entries_below(chain) key at {
+      <Stop entry={entry} model={model} names_replaced={true}/>
+    }
+  } else if chain.next is [only] {
+    <Branch chain={only} top={entry_at(chain, 0)} model={model} depth={depth + 1}/>
+  } else if not chain.next.is_empty() {
     <ul class="fork">
       for at, branch in chain.next key at {
-        <li>
-          <Branch
-            chain={branch}
-            model={model}
-            replaced={chain.quantity}
-            is_adapter={link.replacement.is_adapter_at(at)}
-          />
-        </li>
+        <li><Branch chain={branch} top={entry_at(chain, at)} model={model} depth={depth + 1}/></li>
       }
     </ul>
   }
 }
 
-view Stop(chain: Chain, model: Str, replaced: Int, is_adapter: Bool) {
-  part = store.catalog.parts.get(chain.part) else return
+view Stop(entry: Entry, model: Str, names_replaced: Bool = false) {
+  (number, quantity) = (entry.wanted.part, entry.wanted.quantity)
+  part = store.catalog.parts.get(number) else return
 
-  <div class="stop" class.ordered={chain.link is none}>
+  <div class="stop" class.ordered={entry.link is none}>
     <Drawing category={part.category}/>
     <div class="what">
       <span>
-        <PartLink number={chain.part} model={model}/>
-        if is_adapter { <span class="badge warning">"Required adapter"</span> }
+        <PartLink number={number} model={model}/>
+        if entry.is_adapter { <span class="badge warning">"Required adapter"</span> }
       </span>
       <span>{part.name}</span>
+      if names_replaced and entry.replaced is some(above) { <small>"For {above.part}"</small> }
     </div>
     <SaleStatus is_on_sale={part.is_on_sale}/>
     <div class="count">
-      <b>"×{chain.quantity.with_commas()}"</b>
-      if 1 < replaced < chain.quantity {
-        <small>"{replaced.with_commas()} × {(chain.quantity / replaced).with_commas()}"</small>
+      <b>"×{quantity.with_commas()}"</b>
+      if entry.replaced is some(above) and 1 < above.quantity < quantity {
+        <small>
+          "{above.quantity.with_commas()} × {(quantity / above.quantity).with_commas()}"
+        </small>
       }
     </div>
   </div>
+  if entry.link is some(link) { <Hop link={link}/> }
 }
 
 view Hop(link: Link) {

@@ -83,6 +83,13 @@ test "nothing is cut off a printout of sets that are deeply nested" {
   expect is_whole(tab, ".stop", ".chain")
 }
 
+test "where a chain is too deep to indent, each part names the one that it's for" {
+  set_time_limit(120s)
+  tab = print_deep_chain(16)
+  expect tab.texts(css(".what:has(small) :is(a, small)")).join(", ")
+    == "K15, For K14, K16, For K15, B, For K16, S15, For K15, S14, For K14"
+}
+
 test "the largest chain of each shape is drawn whole, in order, and fits the sheet" {
   set_time_limit(300s)
   shape = each("plain", "set", "adapter")
