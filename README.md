@@ -7,6 +7,17 @@ A spare part catalog that follows a discontinued number through replacements, se
     stet test           # runs the tests, some of which need Chromium
     stet release        # writes site/dist, for a host that answers every path with index.html
 
+## Questions for the owner
+
+Each of these has been tried, and the page does what's described. The first three can give a customer a list that won't fit, with no warning.
+
+1. **Should a way round through a third part be ruled out, or warned of?** Make a discontinued cable interchange with both 52-7740 and 52-7701, and 52-7740 gets the short 52-7701, which its One way link forbids. Say that 33-1050 needs an adapter to take 66-2350, and the SB-24 is still offered it bare, by way of 33-1075.
+2. **Should a One way link rule out every link back?** 52-7740 gets 52-7701 from a set that has two of it, or has a bolt too, and from a With adapter link. These are followed, since the extra pieces may be what makes it fit.
+3. **May two parts share an adapter?** If B and C each need one D to replace A, a set of B, C and one D is offered. And if C is B's adapter, it comes without its own D.
+4. **Should a dot or a slash between digits tell numbers apart?** Typing M15 opens M1.5, and the two can't both exist. A number with a semicolon is allowed, but a pasted list splits it in two.
+5. **Should more losses need the tick?** A batch needs none when only a number outside the manuals loses its answer, or when an answer becomes too large to list. The preview shows both. Deleting a link only warns, and deleting a machine doesn't ask, though Undo brings either back.
+6. **Should unfinished work be kept?** A reload empties the batch, and Escape closes a half-filled form without asking.
+
 ## Using it
 
 It opens on a sample catalog of made-up garden machines.
@@ -14,7 +25,7 @@ It opens on a sample catalog of made-up garden machines.
 - **Look up.** Choose a machine, and type a number or click one in its manual. You get a list to copy or print, the chain that led there, and a map of the links that weren't taken. If there's no answer, it says why. Try 41-2207 on the GT-12, and then on the RM-30.
 - **Parts, Links and Machines** are for editors. A link works one way, works both ways, splits a part into a set or needs an adapter, and can be limited to some machines. Its form says which machines would gain or lose an answer.
 - **Discontinue.** Pick parts, paste a list, or tick them under Parts. Before anything changes, you see the machines that would be left without an answer, and the orders that would change. Then spare the parts that they need, or accept the loss.
-- **File** downloads the catalog, opens another or starts an empty one. The catalog is kept only in this browser. Undo goes back 50 changes, until the page is reloaded or another tab saves.
+- **File** downloads the catalog, opens another or starts an empty one. The catalog is kept only in this browser. Undo goes back 50 changes, until the page is reloaded or another tab saves. If the browser has no room for a change, the tab keeps it, and warns until it's saved or lost. Download has it meanwhile.
 
 ## When links disagree
 
@@ -31,6 +42,8 @@ Each new part in a set is checked by itself, so two different parts that need th
 
 In a batch or a manual, Enter treats a whole number as a paste does: that very part is added, or it's named as left out. A near miss, such as one wrong digit or an O for a 0, is only added by a click or with the arrow keys. Enter on a name, or on a piece of a number that isn't itself in the catalog, adds the first match. In an empty field it adds nothing.
 
+Leaving the field enters what's in it, as a paste does. The Discontinue button is the exception, and only takes the parts that are already in the batch.
+
 ## When the saved catalog can't be read
 
 It may be the editor's only copy, so the page shows a warning and refuses every change. A new tab shows the sample, and one that was open keeps the last catalog that it could read. File downloads the unreadable text as it is. Opening a file, starting empty or restoring the sample replaces it, after a warning, and Undo can't take that back. If the browser has room, the last text that was replaced can still be downloaded afterward.
@@ -41,17 +54,19 @@ These hold for every catalog, unless the browser runs out of memory or stack. Wh
 
 **A number's answer, and each other way that's offered beside it.** The proofs go as far as `all_orders`, which gives the lists that a part's screen draws.
 
-- A one-way replacement is never offered in reverse. Nor is a set or an adapter link.
+- A One way link is never followed in reverse. Nor is a set or an adapter link.
 - Quantities multiply exactly through sets, and the list to order is the exact sum of the chain's ends.
-- A required adapter is never omitted. If it's discontinued too, it's followed like any other part.
+- A chain that follows a With adapter link never omits its adapter. If that's discontinued too, it's followed like any other part.
 - A chain is offered for a machine only if every link in it applies to that machine.
 - If a With adapter link leads from an old part to a new one on a machine, no plain link between them is followed there, and no set from the old part that has the new one without enough of an adapter for it.
-- If a One way link leads from one part to another on a machine, no link there swaps the newer part straight back for just the older one.
+- If a One way link leads from one part to another on a machine, no link there swaps the newer part straight back for just one of the older.
 - Every part on a list to order is on sale.
 - No chain comes back to the number that it starts from, and no two ways have the same list.
 - The search ends, and a number is never said to have no answer while some chain that keeps these rules would serve it.
 - The search's answer is listed, and comes first, if its chain has at most 500 entries and its quantities add up to a number that fits in 64 bits.
 - If such a chain begins with one of the number's links and doesn't come back to the number, a list that this link leads to is offered. The same two limits apply, to the chain that the search picks for that link.
+
+So the rules that a one-way replacement is never offered in reverse, and that a required adapter is never omitted, are proved for one link at a time. Questions 1 to 3 above have the ways round them.
 
 **Changes.** The proofs go as far as `changed`, which the store calls for every edit.
 
@@ -60,7 +75,7 @@ These hold for every catalog, unless the browser runs out of memory or stack. Wh
 - What's left of a batch after sparing the needed parts causes no such loss.
 - Saving a part, a link or a machine never takes a part off sale, and no part is deleted while a link or a manual has it.
 
-The compiler checks that nothing is saved except by the store's three functions for a change, Undo and Redo. What those do is only tested. Editing a link or opening a file can cost a machine an answer too. Those show a warning and need no tick, and no proof covers them.
+The compiler checks that nothing is saved except by the store's three functions for a change, Undo and Redo. What those do is only tested. Editing a link or opening a file can cost a machine an answer too. Those show a warning and need no tick. It's proved that every such loss in today's manuals is found, even on a machine that the file lacks. Showing them is only tested.
 
 ## What's checked as it runs
 
@@ -73,17 +88,17 @@ A form, a file and the saved catalog all pass the checks in [checks.stet](site/s
 - In the preview, the orders that change and the numbers outside a manual that lose their answers. These, and which numbers get the warning to check that they fit, are compared with that search too.
 - That a part is only spared if a machine needs it, and that a chain of over 500 entries is refused.
 - Prices and totals, the marks on adapters, finding a mistyped number, the reasons for a dead end, and the map.
-- That a printout has the machine, every line with its adapters, the total, the chain and the warning to check that it fits. It's read back under the print styles at A4's width, with sets up to 15 deep. A much deeper chain can run off the side. The browser's print dialog and its page breaks aren't tested.
-- That Enter never adds a near miss. It's compared with pasting, on four spellings of each number in the sample.
-- That the checks refuse what they should, and that the catalog reads back after any run of accepted edits.
-- Saving, Undo, two tabs at once, a tab that missed another's save, and that no edit is saved over a catalog that can't be read.
+- That a printout has the machine, every line with its adapters, the total, the chain and the warning to check that it fits. It's read back under the print styles at A4's width, with chains up to the limit of 500 entries. Past 15 links, a chain is drawn as a flat list. The browser's print dialog and its page breaks aren't tested.
+- That Enter never adds a near miss. It's compared with pasting, on four spellings of each number in the sample, and tried on short pieces with characters that look alike.
+- That a form saves what was entered, that the checks refuse what they should, and that the catalog reads back after any run of accepted edits.
+- Saving, the warning when that fails, Undo, two tabs at once, a tab that missed another's save, and that no edit is saved over a catalog that can't be read.
 
 ## Where the brief was silent
 
 - **A machine is left without an answer** when any number in its manual loses its last one. Later numbers that would lose theirs are listed too, but need no tick.
 - **A part that's on sale is its own answer.** Otherwise the chain whose longest branch is shortest wins, and then the earliest link. The number's other links are offered beside it, if they lead to an order without coming back to it. Ways that have the same list are shown once, by the chain that wins among them. One that's too large to list is left out.
 - **A number that a machine never had** still gets its answer, with a warning to check that it fits.
-- **Case and punctuation don't tell numbers apart,** so 41-2207 and 412207 can't both exist. A number or a model code can't be changed, and a part can only be deleted when no link or manual has it.
+- **Case and punctuation don't tell numbers apart,** so 41-2207 and 412207 can't both exist. A file or a saved catalog that has both Ö1 and ö1 still opens, but a form won't add the second. A number or a model code can't be changed, and a part can only be deleted when no link or manual has it.
 - **Anyone who opens the page can edit** their own copy. Prices are in dollars.
 
 ## The code
