@@ -1,4 +1,8 @@
+import json
 import test_tabs { BrowserTab, css, open_tab, role }
+import ../rules/catalog { Part }
+import ../rules/links { Link }
+import ../sample
 
 with test_tabs
 
@@ -229,4 +233,40 @@ test "nor does a set that's just one of the older part" {
   tab.type("Part 1 quantity", "2")
   tab.click("Save")
   expect tab.texts(css(".slip li b")) == ["2 × 52-7701"]
+}
+
+test "nor does a third cable that works both ways with each of the two" {
+  set_time_limit(120s)
+  var catalog = sample.catalog()
+  catalog.parts["52-7720"] = Part { name: "Middling throttle cable", is_on_sale: false }
+  catalog.links.push(Link { id: 101, original: "52-7720", replacement: :both_ways("52-7740") })
+  catalog.links.push(Link { id: 102, original: "52-7720", replacement: :both_ways("52-7701") })
+  tab = open_tab("/parts/52-7740?model=RM-30")
+  tab.store(:unsent, "catalog", json.encode(catalog))
+  expect tab.texts(css(".slip li b")).is_empty()
+  expect tab.texts(css(".dead-end li span"))[0]
+    .starts_with("The link from 52-7740 to 52-7720 is ruled out by the one-way link from 52-7701")
+  expect tab.texts(css(".joint.barred text")) == ["Both ways", "One way", "Both ways", "Ruled out"]
+  tab.visit("/parts/52-7720?model=RM-30")
+  expect tab.texts(css(".slip li b")) == ["1 × 52-7701"]
+}
+
+test "a part that needs an adapter isn't offered bare by way of a third part" {
+  set_time_limit(120s)
+  tab = start_link("33-1050", "With adapter")
+  enter(tab, "New part", "66-2350")
+  enter(tab, "Adapter", "66-2310")
+  save_for(tab, "SB-24")
+  tab.visit("/parts/33-1050?model=SB-24")
+  expect tab.texts(css(".slip li b")) == ["1 × 66-2350", "1 × 66-2310"]
+  expect tab.count(css(".ways")) == 0
+
+  tab.visit("/parts/66-2310")
+  tab.click("Discontinue…")
+  tab.click("Leave them without an answer")
+  tab.click("Discontinue 1 part")
+  tab.visit("/parts/33-1050?model=SB-24")
+  expect tab.is_visible("Nothing can be ordered in place of 33-1050 for the SB-24.")
+  tab.visit("/parts/33-1075?model=SB-24")
+  expect tab.texts(css(".slip li b")) == ["1 × 66-2350"]
 }

@@ -1,0 +1,68 @@
+import ./fixtures { catalog_of, item, link }
+import ./guide { Guide }
+import ./impact { discontinue, harmless_share, losses, without }
+import ./ways { all_orders }
+
+fn lists(catalog: Catalog, number: Str, model: Str = "M") -> List<Text> {
+  all_orders(Guide(catalog, model), number, 1)
+    .map(order => order.lines.map((part, quantity) => "{quantity}{part}").join(" "))
+}
+
+fn lost(catalog: Catalog, batch: [Text]) -> List<Text> {
+  losses(catalog, without(catalog, batch)).map(loss => "{loss.model} {loss.number}")
+}
+
+test "a third part doesn't reverse a one-way link, and keeps its own answer" {
+  catalog = catalog_of("A", [
+    link("A", :one_way("B")),
+    link("C", :both_ways("B")),
+    link("C", :both_ways("A")),
+  ])
+  expect lists(catalog, "B").is_empty() and lists(catalog, "C") == ["1A"]
+}
+
+test "a third part doesn't drop an adapter on the machine that needs it" {
+  catalog = catalog_of("CD", [
+    link("A", :one_way("B")),
+    link("B", :one_way("C")),
+    link("A", :adapted("C", item(2, "D")), only: ["M"]),
+  ])
+  expect lists(catalog, "A") == ["1C 2D"] and lists(catalog, "B") == ["1C"]
+  expect lists(catalog, "A", "N") == ["1C"]
+  expect lost(catalog, ["D"]) == ["M A"]
+}
+
+test "a swap stands while the part in between is on sale" {
+  var catalog = catalog_of("BCD", [
+    link("A", :one_way("B")),
+    link("B", :one_way("C")),
+    link("A", :adapted("C", item(1, "D"))),
+  ])
+  expect lists(catalog, "A") == ["1B", "1C 1D"]
+  expect lists(without(catalog, ["B"]), "A") == ["1C 1D"] and lost(catalog, ["B"]).is_empty()
+  expect lost(catalog, ["B", "D"]) == ["M A", "N A"]
+  expect not discontinue(edit catalog, ["B", "D"], [])
+  expect harmless_share(catalog, ["B", "D"]) == ["B"]
+}
+
+test "a set of one piece is a swap, and is ruled out wherever it comes in a chain" {
+  catalog = catalog_of("CD", [
+    link("F", :set([item(3, "A")])),
+    link("A", :set([item(1, "B")])),
+    link("B", :one_way("C")),
+    link("A", :adapted("C", item(2, "D"))),
+  ])
+  expect lists(catalog, "F") == ["3C 6D"]
+  expect lists(without(catalog, ["D"]), "F").is_empty()
+}
+
+test "a sound way that begins with the same swap is turned away, until it has a straight link" {
+  links = [
+    link("A", :one_way("B")),
+    link("B", :one_way("C")),
+    link("B", :one_way("E")),
+    link("A", :adapted("C", item(1, "D"))),
+  ].list()
+  expect lists(catalog_of(each("CE", "E"), links), "A").is_empty()
+  expect lists(catalog_of("CE", links + [link("A", :one_way("E"))]), "A") == ["1E"]
+}
