@@ -1,4 +1,5 @@
 // Small catalogs for the tests of the rules.
+import random
 import ./catalog { Catalog, Model, Part }
 import ./links { Item, Link, Replacement, Scope }
 
@@ -39,7 +40,7 @@ pub data Tangle { on_sale: List<Pick>, links: List<Knot> }
 
 pub type Pick = Int where 0 <= it < 6
 pub type Few = Int where 1 <= it <= 5
-pub type Shape = one_way | both_ways | set | adapted
+pub type Shape = one_way | both_ways | set | lone_set | adapted
 pub type Reach = everywhere | only_m | only_n
 pub data Knot { from: Pick, to: Pick, extra: Pick, count: Few, shape: Shape, reach: Reach }
 
@@ -49,6 +50,7 @@ pub fn Knot.link(self) -> Link {
     :one_way => :one_way(to)
     :both_ways => :both_ways(to)
     :set => :set([item(2, to), extra])
+    :lone_set => :set([item(@count, numbers[@to])])
     :adapted => :adapted(to, extra)
   }
 
@@ -63,4 +65,29 @@ pub fn Knot.link(self) -> Link {
 
 pub fn Tangle.catalog(self) -> Catalog {
   catalog_of(@on_sale.map(pick => numbers[pick]).join(""), @links.map(knot => knot.link()))
+}
+
+// A Tangle seldom has a long run of swaps beside a stricter link. These catalogs have many, and a
+// seed always gives the same ones. Each link is one that a form would accept.
+pub fn webs(seed: Int, count: Int) -> List<Catalog> {
+  var rng = random.new(seed)
+  List.filled_by(count, _ => {
+    links = List.filled_by(4 + rng.below(6), _ => {
+      var names = copy numbers
+      rng.shuffle(edit names)
+      (to, extra) = (names[1], item(1 + rng.below(2), names[2]))
+      replacement: Replacement = match rng.below(9) {
+        0..=2 => :one_way(to)
+        3 | 4 => :both_ways(to)
+        5 => :set([item(extra.quantity, to)])
+        6 => :set([item(1, to), extra])
+        else => :adapted(to, extra)
+      }
+
+      is_for_all = rng.below(6) > 0
+      if is_for_all { link(names[0], replacement) } else { link(names[0], replacement, only: ["N"]) }
+    })
+
+    catalog_of(numbers.filter(_ => rng.below(5) < 2).join(""), links)
+  })
 }

@@ -7,6 +7,28 @@ import ./links { Item, Link }
 
 // What the link puts in place of one of the number on the machine, if it may be followed.
 pub fn leads_to(catalog: Catalog, model: Str, candidate: Link, number: Str) -> List<Item>? {
+  next = try leads_straight_to(catalog, model, candidate, number)
+  if one_piece(next) is some(part) and goes_astray(catalog, model, [number, part]) { return none }
+  next
+}
+
+fn one_piece(items: [Item]) -> Text? {
+  if items.sum(item => item.quantity) == 1 { items[0].part } else { none }
+}
+
+// Whether this run of swaps, or any longer one, ends at a part that its first couldn't swap for.
+fn goes_astray(catalog: Catalog, model: Str, run: [Text]) -> Bool {
+  (first, last) = (run[0], run[run.size - 1])
+  straight = Link { id: 0, original: first, replacement: :one_way(last) }
+  if is_outranked(catalog, model, straight, first, last) { return true }
+  not catalog.parts[last].is_on_sale and catalog.links.any(further => {
+    next = leads_straight_to(catalog, model, further, last) else return false
+    one_piece(next) is some(part) and not run.has(part) and goes_astray(catalog, model, run + [part])
+  })
+}
+
+// The same as `leads_to`, if only the links between the same two parts are compared.
+fn leads_straight_to(catalog: Catalog, model: Str, candidate: Link, number: Str) -> List<Item>? {
   next: List<Item> = match candidate.replacement {
     :both_ways(other) if other == number => [Item { part: candidate.original }]
     _ if candidate.original != number => return none

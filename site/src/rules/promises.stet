@@ -122,6 +122,24 @@ pub proof fn no_part_comes_in_reverse(catalog: Catalog, model: Str, chain: Chain
   claim every branch in chain.next { branch.part != said.original }
 }
 
+// Both harms, however many links it takes. Wherever a chain swaps one of a part for just one of
+// another, the catalog says neither that it only works the other way, nor that it takes an adapter.
+pub spec fn all_swaps_fit(catalog: Catalog, model: Str, chain: Chain) -> Bool {
+  (every part: Text {
+    if is_swapped_for(chain, part) {
+      not is_one_way(catalog, model, part, chain.part)
+        and not needs_adapter(catalog, model, chain.part, part)
+    }
+  })
+    and every i in 0..chain.next.size { all_swaps_fit(catalog, model, chain.next[i]) }
+}
+
+spec fn is_swapped_for(chain: Chain, part: Str) -> Bool {
+  chain.next.size == 1
+    and chain.next[0].quantity == chain.quantity
+    and (chain.next[0].part == part or is_swapped_for(chain.next[0], part))
+}
+
 // Whether the chain passes through the number, or ends at it.
 pub spec fn visits(chain: Chain, number: Str) -> Bool {
   chain.part == number or any i in 0..chain.next.size { visits(chain.next[i], number) }

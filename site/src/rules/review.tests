@@ -1,4 +1,4 @@
-import ./fixtures { Tangle, catalog_of, link, numbers }
+import ./fixtures { Tangle, catalog_of, link, numbers, webs }
 import ./impact { losses, without }
 import ./links { Item }
 import ./plain
@@ -34,7 +34,14 @@ fn plain_list(catalog: Catalog, model: Str, number: Str) -> List<Text>? {
 }
 
 test "the preview is what a search of every chain finds, before and after" (tangle: Tangle) {
-  before = tangle.catalog()
+  expect_plain_reviews(tangle.catalog())
+}
+
+test "so it is among runs of swaps" (seed: Int) {
+  for catalog in webs(seed, 10) { expect_plain_reviews(catalog) }
+}
+
+fn expect_plain_reviews(before: Catalog) {
   on_sale = numbers.filter(number => before.is_on_sale(number))
   for count in 0..=on_sale.size {
     after = catalog_of(on_sale[count..].join(""), before.links)

@@ -1,5 +1,5 @@
 import ./catalog { Catalog }
-import ./fixtures { Tangle, catalog_of, item, link, numbers }
+import ./fixtures { Tangle, catalog_of, item, link, numbers, webs }
 import ./plain
 
 fn offered(catalog: Catalog) -> List<Text> {
@@ -71,6 +71,10 @@ test "so are the ways among links that lead back and forth" {
       }
     }
   }
+}
+
+test "so are the ways among runs of swaps" (seed: Int) {
+  for catalog in webs(seed, 40) { expect_plain_ways(catalog) }
 }
 
 fn expect_plain_ways(catalog: Catalog) {
