@@ -1,5 +1,6 @@
 // How the page puts amounts, links and orders into words.
 import ./rules/catalog { Catalog }
+import ./rules/conflicts { forbidden_part }
 import ./rules/impact { Loss }
 import ./rules/links { Scope, Step }
 import ./rules/obstacles { Obstacle }
@@ -86,7 +87,10 @@ pub fn obstacle(found: Obstacle) -> Text {
     :ruled_out(step, stricter) => {
       kind = if stricter.replacement is :one_way(_) { "one-way link" } else { "link" }
       winner = "the {kind} from {stricter.original} to {successors(stricter.forward())}"
-      "The link from {step.source} to {successors(step)} is ruled out by {winner}."
+      ruling = "The link from {step.source} to {successors(step)} is ruled out by {winner}."
+      end = forbidden_part(stricter)
+      if step.items.any(item => item.part == end) { return ruling }
+      "{ruling} Further swaps lead on from {successors(step)} to {end}."
     }
     :incomplete(step, missing) => {
       verb = if missing.size == 1 { "has" } else { "have" }

@@ -69,7 +69,7 @@ pub fn Catalog.numbers_on(self, model: Str) -> Set<PartNumber> {
     if found.has(number) { continue }
     found.add(number)
     for step in steps.get(number) else continue {
-      if step.link.applies_to(model) and ruled_out_by(restrictions, step) is none {
+      if step.link.applies_to(model) and ruled_out_by(self, restrictions, step) is none {
         waiting += step.items.map(item => item.part)
       }
     }

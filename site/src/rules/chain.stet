@@ -1,7 +1,7 @@
 // Follows a number to what can be ordered, and keeps each link that led there.
 import ./guide { Guide, is_usable }
 import ./links { Link, PartNumber, Quantity, Step }
-import ./promises { is_sound, needed, never_returns, visits }
+import ./promises { is_direct, ends_if_sold, is_sound, needed, never_returns, visits }
 import ./sizes { can_be_listed, entries, entries_of, pieces, pieces_of }
 
 // `quantity` of `part` are wanted. With no `link` they're ordered as they are, and with one they're
@@ -22,7 +22,10 @@ pub fn follow(guide: Guide, number: Str, quantity: Quantity) -> Chain? {
       and is_sound(guide.catalog, guide.model, chain)
   }
 
-  claim if succeeds and result is some(chain) { never_returns(chain) }
+  claim if succeeds and result is some(chain) {
+    never_returns(chain) and is_direct(guide.catalog, chain)
+  }
+
   claim (succeeds and result is none) == not guide.has_answer(number)
   claim if can_be_listed(entries(guide, number), pieces(guide, number, quantity)) { succeeds }
   claim if succeeds and result is some(chain) {
@@ -43,6 +46,10 @@ fn grow(guide: Guide, part: Str, quantity: Quantity, edit room: Int) -> Chain fa
   }
 
   claim if succeeds { never_returns(result) and keeps_to_routes(guide, result) }
+  claim if succeeds {
+    is_direct(guide.catalog, result) and ends_if_sold(guide.catalog, result)
+  }
+
   claim if entries(guide, part) <= old room and pieces(guide, part, quantity) <= Int.max_value() {
     succeeds
   }
@@ -78,6 +85,12 @@ pub fn grow_from(guide: Guide, step: Step, quantity: Quantity, edit room: Int) -
       }
   }
 
+  claim if succeeds {
+    every branch in result.next {
+      is_direct(guide.catalog, branch) and ends_if_sold(guide.catalog, branch)
+    }
+  }
+
   claim if entries_of(guide, step.items) <= old room
       and pieces_of(guide, step.items, quantity) <= Int.max_value() {
     succeeds
@@ -103,6 +116,8 @@ pub fn grow_from(guide: Guide, step: Step, quantity: Quantity, edit room: Int) -
         and next[i].quantity == quantity * step.items[i].quantity
         and is_sound(guide.catalog, guide.model, next[i])
         and keeps_to_routes(guide, next[i])
+        and is_direct(guide.catalog, next[i])
+        and ends_if_sold(guide.catalog, next[i])
     }
 
     wanted = quantity.checked_mul(item.quantity) else fail TooLarge {}

@@ -66,3 +66,28 @@ test "a sound way that begins with the same swap is turned away, until it has a 
   expect lists(catalog_of(each("CE", "E"), links), "A").is_empty()
   expect lists(catalog_of("CE", links + [link("A", :one_way("E"))]), "A") == ["1E"]
 }
+
+test "a run is followed however long it is, but not through a part that's on sale" {
+  var links = [link("A", :one_way("0")), link("600", :one_way("C"))].list()
+  for at in 0..600 { links.push(link("{at}", :one_way("{at + 1}"))) }
+  stricter = each(link("C", :one_way("A")), link("A", :adapted("C", item(1, "D"))))
+  var catalog = catalog_of("C", links + [stricter])
+  guide = Guide(catalog, "M")
+  expect not guide.has_answer("A") and guide.has_answer("0")
+  catalog.parts["599"] = catalog.parts["C"]
+  expect Guide(catalog, "M").has_answer("A")
+}
+
+test "further swaps don't go back through the first part, or by a link that can't be followed" {
+  links = [
+    link("A", :both_ways("B")),
+    link("B", :one_way("E")),
+    link("A", :one_way("F")),
+    link("F", :one_way("C")),
+    link("A", :adapted("C", item(1, "D"))),
+    link("B", :one_way("C"), only: ["N"]),
+  ].list()
+  outranked = [link("B", :both_ways("C")), link("C", :one_way("B"))]
+  catalog = catalog_of("CE", each(links, links + outranked))
+  expect lists(catalog, "A") == ["1E"]
+}

@@ -35,6 +35,7 @@ const max_links = 40
 
 pub fn family_of(catalog: Catalog, model: Str, number: Str, chain: Chain?) -> Family {
   var layout = Layout {
+    catalog,
     steps: catalog.steps_by_source(),
     restrictions: restrictions_on(catalog, model),
     model,
@@ -52,6 +53,7 @@ pub fn family_of(catalog: Catalog, model: Str, number: Str, chain: Chain?) -> Fa
 }
 
 type Layout {
+  catalog: read Catalog,
   steps: Map<PartNumber, List<Step>>,
   restrictions: Restrictions,
   model: Text,
@@ -128,7 +130,7 @@ fn Layout.place_links(
 }
 
 fn Layout.is_ruled_out(self, step: Step) -> Bool {
-  step.link.applies_to(@model) and ruled_out_by(@restrictions, step) is not none
+  step.link.applies_to(@model) and ruled_out_by(@catalog, @restrictions, step) is not none
 }
 
 fn standing_of(link: Link, model: Str, above: Standing, chain: Chain?) -> Standing {

@@ -85,7 +85,11 @@ pub fn webs(seed: Int, count: Int) -> List<Catalog> {
       }
 
       is_for_all = rng.below(6) > 0
-      if is_for_all { link(names[0], replacement) } else { link(names[0], replacement, only: ["N"]) }
+      if is_for_all {
+        link(names[0], replacement)
+      } else {
+        link(names[0], replacement, only: ["N"])
+      }
     })
 
     catalog_of(numbers.filter(_ => rng.below(5) < 2).join(""), links)

@@ -44,6 +44,7 @@ spec fn is_grounded(catalog: Catalog, model: Str, routes: Routes) -> Bool {
     match route.step {
       none => catalog.is_on_sale(number)
       some(step) => step.source == number
+        and not catalog.is_on_sale(number)
         and is_usable(catalog, model, step)
         and are_nearer(routes, step.items, route.depth)
     }
@@ -98,7 +99,7 @@ pub fn usable_steps(catalog: Catalog, model: Str) -> List<Step> {
 
   restrictions = restrictions_on(catalog, model)
   var steps = written_steps(catalog, model)
-  steps.retain(step => ruled_out_by(restrictions, step) is none)
+  steps.retain(step => ruled_out_by(catalog, restrictions, step) is none)
   steps
 }
 

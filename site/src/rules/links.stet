@@ -48,6 +48,16 @@ pub fn Replacement.items(self) -> List<Item> {
   }
 }
 
+// What a swap gives, which is one piece for one. A larger set isn't a swap, and nor is a part with
+// its adapter.
+pub fn Replacement.only_piece(self) -> Str? {
+  match self {
+    :one_way(part) | :both_ways(part) => part
+    :set(items) if items.size == 1 and items[0].quantity == 1 => items[0].part
+    else => none
+  }
+}
+
 // A link as it's followed in one direction, from one `source` to all of `items`.
 pub data Step { link: Link, source: PartNumber, items: List<Item> }
 

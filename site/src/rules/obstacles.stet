@@ -42,7 +42,10 @@ pub fn obstacles(guide: Guide, number: Str) -> List<Obstacle> {
 
 fn obstacle_at(guide: Guide, restrictions: Restrictions, step: Step) -> Obstacle {
   if not step.link.applies_to(guide.model) { return :other_machines(step) }
-  if ruled_out_by(restrictions, step) is some(stricter) { return :ruled_out(step, stricter) }
+  if ruled_out_by(guide.catalog, restrictions, step) is some(stricter) {
+    return :ruled_out(step, stricter)
+  }
+
   :incomplete(step, step.items.map(item => item.part).filter(part => not guide.has_answer(part)))
 }
 

@@ -34,6 +34,17 @@ test "a link that's ruled out names the stricter one, wherever it is on the trai
   ]
 }
 
+test "a swap that leads round a stricter link names it, and the part that it would end at" {
+  onward = [link("B", :both_ways("E")), link("E", :set([item(1, "C")]))].list()
+  reversed = catalog_of("C", onward + [link("B", :both_ways("A")), link("C", :one_way("A"))])
+  expect reasons(reversed)[0]
+    == "The link from A to B is ruled out by the one-way link from C to A. Further swaps lead on from B to C."
+  bare =
+    catalog_of("C", onward + [link("A", :one_way("B")), link("A", :adapted("C", item(1, "D")))])
+  expect reasons(bare)[0]
+    == "The link from A to B is ruled out by the link from A to C with adapter D. Further swaps lead on from B to C."
+}
+
 test "a number with no answer always has a reason" (tangle: Tangle) {
   guide = Guide(tangle.catalog(), "M")
   expect guide.has_answer("A") or not obstacles(guide, "A").is_empty()

@@ -3,7 +3,7 @@ import ./catalog { Catalog }
 import ./chain { Chain, TooLarge, follow, needs_at_most }
 import ./guide { Guide }
 import ./links { PartNumber, Quantity }
-import ./promises { is_sound, needed, never_returns }
+import ./promises { all_swaps_fit, is_sound, no_run_goes_round, needed, never_returns }
 import ./sizes { can_be_listed, entries, pieces }
 
 // How many of each part to order.
@@ -28,6 +28,7 @@ pub fn answer(guide: Guide, number: Str, quantity: Quantity = 1) -> Answer {
   found = follow(guide, number, quantity) catch _ { return :too_large }
   chain = found else return :nothing
   proof ends_on_sale(guide.catalog, guide.model, chain)
+  proof no_run_goes_round(guide.catalog, guide.model, chain)
   :found(order_for(chain) catch _ { return :too_large })
 }
 
@@ -36,6 +37,7 @@ pub spec fn is_right(guide: Guide, number: Str, quantity: Int, order: Order) -> 
     and order.chain.quantity == quantity
     and is_sound(guide.catalog, guide.model, order.chain)
     and never_returns(order.chain)
+    and all_swaps_fit(guide.catalog, guide.model, order.chain)
     and every part: Text { count_in(order.lines, part) == needed(order.chain, part) }
 }
 

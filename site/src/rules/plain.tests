@@ -23,7 +23,9 @@ fn goes_astray(catalog: Catalog, model: Str, run: [Text]) -> Bool {
   if is_outranked(catalog, model, straight, first, last) { return true }
   not catalog.parts[last].is_on_sale and catalog.links.any(further => {
     next = leads_straight_to(catalog, model, further, last) else return false
-    one_piece(next) is some(part) and not run.has(part) and goes_astray(catalog, model, run + [part])
+    one_piece(next) is some(part)
+      and not run.has(part)
+      and goes_astray(catalog, model, run + [part])
   })
 }
 

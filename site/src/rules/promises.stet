@@ -4,6 +4,8 @@ import ./catalog { Catalog }
 import ./chain { Chain }
 import ./links { Item, Link }
 
+part proofs/promises
+
 // Every branch ends at a part that's on sale, and every link on the way is the catalog's own,
 // applies to the machine, is followed as it's written and goes against no stricter link.
 pub spec fn is_sound(catalog: Catalog, model: Str, chain: Chain) -> Bool {
@@ -50,8 +52,67 @@ spec fn asks_for(chain: Chain, part: Str, quantity: Int) -> Bool {
   chain.part == part and chain.quantity == quantity
 }
 
-// Where two links for a machine disagree, the stricter one wins. `from` is the part to replace.
+// Where links for a machine disagree, the stricter one wins. `from` is the part to replace.
 pub spec fn is_allowed(catalog: Catalog, model: Str, link: Link, from: Str) -> Bool {
+  is_allowed_straight(catalog, model, link, from) and every to: Text, end: Text {
+    if is_swap(link, from, to) and is_reached(catalog, model, from, to, end) {
+      not is_forbidden(catalog, model, from, end)
+    }
+  }
+}
+
+// The link gives one of `to` for one of `from`, and nothing else.
+pub spec fn is_swap(link: Link, from: Str, to: Str) -> Bool {
+  is_forward = from == link.original
+  match link.replacement {
+    :one_way(other) => is_forward and to == other
+    :both_ways(other) => (is_forward and to == other) or (from == other and to == link.original)
+    :set(items) => is_forward and items.size == 1 and items[0].quantity == 1 and to == items[0].part
+    :adapted(_, _) => false
+  }
+}
+
+// After a swap of `from` for `to`, any number of further swaps lead on to `end`.
+pub spec fn is_reached(catalog: Catalog, model: Str, from: Str, to: Str, end: Str) -> Bool {
+  any most: Count { leads_on(catalog, model, from, to, end, most.count) }
+}
+
+// A count with no limit.
+pub spec data Count { count: Int }
+
+// At most this many do. They go only through discontinued parts, and never back through `from`.
+pub spec fn leads_on(
+  catalog: Catalog,
+  model: Str,
+  from: Str,
+  to: Str,
+  end: Str,
+  most: Int,
+) -> Bool {
+  end == to
+    or (most > 0 and end != from and any part: Text {
+      not is_sold(catalog, part)
+        and can_swap(catalog, model, part, end)
+        and leads_on(catalog, model, from, to, part, most - 1)
+    })
+}
+
+spec fn is_sold(catalog: Catalog, number: Str) -> Bool {
+  catalog.parts.get(number) is some(part) and part.is_on_sale
+}
+
+pub spec fn can_swap(catalog: Catalog, model: Str, from: Str, to: Str) -> Bool {
+  not is_forbidden(catalog, model, from, to)
+    and any link in catalog.links { covers(link, model) and is_swap(link, from, to) }
+}
+
+// No straight swap may lead from one to the other.
+pub spec fn is_forbidden(catalog: Catalog, model: Str, from: Str, to: Str) -> Bool {
+  needs_adapter(catalog, model, from, to) or is_one_way(catalog, model, to, from)
+}
+
+// The link goes against no other that joins the same two parts.
+pub spec fn is_allowed_straight(catalog: Catalog, model: Str, link: Link, from: Str) -> Bool {
   match link.replacement {
     :one_way(other) | :both_ways(other) => {
       to = if from == link.original { other } else { link.original }
@@ -130,14 +191,24 @@ pub spec fn all_swaps_fit(catalog: Catalog, model: Str, chain: Chain) -> Bool {
       not is_one_way(catalog, model, part, chain.part)
         and not needs_adapter(catalog, model, chain.part, part)
     }
-  })
-    and every i in 0..chain.next.size { all_swaps_fit(catalog, model, chain.next[i]) }
+  }) and every i in 0..chain.next.size { all_swaps_fit(catalog, model, chain.next[i]) }
 }
 
 spec fn is_swapped_for(chain: Chain, part: Str) -> Bool {
   chain.next.size == 1
     and chain.next[0].quantity == chain.quantity
     and (chain.next[0].part == part or is_swapped_for(chain.next[0], part))
+}
+
+// No part in the chain comes back to itself, and only the first is replaced while it's on sale.
+pub spec fn is_direct(catalog: Catalog, chain: Chain) -> Bool {
+  never_returns(chain) and every i in 0..chain.next.size {
+    ends_if_sold(catalog, chain.next[i]) and is_direct(catalog, chain.next[i])
+  }
+}
+
+pub spec fn ends_if_sold(catalog: Catalog, chain: Chain) -> Bool {
+  chain.link is none or not is_sold(catalog, chain.part)
 }
 
 // Whether the chain passes through the number, or ends at it.

@@ -4,7 +4,7 @@ import ./chain { Chain, grow_from, max_chain_size, no_answer_is_missed }
 import ./guide { Guide, is_usable, usable_steps }
 import ./links { Quantity, Step }
 import ./order { Order, answer, ends_on_sale, is_right, order_for }
-import ./promises { all_swaps_fit, is_sound, never_returns }
+import ./promises { all_swaps_fit, is_sound, never_returns, no_run_goes_round }
 import ./sizes { can_be_listed, entries_of, pieces_of }
 
 // What the customer is offered: the catalog's own answer first, and then each different list that
@@ -101,6 +101,7 @@ fn orders_by_link(guide: Guide, number: Str, quantity: Quantity) -> List<Order> 
     var room = max_chain_size - 1  // The number itself is the first entry.
     chain = grow_from(detour, step, quantity, edit room) catch _ { continue }
     proof ends_on_sale(guide.catalog, guide.model, chain)
+    proof no_run_goes_round(guide.catalog, guide.model, chain)
     orders.push(order_for(chain) catch _ { continue })
   }
 
