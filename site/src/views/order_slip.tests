@@ -1,10 +1,11 @@
 import json
 import test_tabs { BrowserTab, css, open_tab }
-import ../rules/catalog { Part }
+import ../rules/catalog { Catalog, Part }
 import ../rules/chain { Chain, follow }
 import ../rules/fixtures { catalog_of, item, link }
 import ../rules/guide { Guide }
-import ../rules/links { Link, Replacement }
+import ../rules/links { Item, Link, Replacement }
+import ../sample
 
 with test_tabs
 
@@ -53,6 +54,55 @@ test "a printout is of the way that was picked, and keeps the warning to check t
   expect tab.texts(css(".slip header p, .slip li b, .total b"))
     == ["For 1 × 12-0451 on the RT-5", "1 × 62-0451", "$22.80"]
   expect tab.has_text(css(".alert.warning"), "Check that it fits.")
+}
+
+fn open_with(catalog: Catalog, address: Str) -> BrowserTab {
+  tab = open_tab(address)
+  tab.store(:unsent, "catalog", json.encode(catalog))
+  tab
+}
+
+// The other way from A to C is a set that has these parts too.
+fn with_set_round_adapter(extras: [Item]) -> Catalog {
+  catalog_of("CDE", [
+    link("A", :adapted("C", item(1, "D"))),
+    link("A", :set([item(1, "B")] + extras)),
+    link("B", :one_way("C")),
+  ])
+}
+
+test "a way round an adapter has a warning on the screen, in the copied list and on paper" {
+  set_time_limit(120s)
+  tab = open_with(with_set_round_adapter([item(2, "E")]), "/parts/A?model=M")
+  expect tab.texts(css(".slip li b")) == ["1 × C", "1 × D"]
+  expect tab.count(css(".alert.warning")) == 0
+  tab.click("C + 2 × E for $3.00")
+  warning = "C needs adapter D to replace A, and this list may be short of it. Check that it fits."
+  expect tab.texts(css(".alert.warning")) == [warning]
+  tab.click("Copy the list")
+  expect tab.copied()
+    == "For 1 × A on the M:\n1 × C Part C, $1.00\n2 × E Part E, $2.00\nTotal $3.00\n{warning}"
+  put_on_paper(tab)
+  expect tab.texts(css(".alert.warning")) == [warning]
+}
+
+test "that way has none once its set has the adapter" {
+  set_time_limit(120s)
+  tab = open_with(with_set_round_adapter([item(2, "E"), item(1, "D")]), "/parts/A?model=M")
+  tab.click("C + 2 × E + D for $4.00")
+  expect tab.texts(css(".slip li b")) == ["1 × C", "2 × E", "1 × D"]
+  expect tab.count(css(".alert.warning")) == 0
+}
+
+test "a set that leads back along a one-way link is offered, with a warning that names both" {
+  set_time_limit(120s)
+  var catalog = sample.catalog()
+  catalog.links.push(Link { id: 100, original: "52-7740", replacement: :set([item(2, "52-7701")]) })
+  tab = open_with(catalog, "/parts/52-7740?model=RM-30")
+  expect tab.texts(css(".slip li b")) == ["2 × 52-7701"]
+  expect tab.texts(css(".alert.warning")) == [
+    "52-7740 replaces 52-7701 one way only, and this list goes the other way. Check that it fits.",
+  ]
 }
 
 // A leads to B through this many links that each need an adapter, and through two plain ones.
