@@ -49,27 +49,40 @@ fn is_for_others(link: Link, model: Str) -> Bool {
 }
 
 fn is_outranked(catalog: Catalog, model: Str, candidate: Link, from: Str, to: Str) -> Bool {
-  var adapters = List<Item>(), is_reversed = false
+  adapters = adapters_between(catalog, model, from, to)
+  match candidate.replacement {
+    :one_way(_) | :both_ways(_) => is_reversed(catalog, model, from, to) or not adapters.is_empty()
+    :set(items) => {
+      each_piece = items.flat_map(piece => List.filled(piece.quantity, piece.part))
+      (is_reversed(catalog, model, from, to) and each_piece.size == 1)
+        or lacks_adapter(each_piece, to, adapters)
+    }
+    :adapted(_, _) => false
+  }
+}
+
+fn is_reversed(catalog: Catalog, model: Str, from: Str, to: Str) -> Bool {
+  catalog.links.any(other => {
+    not is_for_others(other, model) and other.original == to and other.replacement == :one_way(from)
+  })
+}
+
+fn adapters_between(catalog: Catalog, model: Str, from: Str, to: Str) -> List<Item> {
+  var adapters = List<Item>()
   for other in catalog.links {
     if is_for_others(other, model) { continue }
-    if other.original == to and other.replacement == :one_way(from) { is_reversed = true }
     if other.original == from and other.replacement is :adapted(part, adapter) and part == to {
       adapters.push(adapter)
     }
   }
 
-  match candidate.replacement {
-    :one_way(_) | :both_ways(_) => is_reversed or not adapters.is_empty()
-    :set(items) => {
-      each_piece = items.flat_map(piece => List.filled(piece.quantity, piece.part))
-      if is_reversed and each_piece.size == 1 { return true }
-      not adapters.is_empty() and adapters.all(adapter => {
-        each_piece.count(it => it == adapter.part)
-          < each_piece.count(it => it == to) * adapter.quantity
-      })
-    }
-    :adapted(_, _) => false
-  }
+  adapters
+}
+
+fn lacks_adapter(each_piece: [Text], part: Str, adapters: [Item]) -> Bool {
+  not adapters.is_empty() and adapters.all(adapter => {
+    each_piece.count(it => it == adapter.part) < each_piece.count(it => it == part) * adapter.quantity
+  })
 }
 
 // `behind` has the numbers that the chain may not come to.
@@ -153,3 +166,27 @@ pub fn fitted(catalog: Catalog, model: Str) -> Set<Text> {
 
   found
 }
+
+// The warnings for a chain that goes round a stricter link, in alphabetical order.
+pub fn warnings(catalog: Catalog, model: Str, chain: Chain) -> List<Text> {
+  var found = Set<Text>()
+  for top in [chain] + all_below(chain) {
+    each_piece = all_below(top).flat_map(it => List.filled(it.quantity, it.part))
+    for part in Set.of(each_piece) {
+      if is_reversed(catalog, model, top.part, part) {
+        found.add("{top.part} replaces {part} one way only, and this list goes the other way.")
+      }
+
+      adapters = adapters_between(catalog, model, top.part, part)
+      if lacks_adapter(each_piece, part, adapters) {
+        names = adapters.map(it => if it.quantity == 1 { it.part } else { "{it.quantity} × {it.part}" })
+        needed = "adapter {Set.of(names).keys().join(" or ")}"
+        found.add("{part} needs {needed} to replace {top.part}, and this list may be short of it.")
+      }
+    }
+  }
+
+  found.map(warning => "{warning} Check that it fits.").sorted()
+}
+
+fn all_below(chain: Chain) -> List<Chain> { chain.next + chain.next.flat_map(all_below) }
