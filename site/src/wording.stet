@@ -1,8 +1,9 @@
 // How the page puts amounts, links and orders into words.
 import ./rules/catalog { Catalog }
+import ./rules/cautions { links_gone_round }
 import ./rules/conflicts { forbidden_part }
 import ./rules/impact { Loss }
-import ./rules/links { Scope, Step }
+import ./rules/links { Link, Scope, Step }
 import ./rules/obstacles { Obstacle }
 import ./rules/order { Answer, Order, line_cents }
 
@@ -30,6 +31,34 @@ pub fn machines(scope: Scope) -> Text {
 pub fn unlisted(number: Str, model: Str) -> Text {
   "{number} isn't in the {model}'s manual, and replaces nothing that is. Check that it fits."
 }
+
+// A warning for each two parts between which the order goes round a stricter link.
+pub fn cautions(catalog: Catalog, order: Order, model: Str) -> List<Text> {
+  links = links_gone_round(catalog, model, order.chain)
+  distinct(links.map(link => "{caution(link, links)} Check that it fits."))
+}
+
+fn caution(link: Link, all: [Link]) -> Text {
+  (older, newer) = (link.original, link.forward().items[0].part)
+  if link.replacement is :one_way(_) {
+    return "{newer} replaces {older} one way only, and this list goes the other way."
+  }
+
+  // Any one of the adapters between the two would do.
+  adapters = all.filter_map(other => {
+    :adapted(part, adapter) = other.replacement else return none
+    if other.original == older and part == newer {
+      amount(adapter.part, adapter.quantity)
+    } else {
+      none
+    }
+  })
+
+  needed = "adapter {distinct(adapters).join(" or ")}"
+  "{newer} needs {needed} to replace {older}, and this list may be short of it."
+}
+
+fn distinct(texts: [Text]) -> List<Text> { Set.of(texts).keys() }
 
 // What a step leads to, as in "A + 2 × B".
 pub fn successors(step: Step) -> Text {
@@ -65,6 +94,7 @@ pub fn order_text(catalog: Catalog, order: Order, model: Str) -> Text {
 
   text += "Total {money(order.cents(catalog))}"
   if not catalog.numbers_on(model).has(quoted) { text += "\n{unlisted(quoted, model)}" }
+  for warning in cautions(catalog, order, model) { text += "\n{warning}" }
   text
 }
 

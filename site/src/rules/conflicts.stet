@@ -30,7 +30,7 @@ pub fn restrictions_on(catalog: Catalog, model: Str) -> Restrictions {
   Restrictions { stricter, runs }
 }
 
-fn stricter_on(catalog: Catalog, model: Str) -> Stricter {
+pub fn stricter_on(catalog: Catalog, model: Str) -> Stricter {
   claim are_stricter(result, catalog, model)
 
   var found = Stricter()
@@ -169,7 +169,9 @@ fn adapter_for(link: Link, part: Str) -> read Item? {
 }
 
 // Whether a set has enough of the link's adapter for all that it has of the part.
-fn has_enough(items: [Item], part: Str, link: Link) -> Bool {
+pub fn has_enough(items: [Item], part: Str, link: Link) -> Bool {
+  claim result == (adapter_for(link, part) is some(it) and in_set(items, it.part) >= in_set(items, part) * it.quantity)
+
   adapter = adapter_for(link, part) else return false
   count_of(items, adapter.part) / adapter.quantity >= count_of(items, part)
 }

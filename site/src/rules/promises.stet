@@ -200,6 +200,31 @@ spec fn is_swapped_for(chain: Chain, part: Str) -> Bool {
     and (chain.next[0].part == part or is_swapped_for(chain.next[0], part))
 }
 
+// Some part of the chain leads to another against this link, so its list needs a warning.
+pub spec fn goes_round(catalog: Catalog, model: Str, chain: Chain, link: Link) -> Bool {
+  goes_round_at_top(catalog, model, chain, link)
+    or any i in 0..chain.next.size { goes_round(catalog, model, chain.next[i], link) }
+}
+
+pub spec fn goes_round_at_top(catalog: Catalog, model: Str, chain: Chain, link: Link) -> Bool {
+  catalog.links.has(link) and covers(link, model) and match link.replacement {
+    :one_way(newer) => newer == chain.part and count_below(chain, link.original) > 0
+    :adapted(successor, _) => link.original == chain.part
+      and count_below(chain, successor) > 0
+      and every other in catalog.links {
+        if adapter_between(other, model, chain.part, successor) is some(adapter) {
+          count_below(chain, adapter.part) < count_below(chain, successor) * adapter.quantity
+        }
+      }
+    :both_ways(_) | :set(_) => false
+  }
+}
+
+// How many of a part the chain passes through or ends at, after its first.
+pub spec fn count_below(chain: Chain, part: Str) -> Int {
+  chain.next.sum(it => count_below(it, part) + if it.part == part { it.quantity } else { 0 })
+}
+
 // No part in the chain comes back to itself, and only the first is replaced while it's on sale.
 pub spec fn is_direct(catalog: Catalog, chain: Chain) -> Bool {
   never_returns(chain) and every i in 0..chain.next.size {

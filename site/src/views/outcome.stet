@@ -47,6 +47,9 @@ view Ways(orders: [Order], shown: Order, on.pick: Int?) {
 }
 
 view Found(order: Order, model: Str) {
+  for warning in wording.cautions(store.catalog, order, model) {
+    <p class="alert warning">{warning}</p>
+  }
   <div class="answer">
     <OrderSlip order={order} model={model}/>
     <section class="stack">
