@@ -2,27 +2,41 @@
 // is a script since a test's clock is simulated.
 import /site/src/rules/catalog { Catalog, Model, Part }
 import /site/src/rules/impact { harmless_share, losses, without }
-import /site/src/rules/links { Link, Replacement }
+import /site/src/rules/links { Item, Link, Replacement }
 import /site/src/rules/review { reviews }
 
 // This leaves room for a busy machine.
 const most_previews = 3
 
-// `spared` is how many of the batch are needed. `first_listed` is the first number in each manual.
-data Shape { name: Text, links: List<(Int, Replacement)>, first_listed: List<Int>, spared: Int }
+// `firsts` has the first number in each manual, and `spared` is how many of the batch are needed.
+data Shape { name: Text, links: List<(Int, Replacement)>, firsts: List<Int>, spared: Int }
 
 fn one_way(to: Int) -> Replacement { :one_way("{to}") }
 
+// These vary how many parts are needed, by which machines, and how many numbers lead to each.
 fn shapes() -> List<Shape> {
   // Each of the first 400 numbers leads by three links to a part of its own.
-  short_chains = List.filled_by(1200, at => (at, one_way(at + 400)))
+  chains = List.filled_by(1200, at => (at, one_way(at + 400)))
+  second_ways = List.filled_by(100, at => (at * 2, one_way(1600 + at)))
+  line = List.filled_by(999, at => (at, one_way(at + 1)))
+  web = List.filled_by(999, at => (at, Replacement.both_ways("{at + 1}")))
+  exits = List.filled_by(200, at => (at * 5 + 4, one_way(1200 + at)))
+  funnel = List.filled_by(999, at => (at, one_way(999)))
+  kit = Replacement.set(List.filled_by(197, at => Item { part: "{1200 + at}" }))
+  (staggered, alike) = (List.filled_by(25, at => at * 8 + 3), List.filled(25, 0))
   [
+    Shape { name: "nearly all needed", links: chains, firsts: staggered, spared: 197 },
     Shape {
-      name: "short chains",
-      links: short_chains,
-      first_listed: List.filled_by(25, at => at * 8 + 3),
+      name: "by one machine",
+      links: chains,
+      firsts: List.filled(24, 200) + [3],
       spared: 197,
     },
+    Shape { name: "hardly any", links: chains, firsts: List.filled(25, 197), spared: 3 },
+    Shape { name: "every other", links: chains + second_ways, firsts: alike, spared: 100 },
+    Shape { name: "a line", links: line + exits, firsts: List.filled(25, 800), spared: 1 },
+    Shape { name: "a web", links: web + exits, firsts: staggered, spared: 1 },
+    Shape { name: "one kit", links: funnel + [(999, kit)], firsts: staggered, spared: 197 },
   ]
 }
 
@@ -37,7 +51,7 @@ fn Shape.catalog(self) -> Catalog {
     made.links.push(Link { id, original: "{from}", replacement })
   }
 
-  for at, first in @first_listed {
+  for at, first in @firsts {
     made.models["M{at}"] = Model { name: "Mower", manual: numbers_from(first) }
   }
 
