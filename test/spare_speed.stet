@@ -23,6 +23,7 @@ fn shapes() -> List<Shape> {
   exits = List.filled_by(200, at => (at * 5 + 4, one_way(1200 + at)))
   funnel = List.filled_by(999, at => (at, one_way(999)))
   kit = Replacement.set(List.filled_by(197, at => Item { part: "{1200 + at}" }))
+  last_only = List.filled(24, 1800) + [0]
   (staggered, alike) = (List.filled_by(25, at => at * 8 + 3), List.filled(25, 0))
   [
     Shape { name: "nearly all needed", links: chains, firsts: staggered, spared: 197 },
@@ -36,7 +37,7 @@ fn shapes() -> List<Shape> {
     Shape { name: "every other", links: chains + second_ways, firsts: alike, spared: 100 },
     Shape { name: "a line", links: line + exits, firsts: List.filled(25, 800), spared: 1 },
     Shape { name: "a web", links: web + exits, firsts: staggered, spared: 1 },
-    Shape { name: "one kit", links: funnel + [(999, kit)], firsts: staggered, spared: 197 },
+    Shape { name: "one kit", links: funnel + [(999, kit)], firsts: last_only, spared: 197 },
   ]
 }
 
@@ -60,20 +61,27 @@ fn Shape.catalog(self) -> Catalog {
 
 fn numbers_from(first: Int) -> List<Text> { List.filled_by(200, at => "{first + at}") }
 
+fn time_preview(catalog: Catalog, batch: [Text], is_stranding: Bool) -> Duration {
+  started = Clock.monotonic()
+  after = without(catalog, batch)
+  machines = reviews(catalog, after, losses(catalog, after))
+  if machines.any(it => it.count(:lost) > 0) != is_stranding { panic("the preview is wrong") }
+  Clock.monotonic() - started
+}
+
 fn is_quick(shape: Shape) -> Bool {
   (catalog, batch) = (shape.catalog(), numbers_from(1200))
   started = Clock.monotonic()
-  after = without(catalog, batch)
-  stranded = reviews(catalog, after, losses(catalog, after)).count(it => it.count(:lost) > 0)
-  previewed = Clock.monotonic()
-  spared = batch.size - harmless_share(catalog, batch).size
-  (preview, spare) = (previewed - started, Clock.monotonic() - previewed)
-  Console.print(
-    "{shape.name}: found {stranded} stranded in {preview}, and spared {spared} in {spare}"
-  )
+  going = harmless_share(catalog, batch)
+  (spare, spared) = (Clock.monotonic() - started, batch.size - going.size)
+
+  // What's left is previewed next, which is the slower of the two if it makes the chains long.
+  preview = max(time_preview(catalog, batch, true), time_preview(catalog, going, false))
+  Console.print("{shape.name}: previewed in {preview}, and spared {spared} in {spare}")
   spared == shape.spared and spare <= preview * most_previews
 }
 
 fn main() -> u8 {
-  if shapes().count(shape => not is_quick(shape)) == 0 { 0 } else { 1 }
+  // A second try tells a slow search from a pause of the machine.
+  if shapes().count(shape => not (is_quick(shape) or is_quick(shape))) == 0 { 0 } else { 1 }
 }

@@ -2,6 +2,7 @@
 import ./catalog { Catalog, Part }
 import ./guide { Guide }
 import ./links { ModelCode, PartNumber }
+import ./sparing { parts_that_can_go }
 
 // A number in a machine's manual that has an answer now, and would have none.
 pub data Loss { model: ModelCode, number: PartNumber }
@@ -114,10 +115,9 @@ pub fn harmless_share(catalog: Catalog, batch: [PartNumber]) -> List<PartNumber>
   claim result.is_empty() or losses(catalog, without(catalog, result)).is_empty()
   claim every number in result { batch.has(number) }
 
-  var kept = List<PartNumber>()
-  for number in batch {
-    tried = kept + [number]
-    if losses(catalog, without(catalog, tried)).is_empty() { kept = tried }
+  kept = parts_that_can_go(catalog, batch)
+  if not losses(catalog, without(catalog, kept)).is_empty() {
+    panic("what's left of the batch would still cost a machine an answer")
   }
 
   kept
