@@ -50,6 +50,16 @@ test "enough of either adapter will do, but not a mixture" {
   expect gone_round(catalog).map(ids => ids.size) == [0, 0, expected]
 }
 
+test "an adapter that would need an adapter of its own is offered, with a warning" {
+  links = [link("A", :adapted("B", item(1, "C"))), link("A", :adapted("C", item(1, "D")))]
+  expect gone_round(catalog_of("BCD", links)) == [[2], []]
+}
+
+test "the part in between two others has no warning for a link that only joins those" {
+  links = [link("B", :one_way("C")), link("A", :both_ways("C")), link("A", :both_ways("B"))]
+  expect gone_round(catalog_of("B", links)) == [[]]
+}
+
 test "no link in the sample is ruled out, and no list there goes round one" {
   catalog = sample.catalog()
   for model, _ in catalog.models {

@@ -115,6 +115,7 @@ pub fn harmless_share(catalog: Catalog, batch: [PartNumber]) -> List<PartNumber>
   claim result.is_empty() or losses(catalog, without(catalog, result)).is_empty()
   claim every number in result { batch.has(number) }
 
+  // The quick search isn't proved, so the preview's own has the last word.
   kept = parts_that_can_go(catalog, batch)
   if not losses(catalog, without(catalog, kept)).is_empty() {
     panic("what's left of the batch would still cost a machine an answer")

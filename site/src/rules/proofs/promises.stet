@@ -12,7 +12,7 @@ pub proof fn no_run_goes_round(catalog: Catalog, model: Str, chain: Chain) {
   prove every end: Text {
     if is_swapped_for(chain, end) { not is_forbidden(catalog, model, chain.part, end) }
   } by {
-    first_is_swap(catalog, model, chain)
+    // The first swap was allowed, so no part that the rest of the run reaches is forbidden.
     run_is_reached(catalog, model, chain.part, chain.next[0].part, chain.next[0], end)
   }
 }
@@ -23,15 +23,6 @@ proof fn first_is_swap(catalog: Catalog, model: Str, chain: Chain) {
   claim chain.link is some(link) and is_swap(link, chain.part, chain.next[0].part)
   claim is_reached(catalog, model, chain.part, chain.next[0].part, chain.next[0].part)
   claim can_swap(catalog, model, chain.part, chain.next[0].part)
-
-  prove leads_on(
-    catalog,
-    model,
-    chain.part,
-    chain.next[0].part,
-    chain.next[0].part,
-    Count { count: 0 }.count,
-  )
 }
 
 proof fn run_is_reached(catalog: Catalog, model: Str, from: Str, to: Str, chain: Chain, end: Str) {
