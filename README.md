@@ -4,19 +4,12 @@ A spare part catalog that follows a discontinued number through replacements, se
 
     stet run --watch    # serves it at http://127.0.0.1:8080, and needs Node 22.15 or later
     stet prove          # proves the claims
-    stet test           # runs the tests, some of which need Chromium
+    stet test           # runs the tests, some of which need Chromium. --scripts times Spare too
     stet release        # writes site/dist, for a host that answers every path with index.html
 
-## Questions for the owner
+## A question for the owner
 
-Each of these has been tried, and the page does what's described. The first three can give a customer a list that won't fit, with no warning.
-
-1. **Should a way round through a third part be ruled out, or warned of?** Make a discontinued cable interchange with both 52-7740 and 52-7701, and 52-7740 gets the short 52-7701, which its One way link forbids. Say that 33-1050 needs an adapter to take 66-2350, and the SB-24 is still offered it bare, by way of 33-1075.
-2. **Should a One way link rule out every link back?** 52-7740 gets 52-7701 from a set that has two of it, or has a bolt too, and from a With adapter link. These are followed, since the extra pieces may be what makes it fit.
-3. **May two parts share an adapter?** If B and C each need one D to replace A, a set of B, C and one D is offered. And if C is B's adapter, it comes without its own D.
-4. **Should a dot or a slash between digits tell numbers apart?** Typing M15 opens M1.5, and the two can't both exist. A number with a semicolon is allowed, but a pasted list splits it in two.
-5. **Should more losses need the tick?** A batch needs none when only a number outside the manuals loses its answer, or when an answer becomes too large to list. The preview shows both. Deleting a link only warns, and deleting a machine doesn't ask, though Undo brings either back.
-6. **Should unfinished work be kept?** A reload empties the batch, and Escape closes a half-filled form without asking.
+**Should the editors' one-line summaries have the warning to check the fit?** It's on a part's own screen, its copied list and its printout. The table under Machines and a batch's preview give an order in one line, without it.
 
 ## Using it
 
@@ -24,7 +17,7 @@ It opens on a sample catalog of made-up garden machines.
 
 - **Look up.** Choose a machine, and type a number or click one in its manual. You get a list to copy or print, the chain that led there, and a map of the links that weren't taken. If there's no answer, it says why. Try 41-2207 on the GT-12, and then on the RM-30.
 - **Parts, Links and Machines** are for editors. A link works one way, works both ways, splits a part into a set or needs an adapter, and can be limited to some machines. Its form says which machines would gain or lose an answer.
-- **Discontinue.** Pick parts, paste a list, or tick them under Parts. Before anything changes, you see the machines that would be left without an answer, and the orders that would change. Then spare the parts that they need, or accept the loss.
+- **Discontinue.** Pick parts, paste a list, or tick them under Parts. Before anything changes, you see the machines that would be left without an answer, and the orders that would change. Then spare the parts that they need, or accept the loss. Spare goes through the batch in order, and leaves in it each part that can go along with those before it.
 - **File** downloads the catalog, opens another or starts an empty one. The catalog is kept only in this browser. Undo goes back 50 changes, until the page is reloaded or another tab saves. If the browser has no room for a change, the tab keeps it, and warns until it's saved or lost. Download has it meanwhile.
 
 ## When links disagree
@@ -34,9 +27,27 @@ The stricter link wins on the machines that both apply to, whichever was entered
 - **A With adapter link from X to Y** rules out any One way or Both ways link from X to Y. It rules out a set from X that has Y too, unless the set has enough of that adapter for every Y. If there are several such links, any one of their adapters will do, but not a mixture.
 - **A One way link from X to Y** rules out any One way or Both ways link from Y to X, and a set from Y that's just one X. It does that even if it's ruled out itself, so two opposite One way links rule each other out.
 
-**Only links that lead straight from one part to the other are compared,** since a longer way round may really need no adapter. So X can still reach Y without one by way of a third part, and Y can reach X.
+Each new part in a set is checked by itself, so two different parts that need the same adapter may share it. A With adapter link is never ruled out.
 
-Each new part in a set is checked by itself, so two different parts that need the same adapter may share it. A With adapter link is never ruled out, even if its own adapter is a part that would need one to replace X.
+### Runs of swaps
+
+A *swap* gives one piece for one: a One way link, a Both ways link, or a set of a single piece.
+
+- **A swap from X is also ruled out if further swaps lead on from it to a part that X may not take by a straight swap,** whether that part is on sale or not.
+- Those further swaps go only through discontinued parts, and never back through X. Each applies to the machine, and isn't ruled out by the two rules above.
+- Only that first swap is ruled out, but wherever X comes in a chain. The parts in between keep their own answers.
+- Previews, the tick and Spare go by the same rule, so discontinuing a part in between can cost a machine its answer.
+
+**This can turn away a sound way that begins with the same swap.** Say that A leads to B, B leads to both C and E, and A needs an adapter to take C. Once B is discontinued, A no longer gets E. An editor can mend that with a straight link from A to E.
+
+### Other ways round
+
+A way round through a larger set or a With adapter link stays on offer, since the extra pieces may be what makes it fit. Its list gets a warning to check the fit when its chain leads from X to Y, by one link or many, and on that machine:
+
+- a One way link leads from Y to X; or
+- a With adapter link leads from X to Y, and the chain below that X hasn't enough of any one such adapter for every Y there. A part counts even if it's replaced further down. One that's on another branch of the list doesn't.
+
+The warning names both parts, and any adapters. It's on the screen, in the copied list and on the printout, for whichever way is chosen, and changes no answer or ranking.
 
 ## Typing a number
 
@@ -60,19 +71,19 @@ These hold for every catalog, unless the browser runs out of memory or stack. Wh
 - A chain is offered for a machine only if every link in it applies to that machine.
 - If a With adapter link leads from an old part to a new one on a machine, no plain link between them is followed there, and no set from the old part that has the new one without enough of an adapter for it.
 - If a One way link leads from one part to another on a machine, no link there swaps the newer part straight back for just one of the older.
+- No run of swaps anywhere in a chain, however long, gives a one-way replacement in reverse, or a part without the adapter that it needs.
 - Every part on a list to order is on sale.
 - No chain comes back to the number that it starts from, and no two ways have the same list.
-- The search ends, and a number is never said to have no answer while some chain that keeps these rules would serve it.
+- The search ends, and a number is never said to have no answer while some chain would serve it that keeps these rules and has no link that's ruled out.
 - The search's answer is listed, and comes first, if its chain has at most 500 entries and its quantities add up to a number that fits in 64 bits.
 - If such a chain begins with one of the number's links and doesn't come back to the number, a list that this link leads to is offered. The same two limits apply, to the chain that the search picks for that link.
 
-So the rules that a one-way replacement is never offered in reverse, and that a required adapter is never omitted, are proved for one link at a time. Questions 1 to 3 above have the ways round them.
+**The warning.** The links that a chain is found to go round are exactly those described under "Other ways round". The proof goes as far as `links_gone_round`. Putting them into words, and showing those, is only tested.
 
 **Changes.** The proofs go as far as `changed`, which the store calls for every edit.
 
 - The losses that are worked out for a batch are exactly the numbers in each manual that have an answer now and would have none. The machines that are named are exactly those that have such a loss. An answer that's too large to list still counts as an answer.
 - A batch is refused unless each of its losses is among the ones that the editor accepted. If they all are, just its parts go off sale, and no name, price, link or manual changes.
-- What's left of a batch after sparing the needed parts causes no such loss.
 - Saving a part, a link or a machine never takes a part off sale, and no part is deleted while a link or a manual has it.
 
 The compiler checks that nothing is saved except by the store's three functions for a change, Undo and Redo. What those do is only tested. Editing a link or opening a file can cost a machine an answer too. Those show a warning and need no tick. It's proved that every such loss in today's manuals is found, even on a machine that the file lacks. Showing them is only tested.
@@ -81,29 +92,37 @@ The compiler checks that nothing is saved except by the store's three functions 
 
 A form, a file and the saved catalog all pass the checks in [checks.stet](site/src/rules/checks.stet), such as that a link names real parts and that no two numbers are alike. Quantities and prices are checked as they're entered or read.
 
+That what's left of a batch after Spare costs no manual an answer is checked on every call, by the proved search. So is the order of parts that lets the search along a run of swaps stop early. If either check failed, the page would report an error in place of a wrong result.
+
 ## What's only tested
 
 - All that the page draws or copies, and that its controls pass the right machine, quantity and accepted losses to the rules.
 - Which chain wins: the shortest, and then the earliest link. The answer and the other ways are compared with a search of every chain, on generated catalogs.
-- In the preview, the orders that change and the numbers outside a manual that lose their answers. These, and which numbers get the warning to check that they fit, are compared with that search too.
-- That a part is only spared if a machine needs it, and that a chain of over 500 entries is refused.
+- In the preview, the orders that change and the numbers outside a manual that lose their answers. These, and which numbers count as ones that a machine never had, are compared with that search too.
+- That a part is only spared if a machine needs it. Spare's choice is compared with previewing each part in turn.
+- That Spare takes about as long as a preview. A script times both outside the browser, with 2,000 parts, 25 machines and a batch of 200, on seven shapes of catalog.
+- That a chain of over 500 entries is refused.
+- The words of each warning about a way round, which are compared with a plain reading of the chain.
 - Prices and totals, the marks on adapters, finding a mistyped number, the reasons for a dead end, and the map.
-- That a printout has the machine, every line with its adapters, the total, the chain and the warning to check that it fits. It's read back under the print styles at A4's width, with chains up to the limit of 500 entries. Past 15 links, a chain is drawn as a flat list. The browser's print dialog and its page breaks aren't tested.
+- That a printout has the machine, every line with its adapters, the total, the chain and the warnings to check that it fits. It's read back under the print styles at A4's width, with chains up to the limit of 500 entries. Past 15 links, a chain is drawn as a flat list. The browser's print dialog and its page breaks aren't tested.
 - That Enter never adds a near miss. It's compared with pasting, on four spellings of each number in the sample, and tried on short pieces with characters that look alike.
 - That a form saves what was entered, that the checks refuse what they should, and that the catalog reads back after any run of accepted edits.
 - Saving, the warning when that fails, Undo, two tabs at once, a tab that missed another's save, and that no edit is saved over a catalog that can't be read.
 
-## Where the brief was silent
+## Other rules
 
-- **A machine is left without an answer** when any number in its manual loses its last one. Later numbers that would lose theirs are listed too, but need no tick.
+- **A machine is left without an answer** when any number in its manual loses its last one. Later numbers that would lose theirs are listed too, but need no tick. Nor does an answer that becomes too large to list.
+- **Deleting a link only warns, and deleting a machine doesn't ask.** Undo brings either back.
+- **Unfinished work isn't kept.** A reload empties the batch, and Escape closes a half-filled form without asking.
 - **A part that's on sale is its own answer.** Otherwise the chain whose longest branch is shortest wins, and then the earliest link. The number's other links are offered beside it, if they lead to an order without coming back to it. Ways that have the same list are shown once, by the chain that wins among them. One that's too large to list is left out.
-- **A number that a machine never had** still gets its answer, with a warning to check that it fits.
-- **Case and punctuation don't tell numbers apart,** so 41-2207 and 412207 can't both exist. A file or a saved catalog that has both Ö1 and ö1 still opens, but a form won't add the second. A number or a model code can't be changed, and a part can only be deleted when no link or manual has it.
+- **A number that a machine never had** still gets its answer, with a warning to check that it fits. That includes one which its manual only leads to by a link that's ruled out.
+- **Case and punctuation don't tell numbers apart,** so 41-2207 and 412207 can't both exist, and nor can M15 and M1.5. A number may have a semicolon, but a pasted list splits it there. A file or a saved catalog that has both Ö1 and ö1 still opens, but a form won't add the second. A number or a model code can't be changed, and a part can only be deleted when no link or manual has it.
+- **A number with very many rival links,** such as 1,500, is slow.
 - **Anyone who opens the page can edit** their own copy. Prices are in dollars.
 
 ## The code
 
-site/src/rules has the rules, with no state or views. Read links, promises, conflicts, guide, chain, order, ways, impact and changes, in that order. plain.tests has the search of every chain. store.stet has the saved catalog, and screens/, forms/ and views/ draw the page.
+site/src/rules has the rules, with no state or views. Read links, promises, conflicts, runs, guide, chain, order, ways, cautions, impact, sparing and changes, in that order. The longer lemmas are in its proofs/. plain.tests has the search of every chain. store.stet has the saved catalog, and screens/, forms/ and views/ draw the page.
 
 It uses Stet's look, icons, data_table, combobox, dialog, toasts, uploads, zoomable and undo. It leaves out:
 
