@@ -170,7 +170,9 @@ fn adapter_for(link: Link, part: Str) -> read Item? {
 
 // Whether a set has enough of the link's adapter for all that it has of the part.
 pub fn has_enough(items: [Item], part: Str, link: Link) -> Bool {
-  claim result == (adapter_for(link, part) is some(it) and in_set(items, it.part) >= in_set(items, part) * it.quantity)
+  claim result
+    == (adapter_for(link, part) is some(it)
+      and in_set(items, it.part) >= in_set(items, part) * it.quantity)
 
   adapter = adapter_for(link, part) else return false
   count_of(items, adapter.part) / adapter.quantity >= count_of(items, part)

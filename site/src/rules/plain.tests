@@ -81,7 +81,8 @@ fn adapters_between(catalog: Catalog, model: Str, from: Str, to: Str) -> List<It
 
 fn lacks_adapter(each_piece: [Text], part: Str, adapters: [Item]) -> Bool {
   not adapters.is_empty() and adapters.all(adapter => {
-    each_piece.count(it => it == adapter.part) < each_piece.count(it => it == part) * adapter.quantity
+    each_piece.count(it => it == adapter.part)
+      < each_piece.count(it => it == part) * adapter.quantity
   })
 }
 
@@ -179,7 +180,8 @@ pub fn warnings(catalog: Catalog, model: Str, chain: Chain) -> List<Text> {
 
       adapters = adapters_between(catalog, model, top.part, part)
       if lacks_adapter(each_piece, part, adapters) {
-        names = adapters.map(it => if it.quantity == 1 { it.part } else { "{it.quantity} × {it.part}" })
+        names =
+          adapters.map(it => if it.quantity == 1 { it.part } else { "{it.quantity} × {it.part}" })
         needed = "adapter {Set.of(names).keys().join(" or ")}"
         found.add("{part} needs {needed} to replace {top.part}, and this list may be short of it.")
       }

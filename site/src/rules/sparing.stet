@@ -94,7 +94,12 @@ fn Trial.let_go(edit self, parts: [PartNumber]) -> Bool {
 }
 
 // Takes each number in doubt to be lost, and wins back those that have a step to ones that aren't.
-fn Trial.lost_on(self, machine: Machine, after: Catalog, in_doubt: Set<PartNumber>) -> Set<PartNumber> {
+fn Trial.lost_on(
+  self,
+  machine: Machine,
+  after: Catalog,
+  in_doubt: Set<PartNumber>,
+) -> Set<PartNumber> {
   var lost = in_doubt.filter(number => machine.answered.has(number))
   var waiting = lost.keys()
   while waiting.pop() is some(number) {
