@@ -7,15 +7,12 @@ A spare part catalog that follows a discontinued number through replacements, se
     stet test           # runs the tests, some of which need Chromium. --scripts times Spare too
     stet release        # writes site/dist, for a host that answers every path with index.html
 
-## A question for the owner
-
-**Should the editors' one-line summaries have the warning to check the fit?** It's on a part's own screen, its copied list and its printout. The table under Machines and a batch's preview give an order in one line, without it.
-
 ## Using it
 
 It opens on a sample catalog of made-up garden machines.
 
 - **Look up.** Choose a machine, and type a number or click one in its manual. You get a list to copy or print, the chain that led there, and a map of the links that weren't taken. If there's no answer, it says why. Try 41-2207 on the GT-12, and then on the RM-30.
+- **Quotes** adds up the lists for a whole repair on one machine. Press "Add to quote" on a part's screen, or type or paste rows into a quote.
 - **Parts, Links and Machines** are for editors. A link works one way, works both ways, splits a part into a set or needs an adapter, and can be limited to some machines. Its form says which machines would gain or lose an answer.
 - **Discontinue.** Pick parts, paste a list, or tick them under Parts. Before anything changes, you see the machines that would be left without an answer, and the orders that would change. Then spare the parts that they need, or accept the loss. Spare goes through the batch in order, and leaves in it each part that can go along with those before it.
 - **File** downloads the catalog, opens another or starts an empty one. The catalog is kept only in this browser. Undo goes back 50 changes, until the page is reloaded or another tab saves. If the browser has no room for a change, the tab keeps it, and warns until it's saved or lost. Download has it meanwhile.
@@ -47,7 +44,21 @@ A way round through a larger set or a With adapter link stays on offer, since th
 - a One way link leads from Y to X; or
 - a With adapter link leads from X to Y, and the chain below that X hasn't enough of any one such adapter for every Y there. A part counts even if it's replaced further down. One that's on another branch of the list doesn't.
 
-The warning names both parts, and any adapters. It's on the screen, in the copied list and on the printout, for whichever way is chosen, and changes no answer or ranking.
+The warning names both parts, and any adapters. It's on the screen, in the copied list and on the printout, for whichever way is chosen, and changes no answer or ranking. Wherever such a list is given in one line, it's marked "Check the fit": under Machines, in a batch's preview, on the buttons for ways and in a quote.
+
+## Quotes
+
+A quote has a name, one machine and its lines. A line is a quoted number, a quantity and the list that it was given.
+
+- **A row** is a number, or a quantity and a number, as in `3 x 41-2207`, with x or × between spaces. The quantity is plain digits, and 1 or more. A row that's wholly a catalog number, however it's punctuated, is that part. Each gets the way that Look up shows first. Blank rows are skipped, and any other row stays as an unknown line. It's never taken for a near miss.
+- **The same number with the same list joins its line,** also when a way is picked or updated. Lists are compared for one of the number, so a new quantity keeps the way. A change that would make a line's quantity too large for 64 bits is refused whole.
+- **The order** has each part once, in order of first appearance, with the exact sum, at today's prices. Lines never share an adapter, and each part says how many of it are "Needed to make it fit". Each warning to check the fit names its line.
+- **A line is on the order** while its list is among the ways that Look up offers for its number on the quote's machine, even if it's no longer the best.
+- **Otherwise it's out of date,** if the number has an answer. It shows its old list beside today's best, and is left off until a way is picked. So is a line that had no answer, or was unknown, and now has one. "Update all" gives each such line its best way.
+- **A line can't be supplied** if it's unknown, has no answer or is too large to list, or if the machine has been deleted. A line whose own list is too large at its quantity isn't out of date, so "Update all" leaves it alone.
+- **A line that's left off keeps its list,** and comes back by itself when that's offered again. Meanwhile the total is marked incomplete, in the list of quotes too. Changing the machine goes by the same rules.
+- **A batch's preview** names each quote and line that it would take off an order. That needs no tick, and Spare ignores it. A quote never blocks an edit.
+- **Quotes are kept in this browser,** apart from the catalog, its file and its Undo. Deleting a quote asks first, and removing a line doesn't. If the browser has no room for a change, the tab keeps it, and warns until it's saved or lost. A change to something that another tab has just changed is refused.
 
 ## Typing a number
 
@@ -57,7 +68,9 @@ Leaving the field enters what's in it, as a paste does. The Discontinue button i
 
 ## When the saved catalog can't be read
 
-It may be the editor's only copy, so the page shows a warning and refuses every change. A new tab shows the sample, and one that was open keeps the last catalog that it could read. File downloads the unreadable text as it is. Opening a file, starting empty or restoring the sample replaces it, after a warning, and Undo can't take that back. If the browser has room, the last text that was replaced can still be downloaded afterward.
+It may be the editor's only copy, so the page shows a warning and refuses every change. A new tab shows the sample, and one that was open keeps the last catalog that it could read. File downloads the unreadable text as it is. Opening a file, starting empty or restoring the sample replaces it, after a warning, and Undo can't take that back. If the browser has room, the last text that was replaced can still be downloaded afterward. No quote can be changed meanwhile, since it would get its lists from the wrong catalog.
+
+Saved quotes that can't be read get the same care. The page warns, and refuses every change to a quote. Under Quotes, the text can be downloaded as it is, or given up after a warning. The catalog can still be edited.
 
 ## What's proved
 
@@ -117,6 +130,8 @@ That what's left of a batch after Spare costs no manual an answer is checked on 
 - **A part that's on sale is its own answer.** Otherwise the chain whose longest branch is shortest wins, and then the earliest link. The number's other links are offered beside it, if they lead to an order without coming back to it. Ways that have the same list are shown once, by the chain that wins among them. One that's too large to list is left out.
 - **A number that a machine never had** still gets its answer, with a warning to check that it fits. That includes one which its manual only leads to by a link that's ruled out.
 - **Case and punctuation don't tell numbers apart,** so 41-2207 and 412207 can't both exist, and nor can M15 and M1.5. A number may have a semicolon, but a pasted list splits it there. A file or a saved catalog that has both Ö1 and ö1 still opens, but a form won't add the second. A number or a model code can't be changed, and a part can only be deleted when no link or manual has it.
+- **"Not listed" tiles are folded away** on a part's screen when there are more than five, except the chosen machine's.
+- **The map's key** says "Not for" a machine of a link that's for other machines, and of all that lies beyond one. Any other link that's ruled out, or lies beyond one that is, has a key of its own.
 - **A number with very many rival links,** such as 1,500, is slow.
 - **Anyone who opens the page can edit** their own copy. Prices are in dollars.
 
