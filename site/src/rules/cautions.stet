@@ -13,6 +13,17 @@ pub fn links_gone_round(catalog: Catalog, model: Str, chain: Chain) -> List<Link
   gone_round_within(stricter_on(catalog, model), chain)
 }
 
+// Whether the chain has any such warning. Many chains can share their machine's `stricter` links.
+pub fn needs_fit_check(stricter: Stricter, chain: Chain) -> Bool {
+  claim every catalog: Catalog, model: Text {
+    if are_stricter(stricter, catalog, model) {
+      result == any link: Link { goes_round(catalog, model, chain, link) }
+    }
+  }
+
+  gone_round_within(stricter, chain).first() is not none
+}
+
 fn gone_round_within(stricter: Stricter, chain: Chain) -> List<Link> {
   claim every catalog: Catalog, model: Text, link: Link {
     if are_stricter(stricter, catalog, model) {

@@ -1,5 +1,7 @@
 // How a change would leave each machine, number by number, for an editor to read first.
 import ./catalog { Catalog, Model }
+import ./cautions { needs_fit_check }
+import ./conflicts { Stricter, stricter_on }
 import ./guide { Guide }
 import ./impact { Loss }
 import ./links { ModelCode, PartNumber }
@@ -12,7 +14,15 @@ pub table Fate | label: Str {
   unanswered   | "has no answer already"
 }
 
-pub data Entry { key number: PartNumber, fate: Fate, before: Answer, after: Answer }
+// An answer is doubtful if it goes round a stricter link. That's only worked out where it changes.
+pub data Entry {
+  key number: PartNumber,
+  fate: Fate,
+  before: Answer,
+  after: Answer,
+  was_doubtful: Bool,
+  will_be_doubtful: Bool,
+}
 
 // `lost_successors` aren't in the manual, but may have been fitted since, and lose their answers.
 pub data Review { key model: ModelCode, entries: List<Entry>, lost_successors: List<PartNumber> }
@@ -28,10 +38,15 @@ pub fn reviews(before: Catalog, after: Catalog, lost: [Loss]) -> List<Review> {
 }
 
 fn review(model: Model, before: Guide, after: Guide, lost: [Loss]) -> Review {
+  stricter_before = stricter_on(before.catalog, before.model)
+  stricter_after = stricter_on(after.catalog, after.model)
   entries = model.manual.map(number => {
     (was, will_be) = (answer(before, number), answer(after, number))
     is_lost = lost.has(Loss { model: after.model, number })
-    Entry { number, fate: fate_of(was, will_be, is_lost), before: was, after: will_be }
+    fate = fate_of(was, will_be, is_lost)
+    was_doubtful = fate != :kept and is_doubtful(stricter_before, was)
+    will_be_doubtful = fate != :kept and is_doubtful(stricter_after, will_be)
+    Entry { number, fate, before: was, after: will_be, was_doubtful, will_be_doubtful }
   })
 
   var lost_successors = List<PartNumber>()
@@ -48,6 +63,10 @@ fn fate_of(before: Answer, after: Answer, is_lost: Bool) -> Fate {
   if is_lost { return :lost }
   if after is :nothing { return :unanswered }
   if lines_of(before) == lines_of(after) { :kept } else { :rerouted }
+}
+
+fn is_doubtful(stricter: Stricter, given: Answer) -> Bool {
+  given is :found(order) and needs_fit_check(stricter, order.chain)
 }
 
 fn lines_of(given: Answer) -> Lines? {

@@ -1,5 +1,6 @@
 import json
 import test_tabs { BrowserTab, css, open_tab, role }
+import ../rules/fixtures { catalog_of, item, link }
 
 with test_tabs
 
@@ -139,4 +140,19 @@ test "Tab enters a number too, and goes on to the button" {
   tab.type("Parts to discontinue", "68-5525")
   tab.press("tab")
   expect tab.is_focused("Discontinue 2 parts")
+}
+
+test "an order that goes round a stricter link is marked, whether it's today's or the next" {
+  (direct, round) = ("C + D for $2.00", "C + 2 × E for $3.00 Check the fit")
+  (on_sale, going, before, after) =
+    each(("CDE", "D", direct, round), ("CE", "E", round, "Nothing to order"))
+  catalog = catalog_of(on_sale, [
+    link("A", :adapted("C", item(1, "D"))),
+    link("A", :set([item(1, "B"), item(2, "E")])),
+    link("B", :one_way("C")),
+  ])
+  tab = open_tab("/discontinue")
+  tab.store(:unsent, "catalog", json.encode(catalog))
+  pick(tab, going)
+  expect tab.texts(css(".review:first-child :is(.before, .after)")) == [before, after]
 }

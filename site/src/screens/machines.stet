@@ -5,10 +5,12 @@ import extra/data_table { column }
 import ../forms/machine_form { MachineForm }
 import ../frame { Frame }
 import ../rules/catalog { Model }
+import ../rules/cautions { needs_fit_check }
+import ../rules/conflicts { stricter_on }
 import ../rules/guide { Guide }
 import ../rules/order { answer }
 import ../store
-import ../views/labels { PartLink }
+import ../views/labels { FitMark, PartLink }
 import ../wording
 
 view Machines(edit model: Text = "") at "/machines" in Frame {
@@ -64,21 +66,26 @@ view Coverage(code: Str, machine: Model) {
   <small class="coverage">"{@answered} of {machine.manual.size} answered"</small>
 }
 
-data Row { number: Text, name: Text, today: Text, has_answer: Bool }
+data Row { number: Text, name: Text, today: Text, has_answer: Bool, needs_fit_check: Bool }
 pub Row is fields.Fields
 
-fn row_for(guide: Guide, number: Str) -> Row {
-  Row {
-    number,
-    name: guide.catalog.name_of(number),
-    today: wording.outcome(guide.catalog, answer(guide, number)),
-    has_answer: guide.has_answer(number),
-  }
+fn rows_for(guide: Guide, manual: [Text]) -> List<Row> {
+  stricter = stricter_on(guide.catalog, guide.model)
+  manual.map(number => {
+    today = answer(guide, number)
+    Row {
+      number,
+      name: guide.catalog.name_of(number),
+      today: wording.outcome(guide.catalog, today),
+      has_answer: guide.has_answer(number),
+      needs_fit_check: today is :found(order) and needs_fit_check(stricter, order.chain),
+    }
+  })
 }
 
 view ManualTable(code: Str, machine: Model) {
   live guide = Guide(store.catalog, code)
-  live rows = machine.manual.map(number => row_for(@guide, number))
+  live rows = rows_for(@guide, machine.manual)
   live columns = [
     column("number", "In the manual"),
     column("name", "Part", cell_class: "wrap"),
@@ -90,7 +97,10 @@ view ManualTable(code: Str, machine: Model) {
     view cell(row, field) {
       match field {
         "number" => <PartLink number={row.number} model={code}/>
-        "today" => <span class="today" class.danger={not row.has_answer}>{row.today}</span>
+        "today" => <span class="today" class.danger={not row.has_answer}>
+          {row.today}
+          if row.needs_fit_check { <FitMark/> }
+        </span>
         else => "{row.name}"
       }
     }

@@ -1,4 +1,8 @@
+import json
 import test_tabs { css, open_tab }
+import ../rules/fixtures { item }
+import ../rules/links { Link }
+import ../sample
 
 with test_tabs
 
@@ -58,4 +62,14 @@ test "an unknown number that's still in the field at Save is named as left out" 
   tab.type("Numbers in its manual", "99-9999")
   tab.click("Save")
   expect tab.has_text(css("body"), "Left out as not in the catalog: 99-9999")
+}
+
+test "only an order that goes round a stricter link is marked to check the fit" {
+  var catalog = sample.catalog()
+  catalog.links.push(Link { id: 100, original: "52-7740", replacement: :set([item(2, "52-7701")]) })
+  tab = open_tab("/machines?model=RM-30")
+  expect tab.count(css(".fit-mark")) == 0
+  tab.store(:unsent, "catalog", json.encode(catalog))
+  expect tab.texts(css("tr:has(.fit-mark) :is(a, .today)"))
+    == ["52-7740", "2 × 52-7701 for $26.20 Check the fit"]
 }

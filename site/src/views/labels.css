@@ -1,4 +1,4 @@
-.badge {
+.badge:not(.warning) {
   background: light-dark(oklch(0.92 0.05 var(--hue)), oklch(0.32 0.06 var(--hue)));
   color: light-dark(oklch(0.4 0.11 var(--hue)), oklch(0.87 0.08 var(--hue)));
 }

@@ -30,6 +30,11 @@ pub view KindBadge(kind: Kind) {
   </span>
 }
 
+// For an order that's given in one line, and goes round a stricter link.
+pub view FitMark() {
+  " "<span class="badge warning fit-mark">"Check the fit"</span>
+}
+
 pub view EditButton(name: Str, on.click) {
   <button class="ghost icon small" aria-label="Edit {name}" on.click={on.click()}>
     <Icon name={icons.pencil}/>

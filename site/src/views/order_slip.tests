@@ -76,7 +76,8 @@ test "a way round an adapter has a warning on the screen, in the copied list and
   tab = open_with(with_set_round_adapter([item(2, "E")]), "/parts/A?model=M")
   expect tab.texts(css(".slip li b")) == ["1 × C", "1 × D"]
   expect tab.count(css(".alert.warning")) == 0
-  tab.click("C + 2 × E for $3.00")
+  expect tab.texts(css(".ways button")) == ["C + D for $2.00", "C + 2 × E for $3.00 Check the fit"]
+  tab.click("C + 2 × E for $3.00 Check the fit")
   warning = "C needs adapter D to replace A, and this list may be short of it. Check that it fits."
   expect tab.texts(css(".alert.warning")) == [warning]
   tab.click("Copy the list")

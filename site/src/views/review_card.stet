@@ -3,7 +3,7 @@ import ../rules/review { Entry, Review }
 import ../store
 import ../wording
 import ./drawing { Drawing }
-import ./labels { PartLink }
+import ./labels { FitMark, PartLink }
 
 pub view ReviewCard(review: Review) {
   (lost, rerouted) = (review.count(:lost), review.count(:rerouted))
@@ -52,11 +52,17 @@ view Difference(entry: Entry, model: Str) {
     </div>
     <div>
       <small class="muted">"Today"</small>
-      <span class="before">{wording.outcome(store.catalog, entry.before)}</span>
+      <span class="before">
+        {wording.outcome(store.catalog, entry.before)}
+        if entry.was_doubtful { <FitMark/> }
+      </span>
     </div>
     <div>
       <small class="muted">"Afterward"</small>
-      <span class="after">{wording.outcome(store.catalog, entry.after)}</span>
+      <span class="after">
+        {wording.outcome(store.catalog, entry.after)}
+        if entry.will_be_doubtful { <FitMark/> }
+      </span>
     </div>
   </div>
 }
