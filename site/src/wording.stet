@@ -87,15 +87,26 @@ pub fn outcome(catalog: Catalog, answer: Answer) -> Text {
 pub fn order_text(catalog: Catalog, order: Order, model: Str) -> Text {
   quoted = order.chain.part
   var text = "For {order.chain.quantity} × {quoted} on the {model}:\n"
+  adapters = order.chain.adapters()
   for part, quantity in order.lines {
-    cost = money(line_cents(catalog, part, quantity))
-    text += "{quantity} × {part} {catalog.name_of(part)}, {cost}\n"
+    text += "{part_text(catalog, part, quantity, adapters.get(part) else 0)}\n"
   }
 
   text += "Total {money(order.cents(catalog))}"
   if not catalog.numbers_on(model).has(quoted) { text += "\n{unlisted(quoted, model)}" }
   for warning in cautions(catalog, order, model) { text += "\n{warning}" }
   text
+}
+
+// One row of a copied list.
+pub fn part_text(catalog: Catalog, part: Str, quantity: i128, as_adapters: i128) -> Text {
+  cost = money(line_cents(catalog, part, quantity))
+  mark = if as_adapters == 0 { "" } else { " ({to_make_it_fit(as_adapters, quantity)})" }
+  "{quantity} × {part} {catalog.name_of(part)}, {cost}{mark}"
+}
+
+pub fn to_make_it_fit(as_adapters: i128, quantity: i128) -> Text {
+  "Needed to make it fit: {with_commas(as_adapters)} of {with_commas(quantity)}"
 }
 
 pub fn contents(catalog: Catalog) -> Text {

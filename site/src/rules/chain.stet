@@ -151,19 +151,22 @@ pub proof fn no_answer_is_missed(guide: Guide, chain: Chain) {
   }
 }
 
-// The parts that are in the chain as an adapter, or in place of one.
-pub fn Chain.adapter_parts(self) -> List<PartNumber> {
-  link = @link else return []
-  var found = List<PartNumber>()
-  for at, branch in @next {
-    found += if link.replacement.is_adapter_at(at) {
-      branch.parts()
-    } else {
-      branch.adapter_parts()
-    }
+// How many of each part the chain ends at as an adapter, or in place of one.
+pub fn Chain.adapters(self) -> Map<PartNumber, i128> {
+  var counts = Map<PartNumber, i128>()
+  count_adapters(edit counts, self, false)
+  counts
+}
+
+fn count_adapters(edit counts: Map<PartNumber, i128>, chain: Chain, is_adapter: Bool) {
+  link = chain.link else {
+    if is_adapter { counts.get_or_insert(chain.part, 0) += chain.quantity }
+    return
   }
 
-  found
+  for at, branch in chain.next {
+    count_adapters(edit counts, branch, is_adapter or link.replacement.is_adapter_at(at))
+  }
 }
 
 // Each part that the chain passes through or ends at, as often as it does so.

@@ -98,7 +98,7 @@ pub proof fn ends_on_sale(catalog: Catalog, model: Str, chain: Chain) {
 }
 
 // Costs are 128 bits wide, since a quantity alone may fill 64.
-pub fn line_cents(catalog: Catalog, part: Str, quantity: Int) -> i128 {
+pub fn line_cents(catalog: Catalog, part: Str, quantity: i128) -> i128 {
   i128(catalog.parts[part].cents) * quantity
 }
 

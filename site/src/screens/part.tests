@@ -1,7 +1,7 @@
 import json
 import test_tabs { BrowserTab, css, open_tab }
 import ../rules/catalog { Catalog, Part }
-import ../rules/fixtures { catalog_of, link }
+import ../rules/fixtures { catalog_of, item, link }
 
 with test_tabs
 
@@ -141,7 +141,7 @@ test "the copied list has the adapter, and any warning" {
   expect tab.copied() == """
     For 2 × 27-3300 on the RT-5:
     2 × 71-9000 Digital ignition module, $108.50
-    2 × 71-9012 Two-pin wiring adapter, $13.80
+    2 × 71-9012 Two-pin wiring adapter, $13.80 (Needed to make it fit: 2 of 2)
     Total $122.30
     """
   tab.visit("/parts/49-2210?model=RT-5")
@@ -151,6 +151,23 @@ test "the copied list has the adapter, and any warning" {
     1 × 49-2210 Shear pin, $2.10
     Total $2.10
     49-2210 isn't in the RT-5's manual, and replaces nothing that is. Check that it fits.
+    """
+}
+
+test "the copied list counts just the pieces that are adapters, and each of those once" {
+  catalog = catalog_of("CDF", [
+    link("A", :set([item(1, "B"), item(5, "D")])),
+    link("B", :adapted("C", item(2, "E"))),
+    link("E", :adapted("F", item(3, "D"))),
+  ])
+  tab = open_with(catalog, "/parts/A?model=M")
+  tab.click("Copy the list")
+  expect tab.copied() == """
+    For 1 × A on the M:
+    1 × C Part C, $1.00
+    2 × F Part F, $2.00 (Needed to make it fit: 2 of 2)
+    11 × D Part D, $11.00 (Needed to make it fit: 6 of 11)
+    Total $14.00
     """
 }
 

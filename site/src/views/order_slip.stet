@@ -17,7 +17,7 @@ pub BrowserPrinter is Printer {
 }
 
 pub view OrderSlip(order: Order, model: Str) {
-  live adapters = order.chain.adapter_parts()
+  live adapters = order.chain.adapters()
 
   <aside class="slip" aria-label="What to order">
     <header>
