@@ -22,16 +22,7 @@ view PartScreen(
   if store.catalog.parts.get(number) is some(part) {
     <Heading number={number} part={part}/>
     <div class="choices screen-only">
-      <div class="machines" role="group" aria-label="Machine">
-        for code, _ in store.catalog.models {
-          <MachineButton
-            number={number}
-            code={code}
-            is_chosen={code == @model}
-            on.choose={@model = code}
-          />
-        }
-      </div>
+      <MachineTiles number={number} model={edit @model}/>
       <label>"How many" <input type="number" min="1" value={edit @quantity}/></label>
     </div>
     if store.catalog.models.has(@model) {
@@ -78,18 +69,52 @@ view Heading(number: Str, part: Part) {
   </header>
 }
 
-view MachineButton(number: Str, code: Str, is_chosen: Bool, on.choose) {
-  live is_listed = store.catalog.numbers_on(code).has(number)
+// Any more than this would push the list to order down the window.
+const most_unlisted_tiles = 5
 
+view MachineTiles(number: Str, edit model: Text) {
+  var is_unfolded = false
+
+  live codes = store.catalog.models.keys()
+  live unlisted = @codes.filter(code => not store.catalog.numbers_on(code).has(number))
+  live foldable = if @unlisted.size > most_unlisted_tiles {
+    @unlisted.filter(code => code != @model)
+  } else {
+    []
+  }
+
+  <div class="machines" role="group" aria-label="Machine">
+    for code in @codes if @is_unfolded or not @foldable.has(code) {
+      <MachineButton
+        number={number}
+        code={code}
+        is_listed={not @unlisted.has(code)}
+        is_chosen={code == @model}
+        on.choose={@model = code}
+      />
+    }
+    if not @foldable.is_empty() {
+      <button
+        class="ghost fold"
+        aria-expanded={@is_unfolded}
+        on.click={@is_unfolded = not @is_unfolded}
+      >
+        "{if @is_unfolded { "Hide" } else { "Show" }} {@foldable.size} not listed"
+      </button>
+    }
+  </div>
+}
+
+view MachineButton(number: Str, code: Str, is_listed: Bool, is_chosen: Bool, on.choose) {
   <button
     class="plain machine"
-    class.unlisted={not @is_listed}
+    class.unlisted={not is_listed}
     aria-pressed={is_chosen}
     on.click={on.choose()}
   >
     <b>{code}</b>
     <small>{store.catalog.models.get(code)?.name else ""}</small>
-    if @is_listed {
+    if is_listed {
       match answer(Guide(store.catalog, code), number) {
         :found(order) => <small class="verdict success">
           "{order.lines.size.with_noun("part", "parts")} to order"

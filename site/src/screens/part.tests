@@ -1,6 +1,6 @@
 import json
 import test_tabs { BrowserTab, css, open_tab }
-import ../rules/catalog { Catalog, Part }
+import ../rules/catalog { Catalog, Model, Part }
 import ../rules/fixtures { catalog_of, item, link }
 
 with test_tabs
@@ -60,6 +60,30 @@ test "no order shows until a machine is chosen, and each machine gets its own" {
   tab.click(css(".machine b", text: "RT-5"))
   expect tab.count(css(".slip")) == 0
   expect tab.is_visible("Nothing can be ordered in place of 33-1075 for the RT-5.")
+}
+
+// A is in the manuals of M and N, and of none of the others.
+fn with_other_machines(count: Int) -> Catalog {
+  var catalog = catalog_of("A", [])
+  for at in 0..count { catalog.models["X{at}"] = Model { name: "Other mower" } }
+  catalog
+}
+
+test "many tiles that say Not listed are folded away, except the chosen one" {
+  tab = open_with(with_other_machines(23), "/parts/A?model=X7")
+  expect tab.texts(css(".machine b")) == ["M", "N", "X7"]
+  tab.click("Show 22 not listed")
+  expect tab.count(css(".machine")) == 25
+  tab.click(css(".machine b", text: "X20"))
+  tab.click("Hide 22 not listed")
+  expect tab.texts(css(".machine b")) == ["M", "N", "X20"]
+  expect tab.texts(css(".slip header p")) == ["For 1 × A on the X20"]
+}
+
+test "five of them aren't many, and six are" {
+  (others, tiles, folds) = each((5, 7, 0), (6, 2, 1))
+  tab = open_with(with_other_machines(others), "/parts/A")
+  expect tab.count(css(".machine")) == tiles and tab.count(css(".fold")) == folds
 }
 
 test "a part that's only reached by another machine's link comes with a warning" {
