@@ -5,8 +5,9 @@ import ./chain { Chain }
 import ./conflicts { Restrictions, restrictions_on, ruled_out_by }
 import ./links { Item, Link, PartNumber, Step }
 
-// A branch is `barred` if any link on the way to it is for other machines, or is ruled out.
-pub type Standing = chosen | open | barred
+// A branch is `barred` if any link on the way to it is for other machines, and otherwise
+// `ruled_out` if any is.
+pub type Standing = chosen | open | ruled_out | barred
 
 // `has_more` says that the part has links which aren't drawn here.
 pub data Node { item: Item, column: Int, row: F64, standing: Standing, has_more: Bool }
@@ -109,12 +110,7 @@ fn Layout.place_links(
   // A link that's ruled out comes last, so that its part is opened along the stricter one.
   for step in steps.sorted_by(step => @is_ruled_out(step)) {
     is_ruled_out = @is_ruled_out(step)
-    standing = if is_ruled_out {
-      Standing.barred
-    } else {
-      standing_of(step.link, @model, above, chain)
-    }
-
+    standing = standing_of(step.link, @model, is_ruled_out, above, chain)
     var to_rows = List<F64>()
     for at, item in step.items {
       rest: Chain? = if standing == :chosen { copy chain?.next.get(at) } else { none }
@@ -133,8 +129,15 @@ fn Layout.is_ruled_out(self, step: Step) -> Bool {
   step.link.applies_to(@model) and ruled_out_by(@catalog, @restrictions, step) is not none
 }
 
-fn standing_of(link: Link, model: Str, above: Standing, chain: Chain?) -> Standing {
+fn standing_of(
+  link: Link,
+  model: Str,
+  is_ruled_out: Bool,
+  above: Standing,
+  chain: Chain?,
+) -> Standing {
   if above == :barred or not link.applies_to(model) { return :barred }
+  if above == :ruled_out or is_ruled_out { return :ruled_out }
   if chain?.link?.id == link.id { :chosen } else { :open }
 }
 

@@ -13,25 +13,36 @@ test "all that lies beyond another machine's link is barred" {
     == ["C barred", "B barred", "A open"]
 }
 
-test "a link that's ruled out is barred, and the way on is drawn from the stricter one" {
+test "a link that's ruled out is marked so, and the way on is drawn from the stricter one" {
   family = family_of_a(catalog_of("ACD", [
     link("A", :one_way("B")),
     link("A", :adapted("B", item(1, "C"))),
     link("B", :one_way("D")),
   ]))
   expect family.nodes.map(node => "{node.item.part} {node.standing.name}")
-    == ["D open", "B open", "C open", "B barred", "A chosen"]
+    == ["D open", "B open", "C open", "B ruled_out", "A chosen"]
   expect family.joints.filter(joint => joint.is_ruled_out).map(joint => joint.link.id) == [1]
 }
 
-test "a link that isn't barred is one that the search may take" (tangle: Tangle) {
+test "beyond a link that's ruled out, only another machine's links are barred" {
+  family = family_of_a(catalog_of("CD", [
+    link("A", :one_way("B")),
+    link("B", :one_way("A")),
+    link("B", :one_way("C")),
+    link("B", :one_way("D"), only: ["N"]),
+  ]))
+  expect family.nodes.map(node => "{node.item.part} {node.standing.name}")
+    == ["C ruled_out", "D barred", "A ruled_out", "B ruled_out", "A open"]
+}
+
+test "a link that isn't barred or ruled out is one that the search may take" (tangle: Tangle) {
   usable = usable_steps(tangle.catalog(), "M")
   family = family_of_a(tangle.catalog())
   for joint in family.joints {
     from = family.nodes.first_where(
       node => node.column == joint.column and node.row == joint.from_row
     ) else panic("a link starts at a part")
-    expect joint.standing == :barred
+    expect joint.standing is :barred | :ruled_out
       or usable.any(step => step.link == joint.link and step.source == from.item.part)
   }
 }

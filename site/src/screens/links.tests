@@ -104,8 +104,10 @@ test "an adapter for one machine outranks a plain link there, and nowhere else" 
   tab.visit("/parts/45-0312?model=GT-12")
   expect tab.texts(css(".slip li b")) == ["1 × 75-0312", "1 × 68-5530"]
   expect tab.texts(css(".total b")) == ["$19.80"] and tab.count(css(".ways")) == 0
-  expect tab.texts(css(".joint.barred text")) == ["One way", "Ruled out"]
+  expect tab.texts(css(".joint.ruled_out text")) == ["One way", "Ruled out"]
   expect tab.count(css(".joint.open")) == 0
+  expect tab.texts(css(".key"))
+    == ["The chain above", "Not taken", "Ruled out, or beyond a link that is"]
   tab.visit("/parts/45-0310?model=GT-16")
   expect tab.texts(css(".slip li b")) == ["3 × 75-0312", "3 × 90-1030", "6 × 90-1031"]
   expect tab.texts(css(".total b")) == ["$61.95"]
@@ -246,7 +248,7 @@ test "nor does a third cable that works both ways with each of the two" {
   expect tab.texts(css(".slip li b")).is_empty()
   expect tab.texts(css(".dead-end li span"))[0]
     == "The link from 52-7740 to 52-7720 is ruled out by the one-way link from 52-7701 to 52-7740. Further swaps lead on from 52-7720 to 52-7701."
-  expect tab.texts(css(".joint.barred text")) == ["One way", "Both ways", "Both ways", "Ruled out"]
+  expect tab.texts(css(".joint.ruled_out text")) == ["One way", "Both ways", "Both ways", "Ruled out"]
   tab.visit("/parts/52-7720?model=RM-30")
   expect tab.texts(css(".slip li b")) == ["1 × 52-7701"]
 }

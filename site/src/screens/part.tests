@@ -203,6 +203,7 @@ test "the map marks the chain that's shown, and the links that are for other mac
   tab.click(css(".machine b", text: "GT-12"))
   expect tab.texts(css(".node.barred .part-number")) == ["73-4412"]
   expect tab.texts(css(".joint.barred text")) == ["One way", "RM-30"]
+  expect tab.texts(css(".key")) == ["The chain above", "Not taken", "Not for the GT-12"]
   expect tab.bounding_box(css(".node.barred rect")).width > 100.0
   tab.click(css(".node.barred"))
   expect tab.address() == "/parts/73-4412?model=GT-12"

@@ -22,7 +22,12 @@ pub view FamilyMap(number: Str, model: Str, chain: Chain?) {
       <h2>"Every link from this number"</h2>
       if chain is not none { <span class="key chosen">"The chain above"</span> }
       <span class="key open">"Not taken"</span>
-      <span class="key barred">"Not for the {model}"</span>
+      if @family.joints.any(joint => joint.standing == :ruled_out) {
+        <span class="key ruled_out">"Ruled out, or beyond a link that is"</span>
+      }
+      if @family.joints.any(joint => joint.standing == :barred) {
+        <span class="key barred">"Not for the {model}"</span>
+      }
     </header>
     <Zoomable label="Map of links">
       <svg class="map" viewBox="0 0 {@width} {@height}" style.max-height="{@height * 5 / 4 + 80}px">
