@@ -41,7 +41,7 @@ pub spec fn is_right(guide: Guide, number: Str, quantity: Int, order: Order) -> 
     and every part: Text { count_in(order.lines, part) == needed(order.chain, part) }
 }
 
-spec fn count_in(lines: Lines, part: Str) -> Int { lines.get(part) else 0 }
+pub spec fn count_in(lines: Lines, part: Str) -> Int { lines.get(part) else 0 }
 
 pub fn order_for(chain: Chain) -> Order {
   claim if succeeds {
