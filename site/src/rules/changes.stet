@@ -17,7 +17,7 @@ pub type Change =
   | discontinue(batch: List<PartNumber>, shown: List<Loss>)
   | replace_all(Catalog)
 
-const out_of_date = Refusal {
+pub const out_of_date = Refusal {
   message: "This has just been changed in another tab. Look at it again.",
 }
 
