@@ -1,0 +1,87 @@
+// Adds a quote's lines up to one order.
+import ./catalog { Catalog }
+import ./guide { Guide }
+import ./links { ModelCode, PartNumber }
+import ./order { Lines, count_in, line_cents }
+import ./quote { Line, Quote }
+import ./supply { Supply, supply }
+
+// These are 128 bits wide, since each line may fill 64.
+pub type Sums = Map<PartNumber, i128>
+
+// A line as it stands today. The first has `place` 1.
+pub data Entry { place: Int, line: Line, supply: Supply }
+
+// `parts` is the order, and `left_off` has the lines that aren't on it.
+pub data Tally { entries: List<Entry>, left_off: List<Entry>, parts: Sums }
+
+pub fn tally(guide: Guide, lines: [Line]) -> Tally {
+  claim result.entries.size == lines.size and every at in 0..lines.size {
+    result.entries[at] == Entry { place: at + 1, line: lines[at], supply: supply(guide, lines[at]) }
+  }
+
+  // The order is exactly the sum of the lines that are on it, so no two share an adapter.
+  claim every part: Text {
+    sum_in(result.parts, part) == result.entries.sum(entry => on_order(entry, part))
+  }
+
+  // Each line is either on the order or named.
+  claim result.left_off == result.entries.filter(entry => entry.supply is not :on_order(_))
+
+  entries = List.filled_by(lines.size, at => {
+    Entry { place: at + 1, line: lines[at], supply: supply(guide, lines[at]) }
+  })
+
+  var parts = Sums()
+  for entry in entries {
+    if entry.supply is :on_order(order) { add_list(edit parts, order.lines) }
+  }
+
+  Tally { entries, left_off: entries.filter(entry => entry.supply is not :on_order(_)), parts }
+}
+
+spec fn sum_in(sums: Sums, part: Str) -> Int { sums.get(part) else 0 }
+
+spec fn on_order(entry: Entry, part: Str) -> Int {
+  if entry.supply is :on_order(order) { count_in(order.lines, part) } else { 0 }
+}
+
+fn add_list(edit sums: Sums, list: Lines) {
+  claim every part: Text {
+    sum_in(sums, part) == sum_in(old sums, part) + count_in(list, part)
+  }
+
+  for part, count in list { sums.get_or_insert(part, 0) += count }
+}
+
+pub fn Tally.is_complete(self) -> Bool { @left_off.is_empty() }
+
+pub fn Tally.cents(self, catalog: Catalog) -> i128 {
+  @parts.map((part, quantity) => line_cents(catalog, part, quantity)).sum()
+}
+
+// How many of each part are on the order as adapters.
+pub fn Tally.adapters(self) -> Sums {
+  var sums = Sums()
+  for entry in @entries {
+    :on_order(order) = entry.supply else continue
+    for part, count in order.chain.adapters() { sums.get_or_insert(part, 0) += count }
+  }
+
+  sums
+}
+
+// The quotes for one machine share its search.
+pub fn tallies(catalog: Catalog, quotes: [Quote]) -> List<Tally> {
+  claim result.size == quotes.size and every at in 0..quotes.size {
+    result[at] == tally(Guide(catalog, quotes[at].model), quotes[at].lines)
+  }
+
+  var guides = Map<ModelCode, Guide>(), found = List<Tally>()
+  for quote in quotes {
+    if not guides.has(quote.model) { guides[quote.model] = Guide(catalog, quote.model) }
+    found.push(tally(guides[quote.model], quote.lines))
+  }
+
+  found
+}
