@@ -1,19 +1,27 @@
 import calls { CallError }
 import ./frame { Frame }
+import ./quote_store
 import ./screens/discontinue
 import ./screens/home
 import ./screens/links
 import ./screens/machines
 import ./screens/part
 import ./screens/parts
+import ./screens/quote
+import ./screens/quotes
 import ./store
 import ./views/order_slip { BrowserPrinter, Printer }
 
 with Printer = BrowserPrinter {}
 
-// No screen saves anything by itself, so each change passes the rules in `changed`, or is an Undo
-// or a Redo.
-claim never uses Storage.set except [store.apply, store.step_back, store.step_forward]
+// No screen saves anything by itself, so each change passes the rules in `changed` or
+// `changed_book`, or is an Undo or a Redo.
+claim never uses Storage.set except [
+  store.apply,
+  store.step_back,
+  store.step_forward,
+  quote_store.apply,
+]
 
 view Missing(error: CallError) at else in Frame {
   <title>"Not found · Successor"</title>

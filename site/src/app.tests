@@ -12,7 +12,7 @@ test "every screen says what's missing from an empty catalog, and Undo brings it
   tab.click("Start empty")
   tab.click("Replace")
   expect tab.is_visible("There are no machines yet.")
-  for section in ["Parts", "Links", "Machines"] {
+  for section in ["Quotes", "Parts", "Links", "Machines"] {
     tab.click(section)
     expect tab.is_visible("There are no {section.lower_ascii()} yet.")
   }

@@ -13,6 +13,7 @@ pub view Frame(children: view()) {
       <a class="brand" href={@home}><Icon name={icons.waypoints}/>"Successor"</a>
       <nav>
         <Section path=""><Icon name={icons.search}/>"Look up"</Section>
+        <Section path="quotes"><Icon name={icons.receipt_text}/>"Quotes"</Section>
         <Section path="parts"><Icon name={icons.cog}/>"Parts"</Section>
         <Section path="links"><Icon name={icons.link}/>"Links"</Section>
         <Section path="machines"><Icon name={icons.tractor}/>"Machines"</Section>

@@ -112,7 +112,7 @@ pub fn step_forward() {
 }
 
 // A tab that was asleep may not have heard of another's save.
-fn catch_up() {
+pub fn catch_up() {
   known = copy @saved.found
   @saved.read_again()
   if @saved.found != known { @history.clear() }

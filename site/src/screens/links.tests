@@ -248,7 +248,8 @@ test "nor does a third cable that works both ways with each of the two" {
   expect tab.texts(css(".slip li b")).is_empty()
   expect tab.texts(css(".dead-end li span"))[0]
     == "The link from 52-7740 to 52-7720 is ruled out by the one-way link from 52-7701 to 52-7740. Further swaps lead on from 52-7720 to 52-7701."
-  expect tab.texts(css(".joint.ruled_out text")) == ["One way", "Both ways", "Both ways", "Ruled out"]
+  expect tab.texts(css(".joint.ruled_out text"))
+    == ["One way", "Both ways", "Both ways", "Ruled out"]
   tab.visit("/parts/52-7720?model=RM-30")
   expect tab.texts(css(".slip li b")) == ["1 × 52-7701"]
 }

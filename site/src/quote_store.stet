@@ -1,0 +1,47 @@
+// The quotes as this browser keeps them, apart from the catalog, and the only way to change them.
+import storage
+import widgets/toasts
+import ./rules/checks { Refusal }
+import ./rules/quote_book { Book, BookChange, changed_book, read_book }
+import ./store
+
+const storage_key = "quotes"
+
+live saved =
+  storage.slot(storage_key, Book(), from_text: read_book, area: :unsent, shows_notice: false)
+
+pub live book = @saved.value
+pub live is_unreadable = @saved.is_unreadable
+pub live has_unsaved_changes = @saved.has_failed
+
+// Makes the change and says any `done`, or fails with a Refusal and changes nothing.
+pub fn apply(id: Str, change: BookChange, done: Str = "") {
+  // A tab that was asleep may not have heard of another's save.
+  store.catch_up()
+  @saved.read_again()
+  if @is_unreadable {
+    fail Refusal { message: "No quote can be changed while the saved quotes can't be read." }
+  }
+
+  // The catalog that's shown then isn't the real one, so its lists mustn't replace a line's own.
+  if store.is_unreadable {
+    fail Refusal { message: "Nothing can be changed while the saved catalog can't be read." }
+  }
+
+  @saved.change(it => it = changed_book(it, id, change))
+  if @has_unsaved_changes {
+    toasts.show("That change couldn't be saved in this browser.", kind: :error)
+  } else if not done.is_empty() {
+    toasts.show(done, kind: :success)
+  }
+}
+
+// The same as `apply`, for a change that has no form in which to show a refusal.
+pub fn apply_or_tell(id: Str, change: BookChange, done: Str = "") -> ignorable Bool {
+  apply(id, change, done: done) catch refusal {
+    toasts.show(refusal.message, kind: :error)
+    return false
+  }
+
+  true
+}

@@ -1,0 +1,77 @@
+// One quote: its lines, and the order that they add up to.
+import icons { Icon }
+import router
+import widgets/dialog
+import ../frame { Frame }
+import ../quote_store
+import ../rules/quote { Quote }
+import ../store
+
+view QuoteScreen(id: Text) at "/quotes/{id}" in Frame {
+  if quote_store.book.get(id) is some(quote) {
+    <title>"{quote.name} · Successor"</title>
+    <Heading id={id} quote={quote}/>
+    <Details id={id} quote={quote}/>
+  } else {
+    <title>"Not found · Successor"</title>
+    <div class="empty">
+      <h1>"This quote isn't in this browser"</h1>
+      <a href="/quotes">"See all quotes"</a>
+    </div>
+  }
+  <dialog.ConfirmDialog/>
+}
+
+view Heading(id: Str, quote: Quote) {
+  <header>
+    <hgroup>
+      <h1>{quote.name}</h1>
+      <p>
+        "Quote for the {quote.model} {store.catalog.models.get(quote.model)?.name else "(deleted)"}"
+      </p>
+    </hgroup>
+    <button class="ghost danger screen-only" on.click={ask_to_delete(id, quote)}>
+      <Icon name={icons.trash_2}/>"Delete quote"
+    </button>
+  </header>
+}
+
+action ask_to_delete(id: Text, quote: Quote) {
+  skip if running
+
+  detail = "Undo won't bring it back."
+  if await dialog.confirm(
+    "Delete {quote.name}?",
+    detail: detail,
+    accept: "Delete",
+    is_destructive: true,
+  ) and quote_store.apply_or_tell(id, :delete(quote), done: "Deleted {quote.name}") {
+    router.replace("/quotes")
+  }
+}
+
+view Details(id: Str, quote: Quote) {
+  <div class="details screen-only">
+    <label>
+      "Name"
+      <input
+        value={quote.name}
+        on.change={quote_store.apply_or_tell(id, :revise(:rename(value.trim(), quote.name)))}
+      />
+    </label>
+    <label>
+      "Machine"
+      <select
+        value={quote.model}
+        on.change={quote_store.apply_or_tell(id, :revise(:set_model(value, quote.model)))}
+      >
+        if not store.catalog.models.has(quote.model) {
+          <option value={quote.model}>"{quote.model} (deleted)"</option>
+        }
+        for code, machine in store.catalog.models {
+          <option value={code}>"{code} {machine.name}"</option>
+        }
+      </select>
+    </label>
+  </div>
+}

@@ -1,0 +1,65 @@
+// The table of quotes, which marks those that are incomplete.
+import fields
+import icons { Icon }
+import extra/data_table { DataTable, column }
+import ../forms/quote_form { QuoteForm }
+import ../frame { Frame }
+import ../quote_store
+import ../rules/catalog { Catalog }
+import ../rules/quote_book { Book }
+import ../rules/tally { tallies }
+import ../store
+import ../wording
+
+data Row { id: Text, name: Text, model: Text, lines: Int, total: Text, status: Text }
+pub Row is fields.Fields
+
+fn rows_for(catalog: Catalog, book: Book) -> List<Row> {
+  found = tallies(catalog, book.values())
+  List.filled_by(book.size, at => Row {
+    id: book.key_at(at),
+    name: book.value_at(at).name,
+    model: book.value_at(at).model,
+    lines: found[at].entries.size,
+    total: wording.money(found[at].cents(catalog)),
+    status: if found[at].is_complete() { "Complete" } else { "Incomplete" },
+  })
+}
+
+view Quotes() at "/quotes" in Frame {
+  var is_adding = false
+
+  // The newest comes first.
+  live rows = rows_for(store.catalog, quote_store.book).reversed()
+  live columns = [
+    column("name", "Quote", cell_class: "wrap"),
+    column("model", "Machine", filter: true),
+    column("lines", "Lines", searchable: false),
+    column("total", "Total", sortable: false, numeric: true),
+    column("status", "Status", filter: true),
+  ]
+  live table = data_table.table(@rows, row => row.id, @columns)
+
+  <title>"Quotes · Successor"</title>
+  <header>
+    <hgroup><h1>"Quotes"</h1><p>"A whole repair as one order, at today's prices."</p></hgroup>
+    <button class="primary" disabled={store.catalog.models.is_empty()} on.click={@is_adding = true}>
+      <Icon name={icons.plus}/>"New quote"
+    </button>
+  </header>
+  if store.catalog.models.is_empty() {
+    <p class="muted">"A new quote needs a machine, and the catalog has none yet."</p>
+  }
+  <DataTable table={@table} label="Quotes" empty="There are no quotes yet.">
+    view cell(row, field) {
+      match field {
+        "name" => <a href="/quotes/{row.id}">{row.name}</a>
+        "status" => <span class="status {if row.status == "Complete" { "success" } else { "danger" }}">
+          {row.status}
+        </span>
+        else => "{@table.cell_text(row, field)}"
+      }
+    }
+  </DataTable>
+  if @is_adding { <QuoteForm on.close={@is_adding = false}/> }
+}
