@@ -2,6 +2,8 @@
 import storage
 import widgets/toasts
 import ./rules/checks { Refusal }
+import ./rules/guide { Guide }
+import ./rules/rows { read_rows }
 import ./rules/quote_book { Book, BookChange, changed_book, read_book }
 import ./store
 
@@ -44,4 +46,11 @@ pub fn apply_or_tell(id: Str, change: BookChange, done: Str = "") -> ignorable B
   }
 
   true
+}
+
+pub fn add_rows(id: Str, model: Str, text: Str) -> Bool {
+  // Each row gets the way that's best in the newest catalog.
+  store.catch_up()
+  lines = read_rows(Guide(store.catalog, model), text)
+  apply_or_tell(id, :revise(:add(lines, model)), done: "Added {lines.size.with_noun("row", "rows")}")
 }

@@ -9,7 +9,7 @@ import ./rules/order { Answer, Order, line_cents }
 
 pub fn money(cents: i128) -> Text { "${with_commas(cents / 100)}.{Int(cents % 100).zero_pad(2)}" }
 
-fn with_commas(number: i128) -> Text {
+pub fn with_commas(number: i128) -> Text {
   if number < 1000 { return "{number}" }
   "{with_commas(number / 1000)},{Int(number % 1000).zero_pad(3)}"
 }
@@ -66,8 +66,8 @@ pub fn successors(step: Step) -> Text {
   step.items.map(item => amount(item.part, item.quantity)).join(joint)
 }
 
-pub fn amount(part: Str, quantity: Int) -> Text {
-  if quantity == 1 { part } else { "{quantity.with_commas()} × {part}" }
+pub fn amount(part: Str, quantity: i128) -> Text {
+  if quantity == 1 { part } else { "{with_commas(quantity)} × {part}" }
 }
 
 pub fn summary(catalog: Catalog, order: Order) -> Text {

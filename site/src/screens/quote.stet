@@ -1,17 +1,25 @@
 // One quote: its lines, and the order that they add up to.
 import icons { Icon }
 import router
+import unicode
 import widgets/dialog
 import ../frame { Frame }
 import ../quote_store
+import ../rules/guide { Guide }
 import ../rules/quote { Quote }
+import ../rules/tally { tally }
 import ../store
+import ../views/order_slip { QuoteSlip }
 
 view QuoteScreen(id: Text) at "/quotes/{id}" in Frame {
   if quote_store.book.get(id) is some(quote) {
     <title>"{quote.name} · Successor"</title>
     <Heading id={id} quote={quote}/>
-    <Details id={id} quote={quote}/>
+    <div class="details screen-only">
+      <Details id={id} quote={quote}/>
+      <RowsForm id={id} model={quote.model}/>
+    </div>
+    <Sheet id={id} quote={quote} model={quote.model}/>
   } else {
     <title>"Not found · Successor"</title>
     <div class="empty">
@@ -51,7 +59,7 @@ action ask_to_delete(id: Text, quote: Quote) {
 }
 
 view Details(id: Str, quote: Quote) {
-  <div class="details screen-only">
+  <div class="pair">
     <label>
       "Name"
       <input
@@ -73,5 +81,26 @@ view Details(id: Str, quote: Quote) {
         }
       </select>
     </label>
+  </div>
+}
+
+view RowsForm(id: Str, model: Str) {
+  var text = ""
+
+  <form class="rows" on.submit={if quote_store.add_rows(id, model, @text) { @text = "" }}>
+    <label>
+      "Numbers to add"
+      <textarea placeholder="One to a row, as in 3 x 41-2207" value={edit @text}></textarea>
+    </label>
+    <button disabled={unicode.trim(@text).is_empty()}><Icon name={icons.plus}/>"Add"</button>
+  </form>
+}
+
+view Sheet(id: Str, quote: Quote, model: Str) {
+  live guide = Guide(store.catalog, model)
+  live sum = tally(@guide, quote.lines)
+
+  <div class="sheet">
+    <QuoteSlip guide={@guide} name={quote.name} tally={@sum}/>
   </div>
 }

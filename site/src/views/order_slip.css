@@ -22,7 +22,7 @@ li {
 }
 
 li .part-number { white-space: normal }
-li .badge { grid-column: 1 / -1; justify-self: start; margin-top: 0.2rem }
+li .badge { grid-column: 1 / -1; justify-self: start; height: auto; margin-top: 0.2rem; white-space: normal }
 small { color: var(--muted-foreground) }
 .cost, .each { text-align: end; font-variant-numeric: tabular-nums }
 
@@ -34,3 +34,6 @@ small { color: var(--muted-foreground) }
   border-top: 2px solid var(--foreground);
   font-size: 1.2rem;
 }
+
+.notes { display: grid; gap: 0.4rem; padding-inline-start: 0.75rem; border-inline-start: 3px solid var(--warning); font-size: 0.9rem }
+.notes h3 { margin: 0; font-size: 1rem }

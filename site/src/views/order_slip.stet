@@ -1,7 +1,10 @@
-// The list to order, with its total.
+// The list to order, with its total, for one number or for a whole quote.
 import icons { Icon }
 import widgets/toasts
+import ../quote_wording
+import ../rules/guide { Guide }
 import ../rules/order { Order, line_cents }
+import ../rules/tally { Tally }
 import ../store
 import ../wording { money }
 
@@ -28,31 +31,71 @@ pub view OrderSlip(order: Order, model: Str) {
     </header>
     <ul>
       for number, quantity in order.lines {
-        part = store.catalog.parts.get(number) else continue
-        <li>
-          <b class="part-number">"{quantity.with_commas()} × {number}"</b>
-          <span class="cost">{money(line_cents(store.catalog, number, quantity))}</span>
-          <small>{part.name}</small>
-          if quantity > 1 { <small class="each">"{money(part.cents)} each"</small> }
-          if @adapters.has(number) { <span class="badge warning">"Needed to make it fit"</span> }
-        </li>
+        mark = if @adapters.has(number) { "Needed to make it fit" } else { "" }
+        <SlipRow number={number} quantity={quantity} mark={mark}/>
       }
     </ul>
     <p class="total"><span>"Total"</span><b>{money(order.cents(store.catalog))}</b></p>
     <div class="row screen-only">
-      <button class="primary" on.click={copy_list(wording.order_text(store.catalog, order, model))}>
+      <button class="primary" on.click={copy_text(wording.order_text(store.catalog, order, model), "list")}>
         <Icon name={icons.clipboard_list}/>"Copy the list"
       </button>
-      <button on.click={Printer.print()}><Icon name={icons.printer}/>"Print"</button>
+      <PrintButton/>
     </div>
   </aside>
 }
 
-action copy_list(text: Text) {
+pub view QuoteSlip(guide: Guide, name: Str, tally: Tally) {
+  live adapters = tally.adapters()
+
+  <aside class="slip" aria-label="What to order">
+    <h2>"What to order"</h2>
+    if tally.parts.is_empty() { <p class="muted">"There's nothing on the order."</p> }
+    <ul>
+      for number, quantity in tally.parts {
+        mark = @adapters.get(number).map(count => wording.to_make_it_fit(count, quantity)) else ""
+        <SlipRow number={number} quantity={quantity} mark={mark}/>
+      }
+    </ul>
+    <p class="total" class.danger={not tally.is_complete()}>
+      <span>{quote_wording.total_label(tally)}</span><b>{money(tally.cents(store.catalog))}</b>
+    </p>
+    for section in quote_wording.notes(guide, tally) {
+      <div class="notes">
+        <h3>{section.heading}</h3>
+        for at, sentence in section.sentences key at { <p>{sentence}</p> }
+      </div>
+    }
+    <div class="row screen-only">
+      <button class="primary" on.click={copy_text(quote_wording.quote_text(guide, name, tally), "quote")}>
+        <Icon name={icons.clipboard_list}/>"Copy the quote"
+      </button>
+      <PrintButton/>
+    </div>
+  </aside>
+}
+
+view SlipRow(number: Str, quantity: i128, mark: Str) {
+  part = store.catalog.parts.get(number) else return
+
+  <li>
+    <b class="part-number">"{wording.with_commas(quantity)} × {number}"</b>
+    <span class="cost">{money(line_cents(store.catalog, number, quantity))}</span>
+    <small>{part.name}</small>
+    if quantity > 1 { <small class="each">"{money(part.cents)} each"</small> }
+    if not mark.is_empty() { <span class="badge warning">{mark}</span> }
+  </li>
+}
+
+view PrintButton() {
+  <button on.click={Printer.print()}><Icon name={icons.printer}/>"Print"</button>
+}
+
+action copy_text(text: Text, what: Text) {
   skip if running
 
   if await Clipboard.write(text) {
-    toasts.show("Copied the list", kind: :success)
+    toasts.show("Copied the {what}", kind: :success)
   } else {
     toasts.show("This browser wouldn't copy it.", kind: :error)
   }

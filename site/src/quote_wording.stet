@@ -1,0 +1,75 @@
+// How the page puts a quote into words, on the screen and when it's copied.
+import ./rules/guide { Guide }
+import ./rules/obstacles { obstacles }
+import ./rules/quote { Line }
+import ./rules/rows { has_huge_quantity }
+import ./rules/tally { Entry, Tally }
+import ./wording { amount, money }
+
+pub fn line_name(entry: Entry) -> Text {
+  "Line {entry.place} ({amount(entry.line.number, entry.line.quantity)})"
+}
+
+// The list that a line was given. It has no price, since its parts may have left the catalog.
+pub fn old_list(line: Line) -> Text {
+  list = line.list else return "nothing to order"
+  list.map((part, each) => amount(part, i128(each) * line.quantity)).join(" + ")
+}
+
+// The sentences that stand under one heading, after the total.
+pub data Notes { key heading: Text, sentences: List<Text> }
+
+// Names each line that's left off the order, and each on it whose fit has to be checked.
+pub fn notes(guide: Guide, tally: Tally) -> List<Notes> {
+  fitted = guide.catalog.numbers_on(guide.model)
+  var unsupplied = List<Text>(), outdated = List<Text>(), warnings = List<Text>()
+  for entry in tally.entries {
+    name = line_name(entry)
+    too_large = "{name}: It's too large to list exactly."
+    match entry.supply {
+      :on_order(order) => {
+        number = order.chain.part
+        if not fitted.has(number) { warnings.push("{name}: {wording.unlisted(number, guide.model)}") }
+        warnings += wording.cautions(guide.catalog, order, guide.model).map(it => "{name}: {it}")
+      }
+      :out_of_date(best) => {
+        is_doubtful = not wording.cautions(guide.catalog, best, guide.model).is_empty()
+        today = "Today's best is {wording.summary(guide.catalog, best)}."
+        mark = if is_doubtful { " Check the fit." } else { "" }
+        outdated.push("{name}: It had {old_list(entry.line)}. {today}{mark}")
+      }
+      :no_machine => unsupplied.push("{name}: The {guide.model} is no longer in the catalog.")
+      :unknown if has_huge_quantity(guide.catalog, entry.line.number) => unsupplied.push(too_large)
+      :unknown => unsupplied.push("{name}: It names no part in the catalog.")
+      :no_answer(number) =>
+        unsupplied.push("{name}: {obstacles(guide, number).map(wording.obstacle).join(" ")}")
+      :too_large => unsupplied.push(too_large)
+    }
+  }
+
+  [
+    Notes { heading: "Can't be supplied", sentences: unsupplied },
+    Notes { heading: "Out of date", sentences: outdated },
+    Notes { heading: "Check the fit", sentences: warnings },
+  ].filter(it => not it.sentences.is_empty())
+}
+
+pub fn total_label(tally: Tally) -> Str {
+  if tally.is_complete() { "Total" } else { "Total (incomplete)" }
+}
+
+// The quote as plain text, to paste into a message.
+pub fn quote_text(guide: Guide, name: Str, tally: Tally) -> Text {
+  adapters = tally.adapters()
+  var text = "{name}\nQuote for the {guide.model}:\n"
+  for part, quantity in tally.parts {
+    text += "{wording.part_text(guide.catalog, part, quantity, adapters.get(part) else 0)}\n"
+  }
+
+  text += "{total_label(tally)} {money(tally.cents(guide.catalog))}"
+  for section in notes(guide, tally) {
+    text += "\n\n{section.heading}:\n{section.sentences.join("\n")}"
+  }
+
+  text
+}
