@@ -7,9 +7,11 @@ import ../frame { Frame }
 import ../quote_store
 import ../rules/guide { Guide }
 import ../rules/quote { Quote }
+import ../rules/quote_edits { Pick }
 import ../rules/tally { tally }
 import ../store
 import ../views/order_slip { QuoteSlip }
+import ../views/quote_line { QuoteLine }
 
 view QuoteScreen(id: Text) at "/quotes/{id}" in Frame {
   if quote_store.book.get(id) is some(quote) {
@@ -99,8 +101,34 @@ view RowsForm(id: Str, model: Str) {
 view Sheet(id: Str, quote: Quote, model: Str) {
   live guide = Guide(store.catalog, model)
   live sum = tally(@guide, quote.lines)
+  live updates = @sum.left_off.filter_map(entry => {
+    if entry.supply is :out_of_date(way) { Pick { line: entry.line, way } } else { none }
+  })
 
   <div class="sheet">
     <QuoteSlip guide={@guide} name={quote.name} tally={@sum}/>
+    <section class="stack" tabindex="-1">
+      <h2>{quote.lines.size.with_noun("line", "lines")}</h2>
+      if not @updates.is_empty() {
+        <div class="alert warning row updates screen-only">
+          <span>"{@updates.size.with_noun("line is", "lines are")} out of date, and left off the order."</span>
+          <button class="end" on.click={quote_store.apply_or_tell(id, :revise(:pick(@updates, model)))}>
+            "Update all"
+          </button>
+        </div>
+      }
+      if quote.lines.is_empty() {
+        <p class="empty screen-only">"Type or paste numbers above, or press Add to quote on a part's screen."</p>
+      }
+      <ol class="lines">
+        for entry in @sum.entries key entry.line.id {
+          <QuoteLine
+            guide={@guide}
+            entry={entry}
+            on.revise={quote_store.apply_or_tell(id, :revise(value))}
+          />
+        }
+      </ol>
+    </section>
   </div>
 }

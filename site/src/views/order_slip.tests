@@ -6,14 +6,9 @@ import ../rules/fixtures { catalog_of, item, link }
 import ../rules/guide { Guide }
 import ../rules/links { Item, Link, Replacement }
 import ../sample
+import ../screens/quoting { put_on_paper }
 
 with test_tabs
-
-// Gives the page its print styles, at the width of an A4 sheet inside its margins.
-fn put_on_paper(tab: BrowserTab) {
-  tab.resize(718, 1047)
-  tab.set_printing(true)
-}
 
 // Whether the sheet has all of each match. A box that scrolls on a screen is cut off on paper.
 fn is_whole(tab: BrowserTab, part: Str, box: Str) -> Bool {

@@ -1,6 +1,4 @@
 // What a number comes to on one machine: an order with its chain, or the reason that there's none.
-import ../rules/cautions { needs_fit_check }
-import ../rules/conflicts { stricter_on }
 import ../rules/guide { Guide }
 import ../rules/links { Quantity }
 import ../rules/order { Order }
@@ -10,8 +8,8 @@ import ../wording
 import ./chain_view { ChainView }
 import ./dead_end { DeadEnd }
 import ./family_map { FamilyMap }
-import ./labels { FitMark }
 import ./order_slip { OrderSlip }
+import ./way_buttons { Ways }
 
 pub view Outcome(number: Str, model: Str, quantity: Quantity) {
   // The id of the first link of the way that the person has picked.
@@ -26,7 +24,7 @@ pub view Outcome(number: Str, model: Str, quantity: Quantity) {
   }
   if @shown is some(order) {
     if @orders.size > 1 {
-      <Ways orders={@orders} shown={order} model={model} on.pick={@via = value}/>
+      <Ways orders={@orders} shown={order} model={model} on.pick={@via = value.chain.link?.id}/>
     }
     <Found order={order} model={model}/>
   } else if @guide.has_answer(number) {
@@ -35,21 +33,6 @@ pub view Outcome(number: Str, model: Str, quantity: Quantity) {
     <DeadEnd guide={@guide} number={number}/>
   }
   <FamilyMap number={number} model={model} chain={@shown?.chain}/>
-}
-
-view Ways(orders: [Order], shown: Order, model: Str, on.pick: Int?) {
-  stricter = stricter_on(store.catalog, model)
-
-  <div class="ways screen-only" role="group" aria-label="Ways to replace it">
-    <b>"{orders.size} ways will do:"</b>
-    for at, order in orders key at {
-      link_id = order.chain.link?.id
-      <button aria-pressed={link_id == shown.chain.link?.id} on.click={on.pick(link_id)}>
-        {wording.summary(store.catalog, order)}
-        if needs_fit_check(stricter, order.chain) { <FitMark/> }
-      </button>
-    }
-  </div>
 }
 
 view Found(order: Order, model: Str) {

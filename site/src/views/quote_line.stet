@@ -1,0 +1,115 @@
+// One line of a quote, with its list, its other ways and its chain.
+import icons { Icon }
+import ../quote_wording
+import ../rules/cautions { links_gone_round }
+import ../rules/guide { Guide }
+import ../rules/order { Order }
+import ../rules/quote_edits { Edit, Pick }
+import ../rules/search { exact_part }
+import ../rules/tally { Entry }
+import ../rules/ways { all_orders }
+import ../store
+import ../wording
+import ./chain_view { ChainView }
+import ./labels { FitMark, PartLink }
+import ./way_buttons { Ways }
+
+pub view QuoteLine(guide: Guide, entry: Entry, on.revise: Edit) {
+  live line = entry.line
+  live number = exact_part(guide.catalog, @line.number)
+  live taken: Order? = if entry.supply is :on_order(order) { order } else { none }
+  live ways = match (@number, entry.supply) {
+    (some(known), :on_order(_) | :out_of_date(_) | :too_large) =>
+      all_orders(guide, known, @line.quantity)
+    else => []
+  }
+
+  <li class="line" class.left-off={@taken is none}>
+    <div class="top">
+      <p>
+        <small class="muted">"Line {entry.place}"</small>
+        <span class="quoted part-number">
+          "{@line.quantity.with_commas()} × "
+          if @number is some(known) {
+            <PartLink number={known} model={guide.model}/>
+          } else {
+            {@line.number}
+          }
+        </span>
+        if @number is some(known) { <span>{store.catalog.name_of(known)}</span> }
+      </p>
+      <input
+        class="screen-only"
+        type="number"
+        min="1"
+        aria-label="How many on line {entry.place}"
+        value={@line.quantity}
+        on.change={on.revise(:set_quantity(@line, value))}
+      />
+      <button
+        class="ghost icon screen-only"
+        aria-label="Remove line {entry.place}"
+        on.click={on.revise(:remove(@line))}
+      >
+        <Icon name={icons.x}/>
+      </button>
+    </div>
+    <Given entry={entry} model={guide.model}/>
+    if @ways.size > (if @taken is none { 0 } else { 1 }) {
+      <Ways
+        orders={@ways}
+        shown={@taken}
+        model={guide.model}
+        on.pick={on.revise(:pick([Pick { line: @line, way: value }], guide.model))}
+      />
+    }
+    match entry.supply {
+      :on_order(order) => <Chain label="chain" order={order} model={guide.model}/>
+      :out_of_date(best) => <Chain label="chain for today's best" order={best} model={guide.model}/>
+      else => {}
+    }
+  </li>
+}
+
+view Given(entry: Entry, model: Str) {
+  match entry.supply {
+    :on_order(order) => <p class="given"><Summary order={order} model={model}/></p>
+    :out_of_date(best) => <div class="versus">
+      <span class="badge warning">"Out of date"</span>
+      <p>
+        <small class="muted">"It had"</small>
+        <span class="had">{quote_wording.old_list(entry.line)}</span>
+      </p>
+      <p>
+        <small class="muted">"Today's best"</small>
+        <span class="best"><Summary order={best} model={model}/></span>
+      </p>
+    </div>
+    other => <div class="versus">
+      <span class="badge danger">
+        if other is :unknown { "Unknown" } else { "Can't be supplied" }
+      </span>
+      if entry.line.list is not none {
+        <p>
+          <small class="muted">"It had"</small>
+          <span class="had">{quote_wording.old_list(entry.line)}</span>
+        </p>
+      }
+    </div>
+  }
+}
+
+view Summary(order: Order, model: Str) {
+  {wording.summary(store.catalog, order)}
+  if not links_gone_round(store.catalog, model, order.chain).is_empty() { <FitMark/> }
+}
+
+// A chain may have 500 entries, so it's only drawn when it's asked for.
+view Chain(label: Str, order: Order, model: Str) {
+  var is_open = false
+
+  <button class="link screen-only" aria-expanded={@is_open} on.click={@is_open = not @is_open}>
+    "{if @is_open { "Hide" } else { "Show" }} the {label}"
+  </button>
+  if @is_open { <ChainView chain={order.chain} model={model}/> }
+}
