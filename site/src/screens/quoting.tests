@@ -48,3 +48,14 @@ pub fn put_on_paper(tab: BrowserTab) {
   tab.resize(718, 1047)
   tab.set_printing(true)
 }
+
+// The ticket's fourth, which has one number with two lists.
+pub fn open_pulleys() -> BrowserTab {
+  tab = open_tab("/parts/18-5520?model=GT-12&quantity=2")
+  tab.click("2 × 68-5525 + 4 × 68-5530 for $37.20")
+  tab.click("Add to quote")
+  tab.type("Name", "Pulleys")
+  for button in ["Add", "Quotes", "Pulleys"] { tab.click(button) }
+  add_rows(tab, "18-5520")
+  tab
+}

@@ -1,6 +1,9 @@
 // The small labels that every screen uses for a part or a link.
 import icons { Icon }
+import ../rules/cautions { links_gone_round }
 import ../rules/links { Kind }
+import ../rules/order { Order }
+import ../store
 import ../wording
 
 pub view PartLink(number: Str, model: Str = "") {
@@ -33,6 +36,11 @@ pub view KindBadge(kind: Kind) {
 // For an order that's given in one line, and goes round a stricter link.
 pub view FitMark() {
   " "<span class="badge warning fit-mark">"Check the fit"</span>
+}
+
+pub view OrderSummary(order: Order, model: Str) {
+  {wording.summary(store.catalog, order)}
+  if not links_gone_round(store.catalog, model, order.chain).is_empty() { <FitMark/> }
 }
 
 pub view EditButton(name: Str, on.click) {

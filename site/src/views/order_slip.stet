@@ -1,6 +1,7 @@
 // The list to order, with its total, for one number or for a whole quote.
 import icons { Icon }
 import widgets/toasts
+import ../forms/add_to_quote { AddToQuote }
 import ../quote_wording
 import ../rules/guide { Guide }
 import ../rules/order { Order, line_cents }
@@ -20,6 +21,8 @@ pub BrowserPrinter is Printer {
 }
 
 pub view OrderSlip(order: Order, model: Str) {
+  var is_quoting = false
+
   live adapters = order.chain.adapters()
 
   <aside class="slip" aria-label="What to order">
@@ -41,8 +44,10 @@ pub view OrderSlip(order: Order, model: Str) {
         <Icon name={icons.clipboard_list}/>"Copy the list"
       </button>
       <PrintButton/>
+      <button on.click={@is_quoting = true}><Icon name={icons.receipt_text}/>"Add to quote"</button>
     </div>
   </aside>
+  if @is_quoting { <AddToQuote order={order} model={model} on.close={@is_quoting = false}/> }
 }
 
 pub view QuoteSlip(guide: Guide, name: Str, tally: Tally) {

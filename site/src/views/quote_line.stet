@@ -1,7 +1,6 @@
 // One line of a quote, with its list, its other ways and its chain.
 import icons { Icon }
 import ../quote_wording
-import ../rules/cautions { links_gone_round }
 import ../rules/guide { Guide }
 import ../rules/order { Order }
 import ../rules/quote_edits { Edit, Pick }
@@ -9,9 +8,8 @@ import ../rules/search { exact_part }
 import ../rules/tally { Entry }
 import ../rules/ways { all_orders }
 import ../store
-import ../wording
 import ./chain_view { ChainView }
-import ./labels { FitMark, PartLink }
+import ./labels { OrderSummary, PartLink }
 import ./way_buttons { Ways }
 
 pub view QuoteLine(guide: Guide, entry: Entry, on.revise: Edit) {
@@ -73,7 +71,7 @@ pub view QuoteLine(guide: Guide, entry: Entry, on.revise: Edit) {
 
 view Given(entry: Entry, model: Str) {
   match entry.supply {
-    :on_order(order) => <p class="given"><Summary order={order} model={model}/></p>
+    :on_order(order) => <p class="given"><OrderSummary order={order} model={model}/></p>
     :out_of_date(best) => <div class="versus">
       <span class="badge warning">"Out of date"</span>
       <p>
@@ -82,7 +80,7 @@ view Given(entry: Entry, model: Str) {
       </p>
       <p>
         <small class="muted">"Today's best"</small>
-        <span class="best"><Summary order={best} model={model}/></span>
+        <span class="best"><OrderSummary order={best} model={model}/></span>
       </p>
     </div>
     other => <div class="versus">
@@ -97,11 +95,6 @@ view Given(entry: Entry, model: Str) {
       }
     </div>
   }
-}
-
-view Summary(order: Order, model: Str) {
-  {wording.summary(store.catalog, order)}
-  if not links_gone_round(store.catalog, model, order.chain).is_empty() { <FitMark/> }
 }
 
 // A chain may have 500 entries, so it's only drawn when it's asked for.
