@@ -15,12 +15,13 @@ import ./views/order_slip { BrowserPrinter, Printer }
 with Printer = BrowserPrinter {}
 
 // No screen saves anything by itself, so each change passes the rules in `changed` or
-// `changed_book`, or is an Undo or a Redo.
+// `changed_book`, is an Undo or a Redo, or replaces quotes that can't be read.
 claim never uses Storage.set except [
   store.apply,
   store.step_back,
   store.step_forward,
   quote_store.apply,
+  quote_store.replace_unreadable,
 ]
 
 view Missing(error: CallError) at else in Frame {

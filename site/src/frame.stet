@@ -1,8 +1,10 @@
 // What goes round every screen.
 import icons { Icon }
 import router
+import widgets/dialog
 import widgets/toasts
 import ./forms/file_dialog { FileDialog }
+import ./quote_store
 import ./store
 
 pub view Frame(children: view()) {
@@ -53,9 +55,20 @@ pub view Frame(children: view()) {
           "Your latest changes couldn't be saved in this browser. They'll be lost when this tab is reloaded or closed, or another one saves. To keep them, download the catalog under File."
         </p>
       }
+      if quote_store.is_unreadable {
+        <p class="alert danger screen-only">
+          "The quotes that are saved in this browser can't be read. No quote can be changed until you replace them under Quotes, where you can download them first."
+        </p>
+      }
+      if quote_store.has_unsaved_changes {
+        <p class="alert danger screen-only">
+          "Your latest changes to quotes couldn't be saved in this browser. They'll be lost when this tab is reloaded or closed, or another one saves a quote. To keep them, copy or print those quotes."
+        </p>
+      }
       children()
     </main>
     if @shows_file { <FileDialog on.close={@shows_file = false}/> }
+    <dialog.ConfirmDialog/>
     <toasts.ToastList/>
   </div>
 }

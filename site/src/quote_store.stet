@@ -1,4 +1,5 @@
 // The quotes as this browser keeps them, apart from the catalog, and the only way to change them.
+import json
 import storage
 import widgets/toasts
 import ./rules/checks { Refusal }
@@ -8,6 +9,7 @@ import ./rules/quote_book { Book, BookChange, changed_book, read_book }
 import ./store
 
 const storage_key = "quotes"
+const set_aside_key = "quotes.unread"
 
 live saved =
   storage.slot(storage_key, Book(), from_text: read_book, area: :unsent, shows_notice: false)
@@ -48,9 +50,34 @@ pub fn apply_or_tell(id: Str, change: BookChange, done: Str = "") -> ignorable B
   true
 }
 
-pub fn add_rows(id: Str, model: Str, text: Str) -> Bool {
+pub fn save_rows(id: Str, model: Str, text: Str) -> Bool {
   // Each row gets the way that's best in the newest catalog.
   store.catch_up()
   lines = read_rows(Guide(store.catalog, model), text)
-  apply_or_tell(id, :revise(:add(lines, model)), done: "Added {lines.size.with_noun("row", "rows")}")
+  apply_or_tell(
+    id,
+    :revise(:add(lines, model)),
+    done: "Added {lines.size.with_noun("row", "rows")}",
+  )
+}
+
+// The saved text if it can't be read, or else the last one that couldn't be and was replaced.
+pub fn unreadable_text() -> Text? {
+  Storage.get(:unsent, if @is_unreadable { storage_key } else { set_aside_key })
+}
+
+// Saves the quotes that are shown, which are none in a new tab, over text that can't be read.
+pub fn replace_unreadable() {
+  // Another tab may have replaced it already, and gone on to make quotes.
+  @saved.read_again()
+  if not @is_unreadable { return }
+  text = unreadable_text()
+  if not Storage.set(:unsent, storage_key, json.encode(@book)) {
+    toasts.show("This browser has no room for it, so nothing was replaced.", kind: :error)
+    return
+  }
+
+  // There may be no room for this copy, which is why the person is told to download it first.
+  _ = Storage.set(:unsent, set_aside_key, text)
+  @saved.read_again()
 }

@@ -25,11 +25,10 @@ view QuoteScreen(id: Text) at "/quotes/{id}" in Frame {
   } else {
     <title>"Not found · Successor"</title>
     <div class="empty">
-      <h1>"This quote isn't in this browser"</h1>
+      <h1>"This quote can't be found"</h1>
       <a href="/quotes">"See all quotes"</a>
     </div>
   }
-  <dialog.ConfirmDialog/>
 }
 
 view Heading(id: Str, quote: Quote) {
@@ -89,7 +88,7 @@ view Details(id: Str, quote: Quote) {
 view RowsForm(id: Str, model: Str) {
   var text = ""
 
-  <form class="rows" on.submit={if quote_store.add_rows(id, model, @text) { @text = "" }}>
+  <form class="rows" on.submit={if quote_store.save_rows(id, model, @text) { @text = "" }}>
     <label>
       "Numbers to add"
       <textarea placeholder="One to a row, as in 3 x 41-2207" value={edit @text}></textarea>

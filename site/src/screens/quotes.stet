@@ -1,7 +1,9 @@
 // The table of quotes, which marks those that are incomplete.
+import browser
 import fields
 import icons { Icon }
 import extra/data_table { DataTable, column }
+import widgets/dialog
 import ../forms/quote_form { QuoteForm }
 import ../frame { Frame }
 import ../quote_store
@@ -50,7 +52,15 @@ view Quotes() at "/quotes" in Frame {
   if store.catalog.models.is_empty() {
     <p class="muted">"A new quote needs a machine, and the catalog has none yet."</p>
   }
-  <DataTable table={@table} label="Quotes" empty="There are no quotes yet.">
+  <Rescue key={quote_store.is_unreadable}/>
+
+  empty = if quote_store.is_unreadable {
+    "No quotes can be shown."
+  } else {
+    "There are no quotes yet."
+  }
+
+  <DataTable table={@table} label="Quotes" empty={empty}>
     view cell(row, field) {
       match field {
         "name" => <a href="/quotes/{row.id}">{row.name}</a>
@@ -62,4 +72,39 @@ view Quotes() at "/quotes" in Frame {
     }
   </DataTable>
   if @is_adding { <QuoteForm on.close={@is_adding = false}/> }
+}
+
+// What can be done about saved quotes that can't be read, or once couldn't.
+view Rescue() {
+  var has_text = quote_store.unreadable_text() is not none
+
+  if not @has_text { return }
+  <div class="row">
+    <button on.click={download_unreadable()}>
+      <Icon name={icons.download}/>"Download the quotes that can't be read"
+    </button>
+    if quote_store.is_unreadable {
+      <button class="danger" on.click={ask_to_replace()}>"Replace them…"</button>
+    }
+  </div>
+}
+
+fn download_unreadable() {
+  if quote_store.unreadable_text() is some(text) {
+    Files.download(File([text], "unreadable-quotes.json"))
+  }
+}
+
+action ask_to_replace() {
+  skip if running
+
+  left = quote_store.book.size.with_noun("quote", "quotes")
+  if await dialog.confirm(
+    "Replace the quotes that can't be read?",
+    detail: "You'll be left with {left}, and Undo won't bring the others back. Download them first.",
+    accept: "Replace",
+    is_destructive: true,
+  ) {
+    quote_store.replace_unreadable()
+  }
 }

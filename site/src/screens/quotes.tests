@@ -34,7 +34,7 @@ test "deleting a quote asks first" {
   tab.click("Delete")
   expect tab.is_visible("There are no quotes yet.")
   tab.visit(address)
-  expect tab.is_visible("This quote isn't in this browser")
+  expect tab.is_visible("This quote can't be found")
 }
 
 test "a quote that another tab changes during the question isn't deleted" {
