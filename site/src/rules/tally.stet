@@ -85,3 +85,24 @@ pub fn tallies(catalog: Catalog, quotes: [Quote]) -> List<Tally> {
 
   found
 }
+
+// The lines of one quote that are on its order today and wouldn't be, as they'd stand afterward.
+pub fn taken_off(today: Tally, afterward: Tally) -> List<Entry> {
+  require today.entries.size == afterward.entries.size
+  claim every entry: Entry {
+    result.has(entry) == any at in 0..today.entries.size {
+      afterward.entries[at] == entry
+        and today.entries[at].supply is :on_order(_)
+        and entry.supply is not :on_order(_)
+    }
+  }
+
+  var found = List<Entry>()
+  for at, entry in afterward.entries {
+    if today.entries[at].supply is :on_order(_) and entry.supply is not :on_order(_) {
+      found.push(entry)
+    }
+  }
+
+  found
+}

@@ -5,6 +5,7 @@ import ../rules/review { reviews }
 import ../sample
 import ../store
 import ../views/part_field { PartsField }
+import ../views/quote_losses { QuoteLosses }
 import ../views/review_card { ReviewCard }
 
 view Discontinue() at "/discontinue" in Frame {
@@ -34,6 +35,7 @@ view Discontinue() at "/discontinue" in Frame {
       }
     </div>
     <div class="stack">
+      if not store.batch.is_empty() { <QuoteLosses after={@after}/> }
       for review in reviews(store.catalog, @after, @lost) { <ReviewCard review={review}/> }
     </div>
   </div>
