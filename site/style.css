@@ -17,6 +17,11 @@ main.flow section { border-top: 0; padding-top: 0 }
 h1 { font-size: clamp(1.45rem, 4vw, 1.9rem); overflow-wrap: anywhere }
 .brand { font-family: var(--font-heading); font-size: 1.15rem }
 
+/* Between a phone and a desk, the bar has no room for both icons and words. */
+@media (min-width: 48rem) and (max-width: 64rem) {
+  .shell > header :is(nav svg, .wide-only) { display: none }
+}
+
 .part-number { font-family: var(--font-number); font-weight: 600; white-space: nowrap }
 a.part-number { color: inherit; text-decoration-color: var(--input) }
 

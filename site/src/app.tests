@@ -1,4 +1,5 @@
 import test_tabs { css, open_tab }
+import ./screens/quoting { add_rows, open_deck }
 
 with test_tabs
 
@@ -50,7 +51,31 @@ test "every screen fits a phone" {
   }
 }
 
+test "a quote and the bar above it fit a window of any width" {
+  set_time_limit(120s)
+  tab = open_deck()
+  add_rows(tab, "9000000000000000000 x 20-6203\n{"Z".repeat(90)}")
+  tab.type("Machine", "RM-30")
+  for _ in 0..2 {
+    for width in [360, 700, 770, 800, 930, 1030] {
+      tab.resize(width, 740)
+      file = tab.bounding_box("Catalog file")
+      expect not tab.overflows_horizontally(css("html")) and file.x + file.width <= F64(width)
+    }
+
+    tab.click("Quotes")
+  }
+}
+
 test "clicking and typing at random breaks nothing" {
   set_time_limit(300s)
   open_tab(each("/parts/41-2207?model=GT-12", "/links", "/discontinue")).run_random_steps(40)
+}
+
+test "nor does it in a quote" {
+  set_time_limit(300s)
+  tab = open_deck()
+  add_rows(tab, "18-5520\nZ")
+  tab.type("Machine", each("GT-16", "RM-30"))
+  tab.run_random_steps(40)
 }

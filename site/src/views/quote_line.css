@@ -13,8 +13,9 @@ p { margin: 0 }
 .top p { display: flex; flex: 1; flex-wrap: wrap; align-items: baseline; column-gap: 0.6rem; min-width: 0 }
 .top input { width: 5.5rem }
 .quoted { white-space: normal }
-.versus { display: flex; flex-wrap: wrap; align-items: start; gap: 0.5rem 1rem }
-.versus p { display: grid; flex: 1 1 11rem }
+.versus { display: grid; grid-template-columns: repeat(2, minmax(0, 1fr)); align-items: start; gap: 0.3rem 1.5rem }
+.versus > .badge { grid-column: 1 / -1; justify-self: start }
+.versus p { display: grid }
 .line > .link { justify-self: start; font-size: 0.9rem }
 
 @media print {
