@@ -29,7 +29,10 @@ pub fn notes(guide: Guide, tally: Tally) -> List<Notes> {
     match entry.supply {
       :on_order(order) => {
         number = order.chain.part
-        if not fitted.has(number) { warnings.push("{name}: {wording.unlisted(number, guide.model)}") }
+        if not fitted.has(number) {
+          warnings.push("{name}: {wording.unlisted(number, guide.model)}")
+        }
+
         warnings += wording.cautions(guide.catalog, order, guide.model).map(it => "{name}: {it}")
       }
       :out_of_date(best) => {

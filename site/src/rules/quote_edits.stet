@@ -36,6 +36,13 @@ pub fn edited(before: Quote, change: Edit) -> Quote fails Refusal {
     every line in before.lines { names(change, line) or is_within(line, result.lines) }
   }
 
+  // Nor does any gain a list or a quantity that the edit doesn't bring.
+  claim if succeeds {
+    every like: Line {
+      brings(change, like) or wanted(result.lines, like) <= wanted(before.lines, like)
+    }
+  }
+
   var quote = before
   match change {
     :rename(name, was) => {
@@ -78,6 +85,17 @@ spec fn names(change: Edit, line: Line) -> Bool {
   }
 }
 
+spec fn brings(change: Edit, like: Line) -> Bool {
+  match change {
+    :add(lines, _) => any line in lines { is_like(line, like) }
+    :set_quantity(line, _) => is_like(line, like)
+    :pick(picks, _) => any pick in picks {
+      pick.way.chain.part == like.number and like.list == list_for_one(pick.way)
+    }
+    :rename(_, _) | :set_model(_, _) | :remove(_) => false
+  }
+}
+
 spec fn is_within(line: Line, lines: [Line]) -> Bool {
   any other in lines { is_like(other, line) and other.quantity >= line.quantity }
 }
@@ -95,9 +113,13 @@ fn with_pick(line: Line, picks: [Pick]) -> Line {
 }
 
 fn with_unused_ids(lines: [Line], others: [Line]) -> List<Line> {
+  claim every like: Line { wanted(result, like) == wanted(lines, like) }
+
   used = Set.of(others.map(line => line.id))
   var id = others.size, numbered = List<Line>()
-  for line in lines {
+  for done, line in lines {
+    invariant every like: Line { wanted(numbered, like) == wanted(lines[..done], like) }
+
     id += 1
     while used.has(id) { id += 1 }
     numbered.push(Line { ..line, id })
@@ -123,7 +145,9 @@ fn joined(lines: [Line]) -> List<Line> fails Refusal {
   }
 
   var kept = List<Line>()
-  for line in lines {
+  for done, line in lines {
+    invariant every like: Line { wanted(kept, like) == wanted(lines[..done], like) }
+
     match kept.find_where(it => it.number == line.number and it.list == line.list) {
       none => kept.push(line)
       some(at) => kept[at].quantity = kept[at].quantity.checked_add(line.quantity)

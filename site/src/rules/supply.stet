@@ -16,13 +16,19 @@ pub type Supply =
   | too_large
 
 pub fn supply(guide: Guide, line: Line) -> Supply {
-  // A line is on the order just while Look up offers its list, and then with that very list.
-  claim if result is :on_order(order) { is_offered(guide, line, order) }
-  claim every order: Order {
-    if is_offered(guide, line, order) { result is :on_order(_) }
+  // What goes on the order is exactly the line's own list, times its quantity.
+  claim if result is :on_order(order) {
+    has_parts_of(order, line) and exact_part(guide.catalog, line.number) is not none
   }
 
-  claim if result is :out_of_date(best) { is_best(guide, line, best) }
+  // A line is on the order just while Look up offers that list for its machine.
+  claim if exact_part(guide.catalog, line.number) is some(number)
+      and all_orders(guide, number, line.quantity) returns ways {
+    (result is :on_order(_))
+        == (guide.catalog.models.has(guide.model) and any way in ways { has_parts_of(way, line) })
+      and (if result is :on_order(order) { ways.has(order) })
+      and (if result is :out_of_date(best) { ways.first() == best })
+  }
 
   // Nobody is quoted a part that can't be bought.
   claim if result is :on_order(order) {
@@ -42,18 +48,8 @@ pub fn supply(guide: Guide, line: Line) -> Supply {
   :out_of_date(best_way(guide, number, line.quantity) else return :too_large)
 }
 
-// Look up offers the order for the line's number and quantity, and it has just the line's parts.
-pub spec fn is_offered(guide: Guide, line: Line, order: Order) -> Bool {
-  guide.catalog.models.has(guide.model)
-    and exact_part(guide.catalog, line.number) is some(number)
-    and all_orders(guide, number, line.quantity).has(order)
-    and line.list is some(list)
-    and is_multiple(order.lines, list, line.quantity)
-}
-
-spec fn is_best(guide: Guide, line: Line, order: Order) -> Bool {
-  exact_part(guide.catalog, line.number) is some(number)
-    and all_orders(guide, number, line.quantity).first() == order
+spec fn has_parts_of(order: Order, line: Line) -> Bool {
+  line.list is some(list) and is_multiple(order.lines, list, line.quantity)
 }
 
 spec fn is_multiple(lines: Lines, list: Lines, quantity: Int) -> Bool {
@@ -62,18 +58,22 @@ spec fn is_multiple(lines: Lines, list: Lines, quantity: Int) -> Bool {
 
 // The way that Look up shows first.
 pub fn best_way(guide: Guide, number: Str, quantity: Quantity) -> Order? {
-  claim result == all_orders(guide, number, quantity).first()
+  claim if all_orders(guide, number, quantity) returns ways { result == ways.first() }
 
   if answer(guide, number, quantity) is :found(best) { return best }
   all_orders(guide, number, quantity).first()
 }
 
 fn way_with(guide: Guide, number: Str, quantity: Quantity, list: Lines) -> Order? {
-  claim match result {
-    some(order) =>
-      all_orders(guide, number, quantity).has(order) and is_multiple(order.lines, list, quantity)
-    none => every order in all_orders(guide, number, quantity) {
-      not is_multiple(order.lines, list, quantity)
+  claim if result is some(order) {
+    is_multiple(order.lines, list, quantity)
+      and every part, _ in order.lines { guide.catalog.is_on_sale(part) }
+  }
+
+  claim if all_orders(guide, number, quantity) returns ways {
+    match result {
+      some(order) => ways.has(order)
+      none => every way in ways { not is_multiple(way.lines, list, quantity) }
     }
   }
 

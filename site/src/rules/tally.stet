@@ -74,11 +74,16 @@ pub fn Tally.adapters(self) -> Sums {
 // The quotes for one machine share its search.
 pub fn tallies(catalog: Catalog, quotes: [Quote]) -> List<Tally> {
   claim result.size == quotes.size and every at in 0..quotes.size {
-    result[at] == tally(Guide(catalog, quotes[at].model), quotes[at].lines)
+    identical(result[at], tally(Guide(catalog, quotes[at].model), quotes[at].lines))
   }
 
   var guides = Map<ModelCode, Guide>(), found = List<Tally>()
-  for quote in quotes {
+  for done, quote in quotes {
+    invariant every model, guide in guides { identical(guide, Guide(catalog, model)) }
+    invariant found.size == done and every at in 0..done {
+      identical(found[at], tally(Guide(catalog, quotes[at].model), quotes[at].lines))
+    }
+
     if not guides.has(quote.model) { guides[quote.model] = Guide(catalog, quote.model) }
     found.push(tally(guides[quote.model], quote.lines))
   }

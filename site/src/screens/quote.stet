@@ -110,14 +110,21 @@ view Sheet(id: Str, quote: Quote, model: Str) {
       <h2>{quote.lines.size.with_noun("line", "lines")}</h2>
       if not @updates.is_empty() {
         <div class="alert warning row updates screen-only">
-          <span>"{@updates.size.with_noun("line is", "lines are")} out of date, and left off the order."</span>
-          <button class="end" on.click={quote_store.apply_or_tell(id, :revise(:pick(@updates, model)))}>
+          <span>
+            "{@updates.size.with_noun("line is", "lines are")} out of date, and left off the order."
+          </span>
+          <button
+            class="end"
+            on.click={quote_store.apply_or_tell(id, :revise(:pick(@updates, model)))}
+          >
             "Update all"
           </button>
         </div>
       }
       if quote.lines.is_empty() {
-        <p class="empty screen-only">"Type or paste numbers above, or press Add to quote on a part's screen."</p>
+        <p class="empty screen-only">
+          "Type or paste numbers above, or press Add to quote on a part's screen."
+        </p>
       }
       <ol class="lines">
         for entry in @sum.entries key entry.line.id {

@@ -40,14 +40,19 @@ pub view OrderSlip(order: Order, model: Str) {
     </ul>
     <p class="total"><span>"Total"</span><b>{money(order.cents(store.catalog))}</b></p>
     <div class="row screen-only">
-      <button class="primary" on.click={copy_text(wording.order_text(store.catalog, order, model), "list")}>
+      <button
+        class="primary"
+        on.click={copy_text(wording.order_text(store.catalog, order, model), "list")}
+      >
         <Icon name={icons.clipboard_list}/>"Copy the list"
       </button>
       <PrintButton/>
       <button on.click={@is_quoting = true}><Icon name={icons.receipt_text}/>"Add to quote"</button>
     </div>
   </aside>
-  if @is_quoting { <AddToQuote order={order} model={model} on.close={@is_quoting = false}/> }
+  if @is_quoting {
+    <AddToQuote order={order} model={model} on.close={@is_quoting = false}/>
+  }
 }
 
 pub view QuoteSlip(guide: Guide, name: Str, tally: Tally) {
@@ -72,7 +77,10 @@ pub view QuoteSlip(guide: Guide, name: Str, tally: Tally) {
       </div>
     }
     <div class="row screen-only">
-      <button class="primary" on.click={copy_text(quote_wording.quote_text(guide, name, tally), "quote")}>
+      <button
+        class="primary"
+        on.click={copy_text(quote_wording.quote_text(guide, name, tally), "quote")}
+      >
         <Icon name={icons.clipboard_list}/>"Copy the quote"
       </button>
       <PrintButton/>
