@@ -29,7 +29,7 @@
 
 .machine.unlisted { border-style: dashed; background: none; color: var(--muted-foreground) }
 .machine[aria-pressed="true"] { border-color: var(--ring); background: var(--selected); box-shadow: 0 0 0 2px var(--ring) }
-.fold { height: auto; min-height: 2.5rem; white-space: normal }
+.fold { height: auto; min-height: 2.5rem; border: 1px dashed var(--input); white-space: normal }
 
 @media (max-width: 40rem) {
   .machines { --tile: 6.5rem }

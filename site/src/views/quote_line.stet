@@ -27,7 +27,8 @@ pub view QuoteLine(guide: Guide, entry: Entry, on.revise: Edit) {
       <p>
         <small class="muted">"Line {entry.place}"</small>
         <span class="quoted part-number">
-          "{@line.quantity.with_commas()} × "
+          // An unknown row may have a quantity of its own in it.
+          if @number is not none or @line.quantity > 1 { "{@line.quantity.with_commas()} × " }
           if @number is some(known) {
             <PartLink number={known} model={guide.model}/>
           } else {

@@ -46,6 +46,18 @@ test "a line can be given another way, keeps it at a new quantity, and opens tha
   expect tab.texts(css(".stop a, .count b")) == ["18-5520", "×3", "68-5525", "×3", "68-5530", "×6"]
 }
 
+test "a quantity that's still in its field counts before the next click does" {
+  set_time_limit(120s)
+  tab = open_quote()
+  add_rows(tab, "18-5520")
+  tab.type("How many on line 1", "3")
+  tab.click(css(".ways button:last-child"))
+  expect order_on(tab) == "3 × 68-5525, 6 × 68-5530"
+  tab.type("How many on line 1", "4")
+  tab.click("Copy the quote")
+  expect (tab.copied() else "").ends_with("Total $74.40")
+}
+
 test "another machine leaves off the lines whose lists it isn't offered" {
   tab = open_deck()
   tab.type("Machine", "RM-30")
@@ -98,7 +110,7 @@ test "a better way changes nothing, a price does, and Update all only mends what
 test "a line that gains an answer waits to be picked, and then brings its warning" {
   set_time_limit(120s)
   tab = open_cables()
-  expect tab.count(css(".line")) == 4
+  expect tab.texts(css(".quoted")) == ["1 × 52-7740", "3 × 45-0312", "45-O312", "0 x 12-0451"]
   var catalog = sample.catalog()
   catalog.links.push(Link { id: 100, original: "52-7740", replacement: :set([item(2, "52-7701")]) })
   save(tab, catalog)
