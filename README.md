@@ -91,7 +91,7 @@ These hold for every catalog, unless the browser runs out of memory or stack. Wh
 - The search's answer is listed, and comes first, if its chain has at most 500 entries and its quantities add up to a number that fits in 64 bits.
 - If such a chain begins with one of the number's links and doesn't come back to the number, a list that this link leads to is offered. The same two limits apply, to the chain that the search picks for that link.
 
-**The warning.** The links that a chain is found to go round are exactly those described under "Other ways round". The proof goes as far as `links_gone_round`. Putting them into words, and showing those, is only tested.
+**The warning.** The links that a chain is found to go round are exactly those described under "Other ways round". The proof goes as far as `links_gone_round`. Whether a chain has any, for the mark "Check the fit", is proved too. Putting them into words, and showing those or the mark, is only tested.
 
 **Changes.** The proofs go as far as `changed`, which the store calls for every edit.
 
@@ -99,11 +99,20 @@ These hold for every catalog, unless the browser runs out of memory or stack. Wh
 - A batch is refused unless each of its losses is among the ones that the editor accepted. If they all are, just its parts go off sale, and no name, price, link or manual changes.
 - Saving a part, a link or a machine never takes a part off sale, and no part is deleted while a link or a manual has it.
 
-The compiler checks that nothing is saved except by the store's three functions for a change, Undo and Redo. What those do is only tested. Editing a link or opening a file can cost a machine an answer too. Those show a warning and need no tick. It's proved that every such loss in today's manuals is found, even on a machine that the file lacks. Showing them is only tested.
+The compiler checks that nothing is saved except by the catalog's three functions for a change, Undo and Redo, and the quotes' two for a change and for replacing what can't be read. What those do is only tested. Editing a link or opening a file can cost a machine an answer too. Those show a warning and need no tick. It's proved that every such loss in today's manuals is found, even on a machine that the file lacks. Showing them is only tested.
+
+**Quotes.** The proofs go as far as `tally`, which gives the order that a quote draws, and `changed_book`, which the store calls for every edit.
+
+- A line is on the order just when its machine exists and Look up offers its list for its number and quantity. What it adds is exactly its own list times its quantity, and all of that is on sale. Finding which part its number names is only tested.
+- The order is exactly the sum of the lines on it, and every other line is among those to be named.
+- What an out-of-date line is offered as today's best is the way that Look up shows first.
+- The lines that are worked out for a batch's preview are exactly those that are on an order now and wouldn't be.
+- A new name or machine changes no line. No line loses its list or any of its quantity unless the edit names that line, and no list is added or increased unless the edit brings it. No other quote changes.
+- Lines that are added are added exactly, however they join.
 
 ## What's checked as it runs
 
-A form, a file and the saved catalog all pass the checks in [checks.stet](site/src/rules/checks.stet), such as that a link names real parts and that no two numbers are alike. Quantities and prices are checked as they're entered or read.
+A form, a file and the saved catalog all pass the checks in [checks.stet](site/src/rules/checks.stet), such as that a link names real parts and that no two numbers are alike. Quantities and prices are checked as they're entered or read. Saved quotes are checked as they're read.
 
 That what's left of a batch after Spare costs no manual an answer is checked on every call, by the proved search. So is the order of parts that lets the search along a run of swaps stop early. If either check failed, the page would report an error in place of a wrong result.
 
@@ -121,26 +130,30 @@ That what's left of a batch after Spare costs no manual an answer is checked on 
 - That Enter never adds a near miss. It's compared with pasting, on four spellings of each number in the sample, and tried on short pieces with characters that look alike.
 - That a form saves what was entered, that the checks refuse what they should, and that the catalog reads back after any run of accepted edits.
 - Saving, the warning when that fails, Undo, two tabs at once, a tab that missed another's save, and that no edit is saved over a catalog that can't be read.
+- In a quote: reading rows, the list that a row, a pick or "Add to quote" gives, the order that the parts come in, the counts of adapters, the total and the warnings. So is whether a line that's left off is out of date or can't be supplied, and why. Lines and orders are compared with the search of every chain too.
+- That a fair edit of a quote is accepted, and that quotes get the same care as the catalog over failed saves, two tabs and text that can't be read.
 
 ## Other rules
 
 - **A machine is left without an answer** when any number in its manual loses its last one. Later numbers that would lose theirs are listed too, but need no tick. Nor does an answer that becomes too large to list.
 - **Deleting a link only warns, and deleting a machine doesn't ask.** Undo brings either back.
-- **Unfinished work isn't kept.** A reload empties the batch, and Escape closes a half-filled form without asking.
+- **Unfinished work isn't kept.** A reload empties the batch and any rows that haven't been added, and Escape closes a half-filled form without asking.
 - **A part that's on sale is its own answer.** Otherwise the chain whose longest branch is shortest wins, and then the earliest link. The number's other links are offered beside it, if they lead to an order without coming back to it. Ways that have the same list are shown once, by the chain that wins among them. One that's too large to list is left out.
 - **A number that a machine never had** still gets its answer, with a warning to check that it fits. That includes one which its manual only leads to by a link that's ruled out.
 - **Case and punctuation don't tell numbers apart,** so 41-2207 and 412207 can't both exist, and nor can M15 and M1.5. A number may have a semicolon, but a pasted list splits it there. A file or a saved catalog that has both Ö1 and ö1 still opens, but a form won't add the second. A number or a model code can't be changed, and a part can only be deleted when no link or manual has it.
 - **"Not listed" tiles are folded away** on a part's screen when there are more than five, except the chosen machine's.
 - **The map's key** says "Not for" a machine of a link that's for other machines, and of all that lies beyond one. Any other link that's ruled out, or lies beyond one that is, has a key of its own.
 - **A number with very many rival links,** such as 1,500, is slow.
+- **A long quote takes a search for each line.** With 2,000 parts, one of 200 lines opens in about 1.3 s, and 100 quotes of 10 lines add about as much to a batch's preview. Lines whose chains are too long to list are far slower, in the list of quotes too.
+- **A quote knows its machine by its code,** so it goes with any new machine that has a deleted one's code. "Add to quote" is only there when a list is shown, and a number with no answer can be typed into the quote.
 - **Anyone who opens the page can edit** their own copy. Prices are in dollars.
 
 ## The code
 
-site/src/rules has the rules, with no state or views. Read links, promises, conflicts, runs, guide, chain, order, ways, cautions, impact, sparing and changes, in that order. The longer lemmas are in its proofs/. plain.tests has the search of every chain. store.stet has the saved catalog, and screens/, forms/ and views/ draw the page.
+site/src/rules has the rules, with no state or views. Read links, promises, conflicts, runs, guide, chain, order, ways, cautions, impact, sparing and changes, in that order, and then quote, supply, tally, rows, quote_edits and quote_book. The longer lemmas are in its proofs/. plain.tests has the search of every chain. store.stet has the saved catalog, quote_store.stet has the quotes, and screens/, forms/ and views/ draw the page.
 
 It uses Stet's look, icons, data_table, combobox, dialog, toasts, uploads, zoomable and undo. It leaves out:
 
 - tree_view, for the chain. That's for opening and selecting rows, and a chain has to show whole, on paper too, with each link's words between its parts.
-- data_table, for the list to order and a machine's lines in the preview. Paging or filtering those could hide an adapter or a loss.
+- data_table, for the list to order, a quote's lines and the lines in the preview. Paging or filtering those could hide an adapter, a loss or a line that's left off.
 - tabs, for choosing a machine. The tiles wrap into a grid, and on a part's screen none may be chosen yet.
