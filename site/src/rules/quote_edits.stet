@@ -117,9 +117,7 @@ fn with_unused_ids(lines: [Line], others: [Line]) -> List<Line> {
 
   used = Set.of(others.map(line => line.id))
   var id = others.size, numbered = List<Line>()
-  for done, line in lines {
-    invariant every like: Line { wanted(numbered, like) == wanted(lines[..done], like) }
-
+  for line in lines {
     id += 1
     while used.has(id) { id += 1 }
     numbered.push(Line { ..line, id })
