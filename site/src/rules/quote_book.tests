@@ -16,7 +16,18 @@ test "a quote that another tab has changed or deleted isn't deleted or brought b
 test "quotes read back, whatever rows they were given" (typed: Text) {
   rows = "{Int.max_value()} x 41-2207\n52-7740\n{typed}"
   lines = read_rows(Guide(sample.catalog(), "GT-12"), rows)
-  book = changed_book(with_deck(), "a", :revise(:add(lines, "GT-12")))
+  change = BookChange.revise(:add(lines, "GT-12"))
+
+  // A row may name the first one's number again, which is one too many.
+  if lines[1..].any(line => line.number == "41-2207") {
+    expect changed_book(with_deck(), "a", change) fails Refusal {
+      message: "That's too many of 41-2207 to list exactly.",
+    }
+
+    return
+  }
+
+  book = changed_book(with_deck(), "a", change)
   expect read_book(json.encode(book)) == book
 }
 
