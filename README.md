@@ -13,7 +13,7 @@ It opens on a sample catalog of made-up garden machines.
 
 - **Look up.** Choose a machine, and type a number or click one in its manual. You get a list to copy or print, the chain that led there, and a map of the links that weren't taken. If there's no answer, it says why. Try 41-2207 on the GT-12, and then on the RM-30.
 - **Quotes** adds up the lists for a whole repair on one machine. Press "Add to quote" on a part's screen, or type or paste rows into a quote.
-- **Parts, Links and Machines** are for editors. A link works one way, works both ways, splits a part into a set or needs an adapter, and can be limited to some machines. Its form says which machines would gain or lose an answer.
+- **Parts, Links and Machines** are for editors. A link works one way, works both ways, splits a part into a set or needs an adapter, and can be limited to some machines. Its form says which machines would gain or lose an answer. "Paste prices", under Parts, takes a supplier's whole price list.
 - **Discontinue.** Pick parts, paste a list, or tick them under Parts. Before anything changes, you see the machines that would be left without an answer, and the orders that would change. Then spare the parts that they need, or accept the loss. Spare goes through the batch in order, and leaves in it each part that can go along with those before it.
 - **File** downloads the catalog, opens another or starts an empty one. The catalog is kept only in this browser. Undo goes back 50 changes, until the page is reloaded or another tab saves. If the browser has no room for a change, the tab keeps it, and warns until it's saved or lost. Download has it meanwhile.
 
@@ -58,7 +58,19 @@ A quote has a name, one machine and its lines. A line is a quoted number, a quan
 - **A line can't be supplied** if it's unknown, has no answer or is too large to list, or if the machine has been deleted. A line whose own list is too large at its quantity isn't out of date, so "Update all" leaves it alone.
 - **A line that's left off keeps its list,** and comes back by itself when that's offered again. Meanwhile the total is marked incomplete, in the list of quotes too. Changing the machine goes by the same rules.
 - **A batch's preview** names each quote and line that it would take off an order. That needs no tick, and Spare ignores it. A quote never blocks an edit.
+- **A part number stays whole** in a quote's lists and notes, on the screen and on paper, unless it's too long for a line. Copied text has nothing added for that.
 - **Quotes are kept in this browser,** apart from the catalog, its file and its Undo. Deleting a quote asks first, and removing a line doesn't. If the browser has no room for a change, the tab keeps it, and warns until it's saved or lost. A change to something that another tab has just changed is refused.
+
+## The supplier's price list
+
+- **A row** is a number and then its price, with spaces or a tab between. The last word is the price, and the rest is the number, however it's punctuated. Blank rows are ignored.
+- **A price** is in dollars, from 0 to 999,999,999.99, with at most two decimals. It may have a `$` in front, and commas between all of its thousands. `.70` and `17.` are read as the part form reads them. `24,50`, `0,500`, `8.750` and `+1` can't be read.
+- **`NLA`,** in capitals or not, takes a part off sale, and leaves its last price. It does nothing to a part that's already discontinued. Such a part takes a new price, and stays discontinued.
+- **A row is skipped** if its number isn't in the catalog or its price can't be read. It never makes a new part, or becomes a near miss.
+- **If rows for one part disagree, they're all skipped.** `NLA` disagrees with any price, even for a discontinued part. A row whose price can't be read disagrees with nothing, so the part's other rows still count.
+- **The preview** has each part that would change, with its old price and what it gets, and each skipped row, with the reason. If nothing would change, there's nothing to apply.
+- **The parts that would go off sale are a batch, and get a batch's preview:** the machines that would be left without an answer, the orders that would change, at the list's prices, and the lines that would come off a quote. A loss needs the same tick. There's no Spare, so to keep a part on sale, take its row out.
+- **The whole list is one change,** which one Undo takes back. It's refused whole if another tab has just changed one of the parts that it would change.
 
 ## Typing a number
 
@@ -137,7 +149,7 @@ That what's left of a batch after Spare costs no manual an answer is checked on 
 
 - **A machine is left without an answer** when any number in its manual loses its last one. Later numbers that would lose theirs are listed too, but need no tick. Nor does an answer that becomes too large to list.
 - **Deleting a link only warns, and deleting a machine doesn't ask.** Undo brings either back.
-- **Unfinished work isn't kept.** A reload empties the batch and any rows that haven't been added, and Escape closes a half-filled form without asking.
+- **Unfinished work isn't kept.** A reload empties the batch, a pasted price list and any rows that haven't been added, and Escape closes a half-filled form without asking.
 - **A part that's on sale is its own answer.** Otherwise the chain whose longest branch is shortest wins, and then the earliest link. The number's other links are offered beside it, if they lead to an order without coming back to it. Ways that have the same list are shown once, by the chain that wins among them. One that's too large to list is left out.
 - **A number that a machine never had** still gets its answer, with a warning to check that it fits. That includes one which its manual only leads to by a link that's ruled out.
 - **Case and punctuation don't tell numbers apart,** so 41-2207 and 412207 can't both exist, and nor can M15 and M1.5. A number may have a semicolon, but a pasted list splits it there. A file or a saved catalog that has both Ö1 and ö1 still opens, but a form won't add the second. A number or a model code can't be changed, and a part can only be deleted when no link or manual has it.
