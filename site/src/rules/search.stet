@@ -54,6 +54,16 @@ pub fn exact_part(catalog: Catalog, typed: Str) -> PartNumber? {
   catalog.parts.keys().first_where(number => bare(number) == wanted)
 }
 
+// The same for a long list, which goes through the catalog only once.
+pub fn exact_parts(catalog: Catalog, typed: [Text]) -> List<PartNumber?> {
+  var by_bare = Map<Text, PartNumber>()
+  for number, _ in catalog.parts {
+    if not by_bare.has(bare(number)) { by_bare[bare(number)] = number }
+  }
+
+  typed.map(it => if catalog.parts.has(it) { it } else { by_bare.get(bare(it)) })
+}
+
 // Whether the part may be taken for what was typed, without being chosen. A whole number only means
 // itself, while a name or a piece of a number means any part that has it.
 pub fn is_meant(catalog: Catalog, typed: Str, number: Str) -> Bool {
