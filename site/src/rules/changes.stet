@@ -4,6 +4,7 @@ import ./checks { Refusal, check_catalog, check_link, check_model, check_part }
 import ./guide { Guide }
 import ./impact { Loss, discontinue, losses, without }
 import ./links { Link, ModelCode, PartNumber }
+import ./price_list { Updates, updated }
 import ./search { bare, exact_part }
 
 // `was` is the entry as it stood when its form was opened, or none for a new one.
@@ -15,6 +16,7 @@ pub type Change =
   | remove_model(ModelCode)
   | remove_link(Link)
   | discontinue(batch: List<PartNumber>, shown: List<Loss>)
+  | price_list(updates: Updates, shown: List<Loss>)
   | replace_all(Catalog)
 
 pub const out_of_date = Refusal {
@@ -24,7 +26,7 @@ pub const out_of_date = Refusal {
 // Returns the catalog with the change made, or fails with the reason that it can't be.
 pub fn changed(before: Catalog, change: Change) -> Catalog fails Refusal {
   // No form takes a part off sale, which would be a way round the preview.
-  claim if succeeds and change is not (:discontinue(_, _) | :replace_all(_)) {
+  claim if succeeds and change is not (:discontinue(_, _) | :price_list(_, _) | :replace_all(_)) {
     every number: Text {
       if before.is_on_sale(number) { result.is_on_sale(number) or change == :remove_part(number) }
     }
@@ -36,8 +38,16 @@ pub fn changed(before: Catalog, change: Change) -> Catalog fails Refusal {
       and (if succeeds { identical(result, without(before, batch)) })
   }
 
+  // So is a price list, if its parts are still as they were shown.
+  claim if change is :price_list(updates, shown) {
+    succeeds
+        == ((every number, update in updates { before.parts.get(number) == update.was })
+          and (every loss in losses(before, updated(before, updates)) { shown.has(loss) }))
+      and (if succeeds { identical(result, updated(before, updates)) })
+  }
+
   // No machine loses an answer unseen.
-  claim if succeeds and change is :discontinue(_, shown) {
+  claim if succeeds and change is (:discontinue(_, shown) | :price_list(_, shown)) {
     every code, model in before.models {
       every number in model.manual {
         if Guide(before, code).has_answer(number) and not shown.has(Loss { model: code, number }) {
@@ -63,6 +73,11 @@ pub fn changed(before: Catalog, change: Change) -> Catalog fails Refusal {
     :remove_link(link) => _ = catalog.links.remove(catalog.links.find(link) else fail out_of_date)
     :discontinue(batch, shown) => if not discontinue(edit catalog, batch, shown) {
       fail out_of_date
+    }
+    :price_list(updates, shown) => {
+      if updates.any((number, it) => before.parts.get(number) != it.was) { fail out_of_date }
+      catalog = updated(before, updates)
+      if not losses(before, catalog).all(loss => shown.has(loss)) { fail out_of_date }
     }
     :replace_all(other) => {
       check_catalog(other)

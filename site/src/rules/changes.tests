@@ -2,6 +2,7 @@ import json
 import ../sample
 import ./checks { read_catalog }
 import ./fixtures { Knot, Pick, Tangle, catalog_of, item, link }
+import ./price_list { going_off_sale, read_price_list }
 
 fn small() -> Catalog {
   catalog_of("CD", [link("A", :adapted("C", item(1, "D")), only: ["M"])])
@@ -84,6 +85,42 @@ test "a batch is made only once all of its losses have been shown" {
   expect after.is_on_sale("C") and not after.is_on_sale("D")
 }
 
+fn pasted(text: Str, shown: List<Loss> = [], over: Catalog = small()) -> Change {
+  :price_list(read_price_list(over, text).updates, shown)
+}
+
+test "a price list changes the prices and the sale of its own parts, and nothing else" {
+  var expected = small()
+  expected.parts["A"].cents = 999
+  expected.parts["C"].cents = 120_450
+  expected.parts["D"].is_on_sale = false
+  change = pasted("A 9.99\nB NLA\nC 1,204.5\nD NLA\nZ 1", shown: [Loss { model: "M", number: "A" }])
+  expect json.encode(changed(small(), change)) == json.encode(expected)
+}
+
+test "a price list is refused whole until all of its losses have been shown" {
+  expect refusal(pasted("C 2\nD NLA")) == out_of_date.message
+  expect refusal(pasted("D NLA", shown: [Loss { model: "N", number: "A" }])) == out_of_date.message
+}
+
+test "and if one of its parts has changed since the preview, but not if another has" {
+  var earlier = small()
+  earlier.parts["C"].cents = 50
+  earlier.parts["Z"] = earlier.parts["C"]
+  expect refusal(pasted("D 2\n{each("C", "Z")} 2", over: earlier)) == out_of_date.message
+  expect refusal(pasted("D 2", over: earlier)) == "accepted"
+}
+
+// The preview leaves the prices out of its search, so that typing one doesn't start it again.
+test "a price list loses just what a batch of its NLA parts would" (tangle: Tangle, gone: Pick) {
+  catalog = tangle.catalog()
+  rows = catalog.parts.keys()
+    .map(it => if it == catalog.parts.key_at(gone) { "{it} NLA" } else { "{it} 0" })
+  updates = read_price_list(catalog, rows.join("\n")).updates
+  shown = losses(catalog, without(catalog, going_off_sale(updates)))
+  expect losses(catalog, changed(catalog, :price_list(updates, shown))) == shown
+}
+
 // What an editor might try. The names include twins of the catalog's own, and some that won't do.
 type Edit =
   | part(name: Pick, is_new: Bool, is_on_sale: Bool)
@@ -93,6 +130,7 @@ type Edit =
   | delete_machine(Pick)
   | delete_link(Pick)
   | batch(List<Pick>)
+  | prices(List<(Pick, u32?)>)
 
 const part_names: List<Text> = ["C", "F", "G", "f-", " H", "Ö\"1"]
 const machine_names: List<Text> = ["M", "N", "P", "m.", "Q,", "-"]
@@ -115,6 +153,11 @@ fn Edit.change(self, catalog: Catalog) -> Change? {
     :batch(picks) => {
       batch = picks.map(pick => part_names[pick])
       :discontinue(batch, losses(catalog, without(catalog, batch)))
+    }
+    :prices(rows) => {
+      lines = rows.map(((pick, price)) => "{part_names[pick]} {price.map(it => "{it}") else "NLA"}")
+      updates = read_price_list(catalog, lines.join("\n")).updates
+      :price_list(updates, losses(catalog, updated(catalog, updates)))
     }
   }
 }

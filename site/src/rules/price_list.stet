@@ -85,7 +85,22 @@ fn reason_to_skip(row: Row) -> Reason {
   if row.offer is none { :unreadable_price } else { :disagreement }
 }
 
-pub fn given(part: Part, offer: Offer) -> Part {
+// The parts that the updates would take off sale.
+pub fn going_off_sale(updates: Updates) -> List<PartNumber> {
+  updates.keys().filter(number => updates[number].offer == :no_longer_available)
+}
+
+// The catalog as it would be with the updates made.
+pub fn updated(catalog: Catalog, updates: Updates) -> Catalog {
+  var after = catalog
+  for number, update in updates {
+    if edit after.parts.get(number) is some(part) { part = given(part, update.offer) }
+  }
+
+  after
+}
+
+fn given(part: Part, offer: Offer) -> Part {
   match offer {
     :price(cents) => Part { ..part, cents }
     :no_longer_available => Part { ..part, is_on_sale: false }
