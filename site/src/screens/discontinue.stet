@@ -1,9 +1,10 @@
-// The one place where parts go off sale, and only after what that would do has been shown.
+// Takes a batch of parts off sale, but only after what that would do has been shown.
 import ../frame { Frame }
-import ../rules/impact { Loss, harmless_share, losses, stranded, without }
+import ../rules/impact { Loss, harmless_share, losses, without }
 import ../rules/review { reviews }
 import ../sample
 import ../store
+import ../views/loss_warning { LossWarning }
 import ../views/part_field { PartsField }
 import ../views/quote_losses { QuoteLosses }
 import ../views/review_card { ReviewCard }
@@ -36,7 +37,9 @@ view Discontinue() at "/discontinue" in Frame {
     </div>
     <div class="stack">
       if not store.batch.is_empty() { <QuoteLosses after={@after}/> }
-      for review in reviews(store.catalog, @after, @lost) { <ReviewCard review={review}/> }
+      for review in reviews(store.catalog, @after, @lost) {
+        <ReviewCard review={review} after={@after}/>
+      }
     </div>
   </div>
 }
@@ -51,10 +54,8 @@ view Suggestion() {
 }
 
 view Decision(lost: List<Loss>) {
-  // The tick holds the losses that it was given for, so it lapses when they change.
   var accepted = List<Loss>()
 
-  live codes = stranded(store.catalog, lost)
   live parts = store.batch.size.with_noun("part", "parts")
 
   fn confirm() {
@@ -63,25 +64,11 @@ view Decision(lost: List<Loss>) {
     }
   }
 
-  if lost.is_empty() {
-    <p class="alert success" role="status">"No number in any manual would lose its answer."</p>
-  } else {
-    machines = @codes.size.with_noun("machine", "machines")
-    <p class="alert danger" role="status">
-      "{machines} would be left without an answer: {@codes.join(", ")}"
-    </p>
+  <LossWarning lost={lost} accepted={edit @accepted}>
     <button on.click={store.set_batch(harmless_share(store.catalog, store.batch))}>
       "Spare the parts that they need"
     </button>
-    <label>
-      <input
-        type="checkbox"
-        checked={@accepted == lost}
-        on.change={@accepted = if checked { lost } else { [] }}
-      />
-      "Leave them without an answer"
-    </label>
-  }
+  </LossWarning>
 
   // If a press took the focus, a number that's still in the field would join the batch unseen.
   <button

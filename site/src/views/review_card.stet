@@ -1,11 +1,13 @@
 // What one machine would lose, and what it would order instead.
+import ../rules/catalog { Catalog }
 import ../rules/review { Entry, Review }
 import ../store
 import ../wording
 import ./drawing { Drawing }
 import ./labels { FitMark, PartLink }
 
-pub view ReviewCard(review: Review) {
+// `after` has the prices for what would be ordered afterward.
+pub view ReviewCard(review: Review, after: Catalog) {
   (lost, rerouted) = (review.count(:lost), review.count(:rerouted))
 
   <article class="card review" class.stranded={lost > 0}>
@@ -31,10 +33,10 @@ pub view ReviewCard(review: Review) {
       </div>
     </div>
     for entry in review.entries if entry.fate == :lost {
-      <Difference entry={entry} model={review.model}/>
+      <Difference entry={entry} model={review.model} after={after}/>
     }
     for entry in review.entries if entry.fate == :rerouted {
-      <Difference entry={entry} model={review.model}/>
+      <Difference entry={entry} model={review.model} after={after}/>
     }
     if not review.lost_successors.is_empty() {
       <small class="later muted">
@@ -44,7 +46,7 @@ pub view ReviewCard(review: Review) {
   </article>
 }
 
-view Difference(entry: Entry, model: Str) {
+view Difference(entry: Entry, model: Str, after: Catalog) {
   <div class="difference {entry.fate.name}">
     <div>
       <PartLink number={entry.number} model={model}/>
@@ -60,7 +62,7 @@ view Difference(entry: Entry, model: Str) {
     <div>
       <small class="muted">"Afterward"</small>
       <span class="after">
-        {wording.outcome(store.catalog, entry.after)}
+        {wording.outcome(after, entry.after)}
         if entry.will_be_doubtful { <FitMark/> }
       </span>
     </div>

@@ -1,0 +1,1 @@
+.alert { font-weight: 600 }
