@@ -7,6 +7,7 @@ import ./screens/links
 import ./screens/machines
 import ./screens/part
 import ./screens/parts
+import ./screens/prices
 import ./screens/quote
 import ./screens/quotes
 import ./store

@@ -80,6 +80,7 @@ view Section(path: Str, children: view()) {
   // A part's own screen belongs to looking up, and not to the editors' list of parts.
   live current: Text = match router.segments() {
     [] | ["parts", _] => ""
+    ["prices"] => "parts"
     [first, ..] => first
   }
 

@@ -29,6 +29,10 @@ pub data Review { key model: ModelCode, entries: List<Entry>, lost_successors: L
 
 pub fn Review.count(self, fate: Fate) -> Int { @entries.count(entry => entry.fate == fate) }
 
+pub fn Review.has_changes(self) -> Bool {
+  @count(:lost) > 0 or @count(:rerouted) > 0 or not @lost_successors.is_empty()
+}
+
 // The machines that fare worst come first. `lost` is what `losses` gives for the two catalogs.
 pub fn reviews(before: Catalog, after: Catalog, lost: [Loss]) -> List<Review> {
   all = after.models.map(

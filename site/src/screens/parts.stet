@@ -50,6 +50,7 @@ view Parts() at "/parts" in Frame {
         "{@rows.size.with_noun("number", "numbers")}, with {@rows.count(row => row.cents is not none)} on sale"
       </p>
     </hgroup>
+    <a class="button" href="/prices"><Icon name={icons.clipboard_paste}/>"Paste prices"</a>
     <button disabled={@picked.is_empty()} on.click={store.review_batch(@picked)}>
       <Icon name={icons.package_x}/>"Discontinue selected…"
     </button>

@@ -1,0 +1,1 @@
+section :global(td.pasted) { overflow-wrap: anywhere; white-space: normal }
