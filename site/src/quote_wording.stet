@@ -57,6 +57,17 @@ pub fn notes(guide: Guide, tally: Tally) -> List<Notes> {
   ].filter(it => not it.sentences.is_empty())
 }
 
+// Those that the notes may name. A line's own numbers may have left the catalog.
+pub fn numbers_with_spaces(guide: Guide, tally: Tally) -> List<Text> {
+  var numbers = Set.of(guide.catalog.parts.keys())
+  for entry in tally.left_off {
+    list = entry.line.list else continue
+    for number in [entry.line.number] + list.keys() { numbers.add(number) }
+  }
+
+  numbers.keys().filter(number => number.has(' '))
+}
+
 pub fn total_label(tally: Tally) -> Str {
   if tally.is_complete() { "Total" } else { "Total (incomplete)" }
 }

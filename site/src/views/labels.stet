@@ -5,6 +5,7 @@ import ../rules/links { Kind }
 import ../rules/order { Order }
 import ../store
 import ../wording
+import ./unbroken { Unbroken }
 
 pub view PartLink(number: Str, model: Str = "") {
   <a class="part-number" href={part_address(number, model)}>{number}</a>
@@ -39,7 +40,7 @@ pub view FitMark() {
 }
 
 pub view OrderSummary(order: Order, model: Str) {
-  {wording.summary(store.catalog, order)}
+  <Unbroken text={wording.summary(store.catalog, order)} numbers={order.lines.keys()}/>
   if not links_gone_round(store.catalog, model, order.chain).is_empty() { <FitMark/> }
 }
 

@@ -14,7 +14,7 @@ h2, p, ul { margin: 0; padding: 0 }
 
 li {
   display: grid;
-  grid-template-columns: 1fr auto;
+  grid-template-columns: minmax(6rem, 1fr) auto;
   column-gap: 1rem;
   margin: 0;
   padding: 0.55rem 0;

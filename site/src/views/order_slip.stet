@@ -8,6 +8,7 @@ import ../rules/order { Order, line_cents }
 import ../rules/tally { Tally }
 import ../store
 import ../wording { money }
+import ./unbroken { Unbroken }
 
 // A test can't see the browser's print dialog, so it puts its own provider here.
 pub port Printer {
@@ -57,6 +58,7 @@ pub view OrderSlip(order: Order, model: Str) {
 
 pub view QuoteSlip(guide: Guide, name: Str, tally: Tally) {
   live adapters = tally.adapters()
+  live spaced = quote_wording.numbers_with_spaces(guide, tally)
 
   <aside class="slip" aria-label="What to order">
     <h2>"What to order"</h2>
@@ -73,7 +75,9 @@ pub view QuoteSlip(guide: Guide, name: Str, tally: Tally) {
     for section in quote_wording.notes(guide, tally) {
       <div class="notes">
         <h3>{section.heading}</h3>
-        for at, sentence in section.sentences key at { <p>{sentence}</p> }
+        for at, sentence in section.sentences key at {
+          <p><Unbroken text={sentence} numbers={@spaced}/></p>
+        }
       </div>
     }
     <div class="row screen-only">
@@ -92,7 +96,9 @@ view SlipRow(number: Str, quantity: i128, mark: Str) {
   part = store.catalog.parts.get(number) else return
 
   <li>
-    <b class="part-number">"{wording.with_commas(quantity)} × {number}"</b>
+    <b class="part-number">
+      <Unbroken text="{wording.with_commas(quantity)} × {number}" numbers={[number]}/>
+    </b>
     <span class="cost">{money(line_cents(store.catalog, number, quantity))}</span>
     <small>{part.name}</small>
     if quantity > 1 { <small class="each">"{money(part.cents)} each"</small> }

@@ -13,6 +13,7 @@ p { margin: 0 }
 .top p { display: flex; flex: 1; flex-wrap: wrap; align-items: baseline; column-gap: 0.6rem; min-width: 0 }
 .top input { width: 5.5rem }
 .quoted { white-space: normal }
+.quoted :global(a) { display: inline-block; white-space: normal }
 .versus { display: grid; grid-template-columns: repeat(2, minmax(0, 1fr)); align-items: start; gap: 0.3rem 1.5rem }
 .versus > .badge { grid-column: 1 / -1; justify-self: start }
 .versus p { display: grid }

@@ -3,6 +3,7 @@ import icons { Icon }
 import ../quote_wording
 import ../rules/guide { Guide }
 import ../rules/order { Order }
+import ../rules/quote { Line }
 import ../rules/quote_edits { Edit, Pick }
 import ../rules/search { exact_part }
 import ../rules/tally { Entry }
@@ -10,6 +11,7 @@ import ../rules/ways { all_orders }
 import ../store
 import ./chain_view { ChainView }
 import ./labels { OrderSummary, PartLink }
+import ./unbroken { Unbroken }
 import ./way_buttons { Ways }
 
 pub view QuoteLine(guide: Guide, entry: Entry, on.revise: Edit) {
@@ -32,7 +34,7 @@ pub view QuoteLine(guide: Guide, entry: Entry, on.revise: Edit) {
           if @number is some(known) {
             <PartLink number={known} model={guide.model}/>
           } else {
-            {@line.number}
+            <Unbroken text={@line.number}/>
           }
         </span>
         if @number is some(known) { <span>{store.catalog.name_of(known)}</span> }
@@ -75,10 +77,7 @@ view Given(entry: Entry, model: Str) {
     :on_order(order) => <p class="given"><OrderSummary order={order} model={model}/></p>
     :out_of_date(best) => <div class="versus">
       <span class="badge warning">"Out of date"</span>
-      <p>
-        <small class="muted">"It had"</small>
-        <span class="had">{quote_wording.old_list(entry.line)}</span>
-      </p>
+      <OldList line={entry.line}/>
       <p>
         <small class="muted">"Today's best"</small>
         <span class="best"><OrderSummary order={best} model={model}/></span>
@@ -88,14 +87,18 @@ view Given(entry: Entry, model: Str) {
       <span class="badge danger">
         if other is :unknown { "Unknown" } else { "Can't be supplied" }
       </span>
-      if entry.line.list is not none {
-        <p>
-          <small class="muted">"It had"</small>
-          <span class="had">{quote_wording.old_list(entry.line)}</span>
-        </p>
-      }
+      if entry.line.list is not none { <OldList line={entry.line}/> }
     </div>
   }
+}
+
+view OldList(line: Line) {
+  <p>
+    <small class="muted">"It had"</small>
+    <span class="had">
+      <Unbroken text={quote_wording.old_list(line)} numbers={line.list?.keys() else []}/>
+    </span>
+  </p>
 }
 
 // A chain may have 500 entries, so it's only drawn when it's asked for.

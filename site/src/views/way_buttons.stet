@@ -5,6 +5,7 @@ import ../rules/order { Order }
 import ../store
 import ../wording
 import ./labels { FitMark }
+import ./unbroken { Unbroken }
 
 pub view Ways(orders: [Order], shown: Order?, model: Str, on.pick: Order) {
   stricter = stricter_on(store.catalog, model)
@@ -13,7 +14,7 @@ pub view Ways(orders: [Order], shown: Order?, model: Str, on.pick: Order) {
     <b>"{orders.size.with_noun("way", "ways")} will do:"</b>
     for at, order in orders key at {
       <button aria-pressed={shown?.lines == order.lines} on.click={on.pick(order)}>
-        {wording.summary(store.catalog, order)}
+        <Unbroken text={wording.summary(store.catalog, order)} numbers={order.lines.keys()}/>
         if needs_fit_check(stricter, order.chain) { <FitMark/> }
       </button>
     }
