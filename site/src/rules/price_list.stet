@@ -50,10 +50,56 @@ fn number_and_price(row: Str) -> (Text, Text) {
   (unicode.trim(number), word)
 }
 
+// A row counts if it can be read, and each other such row for its part says the same.
+spec fn is_counted(row: Row, rows: [Row]) -> Bool {
+  row.number is not none and row.offer is not none and every other in rows {
+    if other.number == row.number and other.offer is not none { other.offer == row.offer }
+  }
+}
+
 fn sort_out(catalog: Catalog, rows: [Row]) -> PriceList {
+  // Each row either counts or is named.
+  claim result.skipped.map(it => it.row) == rows.filter(row => not is_counted(row, rows))
+
+  // Each update comes from a row that counts, and changes a part that's in the catalog.
+  claim every number, update in result.updates {
+    catalog.parts.get(number) == update.was
+      and given(update.was, update.offer) != update.was
+      and any row in rows {
+        is_counted(row, rows) and row.number == number and row.offer == update.offer
+      }
+  }
+
+  // Each row that counts has its update, unless it would change nothing.
+  claim every row in rows {
+    if is_counted(row, rows)
+        and row.number is some(number)
+        and row.offer is some(offer)
+        and catalog.parts.get(number) is some(was)
+        and given(was, offer) != was {
+      result.updates.get(number) == Update { was, offer }
+    }
+  }
+
   agreed = agreed_offers(rows)
+  prove every row in rows { counts(row, agreed) == is_counted(row, rows) }
   var updates = Updates()
   for number, only in agreed {
+    invariant every other, update in updates {
+      agreed.get(other) == some(some(update.offer))
+        and catalog.parts.get(other) == update.was
+        and given(update.was, update.offer) != update.was
+    }
+
+    invariant every other, said in agreed {
+      if not _rest.has(other)
+          and said is some(offer)
+          and catalog.parts.get(other) is some(was)
+          and given(was, offer) != was {
+        updates.get(other) == Update { was, offer }
+      }
+    }
+
     if only is some(offer) and catalog.parts.get(number) is some(was) and given(was, offer) != was {
       updates[number] = Update { was, offer }
     }
@@ -65,14 +111,33 @@ fn sort_out(catalog: Catalog, rows: [Row]) -> PriceList {
 
 // What the rows that can be read say of each part, which is none where they disagree.
 fn agreed_offers(rows: [Row]) -> Map<PartNumber, Offer?> {
+  claim sums_up(result, rows)
+
   var agreed = Map<PartNumber, Offer?>()
-  for row in rows {
+  for done, row in rows {
+    invariant sums_up(agreed, rows[..done])
+
     (some(number), some(offer)) = (row.number, row.offer) else continue
     is_disputed = agreed.get(number) is some(earlier) and earlier != offer
     agreed[number] = if is_disputed { none } else { offer }
   }
 
   agreed
+}
+
+spec fn sums_up(agreed: Map<PartNumber, Offer?>, rows: [Row]) -> Bool {
+  (every row in rows {
+    if row.number is some(number) and row.offer is not none {
+      agreed.get(number) is some(only) and (only is none or only == row.offer)
+    }
+  })
+    and every number, only in agreed {
+      any row in rows {
+        row.number == number
+          and row.offer is not none
+          and if only is none { not is_counted(row, rows) } else { row.offer == only }
+      }
+    }
 }
 
 fn counts(row: Row, agreed: Map<PartNumber, Offer?>) -> Bool {
@@ -92,12 +157,60 @@ pub fn going_off_sale(updates: Updates) -> List<PartNumber> {
 
 // The catalog as it would be with the updates made.
 pub fn updated(catalog: Catalog, updates: Updates) -> Catalog {
+  claim identical(result.links, catalog.links) and identical(result.models, catalog.models)
+  claim every number: Text { result.parts.has(number) == catalog.parts.has(number) }
+  claim every number, part in catalog.parts {
+    result.parts.get(number) == match updates.get(number)?.offer {
+      none => part
+      some(:price(cents)) => Part { ..part, cents }
+      some(:no_longer_available) => Part { ..part, is_on_sale: false }
+    }
+  }
+
   var after = catalog
   for number, update in updates {
+    invariant identical(after.links, catalog.links) and identical(after.models, catalog.models)
+    invariant every other: Text { after.parts.has(other) == catalog.parts.has(other) }
+    invariant every other, part in catalog.parts {
+      after.parts.get(other)
+        == if updates.get(other) is some(made) and not _rest.has(other) {
+          given(part, made.offer)
+        } else {
+          part
+        }
+    }
+
     if edit after.parts.get(number) is some(part) { part = given(part, update.offer) }
   }
 
   after
+}
+
+// From the pasted text to the catalog that it leaves.
+pub proof fn does_what_its_rows_say(before: Catalog, text: Str) {
+  spec rows = read_price_rows(before, text)
+  spec after = updated(before, read_price_list(before, text).updates)
+
+  // A price is exactly its row's, and puts nothing on or off sale. NLA keeps the last price.
+  claim every row in rows {
+    if is_counted(row, rows)
+        and row.number is some(number)
+        and before.parts.get(number) is some(part) {
+      after.parts.get(number)
+        == if row.offer is some(:price(cents)) {
+          Part { ..part, cents }
+        } else {
+          Part { ..part, is_on_sale: false }
+        }
+    }
+  }
+
+  // A part that's only in skipped rows, or in none, doesn't change, and none is made.
+  claim every number: Text {
+    if every row in rows { row.number != number or not is_counted(row, rows) } {
+      after.parts.get(number) == before.parts.get(number)
+    }
+  }
 }
 
 fn given(part: Part, offer: Offer) -> Part {

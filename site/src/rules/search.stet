@@ -56,6 +56,13 @@ pub fn exact_part(catalog: Catalog, typed: Str) -> PartNumber? {
 
 // The same for a long list, which goes through the catalog only once.
 pub fn exact_parts(catalog: Catalog, typed: [Text]) -> List<PartNumber?> {
+  // No near miss is ever taken for a part.
+  claim result.size == typed.size and every at in 0..typed.size {
+    if result[at] is some(number) {
+      catalog.parts.has(number) and bare(number) == bare(typed[at])
+    }
+  }
+
   var by_bare = Map<Text, PartNumber>()
   for number, _ in catalog.parts {
     if not by_bare.has(bare(number)) { by_bare[bare(number)] = number }

@@ -13,8 +13,14 @@ pub UpdateRow is fields.Fields
 
 pub view UpdatesTable(updates: Updates) {
   live rows = updates.map((number, update) => {
-    UpdateRow { number, name: update.was.name, today: money(update.was.cents), afterward: afterward(update) }
+    UpdateRow {
+      number,
+      name: update.was.name,
+      today: money(update.was.cents),
+      afterward: afterward(update),
+    }
   })
+
   live columns = [
     column("number", "Number", sortable: false),
     column("name", "Part", sortable: false, cell_class: "wrap"),
@@ -48,7 +54,12 @@ data SkippedRow { place: Int, text: Text, reason: Text }
 pub SkippedRow is fields.Fields
 
 pub view SkippedTable(skipped: List<Skipped>) {
-  live rows = skipped.map(it => SkippedRow { place: it.row.place, text: it.row.text, reason: it.reason.label })
+  live rows = skipped.map(it => SkippedRow {
+    place: it.row.place,
+    text: it.row.text,
+    reason: it.reason.label,
+  })
+
   live columns = [
     column("text", "Pasted", sortable: false, cell_class: "pasted"),
     column("reason", "Reason", sortable: false, cell_class: "wrap"),
