@@ -28,6 +28,8 @@ fn read_cents(word: Str) -> Cents? {
   if decimals.size > 2 or not is_well_grouped(dollars) { return none }
   digits = dollars.bytes.filter(it => it != ',') + decimals.bytes
   amount = Cents.of(try digits.parse_digits(10))
+
+  // The word falls into four pieces, and `digits` has all the digits of each.
   spec sign = word.bytes[..word.size - word.trim_prefix("$").size]
   spec point = word.bytes[sign.size + dollars.size..word.size - decimals.size]
   prove word.bytes == sign + dollars.bytes + point + decimals.bytes
@@ -40,6 +42,7 @@ fn read_cents(word: Str) -> Cents? {
   prove word.bytes.filter(it => it.is_digit()) == digits
   prove word.bytes.find('.')
     == if after_point is none { none } else { some(sign.size + dollars.size) }
+
   Cents.of((try amount) * [100, 10, 1][decimals.size])
 }
 

@@ -125,6 +125,7 @@ fn agreed_offers(rows: [Row]) -> Map<PartNumber, Offer?> {
   agreed
 }
 
+// Each row that can be read has an entry for its part, and some such row bears out each entry.
 spec fn sums_up(agreed: Map<PartNumber, Offer?>, rows: [Row]) -> Bool {
   (every row in rows {
     if row.number is some(number) and row.offer is not none {
