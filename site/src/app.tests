@@ -79,3 +79,10 @@ test "nor does it in a quote" {
   tab.type("Machine", each("GT-16", "RM-30"))
   tab.run_random_steps(40)
 }
+
+test "nor with a price list" {
+  set_time_limit(300s)
+  tab = open_tab("/prices")
+  tab.paste("Price list", "12-0451 NLA\n49-2210 nla\n62-0451 24\nPart Price")
+  tab.run_random_steps(40)
+}
