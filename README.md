@@ -69,7 +69,7 @@ A quote has a name, one machine and its lines. A line is a quoted number, a quan
 - **A row is skipped** if its number isn't in the catalog or its price can't be read. It never makes a new part, or becomes a near miss.
 - **If rows for one part disagree, they're all skipped.** `NLA` disagrees with any price, even for a discontinued part. A row whose price can't be read disagrees with nothing, so the part's other rows still count.
 - **The preview** has each part that would change, with its old price and what it gets, and each skipped row, with the reason. If nothing would change, there's nothing to apply.
-- **The parts that would go off sale are a batch, and get a batch's preview:** the machines that would be left without an answer, the orders that would change, at the list's prices, and the lines that would come off a quote. A loss needs the same tick. There's no Spare, so to keep a part on sale, take its row out.
+- **The parts that would go off sale are a batch, and get a batch's preview:** the machines that would be left without an answer, the orders that would change, at the list's prices, and the lines that would come off a quote. A loss needs the same tick, but only the machines that are affected are shown. There's no Spare, so to keep a part on sale, take its row out.
 - **The whole list is one change,** which one Undo takes back. It's refused whole if another tab has just changed one of the parts that it would change.
 
 ## Typing a number
@@ -113,6 +113,15 @@ These hold for every catalog, unless the browser runs out of memory or stack. Wh
 
 The compiler checks that nothing is saved except by the catalog's three functions for a change, Undo and Redo, and the quotes' two for a change and for replacing what can't be read. What those do is only tested. Editing a link or opening a file can cost a machine an answer too. Those show a warning and need no tick. It's proved that every such loss in today's manuals is found, even on a machine that the file lacks. Showing them is only tested.
 
+**A price list.** The proofs go from its rows, once each has been given its part and its price, as far as `changed`. Splitting the text into rows, and a row into its number and its last word, is only tested.
+
+- A price that's read has exactly its word's digits, with the point in the same place, so it's never rounded. Which words are read as a price or as `NLA` is only tested.
+- A number is only taken for a part whose own is the same, apart from case and punctuation. What counts as those, and that such a part is always found, is only tested.
+- The skipped rows are exactly those that have no part, can't be read, or disagree with another that can. The reason that each is given is only tested.
+- Each other row gives its part exactly that price, and puts nothing on or off sale. If it says `NLA`, the part is off sale at its last price.
+- No other part changes, none is made or deleted, and no name, link or manual changes. The parts that are worked out for the preview are exactly those that would change.
+- A list is made whole if each of its losses is among the ones that the editor accepted, and each part that it changes is still as it was shown. Otherwise it's refused whole.
+
 **Quotes.** The proofs go as far as `tally`, which gives the order that a quote draws, and `changed_book`, which the store calls for every edit.
 
 - A line is on the order just when its machine exists and Look up offers its list for its number and quantity. What it adds is exactly its own list times its quantity, and all of that is on sale. Finding which part its number names is only tested.
@@ -143,6 +152,8 @@ That what's left of a batch after Spare costs no manual an answer is checked on 
 - That a form saves what was entered, that the checks refuse what they should, and that the catalog reads back after any run of accepted edits.
 - Saving, the warning when that fails, Undo, two tabs at once, a tab that missed another's save, and that no edit is saved over a catalog that can't be read.
 - In a quote: reading rows, the list that a row, a pick or "Add to quote" gives, the order that the parts come in, the counts of adapters, the total and the warnings. So is whether a line that's left off is out of date or can't be supplied, and why. Lines and orders are compared with the search of every chain too.
+- That no part number in a quote is split, which is measured in Chromium at a phone's width and under the print styles.
+- That one Undo takes back a whole price list, and that its preview finds the same losses as applying it does.
 - That a fair edit of a quote is accepted, and that quotes get the same care as the catalog over failed saves, two tabs and text that can't be read.
 
 ## Other rules
@@ -156,16 +167,17 @@ That what's left of a batch after Spare costs no manual an answer is checked on 
 - **"Not listed" tiles are folded away** on a part's screen when there are more than five, except the chosen machine's.
 - **The map's key** says "Not for" a machine of a link that's for other machines, and of all that lies beyond one. Any other link that's ruled out, or lies beyond one that is, has a key of its own.
 - **A number with very many rival links,** such as 1,500, is slow.
-- **A long quote takes a search for each line.** With 2,000 parts, one of 200 lines opens in about 1.3 s, and 100 quotes of 10 lines add about as much to a batch's preview. Lines whose chains are too long to list are far slower, in the list of quotes too.
+- **A long quote takes a search for each line.** With 2,000 parts, one of 200 lines opens in under 2 s, and 100 quotes of 10 lines add about 1.2 s to a batch's preview. Lines whose chains are too long to list are far slower, in the list of quotes too.
+- **A price list's preview draws every row.** With 2,000 parts and 25 machines, 500 prices take about 0.3 s, or 3 s if some say `NLA`. A list of 10,000 rows takes about 5 s.
 - **A quote knows its machine by its code,** so it goes with any new machine that has a deleted one's code. "Add to quote" is only there when a list is shown, and a number with no answer can be typed into the quote.
 - **Anyone who opens the page can edit** their own copy. Prices are in dollars.
 
 ## The code
 
-site/src/rules has the rules, with no state or views. Read links, promises, conflicts, runs, guide, chain, order, ways, cautions, impact, sparing and changes, in that order, and then quote, supply, tally, rows, quote_edits and quote_book. The longer lemmas are in its proofs/. plain.tests has the search of every chain. store.stet has the saved catalog, quote_store.stet has the quotes, and screens/, forms/ and views/ draw the page.
+site/src/rules has the rules, with no state or views. Read links, promises, conflicts, runs, guide, chain, order, ways, cautions, impact, sparing, offers, price_list and changes, in that order, and then quote, supply, tally, rows, quote_edits and quote_book. The longer lemmas are in its proofs/. plain.tests has the search of every chain. store.stet has the saved catalog, quote_store.stet has the quotes, and screens/, forms/ and views/ draw the page.
 
 It uses Stet's look, icons, data_table, combobox, dialog, toasts, uploads, zoomable and undo. It leaves out:
 
 - tree_view, for the chain. That's for opening and selecting rows, and a chain has to show whole, on paper too, with each link's words between its parts.
-- data_table, for the list to order, a quote's lines and the lines in the preview. Paging or filtering those could hide an adapter, a loss or a line that's left off.
+- data_table, for the list to order, a quote's lines and the lines in a batch's preview. Paging or filtering those could hide an adapter, a loss or a line that's left off. A price list's two tables use it, with all their rows on one page.
 - tabs, for choosing a machine. The tiles wrap into a grid, and on a part's screen none may be chosen yet.
