@@ -86,7 +86,7 @@ Saved quotes that can't be read get the same care. The page warns, and refuses e
 
 ## What's proved
 
-These hold for every catalog, unless the browser runs out of memory or stack. What makes a chain sound is written out in [promises.stet](site/src/rules/promises.stet), which shares no function with the search.
+These hold for every catalog, unless the browser runs out of memory or stack. They're about what the page works out. What it then draws, copies or prints is only tested, and so is every total in dollars. What makes a chain sound is written out in [promises.stet](site/src/rules/promises.stet), which shares no function with the search.
 
 **A number's answer, and each other way that's offered beside it.** The proofs go as far as `all_orders`, which gives the lists that a part's screen draws.
 
@@ -94,42 +94,43 @@ These hold for every catalog, unless the browser runs out of memory or stack. Wh
 - Quantities multiply exactly through sets, and the list to order is the exact sum of the chain's ends.
 - A chain that follows a With adapter link never omits its adapter. If that's discontinued too, it's followed like any other part.
 - A chain is offered for a machine only if every link in it applies to that machine.
-- If a With adapter link leads from an old part to a new one on a machine, no plain link between them is followed there, and no set from the old part that has the new one without enough of an adapter for it.
+- If a With adapter link leads from an old part to a new one on a machine, no plain link between them is followed there, and no set from the old part that has the new one without enough of an adapter for it. Two different new parts in a set may count the same adapter.
 - If a One way link leads from one part to another on a machine, no link there swaps the newer part straight back for just one of the older.
-- No run of swaps anywhere in a chain, however long, gives a one-way replacement in reverse, or a part without the adapter that it needs.
+- No run of swaps anywhere in a chain, however long, leads from X to Y if, on that machine, a One way link leads from Y to X or a With adapter link from X to Y. A chain with a larger set or an adapter in it still can. If that reverses the One way link or is short of the adapter, it gets the warning below.
 - Every part on a list to order is on sale.
 - No chain comes back to the number that it starts from, and no two ways have the same list.
-- The search ends, and a number is never said to have no answer while some chain would serve it that keeps these rules and has no link that's ruled out.
-- The search's answer is listed, and comes first, if its chain has at most 500 entries and its quantities add up to a number that fits in 64 bits.
-- If such a chain begins with one of the number's links and doesn't come back to the number, a list that this link leads to is offered. The same two limits apply, to the chain that the search picks for that link.
+- The search ends, and misses no answer. A number is only said to have none if no chain serves it that keeps these rules and has no link that's ruled out.
+- The search's own answer comes first, and each of the number's links that begins such a chain gives one of the ways. A list is only left out if it's too large: the chain that the search picked for it has over 500 entries, or its quantities add up to more than 64 bits can hold.
 
-**The warning.** The links that a chain is found to go round are exactly those described under "Other ways round". The proof goes as far as `links_gone_round`. Whether a chain has any, for the mark "Check the fit", is proved too. Putting them into words, and showing those or the mark, is only tested.
+**The warning about a way round.** The links that a chain is found to go round are exactly those described under "Other ways round", and the mark "Check the fit" is due just when there are any. The proofs go as far as `links_gone_round` and `needs_fit_check`. The other warning, for a number that a machine never had, is only tested.
 
 **Changes.** The proofs go as far as `changed`, which the store calls for every edit.
 
 - The losses that are worked out for a batch are exactly the numbers in each manual that have an answer now and would have none. The machines that are named are exactly those that have such a loss. An answer that's too large to list still counts as an answer.
 - A batch is refused unless each of its losses is among the ones that the editor accepted. If they all are, just its parts go off sale, and no name, price, link or manual changes.
-- Saving a part, a link or a machine never takes a part off sale, and no part is deleted while a link or a manual has it.
+- Saving a part, a link or a machine never takes a part off sale. Deleting a part is refused while a link or a manual has it.
+- Editing a link or opening a file can cost a machine an answer too, with a warning and no tick. Every such loss in today's manuals is found, even on a machine that the file lacks.
 
-The compiler checks that nothing is saved except by the catalog's three functions for a change, Undo and Redo, and the quotes' two for a change and for replacing what can't be read. What those do is only tested. Editing a link or opening a file can cost a machine an answer too. Those show a warning and need no tick. It's proved that every such loss in today's manuals is found, even on a machine that the file lacks. Showing them is only tested.
+The compiler checks that only five functions save anything. Three make a change to the catalog, Undo and Redo. The other two change a quote, and replace quotes that can't be read. What those five do is only tested.
 
-**A price list.** The proofs go from its rows, once each has been given its part and its price, as far as `changed`. Splitting the text into rows, and a row into its number and its last word, is only tested.
+**A price list.** Reading one price, finding one number's part, and applying the rows are each proved. What joins them is only tested: splitting the text into rows and words, and giving each row its own part and its own price.
 
-- A price that's read has exactly its word's digits, with the point in the same place, so it's never rounded. Which words are read as a price or as `NLA` is only tested.
+- A price that's read has exactly its word's digits, with the point in the same place, so it's never rounded. Which words count as a price or as `NLA` is only tested, and that includes refusing `24,50` and `-1`.
 - A number is only taken for a part whose own is the same, apart from case and punctuation. What counts as those, and that such a part is always found, is only tested.
 - The skipped rows are exactly those that have no part, can't be read, or disagree with another that can. The reason that each is given is only tested.
-- Each other row gives its part exactly that price, and puts nothing on or off sale. If it says `NLA`, the part is off sale at its last price.
+- A row that isn't skipped gives its part exactly the row's price, and puts nothing on or off sale. If it says `NLA`, the part is off sale at its last price.
 - No other part changes, none is made or deleted, and no name, link or manual changes. The parts that are worked out for the preview are exactly those that would change.
 - A list is made whole if each of its losses is among the ones that the editor accepted, and each part that it changes is still as it was shown. Otherwise it's refused whole.
 
 **Quotes.** The proofs go as far as `tally`, which gives the order that a quote draws, and `changed_book`, which the store calls for every edit.
 
 - A line is on the order just when its machine exists and Look up offers its list for its number and quantity. What it adds is exactly its own list times its quantity, and all of that is on sale. Finding which part its number names is only tested.
-- The order is exactly the sum of the lines on it, and every other line is among those to be named.
+- The order's quantities are exactly the sum of the lines on it, and every other line is listed as left off.
 - What an out-of-date line is offered as today's best is the way that Look up shows first.
 - The lines that are worked out for a batch's preview are exactly those that are on an order now and wouldn't be.
-- A new name or machine changes no line. No line loses its list or any of its quantity unless the edit names that line, and no list is added or increased unless the edit brings it. No other quote changes.
-- Lines that are added are added exactly, however they join.
+- A new name or machine changes no line, and no edit changes another quote.
+- An edit takes nothing from the lines that it isn't about, and adds no list but those that it brings. What becomes of the line that you edit is only tested, such as that picking a way or "Update all" keeps its quantity.
+- Lines that are added to a quote are added exactly, however they join. That a new quote from "Add to quote" starts with its line is only tested.
 
 ## What's checked as it runs
 
