@@ -182,3 +182,25 @@ test "a long list is shown whole, fits a phone, and is kept while a part is look
     expect not tab.overflows_horizontally(css("html, .workbench div:has(> table)"))
   }
 }
+
+test "a row is skipped if a sign stands apart from its price" {
+  signed: List<Text> = [
+    "73-4410 -$ 5.00", "62-0451 £ 20.00", "90-0820 ¢ 70", "68-5525 € 3", "24-1100 - 6.00",
+    "58-1152+ 2.00",
+  ]
+  tab = open_with("{signed.join("\n")}\n12-0451 $ 17.00\n75 0312, 18.00")
+  expect skipped_on(tab)
+    == List.filled_by(6, at => "{signed[at]} | Its price can't be read. | {at + 1}")
+  tab.click("Apply to 2 parts")
+  expect has_saved(tab, with_prices([("12-0451", 1700), ("75-0312", 1800)]))
+}
+
+test "but not if the sign ends the catalog's own number, or the row says NLA" {
+  var catalog = sample.catalog()
+  catalog.parts["K7+"] = catalog.parts["49-2210"]
+  tab = open_with("K7+ 9.00\n12-0451 - NLA")
+  tab.store(:unsent, "catalog", json.encode(catalog))
+  tab.click("Apply to 2 parts")
+  catalog.parts["K7+"].cents = 900
+  expect has_saved(tab, without(catalog, ["12-0451"]))
+}
