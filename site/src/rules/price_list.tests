@@ -76,3 +76,64 @@ test "a list does what comparing each row with every other says" (rows: List<(Pi
   expect read_as(text, catalog: catalog).filter(it => it.contains(" to ")) == updates.keys()
   expect read_price_list(catalog, text).skipped.map(it => it.row.place) == skipped
 }
+
+// What may stand between a number and its price.
+table Mark | text: Str | is_sign: Bool {
+  space    | " "       | false
+  tab      | "\t"      | false
+  dollar   | "$"       | false
+  comma    | ","       | false
+  dot      | "."       | false
+  bracket  | ")"       | false
+  plus     | "+"       | true
+  hyphen   | "-"       | true
+  en_dash  | "–"       | true
+  minus    | "−"       | true
+  percent  | "%"       | true
+  cent     | "¢"       | true
+  euro     | "€"       | true
+}
+
+type Gap = List<Mark> where it.size <= 4
+
+fn catalog_with(number: Str) -> Catalog {
+  var catalog = Catalog.empty()
+  catalog.parts[number] = Part { name: "Kit", cents: 100, is_on_sale: true }
+  catalog
+}
+
+test "a row gives its price just if it adds no sign to its number, whatever that ends in" (
+  gap: Gap,
+) {
+  number = each("K7", "7-Ö", "K+7½") + each("", "+", "-", " %", "€", "(+)", "++", ".")
+  row = "{unicode.lower(number)}{gap.map(mark => mark.text).join("")} {each("9", "$9.00")}"
+  is_signed = gap.any(mark => mark.is_sign)
+  expect read_as(row, catalog: catalog_with(number))
+    == [if is_signed { "1 ({row}) unreadable_price" } else { "{number} 100 to 900" }]
+}
+
+test "each of Unicode's dashes and currency signs is a sign, as is any plus or percent sign" {
+  var signs = "+±⁺₊➕﹢＋➖˗⁃⁒\u{ad}%٪﹪％‰‱".char_list()
+  for property in ["Dash", "Sc"] {
+    for range in (unicode.property_ranges(property) else panic("Unicode has it")).chunks(2) {
+      for code in range[0]..=range[1] { signs.push(Char.of(u32(code)) else panic("it's assigned")) }
+    }
+  }
+
+  for sign in signs {
+    row = "K7 {sign} 9"
+    expect read_as(row, catalog: catalog_with("K7"))
+      == [if sign == '$' { "K7 100 to 900" } else { "1 ({row}) unreadable_price" }]
+  }
+}
+
+test "a sign is only the number's own where the catalog has it" {
+  row = each("K7- 9", "K7 + 9", "K7 +$ 9", "K7++ 9")
+  expect read_as("{row}\nK7 8", catalog: catalog_with("K7+"))
+    == ["K7+ 100 to 800", "1 ({row}) unreadable_price"]
+}
+
+test "a sign makes no difference to NLA, unless it's taken for part of the number" {
+  expect read_as("12-0451 -% nla\n68-5525 € NLA")
+    == ["12-0451 1640 to NLA", "2 (68-5525 € NLA) unknown_number"]
+}
