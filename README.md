@@ -65,6 +65,7 @@ A quote has a name, one machine and its lines. A line is a quoted number, a quan
 
 - **A row** is a number and then its price, with spaces or a tab between. The last word is the price, and the rest is the number, however it's punctuated. Blank rows are ignored.
 - **A price** is in dollars, from 0 to 999,999,999.99, with at most two decimals. It may have a `$` in front, and commas between all of its thousands. `.70` and `17.` are read as the part form reads them. `24,50`, `0,500`, `8.750` and `+1` can't be read.
+- **Nor can a price that has a sign anywhere between it and its number's last letter or digit,** as in `90-0820 ¢ 70`. The signs are a plus, a minus or dash, a percent sign, and any currency sign but `$`. So a dash that's meant as a separator is refused too. A sign that ends the catalog's own number doesn't count, if it's written as the catalog has it: `K7+ 9.00` prices K7+, and `K7 + 9.00` is skipped. `NLA` may follow a dash.
 - **`NLA`,** in capitals or not, takes a part off sale, and leaves its last price. It does nothing to a part that's already discontinued. Such a part takes a new price, and stays discontinued.
 - **A row is skipped** if its number isn't in the catalog or its price can't be read. It never makes a new part, or becomes a near miss.
 - **If rows for one part disagree, they're all skipped.** `NLA` disagrees with any price, even for a discontinued part. A row whose price can't be read disagrees with nothing, so the part's other rows still count.
@@ -115,7 +116,7 @@ The compiler checks that only five functions save anything. Three make a change 
 
 **A price list.** Reading one price, finding one number's part, and applying the rows are each proved. What joins them is only tested: splitting the text into rows and words, and giving each row its own part and its own price.
 
-- A price that's read has exactly its word's digits, with the point in the same place, so it's never rounded. Which words count as a price or as `NLA` is only tested, and that includes refusing `24,50` and `-1`.
+- A price that's read has exactly its word's digits, with the point in the same place, so it's never rounded. Which words count as a price or as `NLA` is only tested, and that includes refusing `24,50`, `-1` and a sign that stands apart from its price.
 - A number is only taken for a part whose own is the same, apart from case and punctuation. What counts as those, and that such a part is always found, is only tested.
 - The skipped rows are exactly those that have no part, can't be read, or disagree with another that can. The reason that each is given is only tested.
 - A row that isn't skipped gives its part exactly the row's price, and puts nothing on or off sale. If it says `NLA`, the part is off sale at its last price.

@@ -4,6 +4,7 @@ import ./catalog { Catalog, Part }
 import ./links { PartNumber }
 import ./offers { Offer, read_offer }
 import ./search { exact_parts }
+import ./signs { has_stray_sign }
 
 // A row that isn't blank. `place` counts from 1, and counts the blank rows too.
 pub data Row { place: Int, text: Text, number: PartNumber?, offer: Offer? }
@@ -33,7 +34,15 @@ fn read_price_rows(catalog: Catalog, text: Str) -> List<Row> {
   halves = lines.map(line => number_and_price(line))
   numbers = exact_parts(catalog, halves.map(it => it.0))
   rows = List.filled_by(lines.size, at => {
-    Row { place: at + 1, text: lines[at], number: numbers[at], offer: read_offer(halves[at].1) }
+    (typed, word) = halves[at]
+    offer = read_offer(word)
+    is_signed = offer is some(:price(_)) and has_stray_sign(typed, numbers[at] else "")
+    Row {
+      place: at + 1,
+      text: lines[at],
+      number: numbers[at],
+      offer: if is_signed { none } else { offer },
+    }
   })
 
   rows.filter(row => not row.text.is_empty())
@@ -146,7 +155,11 @@ fn counts(row: Row, agreed: Map<PartNumber, Offer?>) -> Bool {
 }
 
 fn reason_to_skip(row: Row) -> Reason {
-  if number_and_price(row.text).0.is_empty() { return :one_word }
+  typed = number_and_price(row.text).0
+  if typed.is_empty() { return :one_word }
+
+  // A sign such as € isn't punctuation, so it may be all that keeps the number from being found.
+  if row.offer is none and has_stray_sign(typed, "") { return :unreadable_price }
   if row.number is none { return :unknown_number }
   if row.offer is none { :unreadable_price } else { :disagreement }
 }

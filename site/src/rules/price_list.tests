@@ -56,17 +56,18 @@ table Word   | text: Str | meaning: Str {
   respelled  | "$2.50"   | "250"
   gone       | "nla"     | "NLA"
   unreadable | "2,50"    | ""
+  signed     | "- 2.5"   | ""
 }
 
 test "a list does what comparing each row with every other says" (rows: List<(Pick, Word)>) {
   var catalog = catalog_of("ABC", [])
   catalog.parts.retain((number, _) => number != "F")
-  text = rows.map(((pick, word)) => "{numbers[pick].lower_ascii()}- {word.text}").join("\n")
+  text = rows.map(((pick, word)) => "-{numbers[pick].lower_ascii()}. {word.text}").join("\n")
   var updates = Set<Text>(), skipped = List<Int>()
   for at, (pick, word) in rows {
     is_disputed =
-      rows.any(it => it.0 == pick and it.1 != :unreadable and it.1.meaning != word.meaning)
-    if numbers[pick] == "F" or word == :unreadable or is_disputed {
+      rows.any(it => it.0 == pick and it.1.meaning != "" and it.1.meaning != word.meaning)
+    if numbers[pick] == "F" or word.meaning == "" or is_disputed {
       skipped.push(at + 1)
     } else if word != :same and (word != :gone or "ABC".contains(numbers[pick])) {
       updates.add("{numbers[pick]} 100 to {word.meaning}")
