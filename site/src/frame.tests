@@ -1,5 +1,8 @@
-import test_tabs { BrowserTab, css, open_tab, role }
-import ./screens/quoting { add_rows, open_quote, order_on, total_on }
+import json
+import random
+import test_tabs { BrowserTab, css, open_tab, wait }
+import ./sample
+import ./screens/quoting { add_rows, enter, open_quote, order_on, start_quote, total_on }
 
 with test_tabs
 
@@ -51,4 +54,169 @@ test "it asks on any screen, but only until the catalog is changed again" {
   tab.click("Undo")
   expect tab.is_visible("Undid the price list for 62-0451") and question(tab) == ""
   expect tab.is_visible("$22.80") and tab.is_visible("Belt")
+}
+
+fn click_all(tab: BrowserTab, buttons: Str) {
+  for button in buttons.split_text(", ") { tab.click(button) }
+}
+
+// Makes one change of this kind, and returns what it should be called.
+fn change_catalog(tab: BrowserTab, kind: Str) -> Text {
+  match kind {
+    "new part" => {
+      click_all(tab, "Parts, Add a part")
+      tab.type("Number", "00-1")
+      enter(tab, "Name", "Grease")
+      "the addition of 00-1"
+    }
+    "old part" => {
+      _ = change_catalog(tab, "new part")
+      click_all(tab, "Edit 00-1, Delete")
+      "the deletion of 00-1"
+    }
+    "machine" => {
+      click_all(tab, "Machines, Edit machine")
+      enter(tab, "Name", "Lawn tractor")
+      "the change to the GT-12"
+    }
+    "old machine" => {
+      click_all(tab, "Machines, Edit machine, Delete")
+      "the deletion of the GT-12"
+    }
+    "link" => {
+      click_all(tab, "Links, Edit 12-0448 to 2 × 12-0451")
+      enter(tab, "Part 1 quantity", "3")
+      "the change to the link from 12-0448 to 3 × 12-0451"
+    }
+    "old link" => {
+      click_all(tab, "Links, Edit 27-3300 to 27-3390, Delete")
+      "the deletion of the link from 27-3300 to 27-3390"
+    }
+    "batch" => {
+      click_all(tab, "Discontinue, Try it: a supplier closes, Leave them without an answer")
+      tab.click("Discontinue 3 parts")
+      "the discontinuing of 12-0451, 18-5520, 73-4419"
+    }
+    "prices" => {
+      click_all(tab, "Parts, Paste prices")
+      tab.paste("Price list", "12-0451 1\n62-0451 1\n18-5520 1\n68-5525 1\n68-5530 1")
+      tab.click("Apply to 5 parts")
+      "the price list for 12-0451, 62-0451, 18-5520 and 2 more"
+    }
+    else => {
+      click_all(tab, "Catalog file, Start empty, Replace")
+      "the replacement of the whole catalog"
+    }
+  }
+}
+
+test "Undo and Redo name each kind of change, even if they can't be saved" {
+  set_time_limit(300s)
+  kinds = "new part, old part, machine, old machine, link, old link, batch, prices, file"
+  for kind in kinds.split_text(", ") {
+    tab = open_tab("/", browser: kind)
+    name = change_catalog(tab, kind)
+    tab.set_storage_full(true)
+    tab.click("Undo")
+    expect tab.is_visible("Undid {name}. That change couldn't be saved in this browser.")
+    tab.click("Redo")
+    expect tab.is_visible("Redid {name}")
+    tab.close()
+  }
+}
+
+fn saved_catalog(tab: BrowserTab) -> Text {
+  tab.stored(:unsent, "catalog") else json.encode(sample.catalog())
+}
+
+// Changes the quote that's open, and leaves it or another like it under the same name.
+fn change_quote(tab: BrowserTab, way: Int) {
+  match way {
+    0 => add_rows(tab, "45-0310")
+    1 => tab.type("Machine", if tab.value("Machine") == "GT-12" { "GT-16" } else { "GT-12" })
+    else => {
+      click_all(tab, "Delete quote, Delete")
+      start_quote(tab, "Deck rebuild", "GT-12")
+    }
+  }
+}
+
+test "in any session, Undo asks just after a quote's change, and does what it names" {
+  set_time_limit(300s)
+  var rng = random.new(each(0..4))
+  tab = open_quote()
+  numbers = sample.catalog().parts.keys()
+
+  // The catalog after each change, with that change's name. It's now at the `current` one.
+  var versions = [(saved_catalog(tab), Text(""))].list(), current = 0, is_quote_latest = true
+  for step in 0..30 {
+    wait(1m)  // The notices go.
+    quotes = tab.stored(:unsent, "quotes")
+    match rng.below(10) {
+      0 | 1 => {
+        apply_price(tab, "{numbers[step]} 1234")
+        versions.truncate(current + 1)
+        versions.push((saved_catalog(tab), "the price list for {numbers[step]}"))
+        (current, is_quote_latest) = (current + 1, false)
+      }
+      2 | 3 => {
+        click_all(tab, "Quotes, Deck rebuild")
+        change_quote(tab, rng.below(3))
+        is_quote_latest = true
+        continue
+      }
+
+      // Saving a part or a name as it was changes nothing, and nor does a name that's refused.
+      4 => click_all(tab, "Parts, Edit 12-0451, Save")
+      5 => {
+        click_all(tab, "Quotes, Deck rebuild")
+        enter(tab, "Name", ["Deck rebuild ", " "][rng.below(2)])
+      }
+      6 if current + 1 < versions.size => {
+        tab.click("Redo")
+        (current, is_quote_latest) = (current + 1, false)
+        expect tab.is_visible("Redid {versions[current].1}")
+      }
+      _ if current > 0 => {
+        name = copy versions[current].1
+        tab.click("Undo")
+        expect question(tab) == if is_quote_latest { asking_about(name) } else { "" }
+        is_agreed = not is_quote_latest or rng.below(2) == 0
+        if is_quote_latest {
+          tab.click(if is_agreed { "Undo it" } else { "Cancel" })
+        }
+
+        expect tab.is_visible("Undid {name}") == is_agreed
+        if is_agreed { (current, is_quote_latest) = (current - 1, false) }
+      }
+      else => expect tab.is_disabled("Undo")
+    }
+
+    expect saved_catalog(tab) == versions[current].0 and tab.stored(:unsent, "quotes") == quotes
+  }
+}
+
+test "giving up quotes that can't be read is a change to them, but another tab's change isn't" {
+  set_time_limit(120s)
+  tab = open_tab("/")
+  for row in ["12-0451 17", "62-0451 24"] { apply_price(tab, row) }
+  other = open_quote()
+  click_all(tab, "Quotes, Undo")
+  expect tab.is_visible("Deck rebuild") and tab.is_visible("Undid the price list for 62-0451")
+  other.close()
+  tab.store(:unsent, "quotes", "\{")
+  click_all(tab, "Replace them…, Replace, Undo")
+  expect question(tab) == asking_about("the price list for 12-0451")
+}
+
+test "nothing is undone if another tab saves during the question" {
+  set_time_limit(120s)
+  tab = open_tab("/")
+  apply_price(tab, "12-0451 17")
+  start_quote(tab, "Belts", "GT-12")
+  tab.click("Undo")
+  elsewhere = saved_catalog(tab).replace("1700", "1800")
+  tab.store(:unsent, "catalog", elsewhere, is_heard: each(false, true))
+  tab.click("Undo it")
+  expect saved_catalog(tab) == elsewhere and tab.has_text(css("body"), "changed in another tab")
 }
