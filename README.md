@@ -17,6 +17,10 @@ It opens on a sample catalog of made-up garden machines.
 - **Discontinue.** Pick parts, paste a list, or tick them under Parts. Before anything changes, you see the machines that would be left without an answer, and the orders that would change. Then spare the parts that they need, or accept the loss. Spare goes through the batch in order, and leaves in it each part that can go along with those before it.
 - **File** downloads the catalog, opens another or starts an empty one. The catalog is kept only in this browser. Undo goes back 50 changes, until the page is reloaded or another tab saves. If the browser has no room for a change, the tab keeps it, and warns until it's saved or lost. Download has it meanwhile.
 
+## Undo
+
+Undo and Redo only ever change the catalog, and their notices name the change. **If this tab's latest change was to a quote, Undo asks first,** on any screen. It says that it won't touch the quote, and names the change that it would take back. After Cancel it asks again, until the catalog is changed, which an Undo or a Redo does too. A change that's refused, or that leaves everything as it was, doesn't count. Redo never asks.
+
 ## When links disagree
 
 The stricter link wins on the machines that both apply to, whichever was entered first. Both stay in the catalog. A dead end names the stricter one, and the map marks the other as ruled out.
@@ -155,6 +159,7 @@ That what's left of a batch after Spare costs no manual an answer is checked on 
 - Saving, the warning when that fails, Undo, two tabs at once, a tab that missed another's save, and that no edit is saved over a catalog that can't be read.
 - In a quote: reading rows, the list that a row, a pick or "Add to quote" gives, the order that the parts come in, the counts of adapters, the total and the warnings. So is whether a line that's left off is out of date or can't be supplied, and why. Lines and orders are compared with the search of every chain too.
 - That no part number in a quote is split, which is measured in Chromium at a phone's width and under the print styles.
+- When Undo asks, and what it and Redo name. Drawn sessions are compared with a plain list of versions.
 - That one Undo takes back a whole price list, and that its preview finds the same losses as applying it does.
 - That a fair edit of a quote is accepted, and that quotes get the same care as the catalog over failed saves, two tabs and text that can't be read.
 

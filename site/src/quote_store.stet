@@ -32,7 +32,8 @@ pub fn apply(id: Str, change: BookChange, done: Str = "") {
     fail Refusal { message: "Nothing can be changed while the saved catalog can't be read." }
   }
 
-  @saved.change(it => it = changed_book(it, id, change))
+  before = @saved.change(it => replace(edit it, changed_book(it, id, change)))
+  if before != @book { store.note_quote_change() }
   if @has_unsaved_changes {
     toasts.show("That change couldn't be saved in this browser.", kind: :error)
   } else if not done.is_empty() {
@@ -80,4 +81,5 @@ pub fn replace_unreadable() {
   // There may be no room for this copy, which is why the person is told to download it first.
   _ = Storage.set(:unsent, set_aside_key, text)
   @saved.read_again()
+  store.note_quote_change()
 }

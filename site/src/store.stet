@@ -3,17 +3,29 @@ import json
 import router
 import storage
 import extra/undo
+import widgets/dialog
 import widgets/toasts
 import ./rules/catalog { Catalog }
 import ./rules/changes { Change, changed }
 import ./rules/checks { Refusal, read_catalog }
 import ./rules/links { PartNumber }
 import ./sample
+import ./wording
 
 const storage_key = "catalog"
 const set_aside_key = "catalog.unread"
+const not_saved = "That change couldn't be saved in this browser."
 
-var history = undo.History<Catalog>.new(max_steps: 50)
+// `made_by` names the change that led to this catalog.
+data Version { catalog: Catalog, made_by: Text }
+
+var history = undo.History<Version>.new(max_steps: 50)
+
+// Names the change that Undo would take back, if there is one.
+var made_by = ""
+
+// Whether this tab's latest change was to a quote, which Undo can't take back.
+var is_quote_latest = false
 
 // After another tab has saved, an Undo here would erase its work.
 live saved = storage.slot(
@@ -66,7 +78,10 @@ pub fn apply(change: Change, done: Str) {
   catch_up()
   if not @is_unreadable {
     before = @saved.change(it => replace(edit it, changed(it, change)))
-    if before != @catalog { @history.record(before) }
+    if before != @catalog {
+      @history.record(Version { catalog: before, made_by: @made_by })
+      (@made_by, @is_quote_latest) = (wording.change_name(change), false)
+    }
   } else if may_discard {
     save_over_unreadable(changed(@catalog, change))
   } else {
@@ -99,16 +114,29 @@ pub fn apply_or_tell(change: Change, done: Str) -> ignorable Bool {
   true
 }
 
-pub fn step_back() {
+pub fn note_quote_change() { @is_quote_latest = true }
+
+pub action step_back() {
+  skip if running
+
   catch_up()
-  var value = copy @catalog
-  if @can_undo and @history.undo(edit value) { restore(value, "Undid the last change") }
+  if @can_undo and @is_quote_latest {
+    detail = "Your latest change was to a quote. Undo won't touch the quote, and would take back this change to the catalog."
+    if not await dialog.confirm("Undo {@made_by}?", detail: detail, accept: "Undo it") { return }
+    catch_up()
+    if not @can_undo {
+      toasts.show("The catalog has just been changed in another tab, so nothing was undone.", kind: :error)
+    }
+  }
+
+  var version = Version { catalog: @catalog, made_by: @made_by }
+  if @can_undo and @history.undo(edit version) { restore(version, "Undid {@made_by}") }
 }
 
 pub fn step_forward() {
   catch_up()
-  var value = copy @catalog
-  if @can_redo and @history.redo(edit value) { restore(value, "Made the change again") }
+  var version = Version { catalog: @catalog, made_by: @made_by }
+  if @can_redo and @history.redo(edit version) { restore(version, "Redid {version.made_by}") }
 }
 
 // A tab that was asleep may not have heard of another's save.
@@ -118,15 +146,16 @@ pub fn catch_up() {
   if @saved.found != known { @history.clear() }
 }
 
-fn restore(version: Catalog, done: Str) {
-  @saved.set(version)
-  announce(done)
+fn restore(version: Version, done: Str) {
+  @saved.set(version.catalog)
+  (@made_by, @is_quote_latest) = (version.made_by, false)
+  announce(done, unsaved: "{done}. {not_saved}")
 }
 
 // The frame has a lasting warning too, but that may be scrolled out of sight.
-fn announce(done: Str) {
+fn announce(done: Str, unsaved: Str = not_saved) {
   if @has_unsaved_changes {
-    toasts.show("That change couldn't be saved in this browser.", kind: :error)
+    toasts.show(unsaved, kind: :error)
   } else {
     toasts.show(done, kind: :success)
   }

@@ -1,6 +1,7 @@
 // How the page puts amounts, links and orders into words.
 import ./rules/catalog { Catalog }
 import ./rules/cautions { links_gone_round }
+import ./rules/changes { Change }
 import ./rules/conflicts { forbidden_part }
 import ./rules/impact { Loss }
 import ./rules/links { Link, Scope, Step }
@@ -116,10 +117,32 @@ pub fn contents(catalog: Catalog) -> Text {
 }
 
 pub fn places(losses: [Loss]) -> Text {
-  named = losses[..min(losses.size, 6)].map(loss => "{loss.number} on the {loss.model}")
-  rest = losses.size - named.size
-  if rest == 0 { named.join(", ") } else { "{named.join(", ")} and {rest} more" }
+  first_few(losses.map(loss => "{loss.number} on the {loss.model}"), 6)
 }
+
+fn first_few(names: [Text], most: Int) -> Text {
+  if names.size <= most { return names.join(", ") }
+  "{names[..most].join(", ")} and {names.size - most} more"
+}
+
+// What Undo and Redo call a change.
+pub fn change_name(change: Change) -> Text {
+  match change {
+    :save_part(number, _, was) => "{saving(was is none)} {number}"
+    :save_model(code, _, was) => "{saving(was is none)} the {code}"
+    :save_link(link, was) => "{saving(was is none)} {link_name(link)}"
+    :remove_part(number) => "the deletion of {number}"
+    :remove_model(code) => "the deletion of the {code}"
+    :remove_link(link) => "the deletion of {link_name(link)}"
+    :discontinue(batch, _) => "the discontinuing of {first_few(batch, 3)}"
+    :price_list(updates, _) => "the price list for {first_few(updates.keys(), 3)}"
+    :replace_all(_) => "the replacement of the whole catalog"
+  }
+}
+
+fn saving(is_new: Bool) -> Str { if is_new { "the addition of" } else { "the change to" } }
+
+fn link_name(link: Link) -> Text { "the link from {link.original} to {successors(link.forward())}" }
 
 pub fn obstacle(found: Obstacle) -> Text {
   match found {

@@ -45,7 +45,7 @@ test "sparing the needed parts leaves a batch that's safe, which can be undone a
   tab.click("Discontinue 1 part")
   expect counter.texts(css(".slip li b")) == ["2 × 62-0451"]
   tab.click("Undo")
-  expect tab.is_visible("Undid the last change")
+  expect tab.is_visible("Undid the discontinuing of 12-0451")
   expect counter.texts(css(".slip li b")) == ["2 × 12-0451"]
   tab.click("Redo")
   expect counter.texts(css(".slip li b")) == ["2 × 62-0451"]
