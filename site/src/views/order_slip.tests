@@ -6,7 +6,7 @@ import ../rules/fixtures { catalog_of, item, link }
 import ../rules/guide { Guide }
 import ../rules/links { Item, Link, Replacement }
 import ../sample
-import ../screens/quoting { put_on_paper }
+import ../screens/quoting { order_on, put_on_paper, total_on }
 
 with test_tabs
 
@@ -175,4 +175,50 @@ FakePrinter is Printer {
 test "the Print button prints" with Printer = FakePrinter {} {
   open_tab("/parts/41-2207?model=GT-12").click("Print")
   expect Printer.print.calls.size == 1
+}
+
+test "a part whose price a file leaves out says so, and leaves its totals incomplete" {
+  set_time_limit(120s)
+  file = json.encode(sample.catalog()).replace(`"cents":2450,`, "")
+  tab = open_tab("/parts/41-2207?model=GT-12")
+  tab.click("Catalog file")
+  tab.add_file("unpriced.json", "application/json", file.bytes)
+  tab.type(css("input[type=file]"), "unpriced.json")
+  tab.click("Replace")
+  expect_unpriced_shaft(tab, "Copy the list")
+  tab.click("Add to quote")
+  tab.type("Name", "Spindle")
+  for button in ["Add", "Quotes"] { tab.click(button) }
+  expect tab.texts(css("tbody td")) == ["Spindle", "GT-12", "1", "$73.20", "Incomplete"]
+  tab.click("Spindle")
+  expect_unpriced_shaft(tab, "Copy the quote")
+  expect tab.count(css(".left-off")) == 0
+  expect total_on(open_tab("/parts/45-0310?model=GT-12")) == "Total $41.30"
+
+  for button in ["Parts", "Paste prices"] { tab.click(button) }
+  tab.paste("Price list", "58-1152 24.50")
+  for button in ["Apply to 1 part", "Quotes", "Spindle"] { tab.click(button) }
+  expect total_on(tab) == "Total $97.70" and tab.count(css(".notes, .left-off")) == 0
+}
+
+fn expect_unpriced_shaft(tab: BrowserTab, copy_button: Str) {
+  tab.click(copy_button)
+  rows = (tab.copied() else "").lines().map(row => Text(row))
+  expect rows.has("1 × 58-1152 Spindle shaft, No price") and rows.has("Total (incomplete) $73.20")
+  for is_printing in [true, false] {
+    tab.set_printing(is_printing)
+    expect order_on(tab) == "1 × 73-4410, 1 × 73-4419, 4 × 90-0820, 1 × 58-1152, 2 × 20-6204"
+    expect tab.texts(css(".cost")) == ["$38.90", "$14.20", "$2.60", "No price", "$17.50"]
+    expect total_on(tab) == "Total (incomplete) $73.20"
+  }
+}
+
+test "so does one that's put back on sale without a price, and it's still an answer" {
+  tab = open_tab("/parts/52-7740?model=RM-30")
+  for button in ["Edit part", "It's on sale", "Save"] { tab.click(button) }
+  expect tab.texts(css(".slip li > *")) == ["1 × 52-7740", "No price", "Long throttle cable"]
+  expect total_on(tab) == "Total (incomplete) $0.00"
+  tab.visit("/machines?model=RM-30")
+  expect tab.texts(css(".today"))[5] == "52-7740 (No price) for $0.00 (incomplete)"
+  expect tab.texts(css(".coverage"))[2] == "6 of 6 answered"
 }
