@@ -1,4 +1,6 @@
-import test_tabs { css, open_tab }
+import json
+import test_tabs { BrowserTab, css, open_tab }
+import ./sample
 import ./screens/quoting { add_rows, open_deck }
 
 with test_tabs
@@ -37,6 +39,54 @@ test "a change that can't be saved isn't called saved" {
   tab.type("Name", "Belt")
   tab.click("Save")
   expect tab.is_visible("Saved 12-0451") == not is_full
+}
+
+// Checks each list that's given in one line here, and returns how many of them have the part.
+fn marked_lists(tab: BrowserTab, unpriced: Str) -> Int {
+  places = ".today, .ways button, .given, .best, .before, .after, .notes p, dialog .unbroken"
+  lists = tab.texts(css(places)).filter(text => text.contains(" for $"))
+  expect not lists.is_empty()
+  for text in lists {
+    list = text.split_text("Today's best is").last() else text
+    has_part = list.contains(unpriced)
+    expect list.contains("(incomplete)") == has_part
+    expect list.contains("{unpriced} (No price)") == has_part
+  }
+
+  if tab.count(css(".slip")) == 1 {
+    has_part = tab.has_text(css(".slip ul"), unpriced)
+    expect tab.has_text(css(".slip ul"), "No price") == has_part
+    expect not tab.has_text(css(".slip ul"), "$0.00")
+    expect tab.has_text(css(".total"), "incomplete")
+      == (has_part or tab.count(css(".left-off")) > 0)
+  }
+
+  lists.count(text => text.contains(unpriced))
+}
+
+test "on every screen, a list is marked incomplete just if it has a part with no price" {
+  set_time_limit(300s)
+  unpriced = each("12-0451", "62-0451", "68-5530", "73-4419", "90-0820")
+  var catalog = sample.catalog()
+  catalog.parts[unpriced].cents = 0
+  tab = open_deck()
+  tab.store(:unsent, "catalog", json.encode(catalog))
+  add_rows(tab, "18-5520\n12-0451")
+  quote = tab.address()
+  var marked = marked_lists(tab, unpriced)
+  for address in ["/machines", "/parts/12-0451?model=GT-12", "/parts/18-5520?model=GT-12"] {
+    tab.visit(address)
+    marked += marked_lists(tab, unpriced)
+  }
+
+  tab.click("Add to quote")
+  marked += marked_lists(tab, unpriced)
+  tab.visit("/discontinue")
+  tab.click("Try it: a supplier closes")
+  marked += marked_lists(tab, unpriced)
+  for button in ["Leave them without an answer", "Discontinue 3 parts"] { tab.click(button) }
+  tab.visit(quote)
+  expect marked + marked_lists(tab, unpriced) >= 4
 }
 
 test "every screen fits a phone" {

@@ -4,7 +4,7 @@ import ./rules/obstacles { obstacles }
 import ./rules/quote { Line }
 import ./rules/rows { has_huge_quantity }
 import ./rules/tally { Entry, Tally }
-import ./wording { amount, money }
+import ./wording { amount }
 
 pub fn line_name(entry: Entry) -> Text {
   "Line {entry.place} ({amount(entry.line.number, entry.line.quantity)})"
@@ -68,10 +68,6 @@ pub fn numbers_with_spaces(guide: Guide, tally: Tally) -> List<Text> {
   numbers.keys().filter(number => number.has(' '))
 }
 
-pub fn total_label(tally: Tally) -> Str {
-  if tally.is_complete() { "Total" } else { "Total (incomplete)" }
-}
-
 // The quote as plain text, to paste into a message.
 pub fn quote_text(guide: Guide, name: Str, tally: Tally) -> Text {
   adapters = tally.adapters()
@@ -80,7 +76,7 @@ pub fn quote_text(guide: Guide, name: Str, tally: Tally) -> Text {
     text += "{wording.part_text(guide.catalog, part, quantity, adapters.get(part) else 0)}\n"
   }
 
-  text += "{total_label(tally)} {money(tally.cents(guide.catalog))}"
+  text += wording.total_text(tally.total(guide.catalog))
   for section in notes(guide, tally) {
     text += "\n\n{section.heading}:\n{section.sentences.join("\n")}"
   }

@@ -125,7 +125,10 @@ pub action step_back() {
     if not await dialog.confirm("Undo {@made_by}?", detail: detail, accept: "Undo it") { return }
     catch_up()
     if not @can_undo {
-      toasts.show("The catalog has just been changed in another tab, so nothing was undone.", kind: :error)
+      toasts.show(
+        "The catalog has just been changed in another tab, so nothing was undone.",
+        kind: :error,
+      )
     }
   }
 

@@ -6,7 +6,7 @@ import ./rules/conflicts { forbidden_part }
 import ./rules/impact { Loss }
 import ./rules/links { Link, Scope, Step }
 import ./rules/obstacles { Obstacle }
-import ./rules/order { Answer, Order, line_cents }
+import ./rules/order { Answer, Order, Total, line_cents }
 
 pub fn money(cents: i128) -> Text { "${with_commas(cents / 100)}.{Int(cents % 100).zero_pad(2)}" }
 
@@ -16,6 +16,19 @@ pub fn with_commas(number: i128) -> Text {
 }
 
 expect money(5) == "$0.05" and money(100_200_340) == "$1,002,003.40"
+
+pub fn label_and_amount(total: Total) -> (Text, Text) {
+  match total {
+    :complete(cents) => ("Total", money(cents))
+    :incomplete(cents) => ("Total (incomplete)", money(cents))
+  }
+}
+
+// The last row of a copied list.
+pub fn total_text(total: Total) -> Text {
+  (label, sum) = label_and_amount(total)
+  "{label} {sum}"
+}
 
 pub fn sale_status(is_on_sale: Bool) -> Str {
   if is_on_sale { "On sale" } else { "Discontinued" }
@@ -73,7 +86,10 @@ pub fn amount(part: Str, quantity: i128) -> Text {
 
 pub fn summary(catalog: Catalog, order: Order) -> Text {
   parts = order.lines.map((part, quantity) => amount(part, quantity)).join(" + ")
-  "{parts} for {money(order.cents(catalog))}"
+  match order.total(catalog) {
+    :complete(cents) => "{parts} for {money(cents)}"
+    :incomplete(cents) => "{parts} for {money(cents)} (incomplete)"
+  }
 }
 
 pub fn outcome(catalog: Catalog, answer: Answer) -> Text {
@@ -93,7 +109,7 @@ pub fn order_text(catalog: Catalog, order: Order, model: Str) -> Text {
     text += "{part_text(catalog, part, quantity, adapters.get(part) else 0)}\n"
   }
 
-  text += "Total {money(order.cents(catalog))}"
+  text += total_text(order.total(catalog))
   if not catalog.numbers_on(model).has(quoted) { text += "\n{unlisted(quoted, model)}" }
   for warning in cautions(catalog, order, model) { text += "\n{warning}" }
   text
@@ -140,9 +156,13 @@ pub fn change_name(change: Change) -> Text {
   }
 }
 
-fn saving(is_new: Bool) -> Str { if is_new { "the addition of" } else { "the change to" } }
+fn saving(is_new: Bool) -> Str {
+  if is_new { "the addition of" } else { "the change to" }
+}
 
-fn link_name(link: Link) -> Text { "the link from {link.original} to {successors(link.forward())}" }
+fn link_name(link: Link) -> Text {
+  "the link from {link.original} to {successors(link.forward())}"
+}
 
 pub fn obstacle(found: Obstacle) -> Text {
   match found {

@@ -102,6 +102,16 @@ pub fn line_cents(catalog: Catalog, part: Str, quantity: i128) -> i128 {
   i128(catalog.parts[part].cents) * quantity
 }
 
-pub fn Order.cents(self, catalog: Catalog) -> i128 {
-  @lines.map((part, quantity) => line_cents(catalog, part, quantity)).sum()
+// A sum in cents, which can't be read without finding out whether it leaves something out.
+pub type Total = complete(i128) | incomplete(i128)
+
+pub fn Order.total(self, catalog: Catalog) -> Total {
+  // Nobody is quoted a part for nothing, unless the total says that it's incomplete.
+  claim (result is :complete(_)) == every part, _ in @lines { is_priced(catalog, part) }
+
+  :complete(@lines.map((part, quantity) => line_cents(catalog, part, quantity)).sum())
+}
+
+pub spec fn is_priced(catalog: Catalog, number: Str) -> Bool {
+  catalog.parts.get(number) is some(part) and part.cents > 0
 }

@@ -2,7 +2,7 @@
 import ./catalog { Catalog }
 import ./guide { Guide }
 import ./links { ModelCode, PartNumber }
-import ./order { Lines, count_in, line_cents }
+import ./order { Lines, Total, count_in, is_priced, line_cents }
 import ./quote { Line, Quote }
 import ./supply { Supply, supply }
 
@@ -54,10 +54,12 @@ fn add_list(edit sums: Sums, list: Lines) {
   for part, count in list { sums.get_or_insert(part, 0) += count }
 }
 
-pub fn Tally.is_complete(self) -> Bool { @left_off.is_empty() }
+pub fn Tally.total(self, catalog: Catalog) -> Total {
+  claim (result is :complete(_))
+    == (@left_off.is_empty() and every part, _ in @parts { is_priced(catalog, part) })
 
-pub fn Tally.cents(self, catalog: Catalog) -> i128 {
-  @parts.map((part, quantity) => line_cents(catalog, part, quantity)).sum()
+  cents = @parts.map((part, quantity) => line_cents(catalog, part, quantity)).sum()
+  if @left_off.is_empty() { :complete(cents) } else { :incomplete(cents) }
 }
 
 // How many of each part are on the order as adapters.

@@ -16,7 +16,7 @@ test "a deck rebuild has each part once, in order of first appearance" {
   expect told(deck.parts)
     == "3 73-4410, 3 73-4419, 14 90-0820, 3 58-1152, 6 20-6204, 2 75-0312, 2 90-1030, 4 90-1031, 2 12-0451"
   expect told(deck.adapters()) == "3 73-4419, 12 90-0820"
-  expect deck.cents(sample.catalog()) == 36_850 and deck.is_complete()
+  expect deck.total(sample.catalog()) == :complete(36_850)
 }
 
 test "two lines that need the same adapter each get their own" {
@@ -27,7 +27,7 @@ test "two lines that need the same adapter each get their own" {
 test "a sum is exact even if it doesn't fit in 64 bits" {
   bearings = tally_of("3000000000000000000 x 20-6203\n7000000000000000000 x 20-6204", "RT-5")
   expect told(bearings.parts) == "10000000000000000000 20-6204"
-  expect "{bearings.cents(sample.catalog())}" == "8750000000000000000000"
+  expect bearings.total(sample.catalog()) == :complete(8750000000000000000000)
 }
 
 test "each quote is added up for its own machine" {

@@ -18,13 +18,20 @@ pub Row is fields.Fields
 
 fn rows_for(catalog: Catalog, book: Book) -> List<Row> {
   found = tallies(catalog, book.values())
-  List.filled_by(book.size, at => Row {
-    id: book.key_at(at),
-    name: book.value_at(at).name,
-    model: book.value_at(at).model,
-    lines: found[at].entries.size,
-    total: wording.money(found[at].cents(catalog)),
-    status: if found[at].is_complete() { "Complete" } else { "Incomplete" },
+  List.filled_by(book.size, at => {
+    (cents, status) = match found[at].total(catalog) {
+      :complete(sum) => (sum, "Complete")
+      :incomplete(sum) => (sum, "Incomplete")
+    }
+
+    Row {
+      id: book.key_at(at),
+      name: book.value_at(at).name,
+      model: book.value_at(at).model,
+      lines: found[at].entries.size,
+      total: wording.money(cents),
+      status,
+    }
   })
 }
 

@@ -4,7 +4,7 @@ import widgets/toasts
 import ../forms/add_to_quote { AddToQuote }
 import ../quote_wording
 import ../rules/guide { Guide }
-import ../rules/order { Order, line_cents }
+import ../rules/order { Order, Total, line_cents }
 import ../rules/tally { Tally }
 import ../store
 import ../wording { money }
@@ -39,7 +39,7 @@ pub view OrderSlip(order: Order, model: Str) {
         <SlipRow number={number} quantity={quantity} mark={mark}/>
       }
     </ul>
-    <p class="total"><span>"Total"</span><b>{money(order.cents(store.catalog))}</b></p>
+    <TotalRow total={order.total(store.catalog)}/>
     <div class="row screen-only">
       <button
         class="primary"
@@ -69,9 +69,7 @@ pub view QuoteSlip(guide: Guide, name: Str, tally: Tally) {
         <SlipRow number={number} quantity={quantity} mark={mark}/>
       }
     </ul>
-    <p class="total" class.danger={not tally.is_complete()}>
-      <span>{quote_wording.total_label(tally)}</span><b>{money(tally.cents(store.catalog))}</b>
-    </p>
+    <TotalRow total={tally.total(store.catalog)}/>
     for section in quote_wording.notes(guide, tally) {
       <div class="notes">
         <h3>{section.heading}</h3>
@@ -104,6 +102,12 @@ view SlipRow(number: Str, quantity: i128, mark: Str) {
     if quantity > 1 { <small class="each">"{money(part.cents)} each"</small> }
     if not mark.is_empty() { <span class="badge warning">{mark}</span> }
   </li>
+}
+
+view TotalRow(total: Total) {
+  (label, sum) = wording.label_and_amount(total)
+
+  <p class="total" class.danger={total is :incomplete(_)}><span>{label}</span><b>{sum}</b></p>
 }
 
 view PrintButton() {
