@@ -17,6 +17,10 @@ It opens on a sample catalog of made-up garden machines.
 - **Discontinue.** Pick parts, paste a list, or tick them under Parts. Before anything changes, you see the machines that would be left without an answer, and the orders that would change. Then spare the parts that they need, or accept the loss. Spare goes through the batch in order, and leaves in it each part that can go along with those before it.
 - **File** downloads the catalog, opens another or starts an empty one. The catalog is kept only in this browser. Undo goes back 50 changes, until the page is reloaded or another tab saves. If the browser has no room for a change, the tab keeps it, and warns until it's saved or lost. Download has it meanwhile.
 
+## Parts with no price
+
+The page can't tell free from unpriced, so **$0.00 always counts as no price,** and no part can be quoted as free. Such a part stays on its list or order, with its quantity, and says "No price". It says so under Parts and in a price list's preview too. Every total that has it is marked incomplete, wherever it's shown, copied or printed, one-line lists and the list of quotes included. That changes no answer or ranking, and takes no line off an order. A file may still leave a price out.
+
 ## Undo
 
 Undo and Redo only ever change the catalog, and their notices name the change. **If this tab's latest change was to a quote, Undo asks first,** on any screen. It says that it won't touch the quote, and names the change that it would take back. After Cancel it asks again, until the catalog is changed, which an Undo or a Redo does too. A change that's refused, or that leaves everything as it was, doesn't count. Redo never asks.
@@ -91,7 +95,7 @@ Saved quotes that can't be read get the same care. The page warns, and refuses e
 
 ## What's proved
 
-These hold for every catalog, unless the browser runs out of memory or stack. They're about what the page works out. What it then draws, copies or prints is only tested, and so is every total in dollars. What makes a chain sound is written out in [promises.stet](site/src/rules/promises.stet), which shares no function with the search.
+These hold for every catalog, unless the browser runs out of memory or stack. They're about what the page works out. What it then draws, copies or prints is only tested, and so is the figure of every total. What makes a chain sound is written out in [promises.stet](site/src/rules/promises.stet), which shares no function with the search.
 
 **A number's answer, and each other way that's offered beside it.** The proofs go as far as `all_orders`, which gives the lists that a part's screen draws.
 
@@ -108,6 +112,8 @@ These hold for every catalog, unless the browser runs out of memory or stack. Th
 - The search's own answer comes first, and each of the number's links that begins such a chain gives one of the ways. A list is only left out if it's too large: the chain that the search picked for it has over 500 entries, or its quantities add up to more than 64 bits can hold.
 
 **The warning about a way round.** The links that a chain is found to go round are exactly those described under "Other ways round", and the mark "Check the fit" is due just when there are any. The proofs go as far as `links_gone_round` and `needs_fit_check`. The other warning, for a number that a machine never had, is only tested.
+
+**Totals.** A list's total is worked out as complete just when each of its parts costs more than $0.00. So is a quote's, if no line is left off as well. The proofs go as far as `Order.total` and `Tally.total`.
 
 **Changes.** The proofs go as far as `changed`, which the store calls for every edit.
 
@@ -152,6 +158,7 @@ That what's left of a batch after Spare costs no manual an answer is checked on 
 - That Spare takes about as long as a preview. A script times both outside the browser, with 2,000 parts, 25 machines and a batch of 200, on seven shapes of catalog.
 - That a chain of over 500 entries is refused.
 - The words of each warning about a way round, which are compared with a plain reading of the chain.
+- That each screen, copy and printout says "No price" and marks an incomplete total.
 - Prices and totals, the marks on adapters, finding a mistyped number, the reasons for a dead end, and the map.
 - That a printout has the machine, every line with its adapters, the total, the chain and the warnings to check that it fits. It's read back under the print styles at A4's width, with chains up to the limit of 500 entries. Past 15 links, a chain is drawn as a flat list. The browser's print dialog and its page breaks aren't tested.
 - That Enter never adds a near miss. It's compared with pasting, on four spellings of each number in the sample, and tried on short pieces with characters that look alike.

@@ -1,5 +1,5 @@
 // How the page puts amounts, links and orders into words.
-import ./rules/catalog { Catalog }
+import ./rules/catalog { Catalog, is_price }
 import ./rules/cautions { links_gone_round }
 import ./rules/changes { Change }
 import ./rules/conflicts { forbidden_part }
@@ -16,6 +16,11 @@ pub fn with_commas(number: i128) -> Text {
 }
 
 expect money(5) == "$0.05" and money(100_200_340) == "$1,002,003.40"
+
+// What some of one part costs.
+pub fn price(cents: i128) -> Text {
+  if is_price(cents) { money(cents) } else { "No price" }
+}
 
 pub fn label_and_amount(total: Total) -> (Text, Text) {
   match total {
@@ -85,7 +90,11 @@ pub fn amount(part: Str, quantity: i128) -> Text {
 }
 
 pub fn summary(catalog: Catalog, order: Order) -> Text {
-  parts = order.lines.map((part, quantity) => amount(part, quantity)).join(" + ")
+  named = order.lines.map((part, quantity) => {
+    amount(part, quantity) + if catalog.has_price(part) { "" } else { " (No price)" }
+  })
+
+  parts = named.join(" + ")
   match order.total(catalog) {
     :complete(cents) => "{parts} for {money(cents)}"
     :incomplete(cents) => "{parts} for {money(cents)} (incomplete)"
@@ -117,7 +126,7 @@ pub fn order_text(catalog: Catalog, order: Order, model: Str) -> Text {
 
 // One row of a copied list.
 pub fn part_text(catalog: Catalog, part: Str, quantity: i128, as_adapters: i128) -> Text {
-  cost = money(line_cents(catalog, part, quantity))
+  cost = price(line_cents(catalog, part, quantity))
   mark = if as_adapters == 0 { "" } else { " ({to_make_it_fit(as_adapters, quantity)})" }
   "{quantity} × {part} {catalog.name_of(part)}, {cost}{mark}"
 }

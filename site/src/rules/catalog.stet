@@ -26,6 +26,9 @@ pub const max_cents = 99_999_999_999
 
 pub type Cents = Int where 0 <= it <= max_cents, "must be from 0 to 999,999,999.99 dollars"
 
+// A file may leave a price out, which can't be told from a part that's free. So 0 is no price.
+pub fn is_price(cents: i128) -> Bool { cents > 0 }
+
 pub data Part is Json {
   name: Text,
   category: Category = :other,
@@ -46,6 +49,10 @@ pub fn Catalog.empty() -> Catalog { Catalog { parts: Map(), models: Map(), links
 
 pub fn Catalog.is_on_sale(self, number: Str) -> Bool {
   @parts.get(number) is some(part) and part.is_on_sale
+}
+
+pub fn Catalog.has_price(self, number: Str) -> Bool {
+  @parts.get(number) is some(part) and is_price(part.cents)
 }
 
 pub fn Catalog.name_of(self, number: Str) -> Str { @parts.get(number)?.name else "" }

@@ -109,7 +109,12 @@ pub fn Order.total(self, catalog: Catalog) -> Total {
   // Nobody is quoted a part for nothing, unless the total says that it's incomplete.
   claim (result is :complete(_)) == every part, _ in @lines { is_priced(catalog, part) }
 
-  :complete(@lines.map((part, quantity) => line_cents(catalog, part, quantity)).sum())
+  cents = @lines.map((part, quantity) => line_cents(catalog, part, quantity)).sum()
+  if @lines.all((part, _) => catalog.has_price(part)) {
+    :complete(cents)
+  } else {
+    :incomplete(cents)
+  }
 }
 
 pub spec fn is_priced(catalog: Catalog, number: Str) -> Bool {

@@ -59,7 +59,8 @@ pub fn Tally.total(self, catalog: Catalog) -> Total {
     == (@left_off.is_empty() and every part, _ in @parts { is_priced(catalog, part) })
 
   cents = @parts.map((part, quantity) => line_cents(catalog, part, quantity)).sum()
-  if @left_off.is_empty() { :complete(cents) } else { :incomplete(cents) }
+  is_complete = @left_off.is_empty() and @parts.all((part, _) => catalog.has_price(part))
+  if is_complete { :complete(cents) } else { :incomplete(cents) }
 }
 
 // How many of each part are on the order as adapters.

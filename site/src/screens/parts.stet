@@ -65,7 +65,7 @@ view Parts() at "/parts" in Frame {
           <Drawing category={row.drawing}/><PartLink number={row.number}/>
         </span>
         "status" => <SaleStatus is_on_sale={row.cents is not none}/>
-        "cents" => if row.cents is some(cents) { {wording.money(cents)} }
+        "cents" => if row.cents is some(cents) { {wording.price(cents)} }
         "actions" => <EditButton name={row.number} on.click={@editing = row.number}/>
         else => "{@table.cell_text(row, field)}"
       }

@@ -108,11 +108,19 @@ test "NLA takes a part off sale at its last price, and one Undo takes back the w
 
 test "a discontinued part takes a price and stays discontinued, and NLA does nothing to it" {
   tab = open_with("45-0312 9.99\n41-2207 nla")
-  expect updates_on(tab) == ["45-0312 | Standard blade | $0.00 | $9.99, still discontinued"]
+  expect updates_on(tab) == ["45-0312 | Standard blade | No price | $9.99, still discontinued"]
   expect skipped_on(tab).is_empty()
   tab.click("Apply to 1 part")
   expect has_saved(tab, with_prices([("45-0312", 999)]))
   expect look_up("45-0312", model: "RM-30") == "1 × 75-0312, Total $17.95"
+}
+
+test "a price of 0 is taken, and is shown as no price" {
+  tab = open_with("12-0451 0")
+  expect updates_on(tab) == ["12-0451 | Wrapped V-belt | $16.40 | No price"]
+  tab.click("Apply to 1 part")
+  expect has_saved(tab, with_prices([("12-0451", 0)]))
+    and tab.count(css("td", text: "No price")) == 1
 }
 
 test "a quote keeps its parts at the new prices" {

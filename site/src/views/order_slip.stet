@@ -7,7 +7,7 @@ import ../rules/guide { Guide }
 import ../rules/order { Order, Total, line_cents }
 import ../rules/tally { Tally }
 import ../store
-import ../wording { money }
+import ../wording { price }
 import ./unbroken { Unbroken }
 
 // A test can't see the browser's print dialog, so it puts its own provider here.
@@ -97,9 +97,11 @@ view SlipRow(number: Str, quantity: i128, mark: Str) {
     <b class="part-number">
       <Unbroken text="{wording.with_commas(quantity)} × {number}" numbers={[number]}/>
     </b>
-    <span class="cost">{money(line_cents(store.catalog, number, quantity))}</span>
+    <span class="cost">{price(line_cents(store.catalog, number, quantity))}</span>
     <small>{part.name}</small>
-    if quantity > 1 { <small class="each">"{money(part.cents)} each"</small> }
+    if quantity > 1 and store.catalog.has_price(number) {
+      <small class="each">"{price(part.cents)} each"</small>
+    }
     if not mark.is_empty() { <span class="badge warning">{mark}</span> }
   </li>
 }

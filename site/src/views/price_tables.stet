@@ -2,7 +2,7 @@
 import fields
 import extra/data_table { Query, column }
 import ../rules/price_list { Skipped, Update, Updates }
-import ../wording { money }
+import ../wording { price }
 import ./labels { PartLink }
 
 // The whole list is applied at once, so none of it is left on another page.
@@ -16,7 +16,7 @@ pub view UpdatesTable(updates: Updates) {
     UpdateRow {
       number,
       name: update.was.name,
-      today: money(update.was.cents),
+      today: price(update.was.cents),
       afterward: afterward(update),
     }
   })
@@ -44,8 +44,8 @@ pub view UpdatesTable(updates: Updates) {
 
 fn afterward(update: Update) -> Text {
   match update.offer {
-    :price(cents) if update.was.is_on_sale => money(cents)
-    :price(cents) => "{money(cents)}, still discontinued"
+    :price(cents) if update.was.is_on_sale => price(cents)
+    :price(cents) => "{price(cents)}, still discontinued"
     :no_longer_available => "Discontinued"
   }
 }

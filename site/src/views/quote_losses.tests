@@ -45,9 +45,10 @@ test "a part that a quote has can still be deleted" {
   for button in ["Parts", "Add a part"] { tab.click(button) }
   tab.type("Number", "00-0001")
   tab.type("Name", "Grease")
+  tab.type("Price in dollars", "3")
   for button in ["Save", "Quotes", "Deck rebuild"] { tab.click(button) }
   add_rows(tab, "00-0001")
-  expect total_on(tab) == "Total $368.50"
+  expect total_on(tab) == "Total $371.50"
   for button in ["Parts", "Edit 00-0001", "Delete", "Quotes", "Deck rebuild"] { tab.click(button) }
   expect tab.texts(css(".notes p")) == ["Line 5 (00-0001): It names no part in the catalog."]
 }
