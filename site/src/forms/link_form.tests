@@ -1,4 +1,6 @@
+import json
 import test_tabs { BrowserTab, css, open_tab, role }
+import ../rules/fixtures { numbers, webs }
 import ../screens/quoting { add_rows, start_quote }
 
 with test_tabs
@@ -55,4 +57,73 @@ test "saving and deleting each name their own orders, and the lines that they ta
     "Deleting would take 1 line off a quote's order",
     "Belts for the GT-12 Line 1 (12-0448) couldn't be supplied.",
   ]
+}
+
+// What the other screens give for each number in a manual, and whether each line is on its order.
+data Standing { orders: Map<Text, Text>, lines_on: List<Bool> }
+
+fn standing(tab: BrowserTab) -> Standing {
+  var orders = Map<Text, Text>()
+  tab.click("Machines")
+  for model in ["M", "N"] {
+    tab.click(css(".fleet b", text: model))
+    for at, order in tab.texts(css(".today")) { orders["{numbers[at]} on the {model}"] = order }
+  }
+
+  for button in ["Quotes", "All six"] { tab.click(button) }
+  left_off = tab.texts(css(".left-off .quoted a"))
+  Standing { orders, lines_on: numbers.map(number => not left_off.has(number)) }
+}
+
+// The same list may come in another order, or by another chain.
+fn parts_in(order: Str) -> List<Text> {
+  order.cut_text(" for $").0.split_text(" + ").map(part => Text(part)).sorted()
+}
+
+test "in any catalog, the form names just what the other screens then show to have changed" {
+  set_time_limit(300s)
+  seed = each(0..3)
+  for turn, web in webs(seed, 4) {
+    var catalog = copy web
+    for _, edit model in catalog.models { model.manual = numbers[..4] }
+    catalog.parts["E"].cents = 0
+    tab = open_tab("/", browser: "{turn}")
+    tab.store(:unsent, "catalog", json.encode(catalog))
+    start_quote(tab, "All six", "M")
+    add_rows(tab, numbers.join("\n"))
+
+    // Each change starts from the one before, so some lines are off their order already.
+    for row in reverse 1..=catalog.links.size {
+      before = standing(tab)
+      tab.click("Links")
+      tab.click(css("tbody tr:nth-child({row}) button"))
+      doing = if row % 2 == 0 { "saving" } else { "deleting" }
+      tab.click("Only for some machines")
+      if tab.count(role(:checkbox, "N")) == 1 { tab.click(role(:checkbox, "N")) }
+      named = tab.texts(css(".{doing} li")).map(text => {
+        text.replace(" would be out of date.", "").replace(" couldn't be supplied.", "")
+      })
+
+      tab.click(if doing == "saving" { "Save" } else { "Delete" })
+      expect named == differences(before, standing(tab))
+    }
+
+    tab.close()
+  }
+}
+
+fn differences(before: Standing, after: Standing) -> List<Text> {
+  var found = List<Text>()
+  for place, was in before.orders {
+    now = after.orders[place]
+    if parts_in(was) != parts_in(now) { found.push("{place} from {was} to {now}") }
+  }
+
+  for at, number in numbers {
+    if before.lines_on[at] and not after.lines_on[at] {
+      found.push("All six for the M Line {at + 1} ({number})")
+    }
+  }
+
+  found
 }
