@@ -13,7 +13,7 @@ It opens on a sample catalog of made-up garden machines.
 
 - **Look up.** Choose a machine, and type a number or click one in its manual. You get a list to copy or print, the chain that led there, and a map of the links that weren't taken. If there's no answer, it says why. Try 41-2207 on the GT-12, and then on the RM-30.
 - **Quotes** adds up the lists for a whole repair on one machine. Press "Add to quote" on a part's screen, or type or paste rows into a quote.
-- **Parts, Links and Machines** are for editors. A link works one way, works both ways, splits a part into a set or needs an adapter, and can be limited to some machines. Its form says which machines would gain or lose an answer. "Paste prices", under Parts, takes a supplier's whole price list.
+- **Parts, Links and Machines** are for editors. A link works one way, works both ways, splits a part into a set or needs an adapter, and can be limited to some machines. Its form says what saving or deleting it would change. "Paste prices", under Parts, takes a supplier's whole price list.
 - **Discontinue.** Pick parts, paste a list, or tick them under Parts. Before anything changes, you see the machines that would be left without an answer, and the orders that would change. Then spare the parts that they need, or accept the loss. Spare goes through the batch in order, and leaves in it each part that can go along with those before it.
 - **File** downloads the catalog, opens another or starts an empty one. The catalog is kept only in this browser. Undo goes back 50 changes, until the page is reloaded or another tab saves. If the browser has no room for a change, the tab keeps it, and warns until it's saved or lost. Download has it meanwhile.
 
@@ -24,6 +24,10 @@ The page can't tell free from unpriced, so **$0.00 always counts as no price,** 
 ## Undo
 
 Undo and Redo only ever change the catalog, and their notices name the change. **If this tab's latest change was to a quote, Undo asks first,** on any screen. It says that it won't touch the quote, and names the change that it would take back. After Cancel it asks again, until the catalog is changed, which an Undo or a Redo does too. A change that's refused, or that leaves everything as it was, doesn't count. Redo never asks.
+
+## A link's form
+
+For saving and for deleting, the form names **each number in a manual whose first list would change,** with its machine and both lists. The first list is the one that Look up shows first, and gaining or losing an answer is a change too. The same parts by another chain aren't, and nor is a list that's too large to show both before and after. The form also names each quote and line that would come off an order. An account of more than eight is folded behind its count. None of this needs a tick or blocks the edit.
 
 ## When links disagree
 
@@ -52,7 +56,7 @@ A way round through a larger set or a With adapter link stays on offer, since th
 - a One way link leads from Y to X; or
 - a With adapter link leads from X to Y, and the chain below that X hasn't enough of any one such adapter for every Y there. A part counts even if it's replaced further down. One that's on another branch of the list doesn't.
 
-The warning names both parts, and any adapters. It's on the screen, in the copied list and on the printout, for whichever way is chosen, and changes no answer or ranking. Wherever such a list is given in one line, it's marked "Check the fit": under Machines, in a batch's preview, on the buttons for ways and in a quote.
+The warning names both parts, and any adapters. It's on the screen, in the copied list and on the printout, for whichever way is chosen, and changes no answer or ranking. Wherever such a list is given in one line, it's marked "Check the fit": under Machines, in a batch's preview, in a link's form, on the buttons for ways and in a quote.
 
 ## Quotes
 
@@ -120,7 +124,8 @@ These hold for every catalog, unless the browser runs out of memory or stack. Th
 - The losses that are worked out for a batch are exactly the numbers in each manual that have an answer now and would have none. The machines that are named are exactly those that have such a loss. An answer that's too large to list still counts as an answer.
 - A batch is refused unless each of its losses is among the ones that the editor accepted. If they all are, just its parts go off sale, and no name, price, link or manual changes.
 - Saving a part, a link or a machine never takes a part off sale. Deleting a part is refused while a link or a manual has it.
-- Editing a link or opening a file can cost a machine an answer too, with a warning and no tick. Every such loss in today's manuals is found, even on a machine that the file lacks.
+- Opening a file can cost a machine an answer too, with a warning and no tick. Every such loss in today's manuals is found, even on a machine that the file lacks.
+- The orders that are worked out for a link's form include each number in a manual that would gain an answer, lose one or have another first list, and each list that's given is the one that Look up shows first. That leaves out a number whose own answer is too large to list both before and after, where a change in its other ways is only tested. This proof goes as far as `reorders`.
 
 The compiler checks that only five functions save anything. Three make a change to the catalog, Undo and Redo. The other two change a quote, and replace quotes that can't be read. What those five do is only tested.
 
@@ -138,7 +143,7 @@ The compiler checks that only five functions save anything. Three make a change 
 - A line is on the order just when its machine exists and Look up offers its list for its number and quantity. What it adds is exactly its own list times its quantity, and all of that is on sale. Finding which part its number names is only tested.
 - The order's quantities are exactly the sum of the lines on it, and every other line is listed as left off.
 - What an out-of-date line is offered as today's best is the way that Look up shows first.
-- The lines that are worked out for a batch's preview are exactly those that are on an order now and wouldn't be.
+- The lines that are worked out for a batch's preview or a link's form are exactly those that are on an order now and wouldn't be.
 - A new name or machine changes no line, and no edit changes another quote.
 - An edit takes nothing from the lines that it isn't about, and adds no list but those that it brings. What becomes of the line that you edit is only tested, such as that picking a way or "Update all" keeps its quantity.
 - Lines that are added to a quote are added exactly, however they join. That a new quote from "Add to quote" starts with its line is only tested.
@@ -154,6 +159,7 @@ That what's left of a batch after Spare costs no manual an answer is checked on 
 - All that the page draws or copies, and that its controls pass the right machine, quantity and accepted losses to the rules.
 - Which chain wins: the shortest, and then the earliest link. The answer and the other ways are compared with a search of every chain, on generated catalogs.
 - In the preview, the orders that change and the numbers outside a manual that lose their answers. These, and which numbers count as ones that a machine never had, are compared with that search too.
+- That a link's form names no order that stays the same. Its orders are compared with that search, and all that it draws with what Machines and a quote show once the change is made.
 - That a part is only spared if a machine needs it. Spare's choice is compared with previewing each part in turn.
 - That Spare takes about as long as a preview. A script times both outside the browser, with 2,000 parts, 25 machines and a batch of 200, on seven shapes of catalog.
 - That a chain of over 500 entries is refused.
@@ -188,10 +194,10 @@ That what's left of a batch after Spare costs no manual an answer is checked on 
 
 ## The code
 
-site/src/rules has the rules, with no state or views. Read links, promises, conflicts, runs, guide, chain, order, ways, cautions, impact, sparing, offers, price_list and changes, in that order, and then quote, supply, tally, rows, quote_edits and quote_book. The longer lemmas are in its proofs/. plain.tests has the search of every chain. store.stet has the saved catalog, quote_store.stet has the quotes, and screens/, forms/ and views/ draw the page.
+site/src/rules has the rules, with no state or views. Read links, promises, conflicts, runs, guide, chain, order, ways, cautions, impact, reorders, sparing, offers, signs, price_list and changes, in that order, and then quote, supply, tally, rows, quote_edits and quote_book. The longer lemmas are in its proofs/. plain.tests has the search of every chain. store.stet has the saved catalog, quote_store.stet has the quotes, and screens/, forms/ and views/ draw the page.
 
 It uses Stet's look, icons, data_table, combobox, dialog, toasts, uploads, zoomable and undo. It leaves out:
 
 - tree_view, for the chain. That's for opening and selecting rows, and a chain has to show whole, on paper too, with each link's words between its parts.
-- data_table, for the list to order, a quote's lines and the lines in a batch's preview. Paging or filtering those could hide an adapter, a loss or a line that's left off. A price list's two tables use it, with all their rows on one page.
+- data_table, for the list to order, a quote's lines, and the lines in a batch's preview or a link's form. Paging or filtering those could hide an adapter, a loss or a line that's left off. A price list's two tables use it, with all their rows on one page.
 - tabs, for choosing a machine. The tiles wrap into a grid, and on a part's screen none may be chosen yet.

@@ -10,6 +10,17 @@ pub fn line_name(entry: Entry) -> Text {
   "Line {entry.place} ({amount(entry.line.number, entry.line.quantity)})"
 }
 
+// For a line that a change would take off its order, as it would stand afterward.
+pub fn fate(entry: Entry) -> Text {
+  outcome = if entry.supply is :out_of_date(_) {
+    "would be out of date"
+  } else {
+    "couldn't be supplied"
+  }
+
+  "{line_name(entry)} {outcome}."
+}
+
 // The list that a line was given. It has no price, since its parts may have left the catalog.
 pub fn old_list(line: Line) -> Text {
   list = line.list else return "nothing to order"

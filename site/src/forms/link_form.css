@@ -6,5 +6,4 @@
 .item { display: flex; align-items: end; gap: 0.5rem }
 .item > :global(.field) { flex: 1; min-width: 0 }
 .item > label { width: 5.5rem }
-.effect { margin: 0 }
 .row { --gap: 1rem }

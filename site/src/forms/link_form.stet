@@ -1,13 +1,12 @@
 import icons { Icon }
 import ../rules/changes { Change }
-import ../rules/impact { losses }
 import ../rules/link_draft { LinkDraft }
 import ../rules/links { Item, Kind, Link }
 import ../store
 import ../views/labels { KindBadge }
 import ../views/part_field { PartField }
-import ../wording
 import ./form_dialog { FormDialog }
+import ./link_effect { LinkEffect }
 
 // `was` is the link to edit, or none for a new one, which begins as `start`.
 pub view LinkForm(was: Link?, start: LinkDraft = LinkDraft {}, on.close) {
@@ -41,9 +40,9 @@ pub view LinkForm(was: Link?, start: LinkDraft = LinkDraft {}, on.close) {
     <Successors draft={edit @draft}/>
     <Machines draft={edit @draft}/>
     <label>"Note for customers" <input value={edit @draft.note}/></label>
-    <Effect change={@save} doing="Saving"/>
+    <LinkEffect change={@save} doing={:saving}/>
     if was is some(link) {
-      <Effect change={:remove_link(copy link)} doing="Deleting"/>
+      <LinkEffect change={:remove_link(copy link)} doing={:deleting}/>
     }
   </FormDialog>
 }
@@ -117,24 +116,5 @@ view Machines(edit draft: LinkDraft) {
         </label>
       }
     </div>
-  }
-}
-
-// Says which numbers in the manuals would gain or lose an answer, if the change can be made.
-view Effect(change: Change, doing: Str) {
-  live after = store.preview(change)
-
-  catalog = @after else return
-  (gained, lost) = (losses(catalog, store.catalog), losses(store.catalog, catalog))
-
-  if not gained.is_empty() {
-    <small class="effect success">
-      "{doing} would give an answer to {wording.places(gained)}."
-    </small>
-  }
-  if not lost.is_empty() {
-    <small class="effect warning">
-      "{doing} would leave no answer for {wording.places(lost)}."
-    </small>
   }
 }

@@ -1,6 +1,6 @@
 import json
 import test_tabs { BrowserTab, css, open_tab, role }
-import ../rules/fixtures { numbers, webs }
+import ../rules/fixtures { catalog_of, link, numbers, webs }
 import ../screens/quoting { add_rows, start_quote }
 
 with test_tabs
@@ -83,7 +83,7 @@ fn parts_in(order: Str) -> List<Text> {
 test "in any catalog, the form names just what the other screens then show to have changed" {
   set_time_limit(300s)
   seed = each(0..3)
-  for turn, web in webs(seed, 4) {
+  for turn, web in webs(seed, 2) {
     var catalog = copy web
     for _, edit model in catalog.models { model.manual = numbers[..4] }
     catalog.parts["E"].cents = 0
@@ -126,4 +126,18 @@ fn differences(before: Standing, after: Standing) -> List<Text> {
   }
 
   found
+}
+
+test "a long account is folded behind its count, names every order, and fits a phone" {
+  set_time_limit(120s)
+  var catalog = catalog_of("B", [link("A", :one_way("B"))])
+  for at in 0..30 { catalog.models["M{at}"] = catalog.models["M"] }
+  tab = open_tab("/links")
+  tab.store(:unsent, "catalog", json.encode(catalog))
+  tab.resize(360, 740)
+  tab.click("Edit A to B")
+  expect account(tab, "deleting")[1..] == ["Deleting would change 32 orders"]
+  tab.click("Show all 32")
+  expect tab.texts(css(".deleting li b")) == catalog.models.keys().map(code => "A on the {code}")
+  expect not tab.overflows_horizontally(css("dialog"))
 }

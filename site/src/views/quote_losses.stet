@@ -21,12 +21,7 @@ pub view QuoteLosses(after: Catalog) {
         </p>
         <ul>
           for entry in @lost[at] key entry.place {
-            fate = if entry.supply is :out_of_date(_) {
-              "would be out of date"
-            } else {
-              "couldn't be supplied"
-            }
-            <li>"{quote_wording.line_name(entry)} {fate}."</li>
+            <li>{quote_wording.fate(entry)}</li>
           }
         </ul>
       </div>

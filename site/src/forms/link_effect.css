@@ -1,0 +1,6 @@
+.link-effect, .account { display: grid; gap: 0.4rem; overflow-wrap: anywhere }
+.link-effect:empty { display: none }
+.account { padding-inline-start: 0.75rem; border-inline-start: 3px solid var(--warning); font-size: 0.9rem }
+.effect, h3, ul, li { margin: 0; padding: 0 }
+h3 { font-size: 1rem }
+ul { display: grid; gap: 0.4rem; list-style: none }
