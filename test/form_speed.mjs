@@ -1,5 +1,5 @@
 #!/usr/bin/env node
-// Times a link's form on the built page, in Chromium, with 10,000 parts and 100 machines. This is a
+// Times the editors' forms on the built page, in Chromium, with 10,000 parts and 100 machines. This is a
 // script since a test's clock is simulated.
 import { spawn } from "node:child_process"
 import { once } from "node:events"
@@ -38,7 +38,7 @@ const server = http.createServer((request, response) => {
 })
 await once(server.listen(PORT, "127.0.0.1"), "listening")
 
-const profile = fs.mkdtempSync(path.join(os.tmpdir(), "link-form-speed-"))
+const profile = fs.mkdtempSync(path.join(os.tmpdir(), "form-speed-"))
 const flags = ["--headless", "--remote-debugging-pipe", `--user-data-dir=${profile}`]
 if (process.getuid() === 0) flags.push("--no-sandbox")
 const stdio = ["ignore", "ignore", "ignore", "pipe", "pipe"]
@@ -129,19 +129,39 @@ try {
   const name = await timeKeys("Name")
   await click("Cancel")
 
+  // No field whose words can't change an answer may be slower than that. This limit and the next
+  // leave room for a busy machine.
+  const most = name * 3 + 1
+  async function expectQuick(label) {
+    expect((await timeKeys(label, most)) <= most, `${label} lags behind a part's name`)
+  }
+
+  await click("Machines")
+  await click("Edit machine")
+  for (const label of ["Name", "Years made"]) await expectQuick(label)
+  await click("Cancel")
+
   await click("Links")
+  await click("Add a link")
+  for (const [label, text] of [["New part", "P9999"], ["Old part", "P9998"]]) {
+    await withElement("dialog label", label, "it.control.focus()")
+    await inTab("Input.insertText", { text })
+  }
+
+  await expectQuick("Note for customers")
+  await click("Cancel")
+
   const opening = await seconds("opening a link's form", async () => {
     await click("Edit P0 to P5000")
     await withElement("h3", "Deleting would change 8 orders")
   })
 
-  // This limit and the next leave room for a busy machine.
-  const most = name * 3 + 1
-  expect((await timeKeys("Note for customers", most)) <= most, "a note lags behind a part's name")
+  await expectQuick("Note for customers")
   const editing = await seconds("changing its kind", async () => {
     await withElement("input", "Both ways", "it.click()")
   })
 
+  await expectQuick("Note for customers")
   await click("Save")
   await click("Edit P0 to P5000")
   expect((await valueOf("Note for customers")) === keys, "the note that was saved lacks some keys")
