@@ -4,7 +4,7 @@ A spare part catalog that follows a discontinued number through replacements, se
 
     stet run --watch    # serves it at http://127.0.0.1:8080, and needs Node 22.15 or later
     stet prove          # proves the claims
-    stet test           # runs the tests, some of which need Chromium. --scripts times Spare too
+    stet test           # runs the tests, some of which need Chromium. --scripts times Spare and the forms
     stet release        # writes site/dist, for a host that answers every path with index.html
 
 ## Using it
@@ -162,6 +162,7 @@ That what's left of a batch after Spare costs no manual an answer is checked on 
 - That a link's form names no order that stays the same. Its orders are compared with that search, and all that it draws with what Machines and a quote show once the change is made.
 - That a part is only spared if a machine needs it. Spare's choice is compared with previewing each part in turn.
 - That Spare takes about as long as a preview. A script times both outside the browser, with 2,000 parts, 25 machines and a batch of 200, on seven shapes of catalog.
+- That a link's note types as quickly as a part's name, and that its form takes no longer than a batch's preview. A script times them in Chromium, with 10,000 parts and 100 machines.
 - That a chain of over 500 entries is refused.
 - The words of each warning about a way round, which are compared with a plain reading of the chain.
 - That each screen, copy and printout says "No price" and marks an incomplete total.
@@ -187,6 +188,7 @@ That what's left of a batch after Spare costs no manual an answer is checked on 
 - **"Not listed" tiles are folded away** on a part's screen when there are more than five, except the chosen machine's.
 - **The map's key** says "Not for" a machine of a link that's for other machines, and of all that lies beyond one. Any other link that's ruled out, or lies beyond one that is, has a key of its own.
 - **A number with very many rival links,** such as 1,500, is slow.
+- **A link's form searches every manual** when it's opened, and at each change to its parts, kind or machines, but not to its note. With 10,000 parts and 100 machines that takes about 1.5 s, and unfolding 40,000 orders about 12 s. A number that has several links, and whose own answer is too large to list, may add a search of its own.
 - **A long quote takes a search for each line.** With 2,000 parts, one of 200 lines opens in under 2 s, and 100 quotes of 10 lines add about 1.2 s to a batch's preview. Lines whose chains are too long to list are far slower, in the list of quotes too.
 - **A price list's preview draws every row.** With 2,000 parts and 25 machines, 500 prices take about 0.3 s, or 3 s if some say `NLA`. A list of 10,000 rows takes about 5 s.
 - **A quote knows its machine by its code,** so it goes with any new machine that has a deleted one's code. "Add to quote" is only there when a list is shown, and a number with no answer can be typed into the quote.

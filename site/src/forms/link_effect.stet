@@ -122,6 +122,8 @@ view Account(title: Str, count: Int, children: view()) {
         </button>
       }
     </div>
-    if count <= most_unfolded or @is_unfolded { <ul>children()</ul> }
+    if count <= most_unfolded or @is_unfolded {
+      <ul class.long={count > most_unfolded}>children()</ul>
+    }
   </div>
 }

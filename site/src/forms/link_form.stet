@@ -11,8 +11,11 @@ import ./link_effect { LinkEffect }
 // `was` is the link to edit, or none for a new one, which begins as `start`.
 pub view LinkForm(was: Link?, start: LinkDraft = LinkDraft {}, on.close) {
   var draft = if was is some(link) { LinkDraft.of(link) } else { start }
+  var note: Text = was?.note else ""
 
-  live save: Change = :save_link(@draft.link(store.catalog), was)
+  // The effects are worked out with the note as it was, so that typing it starts no search.
+  live drafted = Link { ..@draft.link(store.catalog), note: was?.note else "" }
+  live save: Change = :save_link(Link { ..@drafted, note: @note.trim() }, was)
 
   <FormDialog
     title={if was is none { "New link" } else { "Edit link" }}
@@ -39,8 +42,8 @@ pub view LinkForm(was: Link?, start: LinkDraft = LinkDraft {}, on.close) {
     </fieldset>
     <Successors draft={edit @draft}/>
     <Machines draft={edit @draft}/>
-    <label>"Note for customers" <input value={edit @draft.note}/></label>
-    <LinkEffect change={@save} doing={:saving}/>
+    <label>"Note for customers" <input value={edit @note}/></label>
+    <LinkEffect change={:save_link(@drafted, copy was)} doing={:saving}/>
     if was is some(link) {
       <LinkEffect change={:remove_link(copy link)} doing={:deleting}/>
     }

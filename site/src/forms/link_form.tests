@@ -1,5 +1,5 @@
 import json
-import test_tabs { BrowserTab, css, open_tab, role }
+import test_tabs { BrowserTab, css, open_tab, role, wait }
 import ../rules/fixtures { catalog_of, link, numbers, webs }
 import ../screens/quoting { add_rows, start_quote }
 
@@ -57,6 +57,23 @@ test "saving and deleting each name their own orders, and the lines that they ta
     "Deleting would take 1 line off a quote's order",
     "Belts for the GT-12 Line 1 (12-0448) couldn't be supplied.",
   ]
+}
+
+test "a note is kept through an edit of its link, and can be changed by itself" {
+  set_time_limit(120s)
+  tab = open_tab("/parts/12-0448?model=GT-12")
+  tab.click("Edit 12-0448 to 2 × 12-0451")
+  tab.type("Part 1 quantity", "3")
+  tab.click("Save")
+  wait(1m)  // The notice covers the button.
+  tab.click("Edit 12-0448 to 3 × 12-0451")
+  expect tab.value("Note for customers") == "Fit the two as a pair."
+  tab.type("Note for customers", " Fit all three. ")
+  tab.click("Save")
+  expect tab.has_text(css(".chain"), "Fit all three.")
+  wait(1m)
+  tab.click("Edit 12-0448 to 3 × 12-0451")
+  expect tab.value("Note for customers") == "Fit all three."
 }
 
 // What the other screens give for each number in a manual, and whether each line is on its order.

@@ -1,4 +1,5 @@
 // A link as it's being typed. Each kind has its own fields, so changing the kind loses nothing.
+// The note isn't here, since each change to a draft starts a search of every machine's manual.
 import ./catalog { Catalog }
 import ./links { Item, Kind, Link, ModelCode, Replacement }
 import ./search { exact_part }
@@ -11,11 +12,10 @@ pub data LinkDraft {
   pieces: List<Item> = [Item { part: "" }, Item { part: "" }],
   is_limited: Bool = false,
   models: List<ModelCode> = [],
-  note: Text = "",
 }
 
 pub fn LinkDraft.of(link: Link) -> LinkDraft {
-  var draft = LinkDraft { original: link.original, kind: link.replacement.kind(), note: link.note }
+  var draft = LinkDraft { original: link.original, kind: link.replacement.kind() }
   match link.replacement {
     :one_way(part) | :both_ways(part) => draft.successor = part
     :set(items) => draft.pieces = items
@@ -38,7 +38,6 @@ pub fn LinkDraft.link(self, catalog: Catalog) -> Link {
     original: spelled(catalog, @original),
     replacement: @replacement(catalog),
     scope: if @is_limited { :only(models) } else { :all_models },
-    note: @note.trim(),
   }
 }
 
