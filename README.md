@@ -36,7 +36,7 @@ The stricter link wins on the machines that both apply to, whichever was entered
 - **A With adapter link from X to Y** rules out any One way or Both ways link from X to Y. It rules out a set from X that has Y too, unless the set has enough of that adapter for every Y. If there are several such links, any one of their adapters will do, but not a mixture.
 - **A One way link from X to Y** rules out any One way or Both ways link from Y to X, and a set from Y that's just one X. It does that even if it's ruled out itself, so two opposite One way links rule each other out.
 
-Each new part in a set is checked by itself, so two different parts that need the same adapter may share it. A With adapter link is never ruled out.
+Each new part in a set is checked by itself, so two different parts that need the same adapter may share it, with no warning. A With adapter link is never ruled out.
 
 ### Runs of swaps
 
@@ -193,6 +193,22 @@ That what's left of a batch after Spare costs no manual an answer is checked on 
 - **A price list's preview draws every row.** With 2,000 parts and 25 machines, 500 prices take about 0.3 s, or 3 s if some say `NLA`. A list of 10,000 rows takes about 5 s.
 - **A quote knows its machine by its code,** so it goes with any new machine that has a deleted one's code. "Add to quote" is only there when a list is shown, and a number with no answer can be typed into the quote.
 - **Anyone who opens the page can edit** their own copy. Prices are in dollars.
+
+## What it doesn't warn of
+
+[REVIEWS.md](REVIEWS.md) has an example of each.
+
+- **A price list's row can reach another part,** since punctuation doesn't count. `AB 100 2`, which is AB-100-2 with no price, makes AB-100 cost $2.00.
+- **A correction that can't be read loses to the row that it corrects.** It's only named as skipped.
+- **Deleting a machine is final after a reload,** and a link that was only for it is left for no machine.
+- **A machine's newest part can go off sale with no tick,** if the manual's own number is still on sale.
+- **Two One way links in a row don't forbid the way back.** With A to B to C, a Both ways link still gives A for a discontinued C.
+- **The warning about a number that was left out** of a manual or a batch goes with the next entry, and the field's status for screen readers may call it added.
+- **A batch calls a mistyped number "not on sale",** as it does one that's discontinued.
+- **In a quote's row, a column of quantities can join the number.** `2`, a tab and `12-0451` is 212-0451, if the catalog has that.
+- **Under Parts, a new search drops the ticks,** and a number is only found with its punctuation.
+- **An adapter that comes in a set** isn't marked "Needed to make it fit".
+- **A page break can split a row** of a printed order.
 
 ## The code
 
