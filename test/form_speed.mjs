@@ -8,7 +8,7 @@ import http from "node:http"
 import os from "node:os"
 import path from "node:path"
 
-const { SITE, PORT, CHROME_PATH = "chromium" } = process.env
+const { SITE, CHROME_PATH = "chromium" } = process.env
 const keys = "Fit it with the arrow toward the engine, and torque to 9 Nm."
 
 // Each of the first 5,000 parts is replaced one way by the one 5,000 on.
@@ -36,7 +36,7 @@ const server = http.createServer((request, response) => {
   response.setHeader("content-type", types[path.extname(file)] ?? "application/octet-stream")
   response.end(fs.readFileSync(file))
 })
-await once(server.listen(PORT, "127.0.0.1"), "listening")
+await once(server.listen(0, "127.0.0.1"), "listening")
 
 const profile = fs.mkdtempSync(path.join(os.tmpdir(), "form-speed-"))
 const flags = ["--headless", "--remote-debugging-pipe", `--user-data-dir=${profile}`]
@@ -114,7 +114,7 @@ function expect(isMet, problem) {
 }
 
 try {
-  await inTab("Page.navigate", { url: `http://127.0.0.1:${PORT}/parts` })
+  await inTab("Page.navigate", { url: `http://127.0.0.1:${server.address().port}/parts` })
   await click("Catalog file")
   const file = `new File([${JSON.stringify(JSON.stringify(largeCatalog()))}], "large.json")`
   await withElement("input[type=file]", "", `(() => {
