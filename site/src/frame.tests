@@ -196,6 +196,22 @@ test "in any session, Undo asks just after a quote's change, and does what it na
   }
 }
 
+test "an edit that changes nothing isn't the latest change, and Redo doesn't ask" {
+  set_time_limit(120s)
+  tab = open_quote()
+  for row in ["12-0451 17", "62-0451 24"] { apply_price(tab, row) }
+  click_all(tab, "Quotes, Deck rebuild")
+  for name in ["Deck rebuild ", " "] { enter(tab, "Name", name) }
+  tab.click("Undo")
+  expect tab.is_visible("Undid the price list for 62-0451")
+  add_rows(tab, "45-0310")
+  wait(1m)
+  click_all(tab, "Parts, Edit 12-0451, Save, Undo")
+  expect question(tab) == asking_about("the price list for 12-0451")
+  click_all(tab, "Cancel, Redo")
+  expect tab.is_visible("Redid the price list for 62-0451")
+}
+
 test "giving up quotes that can't be read is a change to them, but another tab's change isn't" {
   set_time_limit(120s)
   tab = open_tab("/")
