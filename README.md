@@ -27,7 +27,7 @@ Undo and Redo only ever change the catalog, and their notices name the change. *
 
 ## A link's form
 
-For saving and for deleting, the form names **each number in a manual whose first list would change,** with its machine and both lists. The first list is the one that Look up shows first, and gaining or losing an answer is a change too. The same parts by another chain aren't, and nor is a list that's too large to show both before and after. The form also names each quote and line that would come off an order. An account of more than eight is folded behind its count. None of this needs a tick or blocks the edit.
+For saving and for deleting, the form names **each number in a manual whose first list would change,** with its machine and both lists. The first list is the one that Look up shows first, and gaining or losing an answer is a change too. The same parts by another chain aren't, and nor is a list that's too large to show both before and after. The form also names each quote and line that would come off an order. An account of more than eight is folded behind its count. None of this needs a tick or blocks the edit. A tab that missed another's save shows the account for the catalog that it knows, and still saves.
 
 ## When links disagree
 
@@ -77,7 +77,7 @@ A quote has a name, one machine and its lines. A line is a quoted number, a quan
 
 - **A row** is a number and then its price, with spaces or a tab between. The last word is the price, and the rest is the number, however it's punctuated. Blank rows are ignored.
 - **A price** is in dollars, from 0 to 999,999,999.99, with at most two decimals. It may have a `$` in front, and commas between all of its thousands. `.70` and `17.` are read as the part form reads them. `24,50`, `0,500`, `8.750` and `+1` can't be read.
-- **Nor can a price that has a sign anywhere between it and its number's last letter or digit,** as in `90-0820 ¢ 70`. The signs are a plus, a minus or dash, a percent sign, and any currency sign but `$`. So a dash that's meant as a separator is refused too. A sign that ends the catalog's own number doesn't count, if it's written as the catalog has it: `K7+ 9.00` prices K7+, and `K7 + 9.00` is skipped. `NLA` may follow a dash.
+- **Nor can a price that has a sign anywhere between it and its number's last letter or digit,** as in `90-0820 ¢ 70`. The signs are a plus, a minus or dash, a percent sign, and any currency sign but `$`. So a dash that's meant as a separator is refused too. A sign that ends the catalog's own number doesn't count, if it's written as the catalog has it: `K7+ 9.00` prices K7+, and `K7 + 9.00` is skipped. `NLA` may follow a dash. A signed row is skipped as one whose price can't be read, even if its number is unknown too.
 - **`NLA`,** in capitals or not, takes a part off sale, and leaves its last price. It does nothing to a part that's already discontinued. Such a part takes a new price, and stays discontinued.
 - **A row is skipped** if its number isn't in the catalog or its price can't be read. It never makes a new part, or becomes a near miss.
 - **If rows for one part disagree, they're all skipped.** `NLA` disagrees with any price, even for a discontinued part. A row whose price can't be read disagrees with nothing, so the part's other rows still count.
