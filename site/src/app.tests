@@ -1,7 +1,8 @@
 import json
 import test_tabs { BrowserTab, css, open_tab }
+import ./quote_steps { add_rows, open_deck }
 import ./sample
-import ./screens/quoting { add_rows, open_deck }
+import ./steps { click_all }
 
 with test_tabs
 
@@ -84,7 +85,7 @@ test "on every screen, a list is marked incomplete just if it has a part with no
   tab.visit("/discontinue")
   tab.click("Try it: a supplier closes")
   marked += marked_lists(tab, unpriced)
-  for button in ["Leave them without an answer", "Discontinue 3 parts"] { tab.click(button) }
+  click_all(tab, ["Leave them without an answer", "Discontinue 3 parts"])
   tab.visit(quote)
   expect marked + marked_lists(tab, unpriced) >= 4
 }

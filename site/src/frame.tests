@@ -1,13 +1,14 @@
 import json
 import random
 import test_tabs { BrowserTab, css, open_tab, wait }
+import ./quote_steps { add_rows, open_quote, start_quote }
 import ./sample
-import ./screens/quoting { add_rows, enter, open_quote, order_on, start_quote, total_on }
+import ./steps { click_all, enter, order_on, total_on }
 
 with test_tabs
 
 fn apply_price(tab: BrowserTab, row: Str) {
-  for button in ["Parts", "Paste prices"] { tab.click(button) }
+  click_all(tab, ["Parts", "Paste prices"])
   tab.paste("Price list", row)
   tab.click("Apply to 1 part")
 }
@@ -23,12 +24,12 @@ test "after a change to a quote, Undo asks first and names what it would take ba
   tab = open_quote()
   add_rows(tab, "12-0448\n45-0310")
   apply_price(tab, "12-0451 17")
-  for button in ["Quotes", "Deck rebuild", "Remove line 2", "Undo"] { tab.click(button) }
+  click_all(tab, ["Quotes", "Deck rebuild", "Remove line 2", "Undo"])
   expect total_on(tab) == "Total $34.00"
   expect question(tab) == asking_about("the price list for 12-0451")
   tab.click("Cancel")
   expect total_on(tab) == "Total $34.00"
-  for button in ["Undo", "Undo it"] { tab.click(button) }
+  click_all(tab, ["Undo", "Undo it"])
   expect order_on(tab) == "2 × 12-0451" and total_on(tab) == "Total $32.80"
   expect tab.is_visible("Undid the price list for 12-0451")
   tab.click("Redo")
@@ -42,11 +43,11 @@ test "it asks on any screen, but only until the catalog is changed again" {
   tab = open_tab("/parts")
   tab.click("Edit 12-0451")
   tab.type("Name", "Belt")
-  for button in ["Save", "12-0448"] { tab.click(button) }
+  click_all(tab, ["Save", "12-0448"])
   tab.click(css(".machine b", text: "GT-12"))
   tab.click("Add to quote")
   tab.type("Name", "Belts")
-  for button in ["Add", "Undo"] { tab.click(button) }
+  click_all(tab, ["Add", "Undo"])
   expect question(tab) == asking_about("the change to 12-0451")
   tab.click("Cancel")
   apply_price(tab, "62-0451 24")
@@ -56,55 +57,51 @@ test "it asks on any screen, but only until the catalog is changed again" {
   expect tab.is_visible("$22.80") and tab.is_visible("Belt")
 }
 
-fn click_all(tab: BrowserTab, buttons: Str) {
-  for button in buttons.split_text(", ") { tab.click(button) }
-}
-
 // Makes one change of this kind, and returns what it should be called.
 fn change_catalog(tab: BrowserTab, kind: Str) -> Text {
   match kind {
     "new part" => {
-      click_all(tab, "Parts, Add a part")
+      click_all(tab, ["Parts", "Add a part"])
       tab.type("Number", "00-1")
       enter(tab, "Name", "Grease")
       "the addition of 00-1"
     }
     "old part" => {
       _ = change_catalog(tab, "new part")
-      click_all(tab, "Edit 00-1, Delete")
+      click_all(tab, ["Edit 00-1", "Delete"])
       "the deletion of 00-1"
     }
     "machine" => {
-      click_all(tab, "Machines, Edit machine")
+      click_all(tab, ["Machines", "Edit machine"])
       enter(tab, "Name", "Lawn tractor")
       "the change to the GT-12"
     }
     "old machine" => {
-      click_all(tab, "Machines, Edit machine, Delete")
+      click_all(tab, ["Machines", "Edit machine", "Delete"])
       "the deletion of the GT-12"
     }
     "link" => {
-      click_all(tab, "Links, Edit 12-0448 to 2 × 12-0451")
+      click_all(tab, ["Links", "Edit 12-0448 to 2 × 12-0451"])
       enter(tab, "Part 1 quantity", "3")
       "the change to the link from 12-0448 to 3 × 12-0451"
     }
     "old link" => {
-      click_all(tab, "Links, Edit 27-3300 to 27-3390, Delete")
+      click_all(tab, ["Links", "Edit 27-3300 to 27-3390", "Delete"])
       "the deletion of the link from 27-3300 to 27-3390"
     }
     "batch" => {
-      click_all(tab, "Discontinue, Try it: a supplier closes, Leave them without an answer")
+      click_all(tab, ["Discontinue", "Try it: a supplier closes", "Leave them without an answer"])
       tab.click("Discontinue 3 parts")
       "the discontinuing of 12-0451, 18-5520, 73-4419"
     }
     "prices" => {
-      click_all(tab, "Parts, Paste prices")
+      click_all(tab, ["Parts", "Paste prices"])
       tab.paste("Price list", "12-0451 1\n62-0451 1\n18-5520 1\n68-5525 1\n68-5530 1")
       tab.click("Apply to 5 parts")
       "the price list for 12-0451, 62-0451, 18-5520 and 2 more"
     }
     else => {
-      click_all(tab, "Catalog file, Start empty, Replace")
+      click_all(tab, ["Catalog file", "Start empty", "Replace"])
       "the replacement of the whole catalog"
     }
   }
@@ -135,7 +132,7 @@ fn change_quote(tab: BrowserTab, way: Int) {
     0 => add_rows(tab, "45-0310")
     1 => tab.type("Machine", if tab.value("Machine") == "GT-12" { "GT-16" } else { "GT-12" })
     else => {
-      click_all(tab, "Delete quote, Delete")
+      click_all(tab, ["Delete quote", "Delete"])
       start_quote(tab, "Deck rebuild", "GT-12")
     }
   }
@@ -160,16 +157,16 @@ test "in any session, Undo asks just after a quote's change, and does what it na
         (current, is_quote_latest) = (current + 1, false)
       }
       2 | 3 => {
-        click_all(tab, "Quotes, Deck rebuild")
+        click_all(tab, ["Quotes", "Deck rebuild"])
         change_quote(tab, rng.below(3))
         is_quote_latest = true
         continue
       }
 
       // Saving a part or a name as it was changes nothing, and nor does a name that's refused.
-      4 => click_all(tab, "Parts, Edit 12-0451, Save")
+      4 => click_all(tab, ["Parts", "Edit 12-0451", "Save"])
       5 => {
-        click_all(tab, "Quotes, Deck rebuild")
+        click_all(tab, ["Quotes", "Deck rebuild"])
         enter(tab, "Name", ["Deck rebuild ", " "][rng.below(2)])
       }
       6 if current + 1 < versions.size => {
@@ -200,15 +197,15 @@ test "an edit that changes nothing isn't the latest change, and Redo doesn't ask
   set_time_limit(120s)
   tab = open_quote()
   for row in ["12-0451 17", "62-0451 24"] { apply_price(tab, row) }
-  click_all(tab, "Quotes, Deck rebuild")
+  click_all(tab, ["Quotes", "Deck rebuild"])
   for name in ["Deck rebuild ", " "] { enter(tab, "Name", name) }
   tab.click("Undo")
   expect tab.is_visible("Undid the price list for 62-0451")
   add_rows(tab, "45-0310")
   wait(1m)
-  click_all(tab, "Parts, Edit 12-0451, Save, Undo")
+  click_all(tab, ["Parts", "Edit 12-0451", "Save", "Undo"])
   expect question(tab) == asking_about("the price list for 12-0451")
-  click_all(tab, "Cancel, Redo")
+  click_all(tab, ["Cancel", "Redo"])
   expect tab.is_visible("Redid the price list for 62-0451")
 }
 
@@ -217,11 +214,11 @@ test "giving up quotes that can't be read is a change to them, but another tab's
   tab = open_tab("/")
   for row in ["12-0451 17", "62-0451 24"] { apply_price(tab, row) }
   other = open_quote()
-  click_all(tab, "Quotes, Undo")
+  click_all(tab, ["Quotes", "Undo"])
   expect tab.is_visible("Deck rebuild") and tab.is_visible("Undid the price list for 62-0451")
   other.close()
   tab.store(:unsent, "quotes", "\{")
-  click_all(tab, "Replace them…, Replace, Undo")
+  click_all(tab, ["Replace them…", "Replace", "Undo"])
   expect question(tab) == asking_about("the price list for 12-0451")
 }
 

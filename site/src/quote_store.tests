@@ -1,13 +1,14 @@
 import test_tabs { BrowserTab, css, open_tab, wait }
+import ./quote_steps { add_rows, open_deck, open_quote, start_quote }
 import ./sample
-import ./screens/quoting { add_rows, enter, open_deck, open_quote, order_on, start_quote, total_on }
+import ./steps { click_all, enter, order_on, total_on }
 
 with test_tabs
 
 fn saved_text(tab: BrowserTab) -> Text { tab.stored(:unsent, "quotes") else "" }
 
 fn download_catalog(tab: BrowserTab) -> Text {
-  for button in ["Catalog file", "Download", "Close"] { tab.click(button) }
+  click_all(tab, ["Catalog file", "Download", "Close"])
   (tab.downloads().last() else panic("one was just made")).text()
 }
 
@@ -20,10 +21,10 @@ test "two tabs each add a line, and the quote outlasts the catalog" {
   first.reload()
   expect first.count(css(".line")) == 6 and total_on(first) == "Total $397.80"
   expect download_catalog(first) == json.pretty(json.encode(sample.catalog()))
-  for button in ["Catalog file", "Start empty", "Replace"] { first.click(button) }
+  click_all(first, ["Catalog file", "Start empty", "Replace"])
   expect first.count(css(".notes p")) == 6 and order_on(first) == ""
   expect total_on(first) == "Total (incomplete) $0.00"
-  for button in ["Catalog file", "Restore the sample", "Replace"] { first.click(button) }
+  click_all(first, ["Catalog file", "Restore the sample", "Replace"])
   expect total_on(first) == "Total $397.80" and total_on(second) == "Total $397.80"
 }
 
@@ -53,7 +54,7 @@ test "and doesn't overwrite the line that was changed" {
 test "a quote's changes neither join the catalog's Undo nor clear it" {
   deck = open_deck()
   tab = open_tab("/machines")
-  for button in ["Edit machine", "Delete"] { tab.click(button) }
+  click_all(tab, ["Edit machine", "Delete"])
   deck.click("Remove line 1")
   tab.click("Undo")
   expect total_on(deck) == "Total $75.40" and deck.is_disabled("Undo")
@@ -105,13 +106,13 @@ fn open_damaged() -> BrowserTab {
 test "they're only replaced after a warning, and can be downloaded before and after" {
   tab = open_damaged()
   tab.click("Download the quotes that can't be read")
-  for button in ["Replace them…", "Cancel"] { tab.click(button) }
+  click_all(tab, ["Replace them…", "Cancel"])
   expect saved_text(tab) == "\{"
-  for button in ["Replace them…", "Replace"] { tab.click(button) }
+  click_all(tab, ["Replace them…", "Replace"])
   expect tab.count(css(".alert")) == 0 and tab.is_visible("There are no quotes yet.")
   start_quote(tab, "Belts", "GT-12")
   tab.reload()
-  for button in ["Quotes", "Download the quotes that can't be read"] { tab.click(button) }
+  click_all(tab, ["Quotes", "Download the quotes that can't be read"])
   expect tab.downloads().map(file => file.text()) == ["\{", "\{"] and tab.is_visible("Belts")
 }
 
@@ -119,7 +120,7 @@ test "a tab that was open keeps the last quotes that it could read" {
   tab = open_deck()
   before = saved_text(tab)
   tab.store(:unsent, "quotes", "\{")
-  for button in ["Quotes", "Replace them…", "Replace"] { tab.click(button) }
+  click_all(tab, ["Quotes", "Replace them…", "Replace"])
   expect saved_text(tab) == before
 }
 
@@ -135,7 +136,7 @@ test "they aren't replaced if there's no room, or if another tab has mended them
 
 test "quotes that can't be read don't block an edit of the catalog" {
   tab = open_damaged()
-  for button in ["Machines", "Edit machine", "Delete"] { tab.click(button) }
+  click_all(tab, ["Machines", "Edit machine", "Delete"])
   expect tab.count(css(".coverage")) == 4 and saved_text(tab) == "\{"
 }
 

@@ -2,6 +2,7 @@ import json
 import test_tabs { BrowserTab, css, open_tab, role, wait }
 import ./rules/fixtures { catalog_of }
 import ./rules/impact { without }
+import ./steps { click_all }
 
 with test_tabs
 
@@ -49,7 +50,7 @@ test "nor is anything from a tab that hasn't yet heard that it can't be read" {
   tab.store(:unsent, "catalog", damaged(), is_heard: false)
   match each("Edit", "Replace", "Undo", "Redo") {
     "Edit" => rename(tab, "V-belt")
-    "Replace" => for button in ["Catalog file", "Start empty", "Replace"] { tab.click(button) }
+    "Replace" => click_all(tab, ["Catalog file", "Start empty", "Replace"])
     button => tab.click(button)
   }
 
@@ -92,7 +93,7 @@ test "it's only replaced after a warning, and can still be downloaded then" {
 test "it's kept if there's no room for the catalog that would replace it" {
   tab = open_with(damaged())
   tab.set_storage_full(true)
-  for button in ["Catalog file", "Restore the sample", "Replace"] { tab.click(button) }
+  click_all(tab, ["Catalog file", "Restore the sample", "Replace"])
   expect tab.is_visible("This browser has no room for it, so nothing was replaced.")
   expect tab.stored(:unsent, "catalog") == damaged()
 }
@@ -133,14 +134,14 @@ fn dismiss_notices(tab: BrowserTab) {
 
 // The dialog is the only place that gives the whole of the catalog that the tab has.
 fn held(tab: BrowserTab) -> Catalog {
-  for button in ["Catalog file", "Download", "Close"] { tab.click(button) }
+  click_all(tab, ["Catalog file", "Download", "Close"])
   read_catalog((tab.downloads().last() else panic("one was just made")).text())
 }
 
 fn take_step(tab: BrowserTab, step: Str) {
   match step {
     "Edit" => rename(tab, "Seal", number: "B")
-    "Replace" => for button in ["Catalog file", "Start empty", "Replace"] { tab.click(button) }
+    "Replace" => click_all(tab, ["Catalog file", "Start empty", "Replace"])
     "Other tab" => tab.store(:unsent, "catalog", json.encode(catalog_of("AB", [])))
     "Room" => tab.set_storage_full(false)
     button => if tab.is_enabled(button) { tab.click(button) }

@@ -1,5 +1,6 @@
 import test_tabs { css, open_tab }
-import ../screens/quoting { open_deck, open_pulleys, order_on, start_quote, total_on }
+import ../quote_steps { open_deck, open_pulleys, start_quote }
+import ../steps { click_all, order_on, total_on }
 
 with test_tabs
 
@@ -26,7 +27,7 @@ test "only that machine's quotes are offered, and the same list joins its line" 
   tab.click("Add to quote")
   tab.type("Quote for the GT-12", "A new quote")
   tab.type("Name", "Spares")
-  for button in ["Add", "Quotes"] { tab.click(button) }
+  click_all(tab, ["Add", "Quotes"])
   expect tab.texts(css("tbody a")) == ["Spares", "Tines", "Belts", "Deck rebuild"]
   tab.visit(address)
   expect tab.texts(css(".quoted")) == ["3 × 41-2207", "1 × 45-0310", "5 × 12-0448", "2 × 90-0820"]

@@ -1,7 +1,8 @@
 import json
 import test_tabs { BrowserTab, css, open_tab, role, wait }
+import ../quote_steps { add_rows, start_quote }
 import ../rules/fixtures { catalog_of, link, numbers, webs }
-import ../screens/quoting { add_rows, start_quote }
+import ../steps { click_all }
 
 with test_tabs
 
@@ -17,7 +18,7 @@ test "deleting a link names each order that would lose its adapter, and still ta
   tab.type(role(:field, "New part"), "71-9000")
   tab.press("tab")
   expect account(tab, "saving").is_empty()
-  for button in ["Save", "Edit 27-3390 to 71-9000 with adapter 71-9012"] { tab.click(button) }
+  click_all(tab, ["Save", "Edit 27-3390 to 71-9000 with adapter 71-9012"])
   lists = "from 71-9000 + 71-9012 for $61.15 to 71-9000 for $54.25"
   expect account(tab, "deleting") == [
     "Deleting would change 5 orders",
@@ -37,7 +38,7 @@ test "saving and deleting each name their own orders, and the lines that they ta
   tab = open_tab("/")
   start_quote(tab, "Belts", "GT-12")
   add_rows(tab, "12-0448")
-  for button in ["Links", "Edit 12-0448 to 2 × 12-0451"] { tab.click(button) }
+  click_all(tab, ["Links", "Edit 12-0448 to 2 × 12-0451"])
   tab.type("Part 1 quantity", "3")
   expect account(tab, "saving") == [
     "Saving would change 2 orders",
@@ -87,7 +88,7 @@ fn standing(tab: BrowserTab) -> Standing {
     for at, order in tab.texts(css(".today")) { orders["{numbers[at]} on the {model}"] = order }
   }
 
-  for button in ["Quotes", "All six"] { tab.click(button) }
+  click_all(tab, ["Quotes", "All six"])
   left_off = tab.texts(css(".left-off .quoted a"))
   Standing { orders, lines_on: numbers.map(number => not left_off.has(number)) }
 }

@@ -1,13 +1,9 @@
 import json
-import test_tabs { BrowserTab, css, open_tab, role }
+import test_tabs { css, open_tab, role }
 import ../rules/fixtures { catalog_of, item, link }
+import ../steps { add_to_batch }
 
 with test_tabs
-
-fn pick(tab: BrowserTab, number: Str) {
-  tab.type("Parts to discontinue", number)
-  tab.press("enter")
-}
 
 test "a batch shows what it would strand and reroute, and changes nothing yet" {
   tab = open_tab("/discontinue")
@@ -53,10 +49,10 @@ test "sparing the needed parts leaves a batch that's safe, which can be undone a
 
 test "the tick lapses when the batch grows" {
   tab = open_tab("/discontinue")
-  pick(tab, "49-2210")
+  add_to_batch(tab, "49-2210")
   tab.click("Leave them without an answer")
   expect not tab.is_disabled("Discontinue 1 part")
-  pick(tab, "66-2350")
+  add_to_batch(tab, "66-2350")
   expect tab.is_visible("1 machine would be left without an answer: SB-24")
     and tab.is_visible("Loses 2 answers")
   expect tab.is_disabled("Discontinue 2 parts")
@@ -64,8 +60,8 @@ test "the tick lapses when the batch grows" {
 
 test "two tabs can't each discontinue one of the last two belts unwarned" {
   (first, second) = (open_tab("/discontinue"), open_tab("/discontinue"))
-  pick(first, "12-0451")
-  pick(second, "62-0451")
+  add_to_batch(first, "12-0451")
+  add_to_batch(second, "62-0451")
   expect not second.is_disabled("Discontinue 1 part")
   first.click("Discontinue 1 part")
   expect second.is_visible("4 machines would be left without an answer: GT-12, GT-16, RM-30, SB-24")
@@ -78,7 +74,7 @@ test "two tabs can't each discontinue one of the last two belts unwarned" {
 
 test "nor can a tab that hasn't heard of the other's change" {
   tab = open_tab("/discontinue")
-  pick(tab, "62-0451")
+  add_to_batch(tab, "62-0451")
   elsewhere = json.encode(without(sample.catalog(), ["12-0451"]))
   tab.store(:unsent, "catalog", elsewhere, is_heard: false)
   tab.click("Discontinue 1 part")
@@ -103,11 +99,11 @@ test "each tile is colored by what would become of its number" {
 
 test "Enter takes a whole number as it's typed, and a name's best match" {
   tab = open_tab("/discontinue")
-  pick(tab, "20-6203")
+  add_to_batch(tab, "20-6203")
   expect tab.is_visible("Left out as not on sale: 20-6203")
   expect tab.is_visible("Try it: a supplier closes")
-  pick(tab, "770902")
-  pick(tab, "shear")
+  add_to_batch(tab, "770902")
+  add_to_batch(tab, "shear")
   expect tab.is_visible("Remove: 77-0902 Right tine")
     and tab.is_visible("Remove: 49-2210 Shear pin")
   expect tab.is_visible("Discontinue 2 parts")
@@ -115,16 +111,16 @@ test "Enter takes a whole number as it's typed, and a name's best match" {
 
 test "Enter after a number and its comma adds nothing more" {
   tab = open_tab("/discontinue")
-  pick(tab, "77-0902,")
+  add_to_batch(tab, "77-0902,")
   expect tab.is_visible("Discontinue 1 part") and tab.count(role(:alert)) == 0
-  pick(tab, "77-0903,")
+  add_to_batch(tab, "77-0903,")
   expect tab.is_visible("Discontinue 1 part") and tab.is_visible("Left out as not on sale: 77-0903")
 }
 
 test "a number that's still in the field isn't discontinued before it's been shown" {
   set_time_limit(120s)
   tab = open_tab("/discontinue")
-  pick(tab, "77-0901")
+  add_to_batch(tab, "77-0901")
   tab.click("Leave them without an answer")
   tab.type("Parts to discontinue", "12-0451")
   tab.press("escape")
@@ -136,7 +132,7 @@ test "a number that's still in the field isn't discontinued before it's been sho
 test "Tab enters a number too, and goes on to the button" {
   set_time_limit(120s)
   tab = open_tab("/discontinue")
-  pick(tab, "62-0451")
+  add_to_batch(tab, "62-0451")
   tab.type("Parts to discontinue", "68-5525")
   tab.press("tab")
   expect tab.is_focused("Discontinue 2 parts")
@@ -153,6 +149,6 @@ test "an order that goes round a stricter link is marked, whether it's today's o
   ])
   tab = open_tab("/discontinue")
   tab.store(:unsent, "catalog", json.encode(catalog))
-  pick(tab, going)
+  add_to_batch(tab, going)
   expect tab.texts(css(".review:first-child :is(.before, .after)")) == [before, after]
 }

@@ -7,7 +7,7 @@ import ../sample
 with test_tabs
 
 // Tab closes the list of suggestions, which would cover the next field.
-fn enter(tab: BrowserTab, field: Str, number: Str) {
+fn fill_part(tab: BrowserTab, field: Str, number: Str) {
   tab.type(role(:field, field), number)
   tab.press("tab")
 }
@@ -15,18 +15,18 @@ fn enter(tab: BrowserTab, field: Str, number: Str) {
 fn start_link(original: Str, kind: Str) -> BrowserTab {
   tab = open_tab("/links")
   tab.click("Add a link")
-  enter(tab, "Old part", original)
+  fill_part(tab, "Old part", original)
   tab.click(role(:radio, kind))
   tab
 }
 
 test "a link can't be saved without its adapter or its machines, and then mends a dead end" {
   tab = start_link("331075", "With adapter")
-  enter(tab, "New part", "66-2350")
+  fill_part(tab, "New part", "66-2350")
   tab.click("Only for some machines")
   tab.click("Save")
   expect tab.is_visible("Choose a part for each field.")
-  enter(tab, "Adapter", "24-1100")
+  fill_part(tab, "Adapter", "24-1100")
   tab.type("Adapter quantity", "2")
   tab.click("Save")
   expect tab.is_visible("Choose at least one machine.")
@@ -41,7 +41,7 @@ test "a set keeps each quantity with its part when a row is removed" {
   tab = start_link("52-7740", "Set")
   tab.click("Add to the set")
   for at, number in ["52-7701", "49-2210", "45-0319"] {
-    enter(tab, "Part {at + 1}", number)
+    fill_part(tab, "Part {at + 1}", number)
     tab.type("Part {at + 1} quantity", "{at + 2}")
   }
 
@@ -88,8 +88,8 @@ fn save_for(tab: BrowserTab, model: Str) {
 // The sample also has a one-way link between these two blades, for all machines.
 fn with_blade_adapter() -> BrowserTab {
   tab = start_link("45-0312", "With adapter")
-  enter(tab, "New part", "75-0312")
-  enter(tab, "Adapter", "68-5530")
+  fill_part(tab, "New part", "75-0312")
+  fill_part(tab, "Adapter", "68-5530")
   save_for(tab, "GT-12")
   tab
 }
@@ -130,7 +130,7 @@ test "a plain link doesn't hide the loss of an adapter from a batch" {
 test "a later plain link doesn't drop an adapter, but a second adapter is another way" {
   set_time_limit(120s)
   tab = start_link("27-3390", "One way")
-  enter(tab, "New part", "71-9000")
+  fill_part(tab, "New part", "71-9000")
   tab.click("Save")
   tab.visit("/parts/27-3390?model=GT-16")
   expect tab.texts(css(".slip li b")) == ["1 × 71-9000", "1 × 71-9012"]
@@ -138,8 +138,8 @@ test "a later plain link doesn't drop an adapter, but a second adapter is anothe
 
   tab.click("Add a replacement")
   tab.click(role(:radio, "With adapter"))
-  enter(tab, "New part", "71-9000")
-  enter(tab, "Adapter", "90-0820")
+  fill_part(tab, "New part", "71-9000")
+  fill_part(tab, "Adapter", "90-0820")
   tab.click("Save")
   expect tab.texts(css(".ways button"))
     == ["71-9000 + 71-9012 for $61.15", "71-9000 + 90-0820 for $54.90"]
@@ -149,8 +149,8 @@ test "a set is only offered once it has enough of the adapter" {
   set_time_limit(120s)
   ways: List<Text> = ["18-5520 for $19.75", "68-5525 + 2 × 68-5530 for $18.60"]
   tab = start_link("18-5520", "Set")
-  enter(tab, "Part 1", "68-5525")
-  enter(tab, "Part 2", "68-5530")
+  fill_part(tab, "Part 1", "68-5525")
+  fill_part(tab, "Part 2", "68-5530")
   tab.click("Save")
   tab.visit("/parts/18-5520?model=GT-12")
   expect tab.texts(css(".ways button")) == ways
@@ -158,15 +158,15 @@ test "a set is only offered once it has enough of the adapter" {
   tab.click("Edit 18-5520 to 68-5525 + 68-5530")
   tab.type("Part 2 quantity", "2")
   tab.click("Add to the set")
-  enter(tab, "Part 3", "90-1030")
+  fill_part(tab, "Part 3", "90-1030")
   tab.click("Save")
   expect tab.texts(css(".ways button")) == ways + ["68-5525 + 2 × 68-5530 + 90-1030 for $20.40"]
 }
 
 test "a link's form counts the plain link that its adapter would rule out" {
   tab = start_link("45-0312", "With adapter")
-  enter(tab, "New part", "75-0312")
-  enter(tab, "Adapter", "52-7740")
+  fill_part(tab, "New part", "75-0312")
+  fill_part(tab, "Adapter", "52-7740")
   tab.click("Only for some machines")
   tab.click("GT-12")
   expect tab.texts(css(".effect")) == ["Saving would leave no answer for 45-0310 on the GT-12."]
@@ -176,7 +176,7 @@ test "a link's form counts the plain link that its adapter would rule out" {
 test "a one-way link for one machine stops the way back there, and nowhere else" {
   set_time_limit(120s)
   tab = start_link("62-0451", "One way")
-  enter(tab, "New part", "12-0451")
+  fill_part(tab, "New part", "12-0451")
   save_for(tab, "SB-24")
   tab.visit("/parts/12-0451?model=SB-24")
   expect tab.texts(css(".slip li b")) == ["1 × 12-0451"] and tab.count(css(".ways")) == 0
@@ -191,7 +191,7 @@ test "a one-way link for one machine stops the way back there, and nowhere else"
 test "a second link doesn't reverse a one-way link, until that one is deleted" {
   set_time_limit(120s)
   tab = start_link("52-7740", each("Both ways", "One way"))
-  enter(tab, "New part", "52-7701")
+  fill_part(tab, "New part", "52-7701")
   expect tab.count(css(".effect")) == 0
   tab.click("Save")
   tab.visit("/parts/52-7740?model=RM-30")
@@ -223,7 +223,7 @@ test "a second link doesn't reverse a one-way link, until that one is deleted" {
 test "nor does a set that's just one of the older part" {
   set_time_limit(120s)
   tab = start_link("52-7740", "Set")
-  enter(tab, "Part 1", "52-7701")
+  fill_part(tab, "Part 1", "52-7701")
   tab.click("Save")
   tab.visit("/parts/52-7740?model=RM-30")
   expect tab.texts(css(".slip li b")).is_empty()
@@ -257,8 +257,8 @@ test "nor does a third cable that works both ways with each of the two" {
 test "a part that needs an adapter isn't offered bare by way of a third part" {
   set_time_limit(120s)
   tab = start_link("33-1050", "With adapter")
-  enter(tab, "New part", "66-2350")
-  enter(tab, "Adapter", "66-2310")
+  fill_part(tab, "New part", "66-2350")
+  fill_part(tab, "Adapter", "66-2310")
   save_for(tab, "SB-24")
   tab.visit("/parts/33-1050?model=SB-24")
   expect tab.texts(css(".slip li b")) == ["1 × 66-2350", "1 × 66-2310"]

@@ -1,15 +1,16 @@
 import json
 import test_tabs { BrowserTab, css, open_tab }
+import ../quote_steps { open_deck, open_pulleys }
 import ../rules/catalog { Catalog }
 import ../sample
-import ./quoting { open_deck, open_pulleys, order_on, total_on }
+import ../steps { click_all, order_on, total_on }
 
 with test_tabs
 
 const nothing_to_apply = "Nothing would change, so there's nothing to apply."
 
 fn paste(tab: BrowserTab, rows: Str) {
-  for button in ["Parts", "Paste prices"] { tab.click(button) }
+  click_all(tab, ["Parts", "Paste prices"])
   tab.paste("Price list", rows)
 }
 
@@ -127,7 +128,7 @@ test "a quote keeps its parts at the new prices" {
   tab = open_deck()
   parts = order_on(tab)
   paste(tab, "12-0451 17.00\n90-0820 0.70")
-  for button in ["Apply to 2 parts", "Quotes", "Deck rebuild"] { tab.click(button) }
+  click_all(tab, ["Apply to 2 parts", "Quotes", "Deck rebuild"])
   expect order_on(tab) == parts and total_on(tab) == "Total $370.40"
   expect tab.count(css(".notes, .left-off")) == 0
 }
@@ -141,7 +142,7 @@ test "a list that would leave a machine without an answer needs a tick, which la
   tab.type("Price list", "49-2210 NLA\n24-1100 6\n66-2350 NLA")
   expect tab.texts(css(".difference.lost a")) == ["33-1075", "49-2210"]
   expect tab.is_disabled("Apply to 3 parts")
-  for button in ["Leave them without an answer", "Apply to 3 parts"] { tab.click(button) }
+  click_all(tab, ["Leave them without an answer", "Apply to 3 parts"])
   expect has_saved(tab, without(with_prices([("24-1100", 600)]), ["49-2210", "66-2350"]))
 }
 

@@ -1,7 +1,6 @@
 import test_tabs { css }
-import ./quoting {
-  add_rows, notes_on, open_cables, open_deck, open_quote, order_on, put_on_paper, total_on,
-}
+import ../quote_steps { add_rows, notes_on, open_cables, open_deck, open_quote }
+import ../steps { click_all, order_on, put_on_paper, total_on }
 
 with test_tabs
 
@@ -86,7 +85,7 @@ test "a line that's too large is named, and rows that would overflow a line stay
 test "nothing can be supplied for a machine that's deleted, until that's undone" {
   tab = open_quote()
   add_rows(tab, "12-0451")
-  for button in ["Machines", "Edit machine", "Delete", "Quotes"] { tab.click(button) }
+  click_all(tab, ["Machines", "Edit machine", "Delete", "Quotes"])
   expect tab.texts(css("tbody td")) == ["Deck rebuild", "GT-12", "1", "$0.00", "Incomplete"]
   tab.click("Deck rebuild")
   expect order_on(tab) == "" and tab.value("Machine") == "GT-12"

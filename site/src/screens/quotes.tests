@@ -1,5 +1,6 @@
 import test_tabs { css, open_tab }
-import ./quoting { enter, open_quote, start_quote }
+import ../quote_steps { open_quote, start_quote }
+import ../steps { enter }
 
 with test_tabs
 

@@ -6,7 +6,7 @@ import ../rules/fixtures { catalog_of, item, link }
 import ../rules/guide { Guide }
 import ../rules/links { Item, Link, Replacement }
 import ../sample
-import ../screens/quoting { order_on, put_on_paper, total_on }
+import ../steps { click_all, order_on, put_on_paper, total_on }
 
 with test_tabs
 
@@ -188,16 +188,16 @@ test "a part whose price a file leaves out says so, and leaves its totals incomp
   expect_unpriced_shaft(tab, "Copy the list")
   tab.click("Add to quote")
   tab.type("Name", "Spindle")
-  for button in ["Add", "Quotes"] { tab.click(button) }
+  click_all(tab, ["Add", "Quotes"])
   expect tab.texts(css("tbody td")) == ["Spindle", "GT-12", "1", "$73.20", "Incomplete"]
   tab.click("Spindle")
   expect_unpriced_shaft(tab, "Copy the quote")
   expect tab.count(css(".left-off")) == 0
   expect total_on(open_tab("/parts/45-0310?model=GT-12")) == "Total $41.30"
 
-  for button in ["Parts", "Paste prices"] { tab.click(button) }
+  click_all(tab, ["Parts", "Paste prices"])
   tab.paste("Price list", "58-1152 24.50")
-  for button in ["Apply to 1 part", "Quotes", "Spindle"] { tab.click(button) }
+  click_all(tab, ["Apply to 1 part", "Quotes", "Spindle"])
   expect total_on(tab) == "Total $97.70" and tab.count(css(".notes, .left-off")) == 0
 }
 
@@ -215,7 +215,7 @@ fn expect_unpriced_shaft(tab: BrowserTab, copy_button: Str) {
 
 test "so does one that's put back on sale without a price, and it's still an answer" {
   tab = open_tab("/parts/52-7740?model=RM-30")
-  for button in ["Edit part", "It's on sale", "Save"] { tab.click(button) }
+  click_all(tab, ["Edit part", "It's on sale", "Save"])
   expect tab.texts(css(".slip li > *")) == ["1 × 52-7740", "No price", "Long throttle cable"]
   expect total_on(tab) == "Total (incomplete) $0.00"
   tab.visit("/machines?model=RM-30")

@@ -4,6 +4,7 @@ import ../rules/catalog { Catalog, Part }
 import ../rules/checks { read_catalog }
 import ../rules/impact { without }
 import ../sample
+import ../steps { enter }
 
 with test_tabs
 
@@ -14,10 +15,7 @@ fn open_field(address: Str) -> BrowserTab {
   tab
 }
 
-fn enter(tab: BrowserTab, text: Str) {
-  tab.type(css(".multi-select input"), text)
-  tab.press("enter")
-}
+fn field() -> Text { css(".multi-select input") }
 
 fn chosen(tab: BrowserTab) -> List<Text> {
   tab.texts(css(".multi-select .chip")).map(chip => Text(chip.cut(' ').0))
@@ -39,8 +37,8 @@ test "Enter on a whole number does just what pasting it does" {
   (typing, pasting) = (open_field(address), open_field(address))
   for number, _ in sample.catalog().parts {
     for text in spellings(number) {
-      enter(typing, text)
-      pasting.paste(css(".multi-select input"), "{text}\n")
+      enter(typing, field(), text)
+      pasting.paste(field(), "{text}\n")
       expect chosen(typing) == chosen(pasting)
       expect typing.texts(css(".field .danger")) == pasting.texts(css(".field .danger"))
     }
@@ -52,17 +50,17 @@ test "Enter on a whole number does just what pasting it does" {
 test "a near miss is added by a click, or by moving to it" {
   tab = open_field(each("/discontinue", "/machines"))
   before = chosen(tab)
-  tab.type(css(".multi-select input"), "77-0903")
+  tab.type(field(), "77-0903")
   tab.press("down")
   tab.press("enter")
-  tab.type(css(".multi-select input"), "20-6205")
+  tab.type(field(), "20-6205")
   tab.click(css("[role=option]", showing: "20-6204"))
   expect chosen(tab) == before + ["77-0901", "20-6204"]
 }
 
 test "Enter on a name or a piece of a number adds the first match that isn't chosen" {
   tab = open_field("/discontinue")
-  for text in ["77-09", "77-09", "2350", "washer cupped", "M10"] { enter(tab, text) }
+  for text in ["77-09", "77-09", "2350", "washer cupped", "M10"] { enter(tab, field(), text) }
   expect chosen(tab) == ["77-0901", "77-0902", "66-2350", "90-1031", "90-1030"]
 }
 
@@ -78,7 +76,7 @@ fn add_hoses(tab: BrowserTab, numbers: [Text]) {
 test "Enter on oil adds the oil seal, and not a number that has 011 in it" {
   tab = open_field("/discontinue")
   add_hoses(tab, ["30-1120"])
-  enter(tab, "oil")
+  enter(tab, field(), "oil")
   expect chosen(tab) == ["24-1100"]
 }
 
@@ -87,8 +85,8 @@ test "a thirteenth match can be added" {
   tab = open_field("/discontinue")
   hoses = List.filled_by(13, at => "99-{10 + at}")
   add_hoses(tab, hoses)
-  tab.paste(css(".multi-select input"), "{hoses[..12].join(",")},")
-  enter(tab, "hose")
+  tab.paste(field(), "{hoses[..12].join(",")},")
+  enter(tab, field(), "hose")
   expect chosen(tab) == hoses
 }
 
@@ -98,17 +96,17 @@ test "the list has the best twelve that aren't chosen, however many are" {
   hoses = List.filled_by(30, at => "99-{10 + at}")
   add_hoses(tab, hoses)
   for count in 6..=30 by 6 {
-    tab.paste(css(".multi-select input"), "{hoses[count - 6..count].join(",")},")
-    tab.type(css(".multi-select input"), "hose")
+    tab.paste(field(), "{hoses[count - 6..count].join(",")},")
+    tab.type(field(), "hose")
     expect tab.texts(css("[role=option] .part-number")).filter(it => hoses.has(it))
       == hoses[count..min(count + 12, 30)]
-    tab.type(css(".multi-select input"), "")
+    tab.type(field(), "")
   }
 }
 
 // Types the text without entering it, and then presses the button. Returns what's saved.
 fn press_after_typing(tab: BrowserTab, text: Str, button: Str, by_finger: Bool) -> Catalog {
-  tab.type(css(".multi-select input"), text)
+  tab.type(field(), text)
   if tab.count(css("[role=option]")) > 0 { tab.press("escape") }
   if by_finger { tab.tap(button) } else { tab.click(button) }
   read_catalog(tab.stored(:unsent, "catalog") else return sample.catalog())
@@ -124,11 +122,11 @@ fn open_touch_screen(address: Str) -> BrowserTab {
 test "whatever is still in the field, only parts that were shown go off sale" {
   set_time_limit(300s)
   tab = open_touch_screen("/discontinue")
-  enter(tab, "62-0451")
+  enter(tab, field(), "62-0451")
   text = each("68-5525", "12-0451", "99-9999")
   saved = press_after_typing(tab, text, "Discontinue 1 part", by_finger: each(false, true))
   expect saved == without(sample.catalog(), ["62-0451"])
-  expect tab.value(css(".multi-select input")) == text
+  expect tab.value(field()) == text
 }
 
 test "whatever is still in the field at Save is in the manual, or is named as left out" {

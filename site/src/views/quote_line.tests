@@ -1,13 +1,12 @@
 import json
-import test_tabs { BrowserTab, css, open_tab }
+import test_tabs { BrowserTab, css }
+import ../quote_steps { add_rows, notes_on, open_cables, open_deck, open_quote }
 import ../rules/catalog { Catalog }
 import ../rules/fixtures { item }
 import ../rules/impact { without }
 import ../rules/links { Link }
 import ../sample
-import ../screens/quoting {
-  add_rows, enter, notes_on, open_cables, open_deck, open_quote, order_on, put_on_paper, total_on,
-}
+import ../steps { enter, order_on, put_on_paper, total_on }
 
 with test_tabs
 

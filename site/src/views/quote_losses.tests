@@ -1,5 +1,6 @@
 import test_tabs { BrowserTab, css }
-import ../screens/quoting { add_rows, enter, open_deck, open_pulleys, start_quote, total_on }
+import ../quote_steps { add_rows, open_deck, open_pulleys, start_quote }
+import ../steps { add_to_batch, click_all, total_on }
 
 with test_tabs
 
@@ -9,9 +10,9 @@ test "a batch names the line that it would take off, needs no tick, and can be u
   set_time_limit(120s)
   tab = open_pulleys()
   tab.click("Discontinue")
-  enter(tab, "Parts to discontinue", "68-5530")
+  add_to_batch(tab, "68-5530")
   expect named(tab) == ["Pulleys for the GT-12", "Line 1 (2 × 18-5520) would be out of date."]
-  for button in ["Discontinue 1 part", "Quotes"] { tab.click(button) }
+  click_all(tab, ["Discontinue 1 part", "Quotes"])
   expect tab.texts(css("tbody td")) == ["Pulleys", "GT-12", "2", "$19.75", "Incomplete"]
   tab.click("Pulleys")
   expect tab.texts(css(".had, .best")) == ["2 × 68-5525 + 4 × 68-5530", "2 × 18-5520 for $39.50"]
@@ -27,7 +28,7 @@ test "it names no line that stays on or is off already, and Spare ignores those 
   add_rows(tab, "47-0900\n33-1050")
   start_quote(tab, "Snow", "SB-24")
   add_rows(tab, "49-2210\n12-0451")
-  for button in ["Discontinue", "Try it: a supplier closes"] { tab.click(button) }
+  click_all(tab, ["Discontinue", "Try it: a supplier closes"])
   belts: List<Text> = [
     "Line 3 (12-0448) would be out of date.",
     "Snow for the SB-24",
@@ -42,13 +43,13 @@ test "it names no line that stays on or is off already, and Spare ignores those 
 
 test "a part that a quote has can still be deleted" {
   tab = open_deck()
-  for button in ["Parts", "Add a part"] { tab.click(button) }
+  click_all(tab, ["Parts", "Add a part"])
   tab.type("Number", "00-0001")
   tab.type("Name", "Grease")
   tab.type("Price in dollars", "3")
-  for button in ["Save", "Quotes", "Deck rebuild"] { tab.click(button) }
+  click_all(tab, ["Save", "Quotes", "Deck rebuild"])
   add_rows(tab, "00-0001")
   expect total_on(tab) == "Total $371.50"
-  for button in ["Parts", "Edit 00-0001", "Delete", "Quotes", "Deck rebuild"] { tab.click(button) }
+  click_all(tab, ["Parts", "Edit 00-0001", "Delete", "Quotes", "Deck rebuild"])
   expect tab.texts(css(".notes p")) == ["Line 5 (00-0001): It names no part in the catalog."]
 }

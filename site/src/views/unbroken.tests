@@ -1,8 +1,9 @@
 import json
 import test_tabs { BrowserTab, css }
+import ../quote_steps { add_rows, open_deck, open_quote }
 import ../rules/links { Link }
 import ../sample
-import ../screens/quoting { add_rows, open_deck, open_quote, put_on_paper }
+import ../steps { put_on_paper }
 
 test "words are cut at spaces, except inside a number" {
   expect words("2 × 58-1152 for $49.00", ["58-1152"]) == ["2", "×", "58-1152", "for", "$49.00"]
