@@ -1,8 +1,7 @@
-import json
 import test_tabs { BrowserTab, css, open_tab }
 import ./quote_steps { add_rows, open_deck }
 import ./sample
-import ./steps { click_all }
+import ./steps { click_all, open_with_text, rename_part, store_catalog }
 
 with test_tabs
 
@@ -26,9 +25,7 @@ test "every screen says what's missing from an empty catalog, and Undo brings it
 }
 
 test "a saved catalog that can't be read isn't passed off as the sample" {
-  tab = open_tab("/")
-  tab.store(:unsent, "catalog", "\{")
-  tab.reload()
+  tab = open_with_text("\{", "/")
   expect tab.has_text(css(".alert"), "can't be read")
 }
 
@@ -36,9 +33,7 @@ test "a change that can't be saved isn't called saved" {
   tab = open_tab("/parts")
   is_full = each(false, true)
   tab.set_storage_full(is_full)
-  tab.click("Edit 12-0451")
-  tab.type("Name", "Belt")
-  tab.click("Save")
+  rename_part(tab, "Belt")
   expect tab.is_visible("Saved 12-0451") == not is_full
 }
 
@@ -71,7 +66,7 @@ test "on every screen, a list is marked incomplete just if it has a part with no
   var catalog = sample.catalog()
   catalog.parts[unpriced].cents = 0
   tab = open_deck()
-  tab.store(:unsent, "catalog", json.encode(catalog))
+  store_catalog(tab, catalog)
   add_rows(tab, "18-5520\n12-0451")
   quote = tab.address()
   var marked = marked_lists(tab, unpriced)

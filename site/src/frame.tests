@@ -1,17 +1,14 @@
 import json
 import random
 import test_tabs { BrowserTab, css, open_tab, wait }
-import ./quote_steps { add_rows, open_quote, start_quote }
+import ./quote_steps { add_rows, open_quote, saved_quotes, start_quote, store_quotes_text }
 import ./sample
-import ./steps { click_all, enter, order_on, total_on }
+import ./steps {
+  apply_price, click_all, enter, order_on, paste_prices, rename_part, saved_catalog,
+  store_catalog_text, total_on,
+}
 
 with test_tabs
-
-fn apply_price(tab: BrowserTab, row: Str) {
-  click_all(tab, ["Parts", "Paste prices"])
-  tab.paste("Price list", row)
-  tab.click("Apply to 1 part")
-}
 
 fn question(tab: BrowserTab) -> Text { tab.texts(css(".confirm :is(h2, p)")).join(" ") }
 
@@ -41,9 +38,8 @@ test "after a change to a quote, Undo asks first and names what it would take ba
 test "it asks on any screen, but only until the catalog is changed again" {
   set_time_limit(120s)
   tab = open_tab("/parts")
-  tab.click("Edit 12-0451")
-  tab.type("Name", "Belt")
-  click_all(tab, ["Save", "12-0448"])
+  rename_part(tab, "Belt")
+  tab.click("12-0448")
   tab.click(css(".machine b", text: "GT-12"))
   tab.click("Add to quote")
   tab.type("Name", "Belts")
@@ -95,8 +91,7 @@ fn change_catalog(tab: BrowserTab, kind: Str) -> Text {
       "the discontinuing of 12-0451, 18-5520, 73-4419"
     }
     "prices" => {
-      click_all(tab, ["Parts", "Paste prices"])
-      tab.paste("Price list", "12-0451 1\n62-0451 1\n18-5520 1\n68-5525 1\n68-5530 1")
+      paste_prices(tab, "12-0451 1\n62-0451 1\n18-5520 1\n68-5525 1\n68-5530 1")
       tab.click("Apply to 5 parts")
       "the price list for 12-0451, 62-0451, 18-5520 and 2 more"
     }
@@ -122,9 +117,7 @@ test "Undo and Redo name each kind of change, even if they can't be saved" {
   }
 }
 
-fn saved_catalog(tab: BrowserTab) -> Text {
-  tab.stored(:unsent, "catalog") else json.encode(sample.catalog())
-}
+fn catalog_text(tab: BrowserTab) -> Text { saved_catalog(tab) else json.encode(sample.catalog()) }
 
 // Changes the quote that's open, and leaves it or another like it under the same name.
 fn change_quote(tab: BrowserTab, way: Int) {
@@ -145,15 +138,15 @@ test "in any session, Undo asks just after a quote's change, and does what it na
   numbers = sample.catalog().parts.keys()
 
   // The catalog after each change, with that change's name. It's now at the `current` one.
-  var versions = [(saved_catalog(tab), Text(""))].list(), current = 0, is_quote_latest = true
+  var versions = [(catalog_text(tab), Text(""))].list(), current = 0, is_quote_latest = true
   for step in 0..30 {
     wait(1m)  // The notices go.
-    quotes = tab.stored(:unsent, "quotes")
+    quotes = saved_quotes(tab)
     match rng.below(10) {
       0 | 1 => {
         apply_price(tab, "{numbers[step]} 1234")
         versions.truncate(current + 1)
-        versions.push((saved_catalog(tab), "the price list for {numbers[step]}"))
+        versions.push((catalog_text(tab), "the price list for {numbers[step]}"))
         (current, is_quote_latest) = (current + 1, false)
       }
       2 | 3 => {
@@ -189,7 +182,7 @@ test "in any session, Undo asks just after a quote's change, and does what it na
       else => expect tab.is_disabled("Undo")
     }
 
-    expect saved_catalog(tab) == versions[current].0 and tab.stored(:unsent, "quotes") == quotes
+    expect catalog_text(tab) == versions[current].0 and saved_quotes(tab) == quotes
   }
 }
 
@@ -217,7 +210,7 @@ test "giving up quotes that can't be read is a change to them, but another tab's
   click_all(tab, ["Quotes", "Undo"])
   expect tab.is_visible("Deck rebuild") and tab.is_visible("Undid the price list for 62-0451")
   other.close()
-  tab.store(:unsent, "quotes", "\{")
+  store_quotes_text(tab, "\{")
   click_all(tab, ["Replace them…", "Replace", "Undo"])
   expect question(tab) == asking_about("the price list for 12-0451")
 }
@@ -228,8 +221,8 @@ test "nothing is undone if another tab saves during the question" {
   apply_price(tab, "12-0451 17")
   start_quote(tab, "Belts", "GT-12")
   tab.click("Undo")
-  elsewhere = saved_catalog(tab).replace("1700", "1800")
-  tab.store(:unsent, "catalog", elsewhere, is_heard: each(false, true))
+  elsewhere = catalog_text(tab).replace("1700", "1800")
+  store_catalog_text(tab, elsewhere, is_heard: each(false, true))
   tab.click("Undo it")
-  expect saved_catalog(tab) == elsewhere and tab.has_text(css("body"), "changed in another tab")
+  expect catalog_text(tab) == elsewhere and tab.has_text(css("body"), "changed in another tab")
 }

@@ -47,3 +47,10 @@ pub fn open_pulleys() -> BrowserTab {
   add_rows(tab, "18-5520")
   tab
 }
+
+pub fn store_quotes_text(tab: BrowserTab, text: Str, is_heard: Bool = true) {
+  tab.store(:unsent, "quotes", text, is_heard: is_heard)
+}
+
+// This is empty until a quote has been saved.
+pub fn saved_quotes(tab: BrowserTab) -> Text { tab.stored(:unsent, "quotes") else "" }

@@ -1,16 +1,13 @@
-import test_tabs { BrowserTab, css, open_tab, wait }
-import ./quote_steps { add_rows, open_deck, open_quote, start_quote }
+import test_tabs { BrowserTab, css, open_tab }
+import ./quote_steps {
+  add_rows, open_deck, open_quote, saved_quotes, start_quote, store_quotes_text,
+}
 import ./sample
-import ./steps { click_all, enter, order_on, total_on }
+import ./steps {
+  click_all, dismiss_notices, download_catalog, enter, order_on, store_catalog_text, total_on,
+}
 
 with test_tabs
-
-fn saved_text(tab: BrowserTab) -> Text { tab.stored(:unsent, "quotes") else "" }
-
-fn download_catalog(tab: BrowserTab) -> Text {
-  click_all(tab, ["Catalog file", "Download", "Close"])
-  (tab.downloads().last() else panic("one was just made")).text()
-}
 
 test "two tabs each add a line, and the quote outlasts the catalog" {
   set_time_limit(120s)
@@ -31,8 +28,8 @@ test "two tabs each add a line, and the quote outlasts the catalog" {
 // Another tab has made it four spindles, and this one hasn't heard.
 fn open_stale_deck() -> BrowserTab {
   tab = open_deck()
-  elsewhere = saved_text(tab).replace(`"quantity":3`, `"quantity":4`)
-  tab.store(:unsent, "quotes", elsewhere, is_heard: false)
+  elsewhere = saved_quotes(tab).replace(`"quantity":3`, `"quantity":4`)
+  store_quotes_text(tab, elsewhere, is_heard: false)
   tab
 }
 
@@ -45,9 +42,9 @@ test "a tab that hasn't heard of another's save adds to it" {
 
 test "and doesn't overwrite the line that was changed" {
   tab = open_stale_deck()
-  elsewhere = saved_text(tab)
+  elsewhere = saved_quotes(tab)
   if each(false, true) { tab.click("Remove line 1") } else { enter(tab, "How many on line 1", "9") }
-  expect saved_text(tab) == elsewhere and tab.has_text(css("body"), "changed in another tab")
+  expect saved_quotes(tab) == elsewhere and tab.has_text(css("body"), "changed in another tab")
   expect tab.texts(css(".quoted"))[0] == "4 × 41-2207"
 }
 
@@ -62,18 +59,17 @@ test "a quote's changes neither join the catalog's Undo nor clear it" {
 
 test "the page warns for just as long as it has changes to quotes that aren't saved" {
   tab = open_deck()
-  before = saved_text(tab)
+  before = saved_quotes(tab)
   tab.set_storage_full(true)
   for (row, total) in [("52-7701", "$381.60"), ("30-0815", "$397.80")] {
-    wait(1m)
-    if tab.is_visible("Dismiss") { tab.click("Dismiss") }
+    dismiss_notices(tab)
     add_rows(tab, row)
     expect tab.is_visible("That change couldn't be saved in this browser.")
     expect not tab.is_visible("Added 1 row") and total_on(tab) == "Total {total}"
     expect tab.has_text(css("main > .alert"), "changes to quotes couldn't be saved")
   }
 
-  expect saved_text(tab) == before
+  expect saved_quotes(tab) == before
   tab.set_storage_full(false)
   add_rows(tab, "49-2210")
   expect tab.is_visible("Added 1 row") and tab.count(css("main > .alert")) == 0
@@ -83,22 +79,22 @@ test "the page warns for just as long as it has changes to quotes that aren't sa
 
 test "nothing is saved over quotes that can't be read, even by a tab that hasn't heard" {
   tab = open_deck()
-  damaged = each(Text("\{"), saved_text(tab).replace("list", "lsit"))
-  tab.store(:unsent, "quotes", damaged, is_heard: false)
+  damaged = each(Text("\{"), saved_quotes(tab).replace("list", "lsit"))
+  store_quotes_text(tab, damaged, is_heard: false)
   add_rows(tab, "52-7701")
-  expect saved_text(tab) == damaged and tab.value("Numbers to add") == "52-7701"
+  expect saved_quotes(tab) == damaged and tab.value("Numbers to add") == "52-7701"
   expect tab.has_text(
     css("main > .alert"),
     "The quotes that are saved in this browser can't be read.",
   )
   tab.reload()
   start_quote(tab, "Belts", "GT-12")
-  expect saved_text(tab) == damaged and tab.has_text(css("dialog .alert"), "can't be read")
+  expect saved_quotes(tab) == damaged and tab.has_text(css("dialog .alert"), "can't be read")
 }
 
 fn open_damaged() -> BrowserTab {
   tab = open_tab("/quotes")
-  tab.store(:unsent, "quotes", "\{")
+  store_quotes_text(tab, "\{")
   tab.reload()
   tab
 }
@@ -107,7 +103,7 @@ test "they're only replaced after a warning, and can be downloaded before and af
   tab = open_damaged()
   tab.click("Download the quotes that can't be read")
   click_all(tab, ["Replace them…", "Cancel"])
-  expect saved_text(tab) == "\{"
+  expect saved_quotes(tab) == "\{"
   click_all(tab, ["Replace them…", "Replace"])
   expect tab.count(css(".alert")) == 0 and tab.is_visible("There are no quotes yet.")
   start_quote(tab, "Belts", "GT-12")
@@ -118,33 +114,33 @@ test "they're only replaced after a warning, and can be downloaded before and af
 
 test "a tab that was open keeps the last quotes that it could read" {
   tab = open_deck()
-  before = saved_text(tab)
-  tab.store(:unsent, "quotes", "\{")
+  before = saved_quotes(tab)
+  store_quotes_text(tab, "\{")
   click_all(tab, ["Quotes", "Replace them…", "Replace"])
-  expect saved_text(tab) == before
+  expect saved_quotes(tab) == before
 }
 
 test "they aren't replaced if there's no room, or if another tab has mended them" {
   tab = open_damaged()
   tab.click("Replace them…")
   text = each(Text("\{"), Text(`{"a":{"name":"Deck","model":"GT-12"}}`))
-  tab.store(:unsent, "quotes", text, is_heard: false)
+  store_quotes_text(tab, text, is_heard: false)
   tab.set_storage_full(text == "\{")
   tab.click("Replace")
-  expect saved_text(tab) == text
+  expect saved_quotes(tab) == text
 }
 
 test "quotes that can't be read don't block an edit of the catalog" {
   tab = open_damaged()
   click_all(tab, ["Machines", "Edit machine", "Delete"])
-  expect tab.count(css(".coverage")) == 4 and saved_text(tab) == "\{"
+  expect tab.count(css(".coverage")) == 4 and saved_quotes(tab) == "\{"
 }
 
 test "no quote takes its lists from the stand-in for a catalog that can't be read" {
   tab = open_quote()
-  before = saved_text(tab)
-  tab.store(:unsent, "catalog", "\{", is_heard: each(false, true))
+  before = saved_quotes(tab)
+  store_catalog_text(tab, "\{", is_heard: each(false, true))
   add_rows(tab, "12-0451")
-  expect saved_text(tab) == before
+  expect saved_quotes(tab) == before
   expect tab.is_visible("Nothing can be changed while the saved catalog can't be read.")
 }

@@ -1,5 +1,7 @@
 // Steps that the page's tests share. Those that need a quote are in quote_steps.tests.
-import test_tabs { BrowserTab, css }
+import json
+import test_tabs { BrowserTab, css, open_tab, wait }
+import ./rules/catalog { Catalog }
 
 pub fn click_all(tab: BrowserTab, buttons: [Str]) {
   for button in buttons { tab.click(button) }
@@ -21,3 +23,64 @@ pub fn put_on_paper(tab: BrowserTab) {
 }
 
 pub fn add_to_batch(tab: BrowserTab, number: Str) { enter(tab, "Parts to discontinue", number) }
+
+// The page hears of this as another tab's save, unless it was asleep and so `is_heard` is false.
+pub fn store_catalog(tab: BrowserTab, catalog: Catalog, is_heard: Bool = true) {
+  store_catalog_text(tab, json.encode(catalog), is_heard: is_heard)
+}
+
+pub fn store_catalog_text(tab: BrowserTab, text: Str, is_heard: Bool = true) {
+  tab.store(:unsent, "catalog", text, is_heard: is_heard)
+}
+
+// Loads the page in a browser that already has this catalog.
+pub fn open_with(catalog: Catalog, address: Str) -> BrowserTab {
+  open_with_text(json.encode(catalog), address)
+}
+
+pub fn open_with_text(text: Str, address: Str) -> BrowserTab {
+  tab = open_tab(address)
+  store_catalog_text(tab, text)
+  tab.reload()
+  tab
+}
+
+pub fn saved_catalog(tab: BrowserTab) -> Text? { tab.stored(:unsent, "catalog") }
+
+pub fn has_saved(tab: BrowserTab, catalog: Catalog) -> Bool {
+  saved_catalog(tab) == json.encode(catalog)
+}
+
+// This is the only way to get the whole of the catalog that the tab has, saved or not.
+pub fn download_catalog(tab: BrowserTab) -> Text {
+  click_all(tab, ["Catalog file", "Download", "Close"])
+  (tab.downloads().last() else panic("one was just made")).text()
+}
+
+// The File dialog has to be open.
+pub fn choose_file(tab: BrowserTab, text: Str) {
+  tab.add_file("other.json", "application/json", text.bytes)
+  tab.type(css("input[type=file]"), "other.json")
+}
+
+pub fn paste_prices(tab: BrowserTab, rows: Str) {
+  click_all(tab, ["Parts", "Paste prices"])
+  tab.paste("Price list", rows)
+}
+
+pub fn apply_price(tab: BrowserTab, row: Str) {
+  paste_prices(tab, row)
+  tab.click("Apply to 1 part")
+}
+
+// The tab has to be under Parts.
+pub fn rename_part(tab: BrowserTab, name: Str, number: Str = "12-0451") {
+  tab.click("Edit {number}")
+  tab.type("Name", name)
+  tab.click("Save")
+}
+
+pub fn dismiss_notices(tab: BrowserTab) {
+  wait(1m)
+  if tab.is_visible("Dismiss") { tab.click("Dismiss") }
+}

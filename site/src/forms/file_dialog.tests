@@ -1,14 +1,14 @@
 import test_tabs { BrowserTab, css, open_tab }
 import ../rules/changes { changed }
 import ../rules/impact { without }
+import ../steps { choose_file }
 
 with test_tabs
 
 fn open_file(text: Str) -> BrowserTab {
   tab = open_tab("/parts")
   tab.click("Catalog file")
-  tab.add_file("other.json", "application/json", text.bytes)
-  tab.type(css("input[type=file]"), "other.json")
+  choose_file(tab, text)
   tab
 }
 

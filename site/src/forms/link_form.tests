@@ -1,8 +1,7 @@
-import json
 import test_tabs { BrowserTab, css, open_tab, role, wait }
 import ../quote_steps { add_rows, start_quote }
 import ../rules/fixtures { catalog_of, link, numbers, webs }
-import ../steps { click_all }
+import ../steps { click_all, store_catalog }
 
 with test_tabs
 
@@ -106,7 +105,7 @@ test "in any catalog, the form names just what the other screens then show to ha
     for _, edit model in catalog.models { model.manual = numbers[..4] }
     catalog.parts["E"].cents = 0
     tab = open_tab("/", browser: "{turn}")
-    tab.store(:unsent, "catalog", json.encode(catalog))
+    store_catalog(tab, catalog)
     start_quote(tab, "All six", "M")
     add_rows(tab, numbers.join("\n"))
 
@@ -151,7 +150,7 @@ test "a long account is folded behind its count, names every order, and fits a p
   var catalog = catalog_of("B", [link("A", :one_way("B"))])
   for at in 0..30 { catalog.models["M{at}"] = catalog.models["M"] }
   tab = open_tab("/links")
-  tab.store(:unsent, "catalog", json.encode(catalog))
+  store_catalog(tab, catalog)
   tab.resize(360, 740)
   tab.click("Edit A to B")
   expect account(tab, "deleting")[1..] == ["Deleting would change 32 orders"]

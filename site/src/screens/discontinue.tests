@@ -1,7 +1,6 @@
-import json
 import test_tabs { css, open_tab, role }
 import ../rules/fixtures { catalog_of, item, link }
-import ../steps { add_to_batch }
+import ../steps { add_to_batch, has_saved, store_catalog }
 
 with test_tabs
 
@@ -75,10 +74,10 @@ test "two tabs can't each discontinue one of the last two belts unwarned" {
 test "nor can a tab that hasn't heard of the other's change" {
   tab = open_tab("/discontinue")
   add_to_batch(tab, "62-0451")
-  elsewhere = json.encode(without(sample.catalog(), ["12-0451"]))
-  tab.store(:unsent, "catalog", elsewhere, is_heard: false)
+  elsewhere = without(sample.catalog(), ["12-0451"])
+  store_catalog(tab, elsewhere, is_heard: false)
   tab.click("Discontinue 1 part")
-  expect tab.stored(:unsent, "catalog") == elsewhere
+  expect has_saved(tab, elsewhere)
   expect tab.is_visible("4 machines would be left without an answer: GT-12, GT-16, RM-30, SB-24")
 }
 
@@ -125,7 +124,7 @@ test "a number that's still in the field isn't discontinued before it's been sho
   tab.type("Parts to discontinue", "12-0451")
   tab.press("escape")
   tab.click("Discontinue 1 part")
-  expect tab.stored(:unsent, "catalog") == json.encode(without(sample.catalog(), ["77-0901"]))
+  expect has_saved(tab, without(sample.catalog(), ["77-0901"]))
   expect tab.value("Parts to discontinue") == "12-0451"
 }
 
@@ -148,7 +147,7 @@ test "an order that goes round a stricter link is marked, whether it's today's o
     link("B", :one_way("C")),
   ])
   tab = open_tab("/discontinue")
-  tab.store(:unsent, "catalog", json.encode(catalog))
+  store_catalog(tab, catalog)
   add_to_batch(tab, going)
   expect tab.texts(css(".review:first-child :is(.before, .after)")) == [before, after]
 }

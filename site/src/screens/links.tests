@@ -1,8 +1,8 @@
-import json
 import test_tabs { BrowserTab, css, open_tab, role }
 import ../rules/catalog { Part }
 import ../rules/links { Link }
 import ../sample
+import ../steps { choose_file, store_catalog }
 
 with test_tabs
 
@@ -206,8 +206,7 @@ test "a second link doesn't reverse a one-way link, until that one is deleted" {
   tab.click("Download")
   other = open_tab("/parts/52-7740?model=RM-30", browser: "other")
   other.click("Catalog file")
-  other.add_file("both.json", "application/json", tab.downloads()[0].text().bytes)
-  other.type(css("input[type=file]"), "both.json")
+  choose_file(other, tab.downloads()[0].text())
   other.click("Replace")
   other.visit("/parts/52-7740?model=RM-30")
   expect other.texts(css(".dead-end li span")) == reasons
@@ -244,7 +243,7 @@ test "nor does a third cable that works both ways with each of the two" {
   catalog.links.push(Link { id: 101, original: "52-7720", replacement: :both_ways("52-7740") })
   catalog.links.push(Link { id: 102, original: "52-7720", replacement: :both_ways("52-7701") })
   tab = open_tab("/parts/52-7740?model=RM-30")
-  tab.store(:unsent, "catalog", json.encode(catalog))
+  store_catalog(tab, catalog)
   expect tab.texts(css(".slip li b")).is_empty()
   expect tab.texts(css(".dead-end li span"))[0]
     == "The link from 52-7740 to 52-7720 is ruled out by the one-way link from 52-7701 to 52-7740. Further swaps lead on from 52-7720 to 52-7701."

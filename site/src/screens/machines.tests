@@ -1,8 +1,8 @@
-import json
 import test_tabs { css, open_tab }
 import ../rules/fixtures { item }
 import ../rules/links { Link }
 import ../sample
+import ../steps { store_catalog }
 
 with test_tabs
 
@@ -69,7 +69,7 @@ test "only an order that goes round a stricter link is marked to check the fit" 
   catalog.links.push(Link { id: 100, original: "52-7740", replacement: :set([item(2, "52-7701")]) })
   tab = open_tab("/machines?model=RM-30")
   expect tab.count(css(".fit-mark")) == 0
-  tab.store(:unsent, "catalog", json.encode(catalog))
+  store_catalog(tab, catalog)
   expect tab.texts(css("tr:has(.fit-mark) :is(a, .today)"))
     == ["52-7740", "2 × 52-7701 for $26.20 Check the fit"]
 }

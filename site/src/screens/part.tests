@@ -1,16 +1,9 @@
-import json
-import test_tabs { BrowserTab, css, open_tab }
+import test_tabs { css, open_tab }
 import ../rules/catalog { Catalog, Model, Part }
 import ../rules/fixtures { catalog_of, item, link }
+import ../steps { open_with }
 
 with test_tabs
-
-fn open_with(catalog: Catalog, address: Str) -> BrowserTab {
-  tab = open_tab("/")
-  tab.store(:unsent, "catalog", json.encode(catalog))
-  tab.visit(address)
-  tab
-}
 
 test "an old number opens on its order, and the chain that led there" {
   tab = open_tab("/parts/41-2207?model=GT-12")

@@ -1,22 +1,19 @@
-import json
 import test_tabs { BrowserTab, css, open_tab }
 import ../quote_steps { open_deck, open_pulleys }
 import ../rules/catalog { Catalog }
 import ../sample
-import ../steps { click_all, order_on, total_on }
+import ../steps {
+  click_all, has_saved, order_on, paste_prices, saved_catalog, store_catalog, store_catalog_text,
+  total_on,
+}
 
 with test_tabs
 
 const nothing_to_apply = "Nothing would change, so there's nothing to apply."
 
-fn paste(tab: BrowserTab, rows: Str) {
-  click_all(tab, ["Parts", "Paste prices"])
-  tab.paste("Price list", rows)
-}
-
-fn open_with(rows: Str) -> BrowserTab {
+fn open_prices(rows: Str) -> BrowserTab {
   tab = open_tab("/")
-  paste(tab, rows)
+  paste_prices(tab, rows)
   tab
 }
 
@@ -39,12 +36,8 @@ fn with_prices(prices: [(Text, Int)]) -> Catalog {
   catalog
 }
 
-fn has_saved(tab: BrowserTab, catalog: Catalog) -> Bool {
-  tab.stored(:unsent, "catalog") == json.encode(catalog)
-}
-
 test "a list shows each old and new price, and changes nothing until it's applied" {
-  tab = open_with("12-0451 17.00\n\n900820\t$0.70\n75 0312 1,204.5")
+  tab = open_prices("12-0451 17.00\n\n900820\t$0.70\n75 0312 1,204.5")
   expect updates_on(tab) == [
     "12-0451 | Wrapped V-belt | $16.40 | $17.00",
     "90-0820 | Flange bolt, M8 | $0.65 | $0.70",
@@ -61,7 +54,7 @@ test "a list shows each old and new price, and changes nothing until it's applie
 }
 
 test "each skipped row is named with its reason, and the others still count" {
-  tab = open_with(
+  tab = open_prices(
     "Part Price\n12-O451 9.00\n20-6204 8.755\n58-1152 24,50\n73-4410 -1\n77-0901\n24-1100 6"
   )
   expect skipped_on(tab) == [
@@ -80,7 +73,7 @@ test "each skipped row is named with its reason, and the others still count" {
 
 test "rows that disagree are skipped, and the same list again has nothing to apply" {
   rows = "12-0451 17\n120451 17.00\n62-0451 23.00\n62-0451 24.00"
-  tab = open_with(rows)
+  tab = open_prices(rows)
   expect skipped_on(tab) == [
     "62-0451 23.00 | The rows for this part disagree. | 3",
     "62-0451 24.00 | The rows for this part disagree. | 4",
@@ -94,7 +87,7 @@ test "rows that disagree are skipped, and the same list again has nothing to app
 }
 
 test "NLA takes a part off sale at its last price, and one Undo takes back the whole list" {
-  tab = open_with("12-0451 NLA\n62-0451 24.00")
+  tab = open_prices("12-0451 NLA\n62-0451 24.00")
   expect updates_on(tab)[0] == "12-0451 | Wrapped V-belt | $16.40 | Discontinued"
   expect tab.texts(css(".review h3 b")) == ["GT-12", "GT-16", "RM-30", "SB-24"]
   expect tab.texts(css(".updates + .review :is(.before, .after)"))
@@ -108,7 +101,7 @@ test "NLA takes a part off sale at its last price, and one Undo takes back the w
 }
 
 test "a discontinued part takes a price and stays discontinued, and NLA does nothing to it" {
-  tab = open_with("45-0312 9.99\n41-2207 nla")
+  tab = open_prices("45-0312 9.99\n41-2207 nla")
   expect updates_on(tab) == ["45-0312 | Standard blade | No price | $9.99, still discontinued"]
   expect skipped_on(tab).is_empty()
   tab.click("Apply to 1 part")
@@ -117,7 +110,7 @@ test "a discontinued part takes a price and stays discontinued, and NLA does not
 }
 
 test "a price of 0 is taken, and is shown as no price" {
-  tab = open_with("12-0451 0")
+  tab = open_prices("12-0451 0")
   expect updates_on(tab) == ["12-0451 | Wrapped V-belt | $16.40 | No price"]
   tab.click("Apply to 1 part")
   expect has_saved(tab, with_prices([("12-0451", 0)]))
@@ -127,14 +120,14 @@ test "a price of 0 is taken, and is shown as no price" {
 test "a quote keeps its parts at the new prices" {
   tab = open_deck()
   parts = order_on(tab)
-  paste(tab, "12-0451 17.00\n90-0820 0.70")
+  paste_prices(tab, "12-0451 17.00\n90-0820 0.70")
   click_all(tab, ["Apply to 2 parts", "Quotes", "Deck rebuild"])
   expect order_on(tab) == parts and total_on(tab) == "Total $370.40"
   expect tab.count(css(".notes, .left-off")) == 0
 }
 
 test "a list that would leave a machine without an answer needs a tick, which lapses if it grows" {
-  tab = open_with("49-2210 NLA\n24-1100 6")
+  tab = open_prices("49-2210 NLA\n24-1100 6")
   expect tab.is_visible("1 machine would be left without an answer: SB-24")
   expect tab.is_disabled("Apply to 2 parts")
   tab.click("Leave them without an answer")
@@ -148,41 +141,41 @@ test "a list that would leave a machine without an answer needs a tick, which la
 
 test "it names the lines that it would take off a quote's order" {
   tab = open_pulleys()
-  paste(tab, "68-5530 NLA")
+  paste_prices(tab, "68-5530 NLA")
   expect tab.texts(css(".quote-losses li")) == ["Line 1 (2 × 18-5520) would be out of date."]
   expect tab.is_enabled("Apply to 1 part")
 }
 
 test "a tab that missed another's change applies nothing, and shows what the list would do now" {
-  tab = open_with("12-0451 NLA\n24-1100 6")
+  tab = open_prices("12-0451 NLA\n24-1100 6")
   (other, shown) = each(
     (with_prices([("24-1100", 575)]), "$5.75"),
     (without(sample.catalog(), ["62-0451"]), "Leave them without an answer"),
   )
   expect not tab.is_visible(shown)
-  tab.store(:unsent, "catalog", json.encode(other), is_heard: false)
+  store_catalog(tab, other, is_heard: false)
   tab.click("Apply to 2 parts")
   expect has_saved(tab, other) and tab.is_visible(shown)
 }
 
 test "two tabs can each apply a list" {
-  (first, second) = (open_with("12-0451 17\n24-1100 6"), open_with("24-1100 6\n90-0820 1"))
+  (first, second) = (open_prices("12-0451 17\n24-1100 6"), open_prices("24-1100 6\n90-0820 1"))
   first.click("Apply to 2 parts")
   second.click("Apply to 1 part")
   expect has_saved(first, with_prices([("12-0451", 1700), ("24-1100", 600), ("90-0820", 100)]))
 }
 
 test "a list isn't saved over a catalog that can't be read" {
-  tab = open_with("12-0451 17")
-  tab.store(:unsent, "catalog", "\{")
+  tab = open_prices("12-0451 17")
+  store_catalog_text(tab, "\{")
   tab.click("Apply to 1 part")
-  expect tab.stored(:unsent, "catalog") == "\{" and tab.value("Price list") == "12-0451 17"
+  expect saved_catalog(tab) == "\{" and tab.value("Price list") == "12-0451 17"
 }
 
 test "a long list is shown whole, fits a phone, and is kept while a part is looked up" {
   set_time_limit(120s)
   rows = sample.catalog().parts.keys().map(number => "{number} 999,999,999.99\n{number}X 1")
-  tab = open_with("{rows.join("\n")}\n{"Z".repeat(90)}")
+  tab = open_prices("{rows.join("\n")}\n{"Z".repeat(90)}")
   tab.click(css(".updates a", text: "12-0451"))
   tab.back()
   expect updates_on(tab).size == 43 and skipped_on(tab).size == 44
@@ -197,7 +190,7 @@ test "a row is skipped if a sign stands apart from its price" {
     "73-4410 -$ 5.00", "62-0451 £ 20.00", "90-0820 ¢ 70", "68-5525 € 3", "24-1100 - 6.00",
     "58-1152+ 2.00",
   ]
-  tab = open_with("{signed.join("\n")}\n12-0451 $ 17.00\n75 0312, 18.00")
+  tab = open_prices("{signed.join("\n")}\n12-0451 $ 17.00\n75 0312, 18.00")
   expect skipped_on(tab)
     == List.filled_by(6, at => "{signed[at]} | Its price can't be read. | {at + 1}")
   tab.click("Apply to 2 parts")
@@ -207,8 +200,8 @@ test "a row is skipped if a sign stands apart from its price" {
 test "but not if the sign ends the catalog's own number, or the row says NLA" {
   var catalog = sample.catalog()
   catalog.parts["K7+"] = catalog.parts["49-2210"]
-  tab = open_with("K7+ 9.00\n12-0451 - NLA")
-  tab.store(:unsent, "catalog", json.encode(catalog))
+  tab = open_prices("K7+ 9.00\n12-0451 - NLA")
+  store_catalog(tab, catalog)
   tab.click("Apply to 2 parts")
   catalog.parts["K7+"].cents = 900
   expect has_saved(tab, without(catalog, ["12-0451"]))

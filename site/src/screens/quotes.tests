@@ -1,6 +1,6 @@
 import test_tabs { css, open_tab }
 import ../quote_steps { open_quote, start_quote }
-import ../steps { enter }
+import ../steps { enter, saved_catalog }
 
 with test_tabs
 
@@ -15,7 +15,7 @@ test "many quotes can be kept, renamed and given another machine, and outlast a 
   expect tab.texts(css("tbody td")) == [
     "Blades", "RM-30", "0", "$0.00", "Complete", "Deck rebuild", "GT-12", "0", "$0.00", "Complete",
   ]
-  expect tab.is_disabled("Undo") and tab.stored(:unsent, "catalog") is none
+  expect tab.is_disabled("Undo") and saved_catalog(tab) is none
 }
 
 test "a quote can't lose its name" {

@@ -6,7 +6,9 @@ import ../rules/fixtures { catalog_of, item, link }
 import ../rules/guide { Guide }
 import ../rules/links { Item, Link, Replacement }
 import ../sample
-import ../steps { click_all, order_on, put_on_paper, total_on }
+import ../steps {
+  choose_file, click_all, open_with, order_on, paste_prices, put_on_paper, store_catalog, total_on,
+}
 
 with test_tabs
 
@@ -49,12 +51,6 @@ test "a printout is of the way that was picked, and keeps the warning to check t
   expect tab.texts(css(".slip header p, .slip li b, .total b"))
     == ["For 1 × 12-0451 on the RT-5", "1 × 62-0451", "$22.80"]
   expect tab.has_text(css(".alert.warning"), "Check that it fits.")
-}
-
-fn open_with(catalog: Catalog, address: Str) -> BrowserTab {
-  tab = open_tab(address)
-  tab.store(:unsent, "catalog", json.encode(catalog))
-  tab
 }
 
 // The other way from A to C is a set that has these parts too.
@@ -115,7 +111,7 @@ fn print_deep_chain(depth: Int) -> BrowserTab {
   }
 
   tab = open_tab("/parts/A?model=M")
-  tab.store(:unsent, "catalog", json.encode(catalog))
+  store_catalog(tab, catalog)
   put_on_paper(tab)
   tab
 }
@@ -154,7 +150,7 @@ test "the largest chain of each shape is drawn whole, in order, and fits the she
   }
 
   tab = open_tab("/parts/{below}?model=M")
-  tab.store(:unsent, "catalog", json.encode(catalog))
+  store_catalog(tab, catalog)
   put_on_paper(tab)
   chain = follow(Guide(catalog, "M"), below, 1) else panic("it ends at parts that are on sale")
   expect tab.texts(css(".stop a")) == chain.parts()
@@ -182,8 +178,7 @@ test "a part whose price a file leaves out says so, and leaves its totals incomp
   file = json.encode(sample.catalog()).replace(`"cents":2450,`, "")
   tab = open_tab("/parts/41-2207?model=GT-12")
   tab.click("Catalog file")
-  tab.add_file("unpriced.json", "application/json", file.bytes)
-  tab.type(css("input[type=file]"), "unpriced.json")
+  choose_file(tab, file)
   tab.click("Replace")
   expect_unpriced_shaft(tab, "Copy the list")
   tab.click("Add to quote")
@@ -195,8 +190,7 @@ test "a part whose price a file leaves out says so, and leaves its totals incomp
   expect tab.count(css(".left-off")) == 0
   expect total_on(open_tab("/parts/45-0310?model=GT-12")) == "Total $41.30"
 
-  click_all(tab, ["Parts", "Paste prices"])
-  tab.paste("Price list", "58-1152 24.50")
+  paste_prices(tab, "58-1152 24.50")
   click_all(tab, ["Apply to 1 part", "Quotes", "Spindle"])
   expect total_on(tab) == "Total $97.70" and tab.count(css(".notes, .left-off")) == 0
 }

@@ -1,10 +1,9 @@
-import json
 import test_tabs { BrowserTab, css, open_blank_tab, open_tab }
 import ../rules/catalog { Catalog, Part }
 import ../rules/checks { read_catalog }
 import ../rules/impact { without }
 import ../sample
-import ../steps { enter }
+import ../steps { enter, saved_catalog, store_catalog }
 
 with test_tabs
 
@@ -70,7 +69,7 @@ fn add_hoses(tab: BrowserTab, numbers: [Text]) {
     catalog.parts[number] = Part { name: "Hose", is_on_sale: true }
   }
 
-  tab.store(:unsent, "catalog", json.encode(catalog))
+  store_catalog(tab, catalog)
 }
 
 test "Enter on oil adds the oil seal, and not a number that has 011 in it" {
@@ -109,7 +108,7 @@ fn press_after_typing(tab: BrowserTab, text: Str, button: Str, by_finger: Bool) 
   tab.type(field(), text)
   if tab.count(css("[role=option]")) > 0 { tab.press("escape") }
   if by_finger { tab.tap(button) } else { tab.click(button) }
-  read_catalog(tab.stored(:unsent, "catalog") else return sample.catalog())
+  read_catalog(saved_catalog(tab) else return sample.catalog())
 }
 
 fn open_touch_screen(address: Str) -> BrowserTab {

@@ -1,16 +1,13 @@
-import json
-import test_tabs { BrowserTab, css }
+import test_tabs { css }
 import ../quote_steps { add_rows, notes_on, open_cables, open_deck, open_quote }
 import ../rules/catalog { Catalog }
 import ../rules/fixtures { item }
 import ../rules/impact { without }
 import ../rules/links { Link }
 import ../sample
-import ../steps { enter, order_on, put_on_paper, total_on }
+import ../steps { enter, order_on, put_on_paper, store_catalog, total_on }
 
 with test_tabs
-
-fn save(tab: BrowserTab, catalog: Catalog) { tab.store(:unsent, "catalog", json.encode(catalog)) }
 
 test "each line shows its list and cost, and can be given another quantity or removed" {
   tab = open_deck()
@@ -92,13 +89,13 @@ test "a better way changes nothing, a price does, and Update all only mends what
   spindle = tab.texts(css(".given"))[0]
   var catalog = sample.catalog()
   catalog.links.push(Link { id: 100, original: "41-2207", replacement: :one_way("73-4412") })
-  save(tab, catalog)
+  store_catalog(tab, catalog)
   expect tab.texts(css(".ways button")) == ["3 × 73-4412 for $102.00", spindle]
   expect total_on(tab) == "Total $368.50"
   catalog.parts["12-0451"].cents = 1700
-  save(tab, catalog)
+  store_catalog(tab, catalog)
   expect total_on(tab) == "Total $369.70" and notes_on(tab).is_empty()
-  save(tab, without(catalog, ["12-0451"]))
+  store_catalog(tab, without(catalog, ["12-0451"]))
   expect total_on(tab) == "Total (incomplete) $335.70"
   tab.click("Update all")
   expect tab.texts(css(".given"))[0] == spindle
@@ -112,7 +109,7 @@ test "a line that gains an answer waits to be picked, and then brings its warnin
   expect tab.texts(css(".quoted")) == ["1 × 52-7740", "3 × 45-0312", "45-O312", "0 x 12-0451"]
   var catalog = sample.catalog()
   catalog.links.push(Link { id: 100, original: "52-7740", replacement: :set([item(2, "52-7701")]) })
-  save(tab, catalog)
+  store_catalog(tab, catalog)
   way = "2 × 52-7701 for $26.20 Check the fit"
   expect tab.texts(css(".had, .best")) == ["nothing to order", way]
   expect total_on(tab) == "Total (incomplete) $53.85"
@@ -131,7 +128,7 @@ test "an unknown line whose number joins the catalog is out of date too" {
   add_rows(tab, "3 x 990001")
   var catalog = sample.catalog()
   catalog.parts["99-0001"] = catalog.parts["49-2210"]
-  save(tab, catalog)
+  store_catalog(tab, catalog)
   expect total_on(tab) == "Total (incomplete) $0.00"
   tab.click("Update all")
   add_rows(tab, "99-0001")
@@ -140,6 +137,6 @@ test "an unknown line whose number joins the catalog is out of date too" {
 
 test "a list whose parts have left the catalog is still shown" {
   tab = open_deck()
-  save(tab, Catalog.empty())
+  store_catalog(tab, Catalog.empty())
   expect tab.texts(css(".had"))[2..] == ["2 × 12-0451", "2 × 90-0820"]
 }

@@ -1,9 +1,8 @@
-import json
 import test_tabs { BrowserTab, css }
 import ../quote_steps { add_rows, open_deck, open_quote }
 import ../rules/links { Link }
 import ../sample
-import ../steps { put_on_paper }
+import ../steps { put_on_paper, store_catalog }
 
 test "words are cut at spaces, except inside a number" {
   expect words("2 × 58-1152 for $49.00", ["58-1152"]) == ["2", "×", "58-1152", "for", "$49.00"]
@@ -57,7 +56,7 @@ test "nor is one that has spaces, and only one that's longer than a line breaks"
   for number in [Text(spaced), long] { catalog.parts[number] = catalog.parts["49-2210"] }
   catalog.links.push(Link { id: 100, original: "52-7740", replacement: :one_way(spaced) })
   tab = open_quote()
-  tab.store(:unsent, "catalog", json.encode(catalog))
+  store_catalog(tab, catalog)
   add_rows(tab, "52-7740\n{long}")
   tab.resize(390, 800)
   expect tab.texts(css(".word")).count(word => word == spaced) == 2
@@ -67,7 +66,7 @@ test "nor is one that has spaces, and only one that's longer than a line breaks"
   // Its note still names it once it has left the catalog.
   catalog.parts.retain((number, _) => number != spaced)
   catalog.links[catalog.links.size - 1].replacement = :one_way("49-2210")
-  tab.store(:unsent, "catalog", json.encode(catalog))
+  store_catalog(tab, catalog)
   expect tab.texts(css(".had .word")) == [spaced]
     and tab.texts(css(".notes .word")).has("{spaced}.")
 }
