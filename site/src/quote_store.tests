@@ -48,15 +48,6 @@ test "and doesn't overwrite the line that was changed" {
   expect tab.texts(css(".quoted"))[0] == "4 × 41-2207"
 }
 
-test "a quote's changes neither join the catalog's Undo nor clear it" {
-  deck = open_deck()
-  tab = open_tab("/machines")
-  click_all(tab, ["Edit machine", "Delete"])
-  deck.click("Remove line 1")
-  tab.click("Undo")
-  expect total_on(deck) == "Total $75.40" and deck.is_disabled("Undo")
-}
-
 test "the page warns for just as long as it has changes to quotes that aren't saved" {
   tab = open_deck()
   before = saved_quotes(tab)

@@ -1,6 +1,6 @@
 // Steps that the page's tests share. Those that need a quote are in quote_steps.tests.
 import json
-import test_tabs { BrowserTab, css, open_tab, wait }
+import test_tabs { BrowserTab, css, open_tab, role, wait }
 import ./rules/catalog { Catalog }
 
 pub fn click_all(tab: BrowserTab, buttons: [Str]) {
@@ -83,4 +83,18 @@ pub fn rename_part(tab: BrowserTab, name: Str, number: Str = "12-0451") {
 pub fn dismiss_notices(tab: BrowserTab) {
   wait(1m)
   if tab.is_visible("Dismiss") { tab.click("Dismiss") }
+}
+
+pub fn start_link(original: Str, kind: Str) -> BrowserTab {
+  tab = open_tab("/links")
+  tab.click("Add a link")
+  fill_part(tab, "Old part", original)
+  tab.click(role(:radio, kind))
+  tab
+}
+
+// Tab closes the list of suggestions, which would cover the next field.
+pub fn fill_part(tab: BrowserTab, field: Str, number: Str) {
+  tab.type(role(:field, field), number)
+  tab.press("tab")
 }

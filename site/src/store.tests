@@ -3,8 +3,8 @@ import test_tabs { BrowserTab, css, open_tab, role }
 import ./rules/fixtures { catalog_of }
 import ./rules/impact { without }
 import ./steps {
-  choose_file, click_all, dismiss_notices, download_catalog, has_saved, open_with, open_with_text,
-  rename_part, saved_catalog, store_catalog, store_catalog_text,
+  choose_file, click_all, dismiss_notices, download_catalog, open_with, open_with_text, rename_part,
+  saved_catalog, store_catalog, store_catalog_text,
 }
 
 with test_tabs
@@ -85,26 +85,6 @@ test "it's kept if there's no room for the catalog that would replace it" {
   click_all(tab, ["Catalog file", "Restore the sample", "Replace"])
   expect tab.is_visible("This browser has no room for it, so nothing was replaced.")
   expect saved_catalog(tab) == damaged()
-}
-
-test "Undo doesn't erase a change that this tab hasn't heard of" {
-  tab = open_tab("/parts")
-  rename_part(tab, "Belt")
-  elsewhere = without(sample.catalog(), ["49-2210"])
-  store_catalog(tab, elsewhere, is_heard: false)
-  if each(false, true) { rename_part(tab, "Belts", number: "12-0448") }
-
-  tab.click("Undo")
-  expect has_saved(tab, elsewhere)
-  expect tab.is_disabled("Undo")
-}
-
-test "Undo goes back 50 changes, and no further" {
-  set_time_limit(300s)
-  tab = open_with(catalog_of("A", []), "/parts")
-  for count in 1..=51 { rename_part(tab, "Name {count}", number: "A") }
-  for _ in 0..50 { tab.click("Undo") }
-  expect tab.is_disabled("Undo") and tab.is_visible("Name 1")
 }
 
 test "a second change that can't be saved isn't passed over in silence" {

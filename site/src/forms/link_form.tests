@@ -1,9 +1,70 @@
 import test_tabs { BrowserTab, css, open_tab, role, wait }
 import ../quote_steps { add_rows, start_quote }
 import ../rules/fixtures { catalog_of, link, numbers, webs }
-import ../steps { click_all, store_catalog }
+import ../steps { click_all, fill_part, start_link, store_catalog }
 
 with test_tabs
+
+test "a link can't be saved without its adapter or its machines, and then mends a dead end" {
+  tab = start_link("331075", "With adapter")
+  fill_part(tab, "New part", "66-2350")
+  tab.click("Only for some machines")
+  tab.click("Save")
+  expect tab.is_visible("Choose a part for each field.")
+  fill_part(tab, "Adapter", "24-1100")
+  tab.type("Adapter quantity", "2")
+  tab.click("Save")
+  expect tab.is_visible("Choose at least one machine.")
+  tab.click("RT-5")
+  expect tab.texts(css(".effect")) == ["Saving would give an answer to 33-1050 on the RT-5."]
+  tab.click("Save")
+  tab.visit("/parts/33-1050?model=RT-5")
+  expect tab.texts(css(".slip li b")) == ["1 × 66-2350", "2 × 24-1100"]
+}
+
+test "a set keeps each quantity with its part when a row is removed" {
+  tab = start_link("52-7740", "Set")
+  tab.click("Add to the set")
+  for at, number in ["52-7701", "49-2210", "45-0319"] {
+    fill_part(tab, "Part {at + 1}", number)
+    tab.type("Part {at + 1} quantity", "{at + 2}")
+  }
+
+  tab.click("Remove part 2")
+  tab.click("Add to the set")
+  tab.click("Save")
+  tab.visit("/parts/52-7740?model=RM-30")
+  expect tab.texts(css(".slip li b")) == ["2 × 52-7701", "4 × 90-1030", "8 × 90-1031"]
+}
+
+test "a link is followed in reverse once it's changed to work both ways" {
+  tab = open_tab("/links")
+  tab.click("Edit 52-7701 to 52-7740")
+  tab.click(role(:radio, "Both ways"))
+  tab.click("Save")
+  tab.visit("/parts/52-7740?model=RM-30")
+  expect tab.texts(css(".slip li b")) == ["1 × 52-7701"]
+}
+
+test "a link says who depends on it before it's deleted, and Undo brings it back" {
+  tab = open_tab("/links")
+  tab.click("Edit 41-2207 to 41-2207B")
+  expect tab.texts(css(".effect"))
+    == ["Deleting would leave no answer for 41-2207 on the GT-12, 41-2207 on the RM-30."]
+  tab.click("Delete")
+  expect tab.count(css("tbody .badge")) == 21
+  tab.click("Undo")
+  expect tab.count(css("tbody .badge")) == 22
+}
+
+test "a link's form counts the plain link that its adapter would rule out" {
+  tab = start_link("45-0312", "With adapter")
+  fill_part(tab, "New part", "75-0312")
+  fill_part(tab, "Adapter", "52-7740")
+  tab.click("Only for some machines")
+  tab.click("GT-12")
+  expect tab.texts(css(".effect")) == ["Saving would leave no answer for 45-0310 on the GT-12."]
+}
 
 // All that the form says of `doing`, which is "saving" or "deleting".
 fn account(tab: BrowserTab, doing: Str) -> List<Text> {
@@ -14,8 +75,7 @@ test "deleting a link names each order that would lose its adapter, and still ta
   set_time_limit(120s)
   tab = open_tab("/parts/27-3390?model=GT-16")
   tab.click("Add a replacement")
-  tab.type(role(:field, "New part"), "71-9000")
-  tab.press("tab")
+  fill_part(tab, "New part", "71-9000")
   expect account(tab, "saving").is_empty()
   click_all(tab, ["Save", "Edit 27-3390 to 71-9000 with adapter 71-9012"])
   lists = "from 71-9000 + 71-9012 for $61.15 to 71-9000 for $54.25"

@@ -2,10 +2,7 @@ import test_tabs { BrowserTab, css, open_tab }
 import ../quote_steps { open_deck, open_pulleys }
 import ../rules/catalog { Catalog }
 import ../sample
-import ../steps {
-  click_all, has_saved, order_on, paste_prices, saved_catalog, store_catalog, store_catalog_text,
-  total_on,
-}
+import ../steps { click_all, has_saved, order_on, paste_prices, saved_catalog, store_catalog, store_catalog_text, total_on }
 
 with test_tabs
 

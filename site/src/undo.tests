@@ -1,11 +1,15 @@
 import json
 import random
 import test_tabs { BrowserTab, css, open_tab, wait }
-import ./quote_steps { add_rows, open_quote, saved_quotes, start_quote, store_quotes_text }
+import ./quote_steps {
+  add_rows, open_deck, open_quote, saved_quotes, start_quote, store_quotes_text,
+}
+import ./rules/fixtures { catalog_of }
+import ./rules/impact { without }
 import ./sample
 import ./steps {
-  apply_price, click_all, enter, order_on, paste_prices, rename_part, saved_catalog,
-  store_catalog_text, total_on,
+  apply_price, click_all, enter, has_saved, open_with, order_on, paste_prices, rename_part,
+  saved_catalog, store_catalog, store_catalog_text, total_on,
 }
 
 with test_tabs
@@ -225,4 +229,33 @@ test "nothing is undone if another tab saves during the question" {
   store_catalog_text(tab, elsewhere, is_heard: each(false, true))
   tab.click("Undo it")
   expect catalog_text(tab) == elsewhere and tab.has_text(css("body"), "changed in another tab")
+}
+
+test "Undo doesn't erase a change that this tab hasn't heard of" {
+  tab = open_tab("/parts")
+  rename_part(tab, "Belt")
+  elsewhere = without(sample.catalog(), ["49-2210"])
+  store_catalog(tab, elsewhere, is_heard: false)
+  if each(false, true) { rename_part(tab, "Belts", number: "12-0448") }
+
+  tab.click("Undo")
+  expect has_saved(tab, elsewhere)
+  expect tab.is_disabled("Undo")
+}
+
+test "Undo goes back 50 changes, and no further" {
+  set_time_limit(300s)
+  tab = open_with(catalog_of("A", []), "/parts")
+  for count in 1..=51 { rename_part(tab, "Name {count}", number: "A") }
+  for _ in 0..50 { tab.click("Undo") }
+  expect tab.is_disabled("Undo") and tab.is_visible("Name 1")
+}
+
+test "a quote's changes neither join the catalog's Undo nor clear it" {
+  deck = open_deck()
+  tab = open_tab("/machines")
+  click_all(tab, ["Edit machine", "Delete"])
+  deck.click("Remove line 1")
+  tab.click("Undo")
+  expect total_on(deck) == "Total $75.40" and deck.is_disabled("Undo")
 }
