@@ -118,7 +118,7 @@ test "clicking and typing at random breaks nothing" {
   open_tab(each("/parts/41-2207?model=GT-12", "/links", "/discontinue")).run_random_steps(40)
 }
 
-test "nor does it in a quote" {
+test "clicking and typing at random breaks nothing in a quote" {
   set_time_limit(300s)
   tab = open_deck()
   add_rows(tab, "18-5520\nZ")
@@ -126,7 +126,7 @@ test "nor does it in a quote" {
   tab.run_random_steps(40)
 }
 
-test "nor with a price list" {
+test "clicking and typing at random breaks nothing in a price list" {
   set_time_limit(300s)
   tab = open_tab("/prices")
   tab.paste("Price list", "12-0451 NLA\n49-2210 nla\n62-0451 24\nPart Price")

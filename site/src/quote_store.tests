@@ -33,14 +33,14 @@ fn open_stale_deck() -> BrowserTab {
   tab
 }
 
-test "a tab that hasn't heard of another's save adds to it" {
+test "a tab that hasn't heard of another's save to a quote adds to that quote" {
   tab = open_stale_deck()
   add_rows(tab, "41-2207")
   tab.reload()
   expect tab.texts(css(".quoted"))[0] == "5 × 41-2207"
 }
 
-test "and doesn't overwrite the line that was changed" {
+test "a tab that hasn't heard of another's save doesn't overwrite the line that was changed" {
   tab = open_stale_deck()
   elsewhere = saved_quotes(tab)
   if each(false, true) { tab.click("Remove line 1") } else { enter(tab, "How many on line 1", "9") }
@@ -90,7 +90,7 @@ fn open_damaged() -> BrowserTab {
   tab
 }
 
-test "they're only replaced after a warning, and can be downloaded before and after" {
+test "unreadable quotes are only replaced after a warning, and download before and after" {
   tab = open_damaged()
   tab.click("Download the quotes that can't be read")
   click_all(tab, ["Replace them…", "Cancel"])
@@ -111,7 +111,7 @@ test "a tab that was open keeps the last quotes that it could read" {
   expect saved_quotes(tab) == before
 }
 
-test "they aren't replaced if there's no room, or if another tab has mended them" {
+test "unreadable quotes aren't replaced if there's no room, or another tab has mended them" {
   tab = open_damaged()
   tab.click("Replace them…")
   text = each(Text("\{"), Text(`{"a":{"name":"Deck","model":"GT-12"}}`))

@@ -138,7 +138,7 @@ test "a second link doesn't reverse a one-way link, until that one is deleted" {
   expect tab.texts(css(".total b")) == ["$13.10"]
 }
 
-test "nor does a set that's just one of the older part" {
+test "a set that's just one of the older part doesn't reverse a one-way link" {
   set_time_limit(120s)
   tab = start_link("52-7740", "Set")
   fill_part(tab, "Part 1", "52-7701")
@@ -155,7 +155,7 @@ test "nor does a set that's just one of the older part" {
   expect tab.texts(css(".slip li b")) == ["2 × 52-7701"]
 }
 
-test "nor does a third cable that works both ways with each of the two" {
+test "a third cable that works both ways with two others doesn't reverse their one-way link" {
   set_time_limit(120s)
   var catalog = sample.catalog()
   catalog.parts["52-7720"] = Part { name: "Middling throttle cable", is_on_sale: false }

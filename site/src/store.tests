@@ -1,7 +1,6 @@
 import json
 import test_tabs { BrowserTab, css, open_tab, role }
 import ./rules/fixtures { catalog_of }
-import ./rules/impact { without }
 import ./steps {
   choose_file, click_all, dismiss_notices, download_catalog, open_with, open_with_text, rename_part,
   saved_catalog, store_catalog, store_catalog_text,
@@ -24,7 +23,7 @@ test "an edit isn't saved over a catalog that can't be read, and the warning sta
   expect tab.has_text(css("main > .alert"), "can't be read, so this is the sample.")
 }
 
-test "nor is a batch" {
+test "a batch isn't saved over a catalog that can't be read" {
   tab = open_with_text(damaged(), "/discontinue")
   tab.click("Try it: a supplier closes")
   tab.click("Leave them without an answer")
@@ -32,7 +31,7 @@ test "nor is a batch" {
   expect saved_catalog(tab) == damaged()
 }
 
-test "nor is anything from a tab that hasn't yet heard that it can't be read" {
+test "nothing is saved over a catalog that can't be read, even by a tab that hasn't heard" {
   tab = open_tab("/parts")
   rename_part(tab, "Belt")
   rename_part(tab, "Drive belt")
@@ -61,7 +60,7 @@ test "a catalog that can't be read is downloaded as it is, and can be mended and
   expect tab.texts(css(".slip li b")) == ["1 × 66-2300", "1 × 66-2350"]
 }
 
-test "it's only replaced after a warning, and can still be downloaded then" {
+test "an unreadable catalog is only replaced after a warning, and can still be downloaded then" {
   tab = open_with_text(damaged(), "/parts")
   tab.click("Catalog file")
   tab.click("Restore the sample")
@@ -79,7 +78,7 @@ test "it's only replaced after a warning, and can still be downloaded then" {
   expect tab.downloads()[0].text() == damaged()
 }
 
-test "it's kept if there's no room for the catalog that would replace it" {
+test "an unreadable catalog is kept if there's no room for the one that would replace it" {
   tab = open_with_text(damaged(), "/parts")
   tab.set_storage_full(true)
   click_all(tab, ["Catalog file", "Restore the sample", "Replace"])

@@ -39,7 +39,7 @@ test "after a change to a quote, Undo asks first and names what it would take ba
   expect total_on(tab) == "Total $32.80" and question(tab) == ""
 }
 
-test "it asks on any screen, but only until the catalog is changed again" {
+test "Undo asks on any screen, but only until the catalog is changed again" {
   set_time_limit(120s)
   tab = open_tab("/parts")
   rename_part(tab, "Belt")
@@ -219,7 +219,7 @@ test "giving up quotes that can't be read is a change to them, but another tab's
   expect question(tab) == asking_about("the price list for 12-0451")
 }
 
-test "nothing is undone if another tab saves during the question" {
+test "nothing is undone if another tab saves during Undo's question" {
   set_time_limit(120s)
   tab = open_tab("/")
   apply_price(tab, "12-0451 17")

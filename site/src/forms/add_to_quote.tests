@@ -12,7 +12,7 @@ test "the quantity and way that are shown go into a new quote" {
     and total_on(tab) == "Total $56.95"
 }
 
-test "only that machine's quotes are offered, and the same list joins its line" {
+test "only the chosen machine's quotes are offered, and the same list joins its line" {
   set_time_limit(120s)
   tab = open_deck()
   address = tab.address()

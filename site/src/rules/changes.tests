@@ -103,7 +103,7 @@ test "a price list is refused whole until all of its losses have been shown" {
   expect refusal(pasted("D NLA", shown: [Loss { model: "N", number: "A" }])) == out_of_date.message
 }
 
-test "and if one of its parts has changed since the preview, but not if another has" {
+test "a price list is refused if one of its parts changed since the preview, and not another" {
   var earlier = small()
   earlier.parts["C"].cents = 50
   earlier.parts["Z"] = earlier.parts["C"]

@@ -1,15 +1,11 @@
-import ./fixtures { catalog_of, item, link }
+import ./fixtures { catalog_of, item, link, lost }
 import ./guide { Guide }
-import ./impact { discontinue, harmless_share, losses, without }
+import ./impact { discontinue, harmless_share, without }
 import ./ways { all_orders }
 
 fn lists(catalog: Catalog, number: Str, model: Str = "M") -> List<Text> {
   all_orders(Guide(catalog, model), number, 1)
     .map(order => order.lines.map((part, quantity) => "{quantity}{part}").join(" "))
-}
-
-fn lost(catalog: Catalog, batch: [Text]) -> List<Text> {
-  losses(catalog, without(catalog, batch)).map(loss => "{loss.model} {loss.number}")
 }
 
 test "a third part doesn't reverse a one-way link, and keeps its own answer" {

@@ -1,6 +1,7 @@
 // Small catalogs for the tests of the rules.
 import random
 import ./catalog { Catalog, Model, Part }
+import ./impact { losses, without }
 import ./links { Item, Link, Replacement, Scope }
 
 pub const numbers: List<Text> = ["A", "B", "C", "D", "E", "F"]
@@ -94,4 +95,9 @@ pub fn webs(seed: Int, count: Int) -> List<Catalog> {
 
     catalog_of(numbers.filter(_ => rng.below(5) < 2).join(""), links)
   })
+}
+
+// What discontinuing the batch would cost, as in "M A".
+pub fn lost(catalog: Catalog, batch: [Text]) -> List<Text> {
+  losses(catalog, without(catalog, batch)).map(loss => "{loss.model} {loss.number}")
 }

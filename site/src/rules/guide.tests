@@ -38,7 +38,7 @@ test "each route is as short as a search of every chain finds" (tangle: Tangle) 
 }
 
 // Links that disagree are rare in a Tangle, so this tries them side by side, in each order.
-test "so is each route where three links join the same two parts" {
+test "each route is as short as it can be where three links join the same two parts" {
   rivals = [
     link("A", :one_way("B")),
     link("B", :one_way("A")),

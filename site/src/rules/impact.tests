@@ -1,9 +1,5 @@
 import random
-import ./fixtures { Tangle, catalog_of, item, link, numbers, webs }
-
-fn lost(catalog: Catalog, batch: [Text]) -> List<Text> {
-  losses(catalog, without(catalog, batch)).map(loss => "{loss.model} {loss.number}")
-}
+import ./fixtures { Tangle, catalog_of, item, link, lost, numbers, webs }
 
 // C and D each replace A.
 fn two_ways() -> Catalog {

@@ -137,6 +137,11 @@ pub fn pieces(chain: Chain) -> List<Text> {
   chain.next.flat_map(pieces).sorted()
 }
 
+// Each piece to order for one of the number.
+pub fn best_list(catalog: Catalog, model: Str, number: Str) -> List<Text>? {
+  best_chain(catalog, model, Item { part: number }).map(pieces)
+}
+
 fn longest_branch(chain: Chain) -> Int {
   var longest = 0
   for branch in chain.next { longest = max(longest, longest_branch(branch) + 1) }

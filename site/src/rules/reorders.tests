@@ -1,15 +1,10 @@
 import ./catalog { Part }
 import ./fixtures { catalog_of, item, link, numbers, webs }
-import ./links { Item }
 import ./plain
 
 fn pieces_in(given: Answer) -> List<Text>? {
   :found(order) = given else return none
   order.lines.map((part, count) => List.filled(count, part)).flat_map(it => it).sorted()
-}
-
-fn plain_list(catalog: Catalog, model: Str, number: Str) -> List<Text>? {
-  plain.best_chain(catalog, model, Item { part: number }).map(plain.pieces)
 }
 
 test "the lists that change with a link are those that a search of every chain finds" (seed: Int) {
@@ -20,7 +15,11 @@ test "the lists that change with a link are those that a search of every chain f
     _ = unlinked.links.remove(0)
     for (before, after) in [(linked, unlinked), (unlinked, linked)] {
       both = ["M", "N"].flat_map(model => numbers.map(number => {
-        ("{number} on {model}", plain_list(before, model, number), plain_list(after, model, number))
+        (
+          "{number} on {model}",
+          plain.best_list(before, model, number),
+          plain.best_list(after, model, number),
+        )
       }))
 
       found = reorders(before, after).map(it => {
@@ -63,7 +62,7 @@ test "a first list is the one that Look up shows, among sets that overflow" (see
   }
 }
 
-test "and where the other way is a line on either side of the longest that can be listed" {
+test "a first list is the one that Look up shows, where the other way is about 500 entries" {
   var catalog =
     catalog_of("C", [link("A", :set([item(huge, "B")])), link("B", :set([item(2, "C")]))])
   var below: Text = "C"

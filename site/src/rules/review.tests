@@ -1,6 +1,5 @@
 import ./fixtures { Tangle, catalog_of, link, numbers, webs }
 import ./impact { losses, without }
-import ./links { Item }
 import ./plain
 
 fn reviewed(catalog: Catalog, batch: [Text]) -> List<Review> {
@@ -29,15 +28,11 @@ test "a part that's only reached by a link that's ruled out is no successor" {
     == ["N: C", "M: "]
 }
 
-fn plain_list(catalog: Catalog, model: Str, number: Str) -> List<Text>? {
-  plain.best_chain(catalog, model, Item { part: number }).map(plain.pieces)
-}
-
 test "the preview is what a search of every chain finds, before and after" (tangle: Tangle) {
   expect_plain_reviews(tangle.catalog())
 }
 
-test "so it is among runs of swaps" (seed: Int) {
+test "the preview is what a search of every chain finds, among runs of swaps" (seed: Int) {
   for catalog in webs(seed, 10) { expect_plain_reviews(catalog) }
 }
 
@@ -55,8 +50,8 @@ fn expect_plain_review(before: Catalog, after: Catalog, machine: Review) {
   (manual, fitted) = (before.models[machine.model].manual, plain.fitted(before, machine.model))
   var fates = List<Fate>(), lost_successors = List<Text>()
   for number in numbers {
-    was = plain_list(before, machine.model, number)
-    will_be = plain_list(after, machine.model, number)
+    was = plain.best_list(before, machine.model, number)
+    will_be = plain.best_list(after, machine.model, number)
     fate: Fate = match (was, will_be) {
       (none, _) => :unanswered
       (_, none) => :lost

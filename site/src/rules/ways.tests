@@ -11,7 +11,7 @@ test "a way is offered though its part's own answer is the number itself" {
   expect offered(catalog_of("AC", each(links, links.reversed()))) == ["A", "ABC"]
 }
 
-test "so is a way whose part could go back through the number in fewer links" {
+test "a way is offered though its part could go back through the number in fewer links" {
   catalog = catalog_of("CF", [
     link("A", :one_way("C")),
     link("A", :both_ways("B")),
@@ -50,7 +50,7 @@ test "the ways are those that a search of every chain finds" (tangle: Tangle) {
 
 // A Tangle seldom has a way that could turn back, so this tries every three of these, in each
 // order.
-test "so are the ways among links that lead back and forth" {
+test "the ways are those that a search of every chain finds, among links that lead back" {
   choices = [
     link("A", :both_ways("B")),
     link("A", :one_way("B")),
@@ -73,7 +73,7 @@ test "so are the ways among links that lead back and forth" {
   }
 }
 
-test "so are the ways among runs of swaps" (seed: Int) {
+test "the ways are those that a search of every chain finds, among runs of swaps" (seed: Int) {
   for catalog in webs(seed, 40) { expect_plain_ways(catalog) }
 }
 

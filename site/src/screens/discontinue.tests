@@ -71,7 +71,7 @@ test "two tabs can't each discontinue one of the last two belts unwarned" {
   expect first.is_disabled("Undo")
 }
 
-test "nor can a tab that hasn't heard of the other's change" {
+test "a tab that missed another's batch can't discontinue the last belt unwarned" {
   tab = open_tab("/discontinue")
   add_to_batch(tab, "62-0451")
   elsewhere = without(sample.catalog(), ["12-0451"])
@@ -128,7 +128,7 @@ test "a number that's still in the field isn't discontinued before it's been sho
   expect tab.value("Parts to discontinue") == "12-0451"
 }
 
-test "Tab enters a number too, and goes on to the button" {
+test "Tab enters a number in the batch, and goes on to the button" {
   set_time_limit(120s)
   tab = open_tab("/discontinue")
   add_to_batch(tab, "62-0451")

@@ -73,7 +73,7 @@ test "many tiles that say Not listed are folded away, except the chosen one" {
   expect tab.texts(css(".slip header p")) == ["For 1 × A on the X20"]
 }
 
-test "five of them aren't many, and six are" {
+test "five tiles that say Not listed aren't folded away, and six are" {
   (others, tiles, folds) = each((5, 7, 0), (6, 2, 1))
   tab = open_with(with_other_machines(others), "/parts/A")
   expect tab.count(css(".machine")) == tiles and tab.count(css(".fold")) == folds

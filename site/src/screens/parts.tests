@@ -49,7 +49,7 @@ test "a discontinued part can be put back on sale" {
     and tab.texts(css(".total b")) == ["$30.00"]
 }
 
-test "the form has no way round the preview" {
+test "a part's form has no way round a batch's preview" {
   tab = open_tab("/parts")
   tab.click("Edit 12-0451")
   expect not tab.is_visible("It's on sale")

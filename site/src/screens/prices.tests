@@ -2,7 +2,10 @@ import test_tabs { BrowserTab, css, open_tab }
 import ../quote_steps { open_deck, open_pulleys }
 import ../rules/catalog { Catalog }
 import ../sample
-import ../steps { click_all, has_saved, order_on, paste_prices, saved_catalog, store_catalog, store_catalog_text, total_on }
+import ../steps {
+  click_all, has_saved, order_on, paste_prices, saved_catalog, store_catalog, store_catalog_text,
+  total_on,
+}
 
 with test_tabs
 
@@ -136,7 +139,7 @@ test "a list that would leave a machine without an answer needs a tick, which la
   expect has_saved(tab, without(with_prices([("24-1100", 600)]), ["49-2210", "66-2350"]))
 }
 
-test "it names the lines that it would take off a quote's order" {
+test "a price list names the lines that it would take off a quote's order" {
   tab = open_pulleys()
   paste_prices(tab, "68-5530 NLA")
   expect tab.texts(css(".quote-losses li")) == ["Line 1 (2 × 18-5520) would be out of date."]
@@ -194,7 +197,7 @@ test "a row is skipped if a sign stands apart from its price" {
   expect has_saved(tab, with_prices([("12-0451", 1700), ("75-0312", 1800)]))
 }
 
-test "but not if the sign ends the catalog's own number, or the row says NLA" {
+test "a signed row isn't skipped if the sign ends the catalog's own number, or it says NLA" {
   var catalog = sample.catalog()
   catalog.parts["K7+"] = catalog.parts["49-2210"]
   tab = open_prices("K7+ 9.00\n12-0451 - NLA")

@@ -25,7 +25,7 @@ test "a deck rebuild is one order, which is the same when it's reloaded or print
   expect total_on(tab) == "Total $368.50" and notes_on(tab).is_empty()
 }
 
-test "and when it's copied" {
+test "a deck rebuild is copied as one order, with its adapters and its total" {
   tab = open_deck()
   tab.click("Copy the quote")
   expect tab.copied() == """

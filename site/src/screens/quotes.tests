@@ -38,7 +38,7 @@ test "deleting a quote asks first" {
   expect tab.is_visible("This quote can't be found")
 }
 
-test "a quote that another tab changes during the question isn't deleted" {
+test "a quote that another tab changes while Delete is asking isn't deleted" {
   tab = open_quote()
   other = open_tab(tab.address())
   tab.click("Delete quote")

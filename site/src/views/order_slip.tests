@@ -6,7 +6,9 @@ import ../rules/fixtures { catalog_of, item, link }
 import ../rules/guide { Guide }
 import ../rules/links { Item, Link, Replacement }
 import ../sample
-import ../steps { choose_file, click_all, open_with, order_on, paste_prices, put_on_paper, store_catalog, total_on }
+import ../steps {
+  choose_file, click_all, open_with, order_on, paste_prices, put_on_paper, store_catalog, total_on,
+}
 
 with test_tabs
 
@@ -76,7 +78,7 @@ test "a way round an adapter has a warning on the screen, in the copied list and
   expect tab.texts(css(".alert.warning")) == [warning]
 }
 
-test "that way has none once its set has the adapter" {
+test "a way round an adapter has no warning once its set has the adapter" {
   set_time_limit(120s)
   tab = open_with(with_set_round_adapter([item(2, "E"), item(1, "D")]), "/parts/A?model=M")
   tab.click("C + 2 × E + D for $4.00")
@@ -205,7 +207,7 @@ fn expect_unpriced_shaft(tab: BrowserTab, copy_button: Str) {
   }
 }
 
-test "so does one that's put back on sale without a price, and it's still an answer" {
+test "a part that's put back on sale without a price says so, and is still an answer" {
   tab = open_tab("/parts/52-7740?model=RM-30")
   click_all(tab, ["Edit part", "It's on sale", "Save"])
   expect tab.texts(css(".slip li > *")) == ["1 × 52-7740", "No price", "Long throttle cable"]

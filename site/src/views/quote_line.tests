@@ -123,7 +123,7 @@ test "a line that gains an answer waits to be picked, and then brings its warnin
   expect tab.texts(css("button")).is_empty() and not tab.overflows_horizontally(css("html"))
 }
 
-test "an unknown line whose number joins the catalog is out of date too" {
+test "an unknown line whose number joins the catalog is out of date" {
   tab = open_quote()
   add_rows(tab, "3 x 990001")
   var catalog = sample.catalog()

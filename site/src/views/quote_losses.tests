@@ -21,7 +21,7 @@ test "a batch names the line that it would take off, needs no tick, and can be u
   expect total_on(tab) == "Total $56.95"
 }
 
-test "it names no line that stays on or is off already, and Spare ignores those that it names" {
+test "a batch names no line that stays on or is off already, and Spare ignores quotes" {
   set_time_limit(120s)
   tab = open_deck()
   start_quote(tab, "Tines", "RT-5")

@@ -10,7 +10,7 @@ test "words are cut at spaces, except inside a number" {
     == ["(Ö 1):", "0 98 6", "+", "Ö 1."]
 }
 
-test "they always add up to the text" (text: Text, numbers: List<Text>) {
+test "a text's words always add up to the text" (text: Text, numbers: List<Text>) {
   expect words(text, numbers).join(" ") == text
 }
 
@@ -49,7 +49,7 @@ test "no number in a quote is split, on a phone or on paper" with test_tabs {
   expect has_whole_numbers(tab)
 }
 
-test "nor is one that has spaces, and only one that's longer than a line breaks" with test_tabs {
+test "a number with spaces isn't split, and only one longer than a line breaks" with test_tabs {
   set_time_limit(120s)
   (spaced, long) = ("0 986 452-041", "1234-".repeat(19) + "5")
   var catalog = sample.catalog()
