@@ -3,7 +3,7 @@ import test_tabs { BrowserTab, css, open_tab, role }
 import ./rules/catalog { Part }
 import ./rules/links { Link }
 import ./sample
-import ./steps { choose_file, fill_part, start_link, store_catalog }
+import ./steps { choose_file, fill_part, open_new_link, store_catalog }
 
 with test_tabs
 
@@ -15,7 +15,7 @@ fn save_for(tab: BrowserTab, model: Str) {
 
 // The sample also has a one-way link between these two blades, for all machines.
 fn with_blade_adapter() -> BrowserTab {
-  tab = start_link("45-0312", "With adapter")
+  tab = open_new_link("45-0312", "With adapter")
   fill_part(tab, "New part", "75-0312")
   fill_part(tab, "Adapter", "68-5530")
   save_for(tab, "GT-12")
@@ -57,7 +57,7 @@ test "a plain link doesn't hide the loss of an adapter from a batch" {
 
 test "a later plain link doesn't drop an adapter, but a second adapter is another way" {
   set_time_limit(120s)
-  tab = start_link("27-3390", "One way")
+  tab = open_new_link("27-3390", "One way")
   fill_part(tab, "New part", "71-9000")
   tab.click("Save")
   tab.visit("/parts/27-3390?model=GT-16")
@@ -76,7 +76,7 @@ test "a later plain link doesn't drop an adapter, but a second adapter is anothe
 test "a set is only offered once it has enough of the adapter" {
   set_time_limit(120s)
   ways: List<Text> = ["18-5520 for $19.75", "68-5525 + 2 × 68-5530 for $18.60"]
-  tab = start_link("18-5520", "Set")
+  tab = open_new_link("18-5520", "Set")
   fill_part(tab, "Part 1", "68-5525")
   fill_part(tab, "Part 2", "68-5530")
   tab.click("Save")
@@ -94,7 +94,7 @@ test "a set is only offered once it has enough of the adapter" {
 // The sample also has a link that works both ways between these two belts, for all machines.
 test "a one-way link for one machine stops the way back there, and nowhere else" {
   set_time_limit(120s)
-  tab = start_link("62-0451", "One way")
+  tab = open_new_link("62-0451", "One way")
   fill_part(tab, "New part", "12-0451")
   save_for(tab, "SB-24")
   tab.visit("/parts/12-0451?model=SB-24")
@@ -109,7 +109,7 @@ test "a one-way link for one machine stops the way back there, and nowhere else"
 
 test "a second link doesn't reverse a one-way link, until that one is deleted" {
   set_time_limit(120s)
-  tab = start_link("52-7740", each("Both ways", "One way"))
+  tab = open_new_link("52-7740", each("Both ways", "One way"))
   fill_part(tab, "New part", "52-7701")
   expect tab.count(css(".effect")) == 0
   tab.click("Save")
@@ -140,7 +140,7 @@ test "a second link doesn't reverse a one-way link, until that one is deleted" {
 
 test "a set that's just one of the older part doesn't reverse a one-way link" {
   set_time_limit(120s)
-  tab = start_link("52-7740", "Set")
+  tab = open_new_link("52-7740", "Set")
   fill_part(tab, "Part 1", "52-7701")
   tab.click("Save")
   tab.visit("/parts/52-7740?model=RM-30")
@@ -174,7 +174,7 @@ test "a third cable that works both ways with two others doesn't reverse their o
 
 test "a part that needs an adapter isn't offered bare by way of a third part" {
   set_time_limit(120s)
-  tab = start_link("33-1050", "With adapter")
+  tab = open_new_link("33-1050", "With adapter")
   fill_part(tab, "New part", "66-2350")
   fill_part(tab, "Adapter", "66-2310")
   save_for(tab, "SB-24")

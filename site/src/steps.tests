@@ -85,16 +85,32 @@ pub fn dismiss_notices(tab: BrowserTab) {
   if tab.is_visible("Dismiss") { tab.click("Dismiss") }
 }
 
-pub fn start_link(original: Str, kind: Str) -> BrowserTab {
+pub fn open_new_link(original: Str, kind: Str) -> BrowserTab {
   tab = open_tab("/links")
-  tab.click("Add a link")
+  start_link(tab, original, kind)
+  tab
+}
+
+fn start_link(tab: BrowserTab, original: Str, kind: Str) {
+  click_all(tab, ["Links", "Add a link"])
   fill_part(tab, "Old part", original)
   tab.click(role(:radio, kind))
-  tab
 }
 
 // Tab closes the list of suggestions, which would cover the next field.
 pub fn fill_part(tab: BrowserTab, field: Str, number: Str) {
   tab.type(role(:field, field), number)
   tab.press("tab")
+}
+
+// The numbers in the field of a batch or a manual.
+pub fn chosen_parts(tab: BrowserTab) -> List<Text> {
+  tab.texts(css(".multi-select .chip")).map(chip => Text(chip.cut(' ').0))
+}
+
+// Fills in the form for a set that leads back along the sample's one-way link between two cables.
+pub fn start_cable_set(tab: BrowserTab) {
+  start_link(tab, "52-7740", "Set")
+  fill_part(tab, "Part 1", "52-7701")
+  tab.type("Part 1 quantity", "2")
 }

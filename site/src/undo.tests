@@ -9,7 +9,7 @@ import ./rules/impact { without }
 import ./sample
 import ./steps {
   apply_price, click_all, enter, has_saved, open_with, order_on, paste_prices, rename_part,
-  saved_catalog, store_catalog, store_catalog_text, total_on,
+  saved_catalog, start_cable_set, store_catalog, store_catalog_text, total_on,
 }
 
 with test_tabs
@@ -258,4 +258,22 @@ test "a quote's changes neither join the catalog's Undo nor clear it" {
   deck.click("Remove line 1")
   tab.click("Undo")
   expect total_on(deck) == "Total $75.40" and deck.is_disabled("Undo")
+}
+
+test "Undo names a new link and a new machine, skips a refusal, and a change ends Redo" {
+  set_time_limit(120s)
+  tab = open_tab("/machines")
+  tab.click("Add a machine")
+  tab.type("Model code", "gt12")
+  enter(tab, "Name", "Tractor")
+  expect tab.is_visible("The catalog already has the GT-12.")
+  enter(tab, "Model code", "XT-1")
+  start_cable_set(tab)
+  click_all(tab, ["Save", "Undo"])
+  expect tab.is_visible("Undid the addition of the link from 52-7740 to 2 × 52-7701")
+  tab.click("Undo")
+  expect tab.is_visible("Undid the addition of the XT-1")
+  expect tab.is_disabled("Undo") and tab.is_enabled("Redo")
+  apply_price(tab, "12-0451 17")
+  expect tab.is_disabled("Redo")
 }

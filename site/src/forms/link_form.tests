@@ -1,12 +1,15 @@
 import test_tabs { BrowserTab, css, open_tab, role, wait }
 import ../quote_steps { add_rows, start_quote }
-import ../rules/fixtures { catalog_of, link, numbers, webs }
-import ../steps { click_all, fill_part, start_link, store_catalog }
+import ../rules/catalog { Model }
+import ../rules/fixtures { catalog_of, item, link, numbers, webs }
+import ../steps {
+  add_to_batch, click_all, fill_part, open_new_link, open_with, order_on, store_catalog,
+}
 
 with test_tabs
 
 test "a link can't be saved without its adapter or its machines, and then mends a dead end" {
-  tab = start_link("331075", "With adapter")
+  tab = open_new_link("331075", "With adapter")
   fill_part(tab, "New part", "66-2350")
   tab.click("Only for some machines")
   tab.click("Save")
@@ -23,7 +26,7 @@ test "a link can't be saved without its adapter or its machines, and then mends 
 }
 
 test "a set keeps each quantity with its part when a row is removed" {
-  tab = start_link("52-7740", "Set")
+  tab = open_new_link("52-7740", "Set")
   tab.click("Add to the set")
   for at, number in ["52-7701", "49-2210", "45-0319"] {
     fill_part(tab, "Part {at + 1}", number)
@@ -58,7 +61,7 @@ test "a link says who depends on it before it's deleted, and Undo brings it back
 }
 
 test "a link's form counts the plain link that its adapter would rule out" {
-  tab = start_link("45-0312", "With adapter")
+  tab = open_new_link("45-0312", "With adapter")
   fill_part(tab, "New part", "75-0312")
   fill_part(tab, "Adapter", "52-7740")
   tab.click("Only for some machines")
@@ -217,4 +220,51 @@ test "a long account is folded behind its count, names every order, and fits a p
   tab.click("Show all 32")
   expect tab.texts(css(".deleting li b")) == catalog.models.keys().map(code => "A on the {code}")
   expect not tab.overflows_horizontally(css("dialog"))
+}
+
+test "an account of eight orders is shown whole, and one of nine is folded" {
+  count = each(8, 9)
+  var catalog = catalog_of("B", [link("A", :one_way("B"))])
+  catalog.models = Map()
+  for at in 1..=count {
+    catalog.models["M{at}"] = Model { name: "Mower", manual: ["A"] }
+  }
+
+  tab = open_with(catalog, "/links")
+  tab.click("Edit A to B")
+  six = List.filled_by(6, at => "A on the M{at + 1}").join(", ")
+  expect account(tab, "deleting")[..2] == [
+    "Deleting would leave no answer for {six} and {count - 6} more.",
+    "Deleting would change {count} orders",
+  ]
+  if count == 9 {
+    expect tab.count(css(".deleting li")) == 0
+    tab.click("Show all 9")
+  }
+
+  expect tab.texts(css(".deleting button")).join("") == if count == 9 { "Hide all 9" } else { "" }
+  expect tab.count(css(".deleting li")) == count
+}
+
+test "a link's form goes by the first list, where Machines and a batch go by the answer" {
+  set_time_limit(120s)
+  var catalog = catalog_of("CF", [
+    link("A", :set([item(5_000_000_000_000_000_000, "B")])),
+    link("B", :set([item(2, "C")])),
+    link("A", :one_way("D")),
+    link("D", :one_way("E")),
+    link("E", :one_way("F")),
+  ])
+  catalog.models.retain((code, _) => code == "M")
+  tab = open_with(catalog, "/parts/A?model=M")
+  expect order_on(tab) == "1 × F"
+  tab.click("Machines")
+  expect tab.texts(css(".coverage, .today")) == ["1 of 1 answered", "Too large to list"]
+  click_all(tab, ["Links", "Edit E to F"])
+  expect account(tab, "deleting")
+    == ["Deleting would change 1 order", "A on the M from F for $1.00 to Too large to list"]
+  click_all(tab, ["Cancel", "Discontinue"])
+  add_to_batch(tab, "F")
+  expect tab.is_enabled("Discontinue 1 part")
+  expect tab.count(css(".difference")) == 0 and tab.count(css(".tile.kept")) == 1
 }

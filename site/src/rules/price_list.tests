@@ -138,3 +138,12 @@ test "a sign makes no difference to NLA, unless it's taken for part of the numbe
   expect read_as("12-0451 -% nla\n68-5525 € NLA")
     == ["12-0451 1640 to NLA", "2 (68-5525 € NLA) unknown_number"]
 }
+
+test "an unknown number's signed row is unreadable, even if its last word is no price" {
+  expect read_as("99-9999 - call") == ["1 (99-9999 - call) unreadable_price"]
+}
+
+test "a byte order mark doesn't part a number from its price" {
+  row = "12-0451\u{feff}17"
+  expect read_as(row) == ["1 ({row}) one_word"]
+}

@@ -29,6 +29,7 @@ test "a row that names no part stays as it was typed" {
     "2 x12-0451",
     "2 12-0451",
     "2 x",
+    "2\u{feff}x 12-0451",
     "12-0451, 45-0312",
     "9223372036854775808 x 12-0451",
   )

@@ -3,8 +3,8 @@ import ../quote_steps { open_deck, open_pulleys }
 import ../rules/catalog { Catalog }
 import ../sample
 import ../steps {
-  click_all, has_saved, order_on, paste_prices, saved_catalog, store_catalog, store_catalog_text,
-  total_on,
+  click_all, has_saved, open_with, order_on, paste_prices, saved_catalog, store_catalog,
+  store_catalog_text, total_on,
 }
 
 with test_tabs
@@ -205,4 +205,26 @@ test "a signed row isn't skipped if the sign ends the catalog's own number, or i
   tab.click("Apply to 2 parts")
   catalog.parts["K7+"].cents = 900
   expect has_saved(tab, without(catalog, ["12-0451"]))
+}
+
+test "a signed row's price can't be read even if its number is unknown, unless it says NLA" {
+  var catalog = sample.catalog()
+  catalog.parts["K7+"] = catalog.parts["49-2210"]
+  tab = open_with(catalog, "/")
+  paste_prices(
+    tab,
+    "99-9999 - 5\n99-9999 call\n99-9999 - NLA\n- 5\n-5\nK7+ call\n12-0451 - 17\n12-0451 18",
+  )
+  expect skipped_on(tab) == [
+    "99-9999 - 5 | Its price can't be read. | 1",
+    "99-9999 call | Its number isn't in the catalog. | 2",
+    "99-9999 - NLA | Its number isn't in the catalog. | 3",
+    "- 5 | Its price can't be read. | 4",
+    "-5 | It needs a number and then a price. | 5",
+    "K7+ call | Its price can't be read. | 6",
+    "12-0451 - 17 | Its price can't be read. | 7",
+  ]
+  tab.click("Apply to 1 part")
+  catalog.parts["12-0451"].cents = 1800
+  expect has_saved(tab, catalog)
 }

@@ -3,7 +3,7 @@ import ../rules/catalog { Catalog, Part }
 import ../rules/checks { read_catalog }
 import ../rules/impact { without }
 import ../sample
-import ../steps { enter, saved_catalog, store_catalog }
+import ../steps { chosen_parts, enter, saved_catalog, store_catalog }
 
 with test_tabs
 
@@ -15,10 +15,6 @@ fn open_field(address: Str) -> BrowserTab {
 }
 
 fn field() -> Text { css(".multi-select input") }
-
-fn chosen(tab: BrowserTab) -> List<Text> {
-  tab.texts(css(".multi-select .chip")).map(chip => Text(chip.cut(' ').0))
-}
 
 // A slip, a misreading, and then the number itself twice, since a chosen part is no longer listed.
 fn spellings(number: Str) -> List<Text> {
@@ -38,29 +34,29 @@ test "Enter on a whole number does just what pasting it does" {
     for text in spellings(number) {
       enter(typing, field(), text)
       pasting.paste(field(), "{text}\n")
-      expect chosen(typing) == chosen(pasting)
+      expect chosen_parts(typing) == chosen_parts(pasting)
       expect typing.texts(css(".field .danger")) == pasting.texts(css(".field .danger"))
     }
   }
 
-  expect chosen(typing).size == if address == "/machines" { 43 } else { 26 }
+  expect chosen_parts(typing).size == if address == "/machines" { 43 } else { 26 }
 }
 
 test "a near miss is added by a click, or by moving to it" {
   tab = open_field(each("/discontinue", "/machines"))
-  before = chosen(tab)
+  before = chosen_parts(tab)
   tab.type(field(), "77-0903")
   tab.press("down")
   tab.press("enter")
   tab.type(field(), "20-6205")
   tab.click(css("[role=option]", showing: "20-6204"))
-  expect chosen(tab) == before + ["77-0901", "20-6204"]
+  expect chosen_parts(tab) == before + ["77-0901", "20-6204"]
 }
 
 test "Enter on a name or a piece of a number adds the first match that isn't chosen" {
   tab = open_field("/discontinue")
   for text in ["77-09", "77-09", "2350", "washer cupped", "M10"] { enter(tab, field(), text) }
-  expect chosen(tab) == ["77-0901", "77-0902", "66-2350", "90-1031", "90-1030"]
+  expect chosen_parts(tab) == ["77-0901", "77-0902", "66-2350", "90-1031", "90-1030"]
 }
 
 fn add_hoses(tab: BrowserTab, numbers: [Text]) {
@@ -76,7 +72,7 @@ test "Enter on oil adds the oil seal, and not a number that has 011 in it" {
   tab = open_field("/discontinue")
   add_hoses(tab, ["30-1120"])
   enter(tab, field(), "oil")
-  expect chosen(tab) == ["24-1100"]
+  expect chosen_parts(tab) == ["24-1100"]
 }
 
 test "a thirteenth match can be added" {
@@ -86,7 +82,7 @@ test "a thirteenth match can be added" {
   add_hoses(tab, hoses)
   tab.paste(field(), "{hoses[..12].join(",")},")
   enter(tab, field(), "hose")
-  expect chosen(tab) == hoses
+  expect chosen_parts(tab) == hoses
 }
 
 test "the list has the best twelve that aren't chosen, however many are" {
