@@ -1,7 +1,11 @@
 import test_tabs { BrowserTab, css, open_tab }
-import ./quote_steps { add_rows, open_deck, open_quote, saved_quotes, start_quote, store_quotes_text }
+import ./quote_steps {
+  add_rows, open_deck, open_quote, saved_quotes, start_quote, store_quotes_text,
+}
 import ./sample
-import ./steps { click_all, dismiss_notices, download_catalog, enter, order_on, store_catalog_text, total_on }
+import ./steps {
+  click_all, dismiss_notices, download_catalog, enter, order_on, store_catalog_text, total_on,
+}
 
 with test_tabs
 

@@ -1,6 +1,5 @@
 // The catalog as this browser keeps it, and the only way to change it.
 import json
-import router
 import storage
 import extra/undo
 import widgets/dialog
@@ -8,7 +7,6 @@ import widgets/toasts
 import ./rules/catalog { Catalog }
 import ./rules/changes { Change, changed }
 import ./rules/checks { Refusal, read_catalog }
-import ./rules/links { PartNumber }
 import ./sample
 import ./wording
 
@@ -46,11 +44,6 @@ pub live is_stand_in = @is_unreadable and @saved.found is none
 pub live can_undo = @history.can_undo() and not @is_unreadable
 pub live can_redo = @history.can_redo() and not @is_unreadable
 
-var picked = List<PartNumber>()
-
-// The parts that an editor is thinking of discontinuing.
-pub live batch = @picked.filter(number => @catalog.is_on_sale(number))
-
 fn read_saved(text: Str) -> Catalog? {
   read_catalog(text) catch _ { return none }
 }
@@ -58,11 +51,6 @@ fn read_saved(text: Str) -> Catalog? {
 // The saved text if it can't be read, or else the last one that couldn't be and was replaced.
 pub fn unreadable_text() -> Text? {
   Storage.get(:unsent, if @is_unreadable { storage_key } else { set_aside_key })
-}
-
-// For a screen that always shows some machine, whatever its address says.
-pub fn model_or_first(code: Str) -> Text {
-  if @catalog.models.has(code) { code } else { @catalog.models.keys().first() else "" }
 }
 
 // The catalog as the change would leave it, or none if that would be refused.
@@ -162,12 +150,4 @@ fn announce(done: Str, unsaved: Str = not_saved) {
   } else {
     toasts.show(done, kind: :success)
   }
-}
-
-pub fn set_batch(numbers: [PartNumber]) { @picked = numbers }
-
-// Adds to the batch, so that one can be gathered over several searches, and shows what it would do.
-pub fn review_batch(numbers: [PartNumber]) {
-  set_batch(@batch + numbers.filter(number => not @batch.has(number)))
-  router.push("/discontinue")
 }

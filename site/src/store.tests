@@ -1,7 +1,10 @@
 import json
 import test_tabs { BrowserTab, css, open_tab, role }
 import ./rules/fixtures { catalog_of }
-import ./steps { choose_file, click_all, dismiss_notices, download_catalog, open_with, open_with_text, rename_part, saved_catalog, store_catalog, store_catalog_text }
+import ./steps {
+  choose_file, click_all, dismiss_notices, download_catalog, open_with, open_with_text, rename_part,
+  saved_catalog, store_catalog, store_catalog_text,
+}
 
 with test_tabs
 

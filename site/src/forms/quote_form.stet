@@ -8,7 +8,7 @@ import ../store
 
 pub view QuoteForm(on.close) {
   var name = ""
-  var model = store.model_or_first("")
+  var model = store.catalog.model_or_first("")
   var problem = ""
 
   fn create() {

@@ -57,6 +57,11 @@ pub fn Catalog.has_price(self, number: Str) -> Bool {
 
 pub fn Catalog.name_of(self, number: Str) -> Str { @parts.get(number)?.name else "" }
 
+// For a screen that always shows some machine, whatever its address says.
+pub fn Catalog.model_or_first(self, code: Str) -> Text {
+  if @models.has(code) { code } else { @models.keys().first() else "" }
+}
+
 // Every way to follow a link, on any machine, by the part that it starts from.
 pub fn Catalog.steps_by_source(self) -> Map<PartNumber, List<Step>> {
   var steps = Map<PartNumber, List<Step>>()

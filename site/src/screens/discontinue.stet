@@ -1,4 +1,5 @@
 // Takes a batch of parts off sale, but only after what that would do has been shown.
+import ../batch
 import ../frame { Frame }
 import ../rules/impact { Loss, harmless_share, losses, without }
 import ../rules/review { reviews }
@@ -10,7 +11,7 @@ import ../views/quote_losses { QuoteLosses }
 import ../views/review_card { ReviewCard }
 
 view Discontinue() at "/discontinue" in Frame {
-  live after = without(store.catalog, store.batch)
+  live after = without(store.catalog, batch.numbers)
   live lost = losses(store.catalog, @after)
 
   <title>"Discontinue · Successor"</title>
@@ -25,18 +26,18 @@ view Discontinue() at "/discontinue" in Frame {
       <PartsField
         id="batch"
         label="Parts to discontinue"
-        chosen={store.batch}
+        chosen={batch.numbers}
         only_on_sale={true}
-        on.change={store.set_batch(value)}
+        on.change={batch.set(value)}
       />
-      if store.batch.is_empty() {
+      if batch.numbers.is_empty() {
         <Suggestion/>
       } else {
         <Decision lost={@lost}/>
       }
     </div>
     <div class="stack">
-      if not store.batch.is_empty() { <QuoteLosses after={@after}/> }
+      if not batch.numbers.is_empty() { <QuoteLosses after={@after}/> }
       for review in reviews(store.catalog, @after, @lost) {
         <ReviewCard review={review} after={@after}/>
       }
@@ -49,23 +50,23 @@ view Suggestion() {
     "Pick parts by number or name. Each machine's tiles are the numbers in its manual, and one turns red if it would lose its answer."
   </p>
   if sample.closing_supplier.all(number => store.catalog.is_on_sale(number)) {
-    <button on.click={store.set_batch(sample.closing_supplier)}>"Try it: a supplier closes"</button>
+    <button on.click={batch.set(sample.closing_supplier)}>"Try it: a supplier closes"</button>
   }
 }
 
 view Decision(lost: List<Loss>) {
   var accepted = List<Loss>()
 
-  live parts = store.batch.size.with_noun("part", "parts")
+  live parts = batch.numbers.size.with_noun("part", "parts")
 
   fn confirm() {
-    if store.apply_or_tell(:discontinue(store.batch, @accepted), "Discontinued {@parts}") {
-      store.set_batch([])
+    if store.apply_or_tell(:discontinue(batch.numbers, @accepted), "Discontinued {@parts}") {
+      batch.set([])
     }
   }
 
   <LossWarning lost={lost} accepted={edit @accepted}>
-    <button on.click={store.set_batch(harmless_share(store.catalog, store.batch))}>
+    <button on.click={batch.set(harmless_share(store.catalog, batch.numbers))}>
       "Spare the parts that they need"
     </button>
   </LossWarning>

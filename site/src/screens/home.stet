@@ -10,7 +10,7 @@ import ../views/part_field { PartField }
 
 view Home(edit model: Text = "") at "/" in Frame {
   var typed = ""
-  live chosen = store.model_or_first(@model)
+  live chosen = store.catalog.model_or_first(@model)
 
   fn open(number: Str) {
     if bare(number).is_empty() { return }

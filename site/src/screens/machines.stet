@@ -17,7 +17,7 @@ view Machines(edit model: Text = "") at "/machines" in Frame {
   var is_adding = false
   var editing: Text? = none
 
-  live chosen = store.model_or_first(@model)
+  live chosen = store.catalog.model_or_first(@model)
 
   <title>"Machines · Successor"</title>
   <header>

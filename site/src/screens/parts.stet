@@ -2,6 +2,7 @@
 import fields
 import icons { Icon }
 import extra/data_table { DataTable, column }
+import ../batch
 import ../forms/part_form { PartForm }
 import ../frame { Frame }
 import ../rules/catalog { Category, Part }
@@ -51,7 +52,7 @@ view Parts() at "/parts" in Frame {
       </p>
     </hgroup>
     <a class="button" href="/prices"><Icon name={icons.clipboard_paste}/>"Paste prices"</a>
-    <button disabled={@picked.is_empty()} on.click={store.review_batch(@picked)}>
+    <button disabled={@picked.is_empty()} on.click={batch.add_and_review(@picked)}>
       <Icon name={icons.package_x}/>"Discontinue selected…"
     </button>
     <button class="primary" on.click={@is_adding = true}>

@@ -6,7 +6,9 @@ import ../rules/fixtures { catalog_of, item, link }
 import ../rules/guide { Guide }
 import ../rules/links { Item, Link, Replacement }
 import ../sample
-import ../steps { choose_file, click_all, open_with, order_on, paste_prices, put_on_paper, store_catalog, total_on }
+import ../steps {
+  choose_file, click_all, open_with, order_on, paste_prices, put_on_paper, store_catalog, total_on,
+}
 
 with test_tabs
 

@@ -1,5 +1,6 @@
 // What an editor can do from a part's own screen.
 import icons { Icon }
+import ../batch
 import ../forms/link_form { LinkForm }
 import ../forms/part_form { PartForm }
 import ../rules/link_draft { LinkDraft }
@@ -18,7 +19,7 @@ pub view PartTools(number: Str) {
       <button on.click={@is_linking = true}><Icon name={icons.plus}/>"Add a replacement"</button>
       <button on.click={@is_editing = true}><Icon name={icons.pencil}/>"Edit part"</button>
       if store.catalog.is_on_sale(number) {
-        <button on.click={store.review_batch([number])}>
+        <button on.click={batch.add_and_review([number])}>
           <Icon name={icons.package_x}/>"Discontinue…"
         </button>
       }
