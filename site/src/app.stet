@@ -11,6 +11,7 @@ import ./screens/prices
 import ./screens/quote
 import ./screens/quotes
 import ./store
+import ./undo
 import ./views/order_slip { BrowserPrinter, Printer }
 
 with Printer = BrowserPrinter {}
@@ -19,8 +20,8 @@ with Printer = BrowserPrinter {}
 // `changed_book`, is an Undo or a Redo, or replaces quotes that can't be read.
 claim never uses Storage.set except [
   store.apply,
-  store.step_back,
-  store.step_forward,
+  undo.step_back,
+  undo.step_forward,
   quote_store.apply,
   quote_store.replace_unreadable,
 ]

@@ -6,6 +6,7 @@ import widgets/toasts
 import ./forms/file_dialog { FileDialog }
 import ./quote_store
 import ./store
+import ./undo
 
 pub view Frame(children: view()) {
   var shows_file = false
@@ -25,16 +26,16 @@ pub view Frame(children: view()) {
         <button
           class="ghost icon"
           aria-label="Undo"
-          disabled={not store.can_undo}
-          on.click={store.step_back()}
+          disabled={not undo.can_undo}
+          on.click={undo.step_back()}
         >
           <Icon name={icons.undo_2}/>
         </button>
         <button
           class="ghost icon"
           aria-label="Redo"
-          disabled={not store.can_redo}
-          on.click={store.step_forward()}
+          disabled={not undo.can_redo}
+          on.click={undo.step_forward()}
         >
           <Icon name={icons.redo_2}/>
         </button>

@@ -2,6 +2,7 @@
 import json
 import storage
 import widgets/toasts
+import ./history
 import ./rules/checks { Refusal }
 import ./rules/guide { Guide }
 import ./rules/rows { read_rows }
@@ -33,7 +34,7 @@ pub fn apply(id: Str, change: BookChange, done: Str = "") {
   }
 
   before = @saved.change(it => replace(edit it, changed_book(it, id, change)))
-  if before != @book { store.note_quote_change() }
+  if before != @book { history.note_quote_change() }
   if @has_unsaved_changes {
     toasts.show("That change couldn't be saved in this browser.", kind: :error)
   } else if not done.is_empty() {
@@ -81,5 +82,5 @@ pub fn replace_unreadable() {
   // There may be no room for this copy, which is why the person is told to download it first.
   _ = Storage.set(:unsent, set_aside_key, text)
   @saved.read_again()
-  store.note_quote_change()
+  history.note_quote_change()
 }

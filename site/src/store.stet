@@ -1,9 +1,8 @@
 // The catalog as this browser keeps it, and the only way to change it.
 import json
 import storage
-import extra/undo
-import widgets/dialog
 import widgets/toasts
+import ./history
 import ./rules/catalog { Catalog }
 import ./rules/changes { Change, changed }
 import ./rules/checks { Refusal, read_catalog }
@@ -14,17 +13,6 @@ const storage_key = "catalog"
 const set_aside_key = "catalog.unread"
 const not_saved = "That change couldn't be saved in this browser."
 
-// `made_by` names the change that led to this catalog.
-data Version { catalog: Catalog, made_by: Text }
-
-var history = undo.History<Version>.new(max_steps: 50)
-
-// Names the change that Undo would take back, if there is one.
-var made_by = ""
-
-// Whether this tab's latest change was to a quote, which Undo can't take back.
-var is_quote_latest = false
-
 // After another tab has saved, an Undo here would erase its work.
 live saved = storage.slot(
   storage_key,
@@ -32,7 +20,7 @@ live saved = storage.slot(
   from_text: read_saved,
   area: :unsent,
   shows_notice: false,
-  on.outside_change: @history.clear(),
+  on.outside_change: history.clear(),
 )
 
 pub live catalog = @saved.value
@@ -41,8 +29,6 @@ pub live has_unsaved_changes = @saved.has_failed
 
 // A tab that was already open goes on showing the last catalog that it could read.
 pub live is_stand_in = @is_unreadable and @saved.found is none
-pub live can_undo = @history.can_undo() and not @is_unreadable
-pub live can_redo = @history.can_redo() and not @is_unreadable
 
 fn read_saved(text: Str) -> Catalog? {
   read_catalog(text) catch _ { return none }
@@ -66,10 +52,7 @@ pub fn apply(change: Change, done: Str) {
   catch_up()
   if not @is_unreadable {
     before = @saved.change(it => replace(edit it, changed(it, change)))
-    if before != @catalog {
-      @history.record(Version { catalog: before, made_by: @made_by })
-      (@made_by, @is_quote_latest) = (wording.change_name(change), false)
-    }
+    if before != @catalog { history.record(before, wording.change_name(change)) }
   } else if may_discard {
     save_over_unreadable(changed(@catalog, change))
   } else {
@@ -89,7 +72,7 @@ fn save_over_unreadable(other: Catalog) {
   // There may be no room for this copy, which is why the editor is told to download it first.
   _ = Storage.set(:unsent, set_aside_key, text)
   @saved.read_again()
-  @history.clear()
+  history.clear()
 }
 
 // The same as `apply`, for a change that has no form in which to show a refusal.
@@ -102,44 +85,16 @@ pub fn apply_or_tell(change: Change, done: Str) -> ignorable Bool {
   true
 }
 
-pub fn note_quote_change() { @is_quote_latest = true }
-
-pub action step_back() {
-  skip if running
-
-  catch_up()
-  if @can_undo and @is_quote_latest {
-    detail = "Your latest change was to a quote. Undo won't touch the quote, and would take back this change to the catalog."
-    if not await dialog.confirm("Undo {@made_by}?", detail: detail, accept: "Undo it") { return }
-    catch_up()
-    if not @can_undo {
-      toasts.show(
-        "The catalog has just been changed in another tab, so nothing was undone.",
-        kind: :error,
-      )
-    }
-  }
-
-  var version = Version { catalog: @catalog, made_by: @made_by }
-  if @can_undo and @history.undo(edit version) { restore(version, "Undid {@made_by}") }
-}
-
-pub fn step_forward() {
-  catch_up()
-  var version = Version { catalog: @catalog, made_by: @made_by }
-  if @can_redo and @history.redo(edit version) { restore(version, "Redid {version.made_by}") }
-}
-
 // A tab that was asleep may not have heard of another's save.
 pub fn catch_up() {
   known = copy @saved.found
   @saved.read_again()
-  if @saved.found != known { @history.clear() }
+  if @saved.found != known { history.clear() }
 }
 
-fn restore(version: Version, done: Str) {
-  @saved.set(version.catalog)
-  (@made_by, @is_quote_latest) = (version.made_by, false)
+// Goes to a catalog from the history. The claim in app.stet keeps this for Undo and Redo.
+pub fn restore(version: Catalog, done: Str) {
+  @saved.set(version)
   announce(done, unsaved: "{done}. {not_saved}")
 }
 
