@@ -4,6 +4,7 @@ import icons { Icon }
 import json
 import uploads
 import widgets/dialog
+import ../notices { try_or_tell }
 import ../rules/catalog { Catalog }
 import ../rules/checks { read_catalog }
 import ../rules/impact { losses }
@@ -14,7 +15,7 @@ import ../wording
 pub view FileDialog(on.close) {
   var problem = ""
   var offered: Catalog? = none
-  var has_unreadable = store.unreadable_text() is not none
+  var has_unreadable = store.rescue.unreadable_text() is not none
 
   action open(file: File) {
     skip if running
@@ -53,7 +54,7 @@ pub view FileDialog(on.close) {
           </button>
         }
         if store.is_unreadable or @has_unreadable {
-          <button on.click={download_unreadable()}>
+          <button on.click={store.rescue.download()}>
             <Icon name={icons.download}/>"Download the one that can't be read"
           </button>
         }
@@ -81,7 +82,7 @@ pub view FileDialog(on.close) {
 // This isn't dialog.confirm, since its warning has to follow any change from another tab.
 view Question(other: Catalog, on.cancel, on.replaced) {
   fn accept() {
-    if store.apply_or_tell(:replace_all(other), "Replaced the catalog") { on.replaced() }
+    if try_or_tell(() => store.apply(:replace_all(other), "Replaced the catalog")) { on.replaced() }
   }
 
   <dialog.AlertDialog
@@ -100,12 +101,6 @@ view Question(other: Catalog, on.cancel, on.replaced) {
 
 fn download() {
   Files.download(File([json.pretty(json.encode(store.catalog))], "catalog.json"))
-}
-
-fn download_unreadable() {
-  if store.unreadable_text() is some(text) {
-    Files.download(File([text], "unreadable-catalog.json"))
-  }
 }
 
 fn consequences(other: Catalog) -> Text {

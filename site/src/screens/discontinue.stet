@@ -1,6 +1,7 @@
 // Takes a batch of parts off sale, but only after what that would do has been shown.
 import ../batch
 import ../frame { Frame }
+import ../notices { try_or_tell }
 import ../rules/impact { Loss, harmless_share, losses, without }
 import ../rules/review { reviews }
 import ../sample
@@ -60,7 +61,9 @@ view Decision(lost: List<Loss>) {
   live parts = batch.numbers.size.with_noun("part", "parts")
 
   fn confirm() {
-    if store.apply_or_tell(:discontinue(batch.numbers, @accepted), "Discontinued {@parts}") {
+    if try_or_tell(
+      () => store.apply(:discontinue(batch.numbers, @accepted), "Discontinued {@parts}")
+    ) {
       batch.set([])
     }
   }

@@ -1,6 +1,7 @@
 // Takes the supplier's price list, and shows all that it would do before it's applied.
 import router
 import ../frame { Frame }
+import ../notices { try_or_tell }
 import ../rules/impact { Loss, losses, without }
 import ../rules/price_list { going_off_sale, read_price_list, updated }
 import ../rules/review { reviews }
@@ -27,7 +28,7 @@ view Prices() at "/prices" in Frame {
   live machines = if @batch.is_empty() { [] } else { reviews(store.catalog, @remaining, @lost) }
 
   fn apply() {
-    if store.apply_or_tell(:price_list(@list.updates, @accepted), "Changed {@parts}") {
+    if try_or_tell(() => store.apply(:price_list(@list.updates, @accepted), "Changed {@parts}")) {
       @pasted = ""
       router.push("/parts")
     }

@@ -4,10 +4,11 @@ import router
 import unicode
 import widgets/dialog
 import ../frame { Frame }
+import ../notices { try_or_tell }
 import ../quote_store
 import ../rules/guide { Guide }
 import ../rules/quote { Quote }
-import ../rules/quote_edits { Pick }
+import ../rules/quote_edits { Edit, Pick }
 import ../rules/tally { tally }
 import ../store
 import ../views/order_slip { QuoteSlip }
@@ -54,26 +55,22 @@ action ask_to_delete(id: Text, quote: Quote) {
     detail: detail,
     accept: "Delete",
     is_destructive: true,
-  ) and quote_store.apply_or_tell(id, :delete(quote), done: "Deleted {quote.name}") {
+  ) and try_or_tell(() => quote_store.apply(id, :delete(quote), done: "Deleted {quote.name}")) {
     router.replace("/quotes")
   }
 }
+
+fn revise(id: Str, change: Edit) { try_or_tell(() => quote_store.apply(id, :revise(change))) }
 
 view Details(id: Str, quote: Quote) {
   <div class="pair">
     <label>
       "Name"
-      <input
-        value={quote.name}
-        on.change={quote_store.apply_or_tell(id, :revise(:rename(value.trim(), quote.name)))}
-      />
+      <input value={quote.name} on.change={revise(id, :rename(value.trim(), quote.name))}/>
     </label>
     <label>
       "Machine"
-      <select
-        value={quote.model}
-        on.change={quote_store.apply_or_tell(id, :revise(:set_model(value, quote.model)))}
-      >
+      <select value={quote.model} on.change={revise(id, :set_model(value, quote.model))}>
         if not store.catalog.models.has(quote.model) {
           <option value={quote.model}>"{quote.model} (deleted)"</option>
         }
@@ -88,7 +85,11 @@ view Details(id: Str, quote: Quote) {
 view RowsForm(id: Str, model: Str) {
   var text = ""
 
-  <form class="rows" on.submit={if quote_store.save_rows(id, model, @text) { @text = "" }}>
+  fn add() {
+    if try_or_tell(() => quote_store.save_rows(id, model, @text)) { @text = "" }
+  }
+
+  <form class="rows" on.submit={add()}>
     <label>
       "Numbers to add"
       <textarea placeholder="One to a row, as in 3 x 41-2207" value={edit @text}></textarea>
@@ -113,12 +114,7 @@ view Sheet(id: Str, quote: Quote, model: Str) {
           <span>
             "{@updates.size.with_noun("line is", "lines are")} out of date, and left off the order."
           </span>
-          <button
-            class="end"
-            on.click={quote_store.apply_or_tell(id, :revise(:pick(@updates, model)))}
-          >
-            "Update all"
-          </button>
+          <button class="end" on.click={revise(id, :pick(@updates, model))}>"Update all"</button>
         </div>
       }
       if quote.lines.is_empty() {
@@ -128,11 +124,7 @@ view Sheet(id: Str, quote: Quote, model: Str) {
       }
       <ol class="lines">
         for entry in @sum.entries key entry.line.id {
-          <QuoteLine
-            guide={@guide}
-            entry={entry}
-            on.revise={quote_store.apply_or_tell(id, :revise(value))}
-          />
+          <QuoteLine guide={@guide} entry={entry} on.revise={revise(id, value)}/>
         }
       </ol>
     </section>

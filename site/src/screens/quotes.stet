@@ -1,11 +1,11 @@
 // The table of quotes, which marks those that are incomplete.
-import browser
 import fields
 import icons { Icon }
 import extra/data_table { DataTable, column }
 import widgets/dialog
 import ../forms/quote_form { QuoteForm }
 import ../frame { Frame }
+import ../notices { try_or_tell }
 import ../quote_store
 import ../rules/catalog { Catalog }
 import ../rules/quote_book { Book }
@@ -59,7 +59,7 @@ view Quotes() at "/quotes" in Frame {
   if store.catalog.models.is_empty() {
     <p class="muted">"A new quote needs a machine, and the catalog has none yet."</p>
   }
-  <Rescue key={quote_store.is_unreadable}/>
+  <RescueButtons key={quote_store.is_unreadable}/>
 
   empty = if quote_store.is_unreadable {
     "No quotes can be shown."
@@ -82,24 +82,18 @@ view Quotes() at "/quotes" in Frame {
 }
 
 // What can be done about saved quotes that can't be read, or once couldn't.
-view Rescue() {
-  var has_text = quote_store.unreadable_text() is not none
+view RescueButtons() {
+  var has_text = quote_store.rescue.unreadable_text() is not none
 
   if not @has_text { return }
   <div class="row">
-    <button on.click={download_unreadable()}>
+    <button on.click={quote_store.rescue.download()}>
       <Icon name={icons.download}/>"Download the quotes that can't be read"
     </button>
     if quote_store.is_unreadable {
       <button class="danger" on.click={ask_to_replace()}>"Replace them…"</button>
     }
   </div>
-}
-
-fn download_unreadable() {
-  if quote_store.unreadable_text() is some(text) {
-    Files.download(File([text], "unreadable-quotes.json"))
-  }
 }
 
 action ask_to_replace() {
@@ -112,6 +106,6 @@ action ask_to_replace() {
     accept: "Replace",
     is_destructive: true,
   ) {
-    quote_store.replace_unreadable()
+    try_or_tell(() => quote_store.replace_unreadable())
   }
 }
