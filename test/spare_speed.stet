@@ -1,9 +1,10 @@
 // Sparing a batch's needed parts should take about as long as its preview, on a large catalog. This
 // is a script since a test's clock is simulated.
 import /site/src/rules/catalog { Catalog, Model, Part }
-import /site/src/rules/impact { harmless_share, losses, without }
+import /site/src/rules/impact { losses, without }
 import /site/src/rules/links { Item, Link, Replacement }
 import /site/src/rules/review { reviews }
+import /site/src/rules/sparing { harmless_share }
 
 // This leaves room for a busy machine.
 const most_previews = 3

@@ -1,6 +1,7 @@
 import ./fixtures { catalog_of, item, link, lost }
 import ./guide { Guide }
-import ./impact { discontinue, harmless_share, without }
+import ./impact { discontinue, without }
+import ./sparing { harmless_share }
 import ./ways { all_orders }
 
 fn lists(catalog: Catalog, number: Str, model: Str = "M") -> List<Text> {

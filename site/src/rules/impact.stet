@@ -2,7 +2,6 @@
 import ./catalog { Catalog, Part }
 import ./guide { Guide }
 import ./links { ModelCode, PartNumber }
-import ./sparing { parts_that_can_go }
 
 // A number in a machine's manual that has an answer now, and would have none.
 pub data Loss { model: ModelCode, number: PartNumber }
@@ -108,18 +107,4 @@ pub fn discontinue(edit catalog: Catalog, batch: [PartNumber], shown: [Loss]) ->
   if not losses(catalog, after).all(loss => shown.has(loss)) { return false }
   catalog = after
   true
-}
-
-// Goes through the batch in order, and keeps each part that can go along with those kept so far.
-pub fn harmless_share(catalog: Catalog, batch: [PartNumber]) -> List<PartNumber> {
-  claim result.is_empty() or losses(catalog, without(catalog, result)).is_empty()
-  claim every number in result { batch.has(number) }
-
-  // The quick search isn't proved, so the preview's own has the last word.
-  kept = parts_that_can_go(catalog, batch)
-  if not losses(catalog, without(catalog, kept)).is_empty() {
-    panic("what's left of the batch would still cost a machine an answer")
-  }
-
-  kept
 }

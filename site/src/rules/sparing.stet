@@ -1,11 +1,25 @@
-// Works out how much of a batch can go, without searching the whole catalog again for each part.
+// Spare: works out how much of a batch can go, without searching the whole catalog for each part.
 // When a part goes off sale no number gains an answer, and only those that lead to it can lose one.
 import graph
 import ./catalog { Catalog }
 import ./conflicts { Restrictions, restrictions_on, ruled_out_by }
 import ./guide { Guide }
-import ./impact { without }
+import ./impact { losses, without }
 import ./links { PartNumber, Step }
+
+// Goes through the batch in order, and keeps each part that can go along with those kept so far.
+pub fn harmless_share(catalog: Catalog, batch: [PartNumber]) -> List<PartNumber> {
+  claim result.is_empty() or losses(catalog, without(catalog, result)).is_empty()
+  claim every number in result { batch.has(number) }
+
+  // The quick search isn't proved, so the preview's own has the last word.
+  kept = parts_that_can_go(catalog, batch)
+  if not losses(catalog, without(catalog, kept)).is_empty() {
+    panic("what's left of the batch would still cost a machine an answer")
+  }
+
+  kept
+}
 
 // The catalog as it would be without the parts that have been let go so far. `sources` has the
 // numbers from which a link leads to each part, on any machine.
@@ -25,7 +39,7 @@ type Machine {
 
 // Each part of the batch that can go along with those before it. Parts that can go together could
 // also go one by one, so this tries more at once after a success, and fewer after a failure.
-pub fn parts_that_can_go(catalog: Catalog, batch: [PartNumber]) -> List<PartNumber> {
+fn parts_that_can_go(catalog: Catalog, batch: [PartNumber]) -> List<PartNumber> {
   claim every number in result { batch.has(number) }
 
   var trial = Trial(catalog), going = List<PartNumber>()

@@ -2,8 +2,9 @@
 import ../batch
 import ../frame { Frame }
 import ../notices { try_or_tell }
-import ../rules/impact { Loss, harmless_share, losses, without }
+import ../rules/impact { Loss, losses, without }
 import ../rules/review { reviews }
+import ../rules/sparing { harmless_share }
 import ../sample
 import ../store
 import ../views/loss_warning { LossWarning }
