@@ -2,7 +2,7 @@
 import ./catalog { Catalog, Model, Part }
 import ./checks { Refusal, check_catalog, check_link, check_model, check_part }
 import ./guide { Guide }
-import ./impact { Loss, discontinue, losses, without }
+import ./impact { Loss, are_losses_shown, losses, without }
 import ./links { Link, ModelCode, PartNumber }
 import ./price_list { Updates, updated }
 import ./search { bare, exact_part }
@@ -71,13 +71,14 @@ pub fn changed(before: Catalog, change: Change) -> Catalog fails Refusal {
     :remove_part(number) => remove_part(edit catalog, number)
     :remove_model(code) => remove_model(edit catalog, code)
     :remove_link(link) => _ = catalog.links.remove(catalog.links.find(link) else fail out_of_date)
-    :discontinue(batch, shown) => if not discontinue(edit catalog, batch, shown) {
-      fail out_of_date
+    :discontinue(batch, shown) => {
+      catalog = without(before, batch)
+      if not are_losses_shown(before, catalog, shown) { fail out_of_date }
     }
     :price_list(updates, shown) => {
       if updates.any((number, it) => before.parts.get(number) != it.was) { fail out_of_date }
       catalog = updated(before, updates)
-      if not losses(before, catalog).all(loss => shown.has(loss)) { fail out_of_date }
+      if not are_losses_shown(before, catalog, shown) { fail out_of_date }
     }
     :replace_all(other) => {
       check_catalog(other)

@@ -1,6 +1,6 @@
 import ./fixtures { catalog_of, item, link, lost }
 import ./guide { Guide }
-import ./impact { discontinue, without }
+import ./impact { are_losses_shown, without }
 import ./sparing { harmless_share }
 import ./ways { all_orders }
 
@@ -30,7 +30,7 @@ test "a third part doesn't drop an adapter on the machine that needs it" {
 }
 
 test "a swap stands while the part in between is on sale" {
-  var catalog = catalog_of("BCD", [
+  catalog = catalog_of("BCD", [
     link("A", :one_way("B")),
     link("B", :one_way("C")),
     link("A", :adapted("C", item(1, "D"))),
@@ -38,7 +38,7 @@ test "a swap stands while the part in between is on sale" {
   expect lists(catalog, "A") == ["1B", "1C 1D"]
   expect lists(without(catalog, ["B"]), "A") == ["1C 1D"] and lost(catalog, ["B"]).is_empty()
   expect lost(catalog, ["B", "D"]) == ["M A", "N A"]
-  expect not discontinue(edit catalog, ["B", "D"], [])
+  expect not are_losses_shown(catalog, without(catalog, ["B", "D"]), [])
   expect harmless_share(catalog, ["B", "D"]) == ["B"]
 }
 

@@ -62,6 +62,21 @@ fn losses_among(manual: [PartNumber], before: Guide, after: Guide) -> List<Loss>
   found
 }
 
+// Whether the editor was `shown` every loss. That may not be so if another tab has changed the
+// catalog since the preview.
+pub fn are_losses_shown(before: Catalog, after: Catalog, shown: [Loss]) -> Bool {
+  claim result == every loss in losses(before, after) { shown.has(loss) }
+
+  // No machine loses an answer unseen.
+  claim if result {
+    every loss: Loss {
+      if is_lost(before, after, loss) { shown.has(loss) }
+    }
+  }
+
+  losses(before, after).all(loss => shown.has(loss))
+}
+
 // The machines that have any of these losses, in the catalog's order.
 pub fn stranded(catalog: Catalog, lost: [Loss]) -> List<ModelCode> {
   claim every code: Text {
@@ -88,23 +103,4 @@ pub fn without(catalog: Catalog, batch: [PartNumber]) -> Catalog {
   }
 
   after
-}
-
-// Discontinues the batch, unless that would cause a loss which the editor wasn't `shown`, as it may
-// if another tab has changed the catalog since.
-pub fn discontinue(edit catalog: Catalog, batch: [PartNumber], shown: [Loss]) -> Bool {
-  claim identical(catalog, if result { without(old catalog, batch) } else { old catalog })
-  claim result == every loss in losses(old catalog, without(old catalog, batch)) { shown.has(loss) }
-
-  // No machine loses an answer unseen.
-  claim if result {
-    every loss: Loss {
-      if is_lost(old catalog, catalog, loss) { shown.has(loss) }
-    }
-  }
-
-  after = without(catalog, batch)
-  if not losses(catalog, after).all(loss => shown.has(loss)) { return false }
-  catalog = after
-  true
 }

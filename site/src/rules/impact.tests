@@ -1,3 +1,4 @@
+import ./changes { changed }
 import ./fixtures { catalog_of, item, link, lost }
 
 // C and D each replace A.
@@ -23,10 +24,8 @@ test "a machine loses only what's in its manual and had an answer" {
 }
 
 test "a batch is refused until every one of its losses has been shown" {
-  var catalog = two_ways()
   (on_m, on_n) = (Loss { model: "M", number: "A" }, Loss { model: "N", number: "A" })
-  expect not discontinue(edit catalog, ["C", "D"], [on_m])
-  expect catalog == two_ways()
-  expect discontinue(edit catalog, ["C", "D"], [on_m, on_n])
+  expect changed(two_ways(), :discontinue(["C", "D"], [on_m])) fails _
+  catalog = changed(two_ways(), :discontinue(["C", "D"], [on_m, on_n]))
   expect not catalog.is_on_sale("D") and catalog.is_on_sale("E")
 }
