@@ -6,8 +6,8 @@ import ../rules/cautions { needs_fit_check }
 import ../rules/changes { Change }
 import ../rules/conflicts { Stricter, stricter_on }
 import ../rules/impact { Loss }
+import ../rules/list_changes { ListChange, list_changes }
 import ../rules/order { Answer }
-import ../rules/reorders { Reorder, reorders }
 import ../rules/tally { taken_off, tallies }
 import ../store
 import ../views/labels { FitMark }
@@ -32,7 +32,7 @@ pub view LinkEffect(change: Change, doing: Doing) {
 }
 
 view Orders(after: Catalog, doing: Str) {
-  live changed = reorders(store.catalog, after)
+  live changed = list_changes(store.catalog, after)
   live gained = places(@changed.filter(it => it.before is :nothing))
   live lost = places(@changed.filter(it => it.after is :nothing))
 
@@ -52,11 +52,11 @@ view Orders(after: Catalog, doing: Str) {
   </Account>
 }
 
-fn places(changed: [Reorder]) -> Text {
+fn places(changed: [ListChange]) -> Text {
   wording.places(changed.map(it => Loss { model: it.model, number: it.number }))
 }
 
-view MachineOrders(changed: [Reorder], model: Str, after: Catalog) {
+view MachineOrders(changed: [ListChange], model: Str, after: Catalog) {
   (today, afterward) = (stricter_on(store.catalog, model), stricter_on(after, model))
 
   for it in changed key it.number {

@@ -32,6 +32,15 @@ pub fn answer(guide: Guide, number: Str, quantity: Quantity = 1) -> Answer {
   :found(order_for(chain) catch _ { return :too_large })
 }
 
+// The chains may differ. Two answers that are both too large to list can't be told apart.
+pub fn is_same_list(a: Answer, b: Answer) -> Bool {
+  match (a, b) {
+    (:found(one), :found(other)) => one.lines == other.lines
+    (:nothing, :nothing) | (:too_large, :too_large) => true
+    else => false
+  }
+}
+
 pub spec fn is_right(guide: Guide, number: Str, quantity: Int, order: Order) -> Bool {
   order.chain.part == number
     and order.chain.quantity == quantity

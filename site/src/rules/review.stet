@@ -1,11 +1,14 @@
-// How a change would leave each machine, number by number, for an editor to read first.
+// How taking parts off sale would leave each machine, number by number, for an editor to read
+// first. This compares each number's own answer, as Machines shows it. A link's form, in
+// list_changes.stet, compares the list that Look up shows first, which is another way if that
+// answer is too large.
 import ./catalog { Catalog, Model }
 import ./cautions { needs_fit_check }
 import ./conflicts { Stricter, stricter_on }
 import ./guide { Guide }
 import ./impact { Loss }
 import ./links { ModelCode, PartNumber }
-import ./order { Answer, Lines, answer }
+import ./order { Answer, answer, is_same_list }
 
 pub table Fate | label: Str {
   kept         | "keeps its answer"
@@ -66,13 +69,9 @@ fn review(model: Model, before: Guide, after: Guide, lost: [Loss]) -> Review {
 fn fate_of(before: Answer, after: Answer, is_lost: Bool) -> Fate {
   if is_lost { return :lost }
   if after is :nothing { return :unanswered }
-  if lines_of(before) == lines_of(after) { :kept } else { :rerouted }
+  if is_same_list(before, after) { :kept } else { :rerouted }
 }
 
 fn is_doubtful(stricter: Stricter, given: Answer) -> Bool {
   given is :found(order) and needs_fit_check(stricter, order.chain)
-}
-
-fn lines_of(given: Answer) -> Lines? {
-  if given is :found(order) { order.lines } else { none }
 }

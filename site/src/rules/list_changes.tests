@@ -22,7 +22,7 @@ test "the lists that change with a link are those that a search of every chain f
         )
       }))
 
-      found = reorders(before, after).map(it => {
+      found = list_changes(before, after).map(it => {
         ("{it.number} on {it.model}", pieces_in(it.before), pieces_in(it.after))
       })
 
@@ -38,9 +38,9 @@ test "where an answer is too large to list, a change to the way that's shown ins
   other_way = [link("A", :one_way("D")), link("D", :one_way("E"))].list()
   before = catalog_of("CF", overflowing + other_way + [link("E", :one_way("F"))])
   after = catalog_of("CF", overflowing + other_way + [link("E", :set([item(2, "F")]))])
-  expect reorders(before, after).map(it => (pieces_in(it.before), pieces_in(it.after)))
+  expect list_changes(before, after).map(it => (pieces_in(it.before), pieces_in(it.after)))
     == List.filled(2, (some(List.filled(1, Text("F"))), some(List.filled(2, Text("F")))))
-  expect reorders(before, catalog_of("CF", overflowing)).map(it => it.after)
+  expect list_changes(before, catalog_of("CF", overflowing)).map(it => it.after)
     == [:too_large, :too_large]
 }
 

@@ -1,35 +1,37 @@
 // The numbers in the manuals whose first list would change, if one catalog gave way to another.
+// That's what a link's form names. A batch's preview, in review.stet, compares each number's own
+// answer instead. The two only differ where that answer is too large to list.
 import ./catalog { Catalog }
 import ./chain { max_chain_size }
 import ./guide { Guide }
 import ./links { Link, ModelCode, PartNumber }
-import ./order { Answer, answer }
+import ./order { Answer, answer, is_same_list }
 import ./ways { all_orders }
 
-pub data Reorder { model: ModelCode, number: PartNumber, before: Answer, after: Answer }
+pub data ListChange { model: ModelCode, number: PartNumber, before: Answer, after: Answer }
 
 // This goes by today's machines and manuals, which a link doesn't change.
-pub fn reorders(before: Catalog, after: Catalog) -> List<Reorder> {
-  claim every it: Reorder { result.has(it) == is_reorder(it, before, after) }
+pub fn list_changes(before: Catalog, after: Catalog) -> List<ListChange> {
+  claim every it: ListChange { result.has(it) == is_list_change(it, before, after) }
 
-  var found = List<Reorder>()
+  var found = List<ListChange>()
   for code, model in before.models {
-    invariant every it: Reorder {
-      found.has(it) == (not _rest.has(it.model) and is_reorder(it, before, after))
+    invariant every it: ListChange {
+      found.has(it) == (not _rest.has(it.model) and is_list_change(it, before, after))
     }
 
-    found += reorders_among(model.manual, Guide(before, code), Guide(after, code))
+    found += changes_among(model.manual, Guide(before, code), Guide(after, code))
   }
 
   found
 }
 
-spec fn is_reorder(it: Reorder, before: Catalog, after: Catalog) -> Bool {
+spec fn is_list_change(it: ListChange, before: Catalog, after: Catalog) -> Bool {
   before.models.get(it.model) is some(model)
     and is_among(it, model.manual, Guide(before, it.model), Guide(after, it.model))
 }
 
-spec fn is_among(it: Reorder, manual: [PartNumber], before: Guide, after: Guide) -> Bool {
+spec fn is_among(it: ListChange, manual: [PartNumber], before: Guide, after: Guide) -> Bool {
   it.model == before.model
     and manual.has(it.number)
     and it.before == first_list(before, it.number)
@@ -37,28 +39,20 @@ spec fn is_among(it: Reorder, manual: [PartNumber], before: Guide, after: Guide)
     and not is_same_list(first_list(before, it.number), first_list(after, it.number))
 }
 
-fn reorders_among(manual: [PartNumber], before: Guide, after: Guide) -> List<Reorder> {
-  claim every it: Reorder { result.has(it) == is_among(it, manual, before, after) }
+fn changes_among(manual: [PartNumber], before: Guide, after: Guide) -> List<ListChange> {
+  claim every it: ListChange { result.has(it) == is_among(it, manual, before, after) }
 
-  var found = List<Reorder>()
+  var found = List<ListChange>()
   for done, number in manual {
-    invariant every it: Reorder { found.has(it) == is_among(it, manual[..done], before, after) }
+    invariant every it: ListChange { found.has(it) == is_among(it, manual[..done], before, after) }
 
     (was, will_be) = (first_list(before, number), first_list(after, number))
     if not is_same_list(was, will_be) {
-      found.push(Reorder { model: before.model, number, before: was, after: will_be })
+      found.push(ListChange { model: before.model, number, before: was, after: will_be })
     }
   }
 
   found
-}
-
-fn is_same_list(a: Answer, b: Answer) -> Bool {
-  match (a, b) {
-    (:found(one), :found(other)) => one.lines == other.lines
-    (:nothing, :nothing) | (:too_large, :too_large) => true
-    else => false
-  }
 }
 
 // What Look up shows first, which is another way if the number's own answer is too large to list.
@@ -94,10 +88,10 @@ pub proof fn no_change_is_missed(before: Catalog, after: Catalog, code: Str, num
   spec (today, afterward) = (Guide(before, code), Guide(after, code))
   claim if first_list(today, number) returns was
       and first_list(afterward, number) returns will_be
-      and reorders(before, after) returns named
+      and list_changes(before, after) returns named
       and all_orders(today, number, 1) returns ways
       and all_orders(afterward, number, 1) returns new_ways
-      and not named.has(Reorder { model: code, number, before: was, after: will_be }) {
+      and not named.has(ListChange { model: code, number, before: was, after: will_be }) {
     today.has_answer(number) == afterward.has_answer(number)
       and ((answer(today, number) is not :found(_) and answer(afterward, number) is not :found(_))
         or (ways.first() is some(one)
