@@ -1,5 +1,5 @@
 // What saving or deleting a link would do to the manuals and the quotes. It never blocks the edit.
-import ../quote_store
+import ../quote_impact { quote_impact }
 import ../quote_wording
 import ../rules/catalog { Catalog }
 import ../rules/cautions { needs_fit_check }
@@ -8,7 +8,6 @@ import ../rules/conflicts { Stricter, stricter_on }
 import ../rules/impact { Loss }
 import ../rules/list_changes { ListChange, list_changes }
 import ../rules/order { Answer }
-import ../rules/tally { taken_off, tallies }
 import ../store
 import ../views/labels { FitMark }
 import ../views/unbroken { Unbroken }
@@ -79,20 +78,17 @@ view FirstList(label: Str, list: Answer, catalog: Catalog, stricter: Stricter) {
 }
 
 view QuoteLines(after: Catalog, doing: Str) {
-  live quotes = quote_store.book.values()
-  live today = tallies(store.catalog, @quotes)
-  live afterward = tallies(after, @quotes)
-  live lost = List.filled_by(@quotes.size, at => taken_off(@today[at], @afterward[at]))
-  live count = @lost.sum(entries => entries.size)
+  live impact = quote_impact(after)
+  live count = @impact.losses.sum(loss => loss.lines.size)
 
   <Account
     title="{doing} would take {@count.with_noun("line", "lines")} off a quote's order"
     count={@count}
   >
-    for at, quote in @quotes key at {
-      for entry in @lost[at] key entry.place {
+    for loss in @impact.losses {
+      for entry in loss.lines key entry.place {
         <li>
-          <b>"{quote.name} for the {quote.model}"</b>
+          <b>"{loss.name} for the {loss.model}"</b>
           <div>{quote_wording.fate(entry)}</div>
         </li>
       }

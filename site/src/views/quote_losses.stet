@@ -1,26 +1,19 @@
 // The lines that a batch would take off quotes' orders. It's only for the editor to know.
-import ../quote_store
+import ../quote_impact { quote_impact }
 import ../quote_wording
 import ../rules/catalog { Catalog }
-import ../rules/tally { taken_off, tallies }
-import ../store
 
 pub view QuoteLosses(after: Catalog) {
-  live quotes = quote_store.book.values()
-  live today = tallies(store.catalog, @quotes)
-  live afterward = tallies(after, @quotes)
-  live lost = List.filled_by(@quotes.size, at => taken_off(@today[at], @afterward[at]))
+  live impact = quote_impact(after)
 
-  if @lost.all(entries => entries.is_empty()) { return }
+  if @impact.losses.is_empty() { return }
   <article class="card quote-losses">
     <h3>"These lines would come off a quote's order"</h3>
-    for at, quote in @quotes if not @lost[at].is_empty() key at {
+    for loss in @impact.losses {
       <div>
-        <p>
-          <a href="/quotes/{quote_store.book.key_at(at)}">{quote.name}</a>" for the {quote.model}"
-        </p>
+        <p><a href="/quotes/{loss.id}">{loss.name}</a>" for the {loss.model}"</p>
         <ul>
-          for entry in @lost[at] key entry.place {
+          for entry in loss.lines key entry.place {
             <li>{quote_wording.fate(entry)}</li>
           }
         </ul>
