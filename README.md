@@ -117,7 +117,7 @@ These hold for every catalog, unless the browser runs out of memory or stack. Th
 
 **The warning about a way round.** The links that a chain is found to go round are exactly those described under "Other ways round", and the mark "Check the fit" is due just when there are any. The proofs go as far as `links_gone_round` and `needs_fit_check`. The other warning, for a number that a machine never had, is only tested.
 
-**Totals.** A list's total is worked out as complete just when each of its parts costs more than $0.00. So is a quote's, if no line is left off as well. The proofs go as far as `Order.total` and `Tally.total`.
+**Totals.** A list's total is worked out as complete just when each of its parts costs more than $0.00. So is a quote's, if no line is left off as well. The proofs go as far as `list_total` and `Tally.total`.
 
 **Changes.** The proofs go as far as `changed`, which the store calls for every edit.
 

@@ -6,7 +6,7 @@ import ./rules/conflicts { forbidden_part }
 import ./rules/impact { Loss }
 import ./rules/links { Link, Scope, Step }
 import ./rules/obstacles { Obstacle }
-import ./rules/order { Answer, Order, Total, line_cents }
+import ./rules/order { Answer, Order, Total, line_cents, list_total }
 
 pub fn money(cents: i128) -> Text { "${with_commas(cents / 100)}.{Int(cents % 100).zero_pad(2)}" }
 
@@ -95,7 +95,7 @@ pub fn summary(catalog: Catalog, order: Order) -> Text {
   })
 
   parts = named.join(" + ")
-  match order.total(catalog) {
+  match list_total(catalog, order.lines) {
     :complete(cents) => "{parts} for {money(cents)}"
     :incomplete(cents) => "{parts} for {money(cents)} (incomplete)"
   }
@@ -118,7 +118,7 @@ pub fn order_text(catalog: Catalog, order: Order, model: Str) -> Text {
     text += "{part_text(catalog, part, quantity, adapters.get(part) else 0)}\n"
   }
 
-  text += total_text(order.total(catalog))
+  text += total_text(list_total(catalog, order.lines))
   if not catalog.numbers_on(model).has(quoted) { text += "\n{unlisted(quoted, model)}" }
   for warning in cautions(catalog, order, model) { text += "\n{warning}" }
   text

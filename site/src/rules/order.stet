@@ -114,16 +114,23 @@ pub fn line_cents(catalog: Catalog, part: Str, quantity: i128) -> i128 {
 // A sum in cents, which can't be read without finding out whether it leaves something out.
 pub type Total = complete(i128) | incomplete(i128)
 
-pub fn Order.total(self, catalog: Catalog) -> Total {
-  // Nobody is quoted a part for nothing, unless the total says that it's incomplete.
-  claim (result is :complete(_)) == every part, _ in @lines { is_priced(catalog, part) }
+pub fn Total.add(edit self, catalog: Catalog, part: Str, quantity: i128) {
+  claim (self is :complete(_)) == (old self is :complete(_) and is_priced(catalog, part))
 
-  cents = @lines.map((part, quantity) => line_cents(catalog, part, quantity)).sum()
-  if @lines.all((part, _) => catalog.has_price(part)) {
-    :complete(cents)
-  } else {
-    :incomplete(cents)
+  cents = line_cents(catalog, part, quantity)
+  self = match self {
+    :complete(so_far) if catalog.has_price(part) => :complete(so_far + cents)
+    :complete(so_far) | :incomplete(so_far) => :incomplete(so_far + cents)
   }
+}
+
+pub fn list_total(catalog: Catalog, lines: Lines) -> Total {
+  // Nobody is quoted a part for nothing, unless the total says that it's incomplete.
+  claim (result is :complete(_)) == every part, _ in lines { is_priced(catalog, part) }
+
+  var total: Total = :complete(0)
+  for part, quantity in lines { total.add(catalog, part, quantity) }
+  total
 }
 
 pub spec fn is_priced(catalog: Catalog, number: Str) -> Bool {

@@ -9,7 +9,7 @@ test "a part that two branches need gets one line, and the total counts them all
   catalog.parts["C"].cents = 1250
   :found(order) = answer(Guide(catalog, "M"), "A", quantity: 5) else panic("A has an answer")
   expect order.lines.map((part, quantity) => "{quantity}{part}") == ["10C", "55D"]
-  expect order.total(catalog) == :complete(18_000)
+  expect list_total(catalog, order.lines) == :complete(18_000)
 }
 
 test "an unknown or stranded number has nothing to order" {
@@ -32,7 +32,7 @@ test "the total is the price of each piece, added up one at a time" (tangle: Tan
     :found(order) = answer(Guide(catalog, "M"), number, quantity: 2) else continue
     pieces = plain.pieces(order.chain)
     cents = i128(pieces.sum(it => catalog.parts[it].cents))
-    expect order.total(catalog)
+    expect list_total(catalog, order.lines)
       == if pieces.has("D") { :incomplete(cents) } else { :complete(cents) }
   }
 }
@@ -41,5 +41,5 @@ test "the largest quantity at the highest price is totaled exactly" {
   var catalog = catalog_of("BC", [link("A", :adapted("B", item(1, "C")))])
   for number in ["B", "C"] { catalog.parts[number].cents = 99_999_999_999 }
   :found(order) = answer(Guide(catalog, "M"), "A", Int.max_value()) else panic("A has an answer")
-  expect order.total(catalog) == :complete(1844674407352508417326290448386)
+  expect list_total(catalog, order.lines) == :complete(1844674407352508417326290448386)
 }

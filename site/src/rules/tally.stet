@@ -2,7 +2,7 @@
 import ./catalog { Catalog }
 import ./guide { Guide }
 import ./links { ModelCode, PartNumber }
-import ./order { Lines, Total, count_in, is_priced, line_cents }
+import ./order { Lines, Total, count_in, is_priced }
 import ./quote { Line, Quote }
 import ./supply { Supply, supply }
 
@@ -58,9 +58,9 @@ pub fn Tally.total(self, catalog: Catalog) -> Total {
   claim (result is :complete(_))
     == (@left_off.is_empty() and every part, _ in @parts { is_priced(catalog, part) })
 
-  cents = @parts.map((part, quantity) => line_cents(catalog, part, quantity)).sum()
-  is_complete = @left_off.is_empty() and @parts.all((part, _) => catalog.has_price(part))
-  if is_complete { :complete(cents) } else { :incomplete(cents) }
+  var total: Total = if @left_off.is_empty() { :complete(0) } else { :incomplete(0) }
+  for part, quantity in @parts { total.add(catalog, part, quantity) }
+  total
 }
 
 // How many of each part are on the order as adapters.

@@ -4,7 +4,7 @@ import widgets/toasts
 import ../forms/add_to_quote { AddToQuote }
 import ../quote_wording
 import ../rules/guide { Guide }
-import ../rules/order { Order, Total, line_cents }
+import ../rules/order { Order, Total, line_cents, list_total }
 import ../rules/tally { Tally }
 import ../store
 import ../wording { price }
@@ -39,7 +39,7 @@ pub view OrderSlip(order: Order, model: Str) {
         <SlipRow number={number} quantity={quantity} mark={mark}/>
       }
     </ul>
-    <TotalRow total={order.total(store.catalog)}/>
+    <TotalRow total={list_total(store.catalog, order.lines)}/>
     <div class="row screen-only">
       <button
         class="primary"
