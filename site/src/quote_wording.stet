@@ -1,9 +1,12 @@
 // How the page puts a quote into words, on the screen and when it's copied.
+import ./rules/conflicts { stricter_on }
 import ./rules/guide { Guide }
 import ./rules/obstacles { obstacles }
 import ./rules/quote { Line }
 import ./rules/rows { has_huge_quantity }
+import ./rules/short_answer { short_order }
 import ./rules/tally { Entry, Tally }
+import ./views/one_line
 import ./wording { amount }
 
 pub fn line_name(entry: Entry) -> Text {
@@ -47,10 +50,9 @@ pub fn notes(guide: Guide, tally: Tally) -> List<Notes> {
         warnings += wording.cautions(guide.catalog, order, guide.model).map(it => "{name}: {it}")
       }
       :out_of_date(best) => {
-        is_doubtful = not wording.cautions(guide.catalog, best, guide.model).is_empty()
-        today = "Today's best is {wording.summary(guide.catalog, best)}."
-        mark = if is_doubtful { " Check the fit." } else { "" }
-        outdated.push("{name}: It had {old_list(entry.line)}. {today}{mark}")
+        short = short_order(stricter_on(guide.catalog, guide.model), best)
+        today = "Today's best is {one_line.as_sentence(guide.catalog, short)}"
+        outdated.push("{name}: It had {old_list(entry.line)}. {today}")
       }
       :no_machine => unsupplied.push("{name}: The {guide.model} is no longer in the catalog.")
       :unknown if has_huge_quantity(guide.catalog, entry.line.number) => unsupplied.push(too_large)

@@ -6,7 +6,7 @@ import ./rules/conflicts { forbidden_part }
 import ./rules/impact { Loss }
 import ./rules/links { Link, Scope, Step }
 import ./rules/obstacles { Obstacle }
-import ./rules/order { Answer, Order, Total, line_cents, list_total }
+import ./rules/order { Order, Total, line_cents, list_total }
 
 pub fn money(cents: i128) -> Text { "${with_commas(cents / 100)}.{Int(cents % 100).zero_pad(2)}" }
 
@@ -87,26 +87,6 @@ pub fn successors(step: Step) -> Text {
 
 pub fn amount(part: Str, quantity: i128) -> Text {
   if quantity == 1 { part } else { "{with_commas(quantity)} × {part}" }
-}
-
-pub fn summary(catalog: Catalog, order: Order) -> Text {
-  named = order.lines.map((part, quantity) => {
-    amount(part, quantity) + if catalog.has_price(part) { "" } else { " (No price)" }
-  })
-
-  parts = named.join(" + ")
-  match list_total(catalog, order.lines) {
-    :complete(cents) => "{parts} for {money(cents)}"
-    :incomplete(cents) => "{parts} for {money(cents)} (incomplete)"
-  }
-}
-
-pub fn outcome(catalog: Catalog, answer: Answer) -> Text {
-  match answer {
-    :found(order) => summary(catalog, order)
-    :nothing => "Nothing to order"
-    :too_large => "Too large to list"
-  }
 }
 
 // The order as plain text, to paste into a message.

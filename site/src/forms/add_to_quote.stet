@@ -4,7 +4,7 @@ import widgets/dialog
 import ../quote_store
 import ../rules/order { Order }
 import ../rules/quote { Line, Quote, line_for }
-import ../views/labels { OrderSummary }
+import ../views/one_line { OrderSummary }
 import ../wording
 
 pub view AddToQuote(order: Order, model: Str, on.close) {

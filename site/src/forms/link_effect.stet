@@ -2,15 +2,13 @@
 import ../quote_impact { quote_impact }
 import ../quote_wording
 import ../rules/catalog { Catalog }
-import ../rules/cautions { needs_fit_check }
 import ../rules/changes { Change }
-import ../rules/conflicts { Stricter, stricter_on }
+import ../rules/conflicts { stricter_on }
 import ../rules/impact { Loss }
 import ../rules/list_changes { ListChange, list_changes }
-import ../rules/order { Answer }
+import ../rules/short_answer { short_answer }
 import ../store
-import ../views/labels { FitMark }
-import ../views/unbroken { Unbroken }
+import ../views/one_line { OneLine }
 import ../wording
 
 pub table Doing | label: Str {
@@ -61,20 +59,16 @@ view MachineOrders(changed: [ListChange], model: Str, after: Catalog) {
   for it in changed key it.number {
     <li>
       <b>"{it.number} on the {model}"</b>
-      <FirstList label="from" list={it.before} catalog={store.catalog} stricter={today}/>
-      <FirstList label="to" list={it.after} catalog={after} stricter={afterward}/>
+      <div>
+        <span class="muted">"from "</span>
+        <OneLine answer={short_answer(today, it.before)} catalog={store.catalog}/>
+      </div>
+      <div>
+        <span class="muted">"to "</span>
+        <OneLine answer={short_answer(afterward, it.after)} catalog={after}/>
+      </div>
     </li>
   }
-}
-
-view FirstList(label: Str, list: Answer, catalog: Catalog, stricter: Stricter) {
-  numbers = if list is :found(order) { order.lines.keys() } else { [] }
-
-  <div>
-    <span class="muted">"{label} "</span>
-    <Unbroken text={wording.outcome(catalog, list)} numbers={numbers}/>
-    if list is :found(order) and needs_fit_check(stricter, order.chain) { <FitMark/> }
-  </div>
 }
 
 view QuoteLines(after: Catalog, doing: Str) {

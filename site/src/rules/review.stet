@@ -3,12 +3,12 @@
 // list_changes.stet, compares the list that Look up shows first, which is another way if that
 // answer is too large.
 import ./catalog { Catalog, Model }
-import ./cautions { needs_fit_check }
-import ./conflicts { Stricter, stricter_on }
+import ./conflicts { stricter_on }
 import ./guide { Guide }
 import ./impact { Loss }
 import ./links { ModelCode, PartNumber }
 import ./order { Answer, answer, is_same_list }
+import ./short_answer { ShortAnswer, short_answer }
 
 pub table Fate | label: Str {
   kept         | "keeps its answer"
@@ -17,20 +17,20 @@ pub table Fate | label: Str {
   unanswered   | "has no answer already"
 }
 
-// An answer is doubtful if it goes round a stricter link. That's only worked out where it changes.
-pub data Entry {
-  key number: PartNumber,
-  fate: Fate,
-  before: Answer,
-  after: Answer,
-  was_doubtful: Bool,
-  will_be_doubtful: Bool,
-}
+pub data Shift { before: ShortAnswer, after: ShortAnswer }
+
+// What would become of one number in a manual. Only one that's lost or rerouted has a `shift`,
+// since checking the fit of all the others would slow the preview.
+pub data Forecast { key number: PartNumber, fate: Fate, shift: Shift? }
 
 // `lost_successors` aren't in the manual, but may have been fitted since, and lose their answers.
-pub data Review { key model: ModelCode, entries: List<Entry>, lost_successors: List<PartNumber> }
+pub data Review {
+  key model: ModelCode,
+  forecasts: List<Forecast>,
+  lost_successors: List<PartNumber>,
+}
 
-pub fn Review.count(self, fate: Fate) -> Int { @entries.count(entry => entry.fate == fate) }
+pub fn Review.count(self, fate: Fate) -> Int { @forecasts.count(forecast => forecast.fate == fate) }
 
 pub fn Review.has_changes(self) -> Bool {
   @count(:lost) > 0 or @count(:rerouted) > 0 or not @lost_successors.is_empty()
@@ -47,13 +47,17 @@ pub fn reviews(before: Catalog, after: Catalog, lost: [Loss]) -> List<Review> {
 fn review(model: Model, before: Guide, after: Guide, lost: [Loss]) -> Review {
   stricter_before = stricter_on(before.catalog, before.model)
   stricter_after = stricter_on(after.catalog, after.model)
-  entries = model.manual.map(number => {
+  forecasts = model.manual.map(number => {
     (was, will_be) = (answer(before, number), answer(after, number))
     is_lost = lost.has(Loss { model: after.model, number })
     fate = fate_of(was, will_be, is_lost)
-    was_doubtful = fate != :kept and is_doubtful(stricter_before, was)
-    will_be_doubtful = fate != :kept and is_doubtful(stricter_after, will_be)
-    Entry { number, fate, before: was, after: will_be, was_doubtful, will_be_doubtful }
+    if fate is :kept | :unanswered { return Forecast { number, fate, shift: none } }
+    shift = Shift {
+      before: short_answer(stricter_before, was),
+      after: short_answer(stricter_after, will_be),
+    }
+
+    Forecast { number, fate, shift }
   })
 
   var lost_successors = List<PartNumber>()
@@ -63,15 +67,11 @@ fn review(model: Model, before: Guide, after: Guide, lost: [Loss]) -> Review {
     }
   }
 
-  Review { model: after.model, entries, lost_successors: lost_successors.sorted() }
+  Review { model: after.model, forecasts, lost_successors: lost_successors.sorted() }
 }
 
 fn fate_of(before: Answer, after: Answer, is_lost: Bool) -> Fate {
   if is_lost { return :lost }
   if after is :nothing { return :unanswered }
   if is_same_list(before, after) { :kept } else { :rerouted }
-}
-
-fn is_doubtful(stricter: Stricter, given: Answer) -> Bool {
-  given is :found(order) and needs_fit_check(stricter, order.chain)
 }

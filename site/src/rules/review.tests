@@ -8,7 +8,7 @@ fn reviewed(catalog: Catalog, batch: [Text]) -> List<Review> {
 }
 
 fn written(machine: Review) -> Text {
-  "{machine.model}: {machine.entries.map(entry => "{entry.number} {entry.fate.name}").join(", ")}"
+  "{machine.model}: {machine.forecasts.map(forecast => "{forecast.number} {forecast.fate.name}").join(", ")}"
 }
 
 test "a machine with another way is rerouted, and one without comes first" {
@@ -65,7 +65,7 @@ fn expect_plain_review(before: Catalog, after: Catalog, machine: Review) {
     }
   }
 
-  expect machine.entries.map(entry => entry.fate) == fates
+  expect machine.forecasts.map(forecast => forecast.fate) == fates
   expect machine.lost_successors == lost_successors
   expect before.numbers_on(machine.model) == fitted
 }

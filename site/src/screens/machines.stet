@@ -5,13 +5,13 @@ import extra/data_table { column }
 import ../forms/machine_form { MachineForm }
 import ../frame { Frame }
 import ../rules/catalog { Model }
-import ../rules/cautions { needs_fit_check }
 import ../rules/conflicts { stricter_on }
 import ../rules/guide { Guide }
 import ../rules/order { answer }
+import ../rules/short_answer { ShortAnswer, short_answer }
 import ../store
-import ../views/labels { FitMark, PartLink }
-import ../wording
+import ../views/labels { PartLink }
+import ../views/one_line { OneLine }
 
 view Machines(edit model: Text = "") at "/machines" in Frame {
   var is_adding = false
@@ -66,26 +66,24 @@ view Coverage(code: Str, machine: Model) {
   <small class="coverage">"{@answered} of {machine.manual.size} answered"</small>
 }
 
-data Row { number: Text, name: Text, today: Text, has_answer: Bool, needs_fit_check: Bool }
+// `today` is only for sorting. What's drawn is the number's answer, with its mark.
+data Row { number: Text, name: Text, today: Text }
 pub Row is fields.Fields
 
-fn rows_for(guide: Guide, manual: [Text]) -> List<Row> {
+fn answers_for(guide: Guide, manual: [Text]) -> Map<Text, ShortAnswer> {
   stricter = stricter_on(guide.catalog, guide.model)
-  manual.map(number => {
-    today = answer(guide, number)
-    Row {
-      number,
-      name: guide.catalog.name_of(number),
-      today: wording.outcome(guide.catalog, today),
-      has_answer: guide.has_answer(number),
-      needs_fit_check: today is :found(order) and needs_fit_check(stricter, order.chain),
-    }
-  })
+  Map.of(manual, number => (number, short_answer(stricter, answer(guide, number))))
 }
 
 view ManualTable(code: Str, machine: Model) {
   live guide = Guide(store.catalog, code)
-  live rows = rows_for(@guide, machine.manual)
+  live answers = answers_for(@guide, machine.manual)
+  live rows = @answers.map((number, today) => Row {
+    number,
+    name: store.catalog.name_of(number),
+    today: one_line.sort_key(store.catalog, today),
+  })
+
   live columns = [
     column("number", "In the manual"),
     column("name", "Part", cell_class: "wrap"),
@@ -95,11 +93,11 @@ view ManualTable(code: Str, machine: Model) {
 
   <data_table.Table table={@table} label="Manual" empty="This manual lists no parts yet.">
     view cell(row, field) {
+      today = @answers.get(row.number) else return
       match field {
         "number" => <PartLink number={row.number} model={code}/>
-        "today" => <span class="today" class.danger={not row.has_answer}>
-          {row.today}
-          if row.needs_fit_check { <FitMark/> }
+        "today" => <span class="today" class.danger={today is :nothing}>
+          <OneLine answer={today} catalog={store.catalog} keeps_numbers_whole={false}/>
         </span>
         else => "{row.name}"
       }

@@ -1,8 +1,8 @@
 import test_tabs { css, open_tab }
-import ../rules/fixtures { item }
+import ../rules/fixtures { catalog_of, item, link }
 import ../rules/links { Link }
 import ../sample
-import ../steps { store_catalog }
+import ../steps { open_with, store_catalog }
 
 with test_tabs
 
@@ -72,4 +72,20 @@ test "only an order that goes round a stricter link is marked to check the fit" 
   store_catalog(tab, catalog)
   expect tab.texts(css("tr:has(.fit-mark) :is(a, .today)"))
     == ["52-7740", "2 × 52-7701 for $26.20 Check the fit"]
+}
+
+test "a manual's table follows a new order of its numbers or of a set, and sorts by its lists" {
+  var catalog = catalog_of("BCD", [link("A", :set([item(1, "C"), item(1, "D")]))])
+  tab = open_with(catalog, "/machines?model=N")
+  catalog.links[0].replacement = :set([item(1, "D"), item(1, "C")])
+  store_catalog(tab, catalog)
+  expect tab.texts(css(".today")) == ["D + C for $2.00", "B for $1.00"]
+  if each(false, true) {
+    catalog.models["N"].manual.reverse()
+    store_catalog(tab, catalog)
+  } else {
+    tab.click("To order")
+  }
+
+  expect tab.texts(css(".today")) == ["B for $1.00", "D + C for $2.00"]
 }

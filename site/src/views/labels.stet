@@ -1,11 +1,7 @@
 // The small labels that every screen uses for a part or a link.
 import icons { Icon }
-import ../rules/cautions { links_gone_round }
 import ../rules/links { Kind }
-import ../rules/order { Order }
-import ../store
 import ../wording
-import ./unbroken { Unbroken }
 
 pub view PartLink(number: Str, model: Str = "") {
   <a class="part-number" href={part_address(number, model)}>{number}</a>
@@ -32,16 +28,6 @@ pub view KindBadge(kind: Kind) {
     }
     {kind.label}
   </span>
-}
-
-// For an order that's given in one line, and goes round a stricter link.
-pub view FitMark() {
-  " "<span class="badge warning fit-mark">"Check the fit"</span>
-}
-
-pub view OrderSummary(order: Order, model: Str) {
-  <Unbroken text={wording.summary(store.catalog, order)} numbers={order.lines.keys()}/>
-  if not links_gone_round(store.catalog, model, order.chain).is_empty() { <FitMark/> }
 }
 
 pub view EditButton(name: Str, on.click) {

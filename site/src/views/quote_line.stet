@@ -10,7 +10,8 @@ import ../rules/tally { Entry }
 import ../rules/ways { all_orders }
 import ../store
 import ./chain_view { ChainView }
-import ./labels { OrderSummary, PartLink }
+import ./labels { PartLink }
+import ./one_line { OrderSummary }
 import ./unbroken { Unbroken }
 import ./way_buttons { Ways }
 

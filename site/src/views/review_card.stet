@@ -1,10 +1,10 @@
 // What one machine would lose, and what it would order instead.
 import ../rules/catalog { Catalog }
-import ../rules/review { Entry, Review }
+import ../rules/review { Forecast, Review }
 import ../store
-import ../wording
 import ./drawing { Drawing }
-import ./labels { FitMark, PartLink }
+import ./labels { PartLink }
+import ./one_line { OneLine }
 
 // `after` has the prices for what would be ordered afterward.
 pub view ReviewCard(review: Review, after: Catalog) {
@@ -25,18 +25,18 @@ pub view ReviewCard(review: Review, after: Catalog) {
         </span>
       }
       <div class="tiles end" aria-hidden="true">
-        for entry in review.entries {
-          <span class="tile {entry.fate.name}" title="{entry.number} {entry.fate.label}">
-            <Drawing category={store.catalog.parts.get(entry.number)?.category else :other}/>
+        for forecast in review.forecasts {
+          <span class="tile {forecast.fate.name}" title="{forecast.number} {forecast.fate.label}">
+            <Drawing category={store.catalog.parts.get(forecast.number)?.category else :other}/>
           </span>
         }
       </div>
     </div>
-    for entry in review.entries if entry.fate == :lost {
-      <Difference entry={entry} model={review.model} after={after}/>
+    for forecast in review.forecasts if forecast.fate == :lost {
+      <Difference forecast={forecast} model={review.model} after={after}/>
     }
-    for entry in review.entries if entry.fate == :rerouted {
-      <Difference entry={entry} model={review.model} after={after}/>
+    for forecast in review.forecasts if forecast.fate == :rerouted {
+      <Difference forecast={forecast} model={review.model} after={after}/>
     }
     if not review.lost_successors.is_empty() {
       <small class="later muted">
@@ -46,24 +46,24 @@ pub view ReviewCard(review: Review, after: Catalog) {
   </article>
 }
 
-view Difference(entry: Entry, model: Str, after: Catalog) {
-  <div class="difference {entry.fate.name}">
+view Difference(forecast: Forecast, model: Str, after: Catalog) {
+  shift = forecast.shift else return
+
+  <div class="difference {forecast.fate.name}">
     <div>
-      <PartLink number={entry.number} model={model}/>
-      <small>{store.catalog.name_of(entry.number)}</small>
+      <PartLink number={forecast.number} model={model}/>
+      <small>{store.catalog.name_of(forecast.number)}</small>
     </div>
     <div>
       <small class="muted">"Today"</small>
       <span class="before">
-        {wording.outcome(store.catalog, entry.before)}
-        if entry.was_doubtful { <FitMark/> }
+        <OneLine answer={shift.before} catalog={store.catalog} keeps_numbers_whole={false}/>
       </span>
     </div>
     <div>
       <small class="muted">"Afterward"</small>
       <span class="after">
-        {wording.outcome(after, entry.after)}
-        if entry.will_be_doubtful { <FitMark/> }
+        <OneLine answer={shift.after} catalog={after} keeps_numbers_whole={false}/>
       </span>
     </div>
   </div>

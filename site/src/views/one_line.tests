@@ -1,6 +1,6 @@
 import test_tabs { css }
-import ./quote_steps { add_rows, open_quote }
-import ./steps { click_all, start_cable_set }
+import ../quote_steps { add_rows, open_quote }
+import ../steps { click_all, start_cable_set }
 
 with test_tabs
 
