@@ -4,7 +4,7 @@ import ./checks { Refusal, check_catalog, check_link, check_model, check_part }
 import ./guide { Guide }
 import ./impact { Loss, are_losses_shown, losses, without }
 import ./links { Link, ModelCode, PartNumber }
-import ./price_list { Updates, updated }
+import ./price_updates { Updates, updated }
 import ./search { bare, exact_part }
 
 // `was` is the entry as it stood when its form was opened, or none for a new one.

@@ -2,7 +2,8 @@ import json
 import ../sample
 import ./checks { read_catalog }
 import ./fixtures { Knot, Pick, Tangle, catalog_of, item, link }
-import ./price_list { going_off_sale, read_price_list }
+import ./price_list { read_price_list }
+import ./price_updates { going_off_sale }
 
 fn small() -> Catalog {
   catalog_of("CD", [link("A", :adapted("C", item(1, "D")), only: ["M"])])

@@ -3,6 +3,7 @@ import unicode
 import ./catalog { Catalog, Part }
 import ./links { PartNumber }
 import ./offers { Offer, read_offer }
+import ./price_updates { Update, Updates, given, updated }
 import ./search { exact_parts }
 import ./signs { has_stray_sign }
 
@@ -17,11 +18,6 @@ pub table Reason   | label: Str {
 }
 
 pub data Skipped { row: Row, reason: Reason }
-
-// `was` is the part as it stood in the preview.
-pub data Update { was: Part, offer: Offer }
-
-pub type Updates = Map<PartNumber, Update>
 
 pub data PriceList { updates: Updates, skipped: List<Skipped> }
 
@@ -164,42 +160,6 @@ fn reason_to_skip(row: Row) -> Reason {
   if row.offer is none { :unreadable_price } else { :disagreement }
 }
 
-// The parts that the updates would take off sale.
-pub fn going_off_sale(updates: Updates) -> List<PartNumber> {
-  updates.keys().filter(number => updates[number].offer == :no_longer_available)
-}
-
-// The catalog as it would be with the updates made.
-pub fn updated(catalog: Catalog, updates: Updates) -> Catalog {
-  claim identical(result.links, catalog.links) and identical(result.models, catalog.models)
-  claim every number: Text { result.parts.has(number) == catalog.parts.has(number) }
-  claim every number, part in catalog.parts {
-    result.parts.get(number) == match updates.get(number)?.offer {
-      none => part
-      some(:price(cents)) => Part { ..part, cents }
-      some(:no_longer_available) => Part { ..part, is_on_sale: false }
-    }
-  }
-
-  var after = catalog
-  for number, update in updates {
-    invariant identical(after.links, catalog.links) and identical(after.models, catalog.models)
-    invariant every other: Text { after.parts.has(other) == catalog.parts.has(other) }
-    invariant every other, part in catalog.parts {
-      after.parts.get(other)
-        == if updates.get(other) is some(made) and not _rest.has(other) {
-          given(part, made.offer)
-        } else {
-          part
-        }
-    }
-
-    if edit after.parts.get(number) is some(part) { part = given(part, update.offer) }
-  }
-
-  after
-}
-
 // From the pasted text to the catalog that it leaves.
 pub proof fn does_what_its_rows_say(before: Catalog, text: Str) {
   spec rows = read_price_rows(before, text)
@@ -224,12 +184,5 @@ pub proof fn does_what_its_rows_say(before: Catalog, text: Str) {
     if every row in rows { row.number != number or not is_counted(row, rows) } {
       after.parts.get(number) == before.parts.get(number)
     }
-  }
-}
-
-fn given(part: Part, offer: Offer) -> Part {
-  match offer {
-    :price(cents) => Part { ..part, cents }
-    :no_longer_available => Part { ..part, is_on_sale: false }
   }
 }

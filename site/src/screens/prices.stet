@@ -3,7 +3,8 @@ import router
 import ../frame { Frame }
 import ../notices { try_or_tell }
 import ../rules/impact { Loss, losses, without }
-import ../rules/price_list { going_off_sale, read_price_list, updated }
+import ../rules/price_list { read_price_list }
+import ../rules/price_updates { going_off_sale, updated }
 import ../rules/review { reviews }
 import ../store
 import ../views/loss_warning { LossWarning }

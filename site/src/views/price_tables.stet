@@ -1,7 +1,8 @@
 // The parts that a price list would change, and the rows of it that are skipped.
 import fields
 import extra/data_table { Query, column }
-import ../rules/price_list { Skipped, Update, Updates }
+import ../rules/price_list { Skipped }
+import ../rules/price_updates { Update, Updates }
 import ../wording { price }
 import ./labels { PartLink }
 
