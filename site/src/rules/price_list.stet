@@ -1,21 +1,9 @@
-// Works out what a supplier's pasted price list would change, and which of its rows are skipped.
-import unicode
+// Settles which rows of a supplier's price list count, where several may be about one part.
 import ./catalog { Catalog, Part }
 import ./links { PartNumber }
-import ./offers { Offer, read_offer }
+import ./offers { Offer }
+import ./price_rows { Reason, Row, read_price_rows }
 import ./price_updates { Update, Updates, given, updated }
-import ./search { exact_parts }
-import ./signs { has_stray_sign }
-
-// A row that isn't blank. `place` counts from 1, and counts the blank rows too.
-pub data Row { place: Int, text: Text, number: PartNumber?, offer: Offer? }
-
-pub table Reason   | label: Str {
-  one_word         | "It needs a number and then a price."
-  unknown_number   | "Its number isn't in the catalog."
-  unreadable_price | "Its price can't be read."
-  disagreement     | "The rows for this part disagree."
-}
 
 pub data Skipped { row: Row, reason: Reason }
 
@@ -25,40 +13,10 @@ pub fn read_price_list(catalog: Catalog, text: Str) -> PriceList {
   sort_out(catalog, read_price_rows(catalog, text))
 }
 
-fn read_price_rows(catalog: Catalog, text: Str) -> List<Row> {
-  lines = text.lines().map(line => unicode.trim(line))
-  halves = lines.map(line => number_and_price(line))
-  numbers = exact_parts(catalog, halves.map(it => it.0))
-  rows = List.filled_by(lines.size, at => {
-    (typed, word) = halves[at]
-    offer = read_offer(word)
-    is_signed = offer is some(:price(_)) and has_stray_sign(typed, numbers[at] else "")
-    Row {
-      place: at + 1,
-      text: lines[at],
-      number: numbers[at],
-      offer: if is_signed { none } else { offer },
-    }
-  })
-
-  rows.filter(row => not row.text.is_empty())
-}
-
-// Splits a row before its last word.
-fn number_and_price(row: Str) -> (Text, Text) {
-  var number = "", word = ""
-  for letter in row.chars {
-    word.push_char(letter)
-    if letter.is_space() { number += replace(edit word, "") }
-  }
-
-  (unicode.trim(number), word)
-}
-
 // A row counts if it can be read, and each other such row for its part says the same.
 spec fn is_counted(row: Row, rows: [Row]) -> Bool {
-  row.number is not none and row.offer is not none and every other in rows {
-    if other.number == row.number and other.offer is not none { other.offer == row.offer }
+  row.reading is :offer(number, offer) and every other in rows {
+    if other.reading is :offer(part, said) and part == number { said == offer }
   }
 }
 
@@ -71,15 +29,14 @@ fn sort_out(catalog: Catalog, rows: [Row]) -> PriceList {
     catalog.parts.get(number) == update.was
       and given(update.was, update.offer) != update.was
       and any row in rows {
-        is_counted(row, rows) and row.number == number and row.offer == update.offer
+        is_counted(row, rows) and row.reading == :offer(number, update.offer)
       }
   }
 
   // Each row that counts has its update, unless it would change nothing.
   claim every row in rows {
     if is_counted(row, rows)
-        and row.number is some(number)
-        and row.offer is some(offer)
+        and row.reading is :offer(number, offer)
         and catalog.parts.get(number) is some(was)
         and given(was, offer) != was {
       result.updates.get(number) == Update { was, offer }
@@ -122,7 +79,7 @@ fn agreed_offers(rows: [Row]) -> Map<PartNumber, Offer?> {
   for done, row in rows {
     invariant sums_up(agreed, rows[..done])
 
-    (some(number), some(offer)) = (row.number, row.offer) else continue
+    :offer(number, offer) = row.reading else continue
     is_disputed = agreed.get(number) is some(earlier) and earlier != offer
     agreed[number] = if is_disputed { none } else { offer }
   }
@@ -133,31 +90,25 @@ fn agreed_offers(rows: [Row]) -> Map<PartNumber, Offer?> {
 // Each row that can be read has an entry for its part, and some such row bears out each entry.
 spec fn sums_up(agreed: Map<PartNumber, Offer?>, rows: [Row]) -> Bool {
   (every row in rows {
-    if row.number is some(number) and row.offer is not none {
-      agreed.get(number) is some(only) and (only is none or only == row.offer)
+    if row.reading is :offer(number, offer) {
+      agreed.get(number) is some(only) and (only is none or only == offer)
     }
   })
     and every number, only in agreed {
       any row in rows {
-        row.number == number
-          and row.offer is not none
-          and if only is none { not is_counted(row, rows) } else { row.offer == only }
+        row.reading is :offer(part, offer)
+          and part == number
+          and if only is none { not is_counted(row, rows) } else { only == offer }
       }
     }
 }
 
 fn counts(row: Row, agreed: Map<PartNumber, Offer?>) -> Bool {
-  row.offer is not none and row.number is some(number) and agreed.get(number) is some(some(_))
+  row.reading is :offer(number, _) and agreed.get(number) is some(some(_))
 }
 
 fn reason_to_skip(row: Row) -> Reason {
-  typed = number_and_price(row.text).0
-  if typed.is_empty() { return :one_word }
-
-  // A sign such as € isn't punctuation, so it may be all that keeps the number from being found.
-  if row.offer is none and has_stray_sign(typed, "") { return :unreadable_price }
-  if row.number is none { return :unknown_number }
-  if row.offer is none { :unreadable_price } else { :disagreement }
+  if row.reading is :faulty(reason) { reason } else { :disagreement }
 }
 
 // From the pasted text to the catalog that it leaves.
@@ -168,10 +119,10 @@ pub proof fn does_what_its_rows_say(before: Catalog, text: Str) {
   // A price is exactly its row's, and puts nothing on or off sale. NLA keeps the last price.
   claim every row in rows {
     if is_counted(row, rows)
-        and row.number is some(number)
+        and row.reading is :offer(number, offer)
         and before.parts.get(number) is some(part) {
       after.parts.get(number)
-        == if row.offer is some(:price(cents)) {
+        == if offer is :price(cents) {
           Part { ..part, cents }
         } else {
           Part { ..part, is_on_sale: false }
@@ -181,7 +132,9 @@ pub proof fn does_what_its_rows_say(before: Catalog, text: Str) {
 
   // A part that's only in skipped rows, or in none, doesn't change, and none is made.
   claim every number: Text {
-    if every row in rows { row.number != number or not is_counted(row, rows) } {
+    if every row in rows {
+      if row.reading is :offer(part, _) { part != number or not is_counted(row, rows) }
+    } {
       after.parts.get(number) == before.parts.get(number)
     }
   }

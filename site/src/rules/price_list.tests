@@ -1,6 +1,7 @@
+import unicode
 import ../sample
 import ./fixtures { Pick, catalog_of, numbers }
-import ./search { exact_part }
+import ./search { exact_part, exact_parts }
 
 fn read_as(text: Str, catalog: Catalog = sample.catalog()) -> List<Text> {
   list = read_price_list(catalog, text)

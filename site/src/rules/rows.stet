@@ -23,14 +23,10 @@ fn read_row(guide: Guide, row: Str) -> Line {
   with_best_way(guide, number, quantity)
 }
 
-// Splits a row such as "3 x 41-2207" at its sign.
+// Splits a row such as "3 x 41-2207" at its sign. Pasted text may have any of Unicode's spaces, but
+// `unicode.words` would also split it at a byte order mark, which can't be seen.
 fn count_and_rest(row: Str) -> (Text, Text)? {
-  var spaced = ""
-  for letter in row.chars {
-    spaced.push_char(if letter.is_space() { ' ' } else { letter })
-  }
-
-  words = spaced.words().list()
+  words = unicode.split_where(row, letter => letter.is_space()).filter(it => not it.is_empty())
   [digits, "x" | "×", _, ..] = words else return none
   if digits.bytes.all(it => it.is_digit()) { (digits, words[2..].join(" ")) } else { none }
 }
