@@ -1,6 +1,6 @@
 // Every way in which an editor can change the catalog.
 import ./catalog { Catalog, Model, Part }
-import ./checks { Refusal, check_catalog, check_link, check_model, check_part }
+import ./checks { Refusal, changed_elsewhere, check_catalog, check_link, check_model, check_part }
 import ./guide { Guide }
 import ./impact { Loss, are_losses_shown, losses, without }
 import ./links { Link, ModelCode, PartNumber }
@@ -18,10 +18,6 @@ pub type Change =
   | discontinue(batch: List<PartNumber>, shown: List<Loss>)
   | price_list(updates: Updates, shown: List<Loss>)
   | replace_all(Catalog)
-
-pub const out_of_date = Refusal {
-  message: "This has just been changed in another tab. Look at it again.",
-}
 
 // Returns the catalog with the change made, or fails with the reason that it can't be.
 pub fn changed(before: Catalog, change: Change) -> Catalog fails Refusal {
@@ -70,15 +66,16 @@ pub fn changed(before: Catalog, change: Change) -> Catalog fails Refusal {
     :save_link(link, was) => save_link(edit catalog, link, was)
     :remove_part(number) => remove_part(edit catalog, number)
     :remove_model(code) => remove_model(edit catalog, code)
-    :remove_link(link) => _ = catalog.links.remove(catalog.links.find(link) else fail out_of_date)
+    :remove_link(link) =>
+      _ = catalog.links.remove(catalog.links.find(link) else fail changed_elsewhere)
     :discontinue(batch, shown) => {
       catalog = without(before, batch)
-      if not are_losses_shown(before, catalog, shown) { fail out_of_date }
+      if not are_losses_shown(before, catalog, shown) { fail changed_elsewhere }
     }
     :price_list(updates, shown) => {
-      if updates.any((number, it) => before.parts.get(number) != it.was) { fail out_of_date }
+      if updates.any((number, it) => before.parts.get(number) != it.was) { fail changed_elsewhere }
       catalog = updated(before, updates)
-      if not are_losses_shown(before, catalog, shown) { fail out_of_date }
+      if not are_losses_shown(before, catalog, shown) { fail changed_elsewhere }
     }
     :replace_all(other) => {
       check_catalog(other)
@@ -95,7 +92,7 @@ fn save_part(edit catalog: Catalog, number: Str, part: Part, was: Part?) {
     fail Refusal { message: "The catalog already has {twin}." }
   }
 
-  if catalog.parts.get(number) != was { fail out_of_date }
+  if catalog.parts.get(number) != was { fail changed_elsewhere }
   if catalog.is_on_sale(number) and not part.is_on_sale {
     fail Refusal { message: "Use Discontinue to take a part off sale." }
   }
@@ -109,7 +106,7 @@ fn save_model(edit catalog: Catalog, code: Str, model: Model, was: Model?) {
     fail Refusal { message: "The catalog already has the {twin}." }
   }
 
-  if catalog.models.get(code) != was { fail out_of_date }
+  if catalog.models.get(code) != was { fail changed_elsewhere }
   catalog.models[code] = model
 }
 
@@ -125,7 +122,7 @@ fn save_link(edit catalog: Catalog, link: Link, was: Link?) {
   }
 
   if was is some(earlier) {
-    at = catalog.links.find(earlier) else fail out_of_date
+    at = catalog.links.find(earlier) else fail changed_elsewhere
     catalog.links[at] = Link { ..link, id: earlier.id }
   } else {
     catalog.links.push(Link { ..link, id: unused_id(catalog.links) })

@@ -65,10 +65,10 @@ test "a link whose only machine is deleted applies to none" {
 test "a form that was opened before someone else's change doesn't overwrite it" {
   (part, model) = (Part { name: "Old", is_on_sale: true }, Model { name: "Old" })
   stale = Link { ..small().links[0], note: "Old" }
-  expect refusal(:save_part("C", part, part)) == out_of_date.message
-  expect refusal(:save_model("M", model, model)) == out_of_date.message
-  expect refusal(:save_link(link("A", :one_way("B")), stale)) == out_of_date.message
-  expect refusal(:remove_link(stale)) == out_of_date.message
+  expect refusal(:save_part("C", part, part)) == changed_elsewhere.message
+  expect refusal(:save_model("M", model, model)) == changed_elsewhere.message
+  expect refusal(:save_link(link("A", :one_way("B")), stale)) == changed_elsewhere.message
+  expect refusal(:remove_link(stale)) == changed_elsewhere.message
 }
 
 test "a new link gets an id of its own after a deletion" {
@@ -80,8 +80,8 @@ test "a new link gets an id of its own after a deletion" {
 
 test "a batch is made only once all of its losses have been shown" {
   loss = Loss { model: "M", number: "A" }
-  expect refusal(:discontinue(["D"], [])) == out_of_date.message
-  expect refusal(:discontinue(["D"], [Loss { ..loss, model: "N" }])) == out_of_date.message
+  expect refusal(:discontinue(["D"], [])) == changed_elsewhere.message
+  expect refusal(:discontinue(["D"], [Loss { ..loss, model: "N" }])) == changed_elsewhere.message
   after = changed(small(), :discontinue(["D"], [loss]))
   expect after.is_on_sale("C") and not after.is_on_sale("D")
 }
@@ -100,15 +100,16 @@ test "a price list changes the prices and the sale of its own parts, and nothing
 }
 
 test "a price list is refused whole until all of its losses have been shown" {
-  expect refusal(pasted("C 2\nD NLA")) == out_of_date.message
-  expect refusal(pasted("D NLA", shown: [Loss { model: "N", number: "A" }])) == out_of_date.message
+  expect refusal(pasted("C 2\nD NLA")) == changed_elsewhere.message
+  expect refusal(pasted("D NLA", shown: [Loss { model: "N", number: "A" }]))
+    == changed_elsewhere.message
 }
 
 test "a price list is refused if one of its parts changed since the preview, and not another" {
   var earlier = small()
   earlier.parts["C"].cents = 50
   earlier.parts["Z"] = earlier.parts["C"]
-  expect refusal(pasted("D 2\n{each("C", "Z")} 2", over: earlier)) == out_of_date.message
+  expect refusal(pasted("D 2\n{each("C", "Z")} 2", over: earlier)) == changed_elsewhere.message
   expect refusal(pasted("D 2", over: earlier)) == "accepted"
 }
 

@@ -6,6 +6,11 @@ import ./search { bare, without_punctuation }
 
 pub data Refusal { message: Text }
 
+// For a change to something that's no longer as the screen showed it.
+pub const changed_elsewhere = Refusal {
+  message: "This has just been changed in another tab. Look at it again.",
+}
+
 pub fn check_part(number: Str, part: Part) {
   check_code(number, "part number")
   if part.name.is_blank() { fail Refusal { message: "Give {number} a name." } }

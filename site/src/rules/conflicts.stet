@@ -121,28 +121,27 @@ pub fn forbidden_part(link: Link) -> Str {
 }
 
 // A link between the same two parts that keeps this step from being followed.
-fn ruled_out_straight(restrictions: Stricter, step: Step) -> Link? {
+fn ruled_out_straight(stricter: Stricter, step: Step) -> Link? {
   claim every catalog: Catalog, model: Text {
-    if are_stricter(restrictions, catalog, model) and step.link.steps().has(step) {
+    if are_stricter(stricter, catalog, model) and step.link.steps().has(step) {
       (result is none) == is_allowed_straight(catalog, model, step.link, step.source)
     }
   }
 
-  stricter = try restrictions.get(step.source)
+  links = try stricter.get(step.source)
   match step.link.replacement {
-    :one_way(_) | :both_ways(_) =>
-      return stricter.first_where(it => forbids(it, step.items[0].part))
+    :one_way(_) | :both_ways(_) => return links.first_where(it => forbids(it, step.items[0].part))
     :set(items) => {
       // A set of a single piece is a plain link under another name.
       if items is [only]
           and only.quantity == 1
-          and stricter.first_where(it => is_one_way_from(it, only.part)) is some(link) {
+          and links.first_where(it => is_one_way_from(it, only.part)) is some(link) {
         return link
       }
 
       for item in items {
-        link = stricter.first_where(it => adapter_for(it, item.part) is not none) else continue
-        if not stricter.any(it => has_enough(items, item.part, it)) { return link }
+        link = links.first_where(it => adapter_for(it, item.part) is not none) else continue
+        if not links.any(it => has_enough(items, item.part, it)) { return link }
       }
     }
     :adapted(_, _) => {}
@@ -151,7 +150,7 @@ fn ruled_out_straight(restrictions: Stricter, step: Step) -> Link? {
   none
 }
 
-// Whether a restriction on a part keeps a plain link from leading to this other one.
+// Whether one of a part's stricter links keeps a plain link from leading to this other one.
 fn forbids(link: Link, to: Str) -> Bool {
   is_one_way_from(link, to) or adapter_for(link, to) is not none
 }

@@ -1,7 +1,6 @@
 // All the quotes, by their ids.
 import json
-import ./changes { out_of_date }
-import ./checks { Refusal }
+import ./checks { Refusal, changed_elsewhere }
 import ./quote { Quote }
 import ./quote_edits { Edit, check_name, edited }
 
@@ -27,13 +26,13 @@ pub fn changed_book(before: Book, id: Str, change: BookChange) -> Book fails Ref
   var book = copy before
   match change {
     :create(quote) => {
-      if book.has(id) { fail out_of_date }
+      if book.has(id) { fail changed_elsewhere }
       check_name(quote.name)
       book[id] = quote
     }
-    :revise(revision) => book[id] = edited(before.get(id) else fail out_of_date, revision)
+    :revise(revision) => book[id] = edited(before.get(id) else fail changed_elsewhere, revision)
     :delete(was) => {
-      if book.get(id) != was { fail out_of_date }
+      if book.get(id) != was { fail changed_elsewhere }
       book.retain((other, _) => other != id)
     }
   }

@@ -1,7 +1,6 @@
 // Every way in which a quote can be changed. None of them looks at the catalog, so a line only gets
 // a list that it's handed.
-import ./changes
-import ./checks { Refusal }
+import ./checks { Refusal, changed_elsewhere }
 import ./links { ModelCode, Quantity }
 import ./order { Lines, Order }
 import ./quote { Line, Quote, list_for_one }
@@ -46,28 +45,28 @@ pub fn edited(before: Quote, change: Edit) -> Quote fails Refusal {
   var quote = before
   match change {
     :rename(name, was) => {
-      if quote.name != was { fail changes.out_of_date }
+      if quote.name != was { fail changed_elsewhere }
       check_name(name)
       quote.name = name
     }
     :set_model(model, was) => {
-      if quote.model != was { fail changes.out_of_date }
+      if quote.model != was { fail changed_elsewhere }
       quote.model = model
     }
     :add(lines, model) => {
-      if quote.model != model { fail changes.out_of_date }
+      if quote.model != model { fail changed_elsewhere }
       quote.lines = joined(quote.lines + with_unused_ids(lines, quote.lines))
     }
     :set_quantity(line, quantity) =>
-      quote.lines[quote.lines.find(line) else fail changes.out_of_date].quantity = quantity
+      quote.lines[quote.lines.find(line) else fail changed_elsewhere].quantity = quantity
     :pick(picks, model) => {
       if quote.model != model or not picks.all(pick => quote.lines.has(pick.line)) {
-        fail changes.out_of_date
+        fail changed_elsewhere
       }
 
       quote.lines = joined(quote.lines.map(line => with_pick(line, picks)))
     }
-    :remove(line) => _ = quote.lines.remove(quote.lines.find(line) else fail changes.out_of_date)
+    :remove(line) => _ = quote.lines.remove(quote.lines.find(line) else fail changed_elsewhere)
   }
 
   quote

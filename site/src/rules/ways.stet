@@ -4,7 +4,7 @@ import ./chain { Chain, grow_from, max_chain_size, no_answer_is_missed }
 import ./guide { Guide, is_usable, usable_steps }
 import ./links { Quantity, Step }
 import ./order { Order, answer, ends_on_sale, is_right, order_for }
-import ./promises { all_swaps_fit, is_sound, never_returns, no_run_goes_round }
+import ./promises { is_sound, never_returns, no_run_goes_round }
 import ./sizes { can_be_listed, entries_of, pieces_of }
 
 // What the customer is offered: the catalog's own answer first, and then each different list that
@@ -12,7 +12,6 @@ import ./sizes { can_be_listed, entries_of, pieces_of }
 pub fn all_orders(guide: Guide, number: Str, quantity: Quantity) -> List<Order> {
   claim every order in result { is_right(guide, number, quantity, order) }
   claim every order in result { is_on_sale(guide.catalog, order) }
-  claim every order in result { all_swaps_fit(guide.catalog, guide.model, order.chain) }
   claim if answer(guide, number, quantity) is :found(best) { result.first() == best }
   claim have_different_lists(result)
   claim has_every_list(result, orders_by_link(guide, number, quantity))

@@ -66,8 +66,12 @@ pub view QuoteLine(guide: Guide, entry: Entry, on.revise: Edit) {
       />
     }
     match entry.supply {
-      :on_order(order) => <Chain label="chain" order={order} model={guide.model}/>
-      :out_of_date(best) => <Chain label="chain for today's best" order={best} model={guide.model}/>
+      :on_order(order) => <FoldedChain label="chain" order={order} model={guide.model}/>
+      :out_of_date(best) => <FoldedChain
+        label="chain for today's best"
+        order={best}
+        model={guide.model}
+      />
       else => {}
     }
   </li>
@@ -103,7 +107,7 @@ view OldList(line: Line) {
 }
 
 // A chain may have 500 entries, so it's only drawn when it's asked for.
-view Chain(label: Str, order: Order, model: Str) {
+view FoldedChain(label: Str, order: Order, model: Str) {
   var is_open = false
 
   <button class="link screen-only" aria-expanded={@is_open} on.click={@is_open = not @is_open}>
