@@ -2,11 +2,11 @@
 import ./quote_store
 import ./rules/catalog { Catalog }
 import ./rules/links { ModelCode }
-import ./rules/tally { Entry, taken_off, tallies }
+import ./rules/tally { TalliedLine, taken_off, tallies }
 import ./store
 
 // One quote, and the lines that it would lose, as they'd stand afterward.
-pub data QuoteLoss { key id: Text, name: Text, model: ModelCode, lines: List<Entry> }
+pub data QuoteLoss { key id: Text, name: Text, model: ModelCode, lines: List<TalliedLine> }
 
 // This is a helper so that `today` isn't worked out again each time that `after` changes.
 pub helper quote_impact(after: Catalog) {

@@ -5,23 +5,23 @@ import ./rules/obstacles { obstacles }
 import ./rules/quote { Line }
 import ./rules/rows { has_huge_quantity }
 import ./rules/short_answer { short_order }
-import ./rules/tally { Entry, Tally }
+import ./rules/tally { TalliedLine, Tally }
 import ./views/one_line
 import ./wording { amount }
 
-pub fn line_name(entry: Entry) -> Text {
-  "Line {entry.place} ({amount(entry.line.number, entry.line.quantity)})"
+pub fn line_name(tallied: TalliedLine) -> Text {
+  "Line {tallied.place} ({amount(tallied.line.number, tallied.line.quantity)})"
 }
 
 // For a line that a change would take off its order, as it would stand afterward.
-pub fn fate(entry: Entry) -> Text {
-  outcome = if entry.supply is :out_of_date(_) {
+pub fn fate(tallied: TalliedLine) -> Text {
+  outcome = if tallied.supply is :out_of_date(_) {
     "would be out of date"
   } else {
     "couldn't be supplied"
   }
 
-  "{line_name(entry)} {outcome}."
+  "{line_name(tallied)} {outcome}."
 }
 
 // The list that a line was given. It has no price, since its parts may have left the catalog.
@@ -37,10 +37,10 @@ pub data Notes { key heading: Text, sentences: List<Text> }
 pub fn notes(guide: Guide, tally: Tally) -> List<Notes> {
   fitted = guide.catalog.numbers_on(guide.model)
   var unsupplied = List<Text>(), outdated = List<Text>(), warnings = List<Text>()
-  for entry in tally.entries {
-    name = line_name(entry)
+  for tallied in tally.lines {
+    name = line_name(tallied)
     too_large = "{name}: It's too large to list exactly."
-    match entry.supply {
+    match tallied.supply {
       :on_order(order) => {
         number = order.chain.part
         if not fitted.has(number) {
@@ -52,10 +52,11 @@ pub fn notes(guide: Guide, tally: Tally) -> List<Notes> {
       :out_of_date(best) => {
         short = short_order(stricter_on(guide.catalog, guide.model), best)
         today = "Today's best is {one_line.as_sentence(guide.catalog, short)}"
-        outdated.push("{name}: It had {old_list(entry.line)}. {today}")
+        outdated.push("{name}: It had {old_list(tallied.line)}. {today}")
       }
       :no_machine => unsupplied.push("{name}: The {guide.model} is no longer in the catalog.")
-      :unknown if has_huge_quantity(guide.catalog, entry.line.number) => unsupplied.push(too_large)
+      :unknown if has_huge_quantity(guide.catalog, tallied.line.number) =>
+        unsupplied.push(too_large)
       :unknown => unsupplied.push("{name}: It names no part in the catalog.")
       :no_answer(number) =>
         unsupplied.push("{name}: {obstacles(guide, number).map(wording.obstacle).join(" ")}")
@@ -73,9 +74,9 @@ pub fn notes(guide: Guide, tally: Tally) -> List<Notes> {
 // Those that the notes may name. A line's own numbers may have left the catalog.
 pub fn numbers_with_spaces(guide: Guide, tally: Tally) -> List<Text> {
   var numbers = Set.of(guide.catalog.parts.keys())
-  for entry in tally.left_off {
-    list = entry.line.list else continue
-    for number in [entry.line.number] + list.keys() { numbers.add(number) }
+  for tallied in tally.left_off {
+    list = tallied.line.list else continue
+    for number in [tallied.line.number] + list.keys() { numbers.add(number) }
   }
 
   numbers.keys().filter(number => number.has(' '))

@@ -80,10 +80,10 @@ view QuoteLines(after: Catalog, doing: Str) {
     count={@count}
   >
     for loss in @impact.losses {
-      for entry in loss.lines key entry.place {
+      for tallied in loss.lines key tallied.place {
         <li>
           <b>"{loss.name} for the {loss.model}"</b>
-          <div>{quote_wording.fate(entry)}</div>
+          <div>{quote_wording.fate(tallied)}</div>
         </li>
       }
     }

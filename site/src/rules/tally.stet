@@ -10,40 +10,41 @@ import ./supply { Supply, supply }
 pub type Sums = Map<PartNumber, i128>
 
 // A line as it stands today. The first has `place` 1.
-pub data Entry { place: Int, line: Line, supply: Supply }
+pub data TalliedLine { place: Int, line: Line, supply: Supply }
 
 // `parts` is the order, and `left_off` has the lines that aren't on it.
-pub data Tally { entries: List<Entry>, left_off: List<Entry>, parts: Sums }
+pub data Tally { lines: List<TalliedLine>, left_off: List<TalliedLine>, parts: Sums }
 
 pub fn tally(guide: Guide, lines: [Line]) -> Tally {
-  claim result.entries.size == lines.size and every at in 0..lines.size {
-    result.entries[at] == Entry { place: at + 1, line: lines[at], supply: supply(guide, lines[at]) }
+  claim result.lines.size == lines.size and every at in 0..lines.size {
+    result.lines[at]
+      == TalliedLine { place: at + 1, line: lines[at], supply: supply(guide, lines[at]) }
   }
 
   // The order is exactly the sum of the lines that are on it, so no two share an adapter.
   claim every part: Text {
-    sum_in(result.parts, part) == result.entries.sum(entry => on_order(entry, part))
+    sum_in(result.parts, part) == result.lines.sum(tallied => on_order(tallied, part))
   }
 
   // Each line is either on the order or named.
-  claim result.left_off == result.entries.filter(entry => entry.supply is not :on_order(_))
+  claim result.left_off == result.lines.filter(tallied => tallied.supply is not :on_order(_))
 
-  entries = List.filled_by(lines.size, at => {
-    Entry { place: at + 1, line: lines[at], supply: supply(guide, lines[at]) }
+  all = List.filled_by(lines.size, at => {
+    TalliedLine { place: at + 1, line: lines[at], supply: supply(guide, lines[at]) }
   })
 
   var parts = Sums()
-  for entry in entries {
-    if entry.supply is :on_order(order) { add_list(edit parts, order.lines) }
+  for tallied in all {
+    if tallied.supply is :on_order(order) { add_list(edit parts, order.lines) }
   }
 
-  Tally { entries, left_off: entries.filter(entry => entry.supply is not :on_order(_)), parts }
+  Tally { lines: all, left_off: all.filter(tallied => tallied.supply is not :on_order(_)), parts }
 }
 
 spec fn sum_in(sums: Sums, part: Str) -> Int { sums.get(part) else 0 }
 
-spec fn on_order(entry: Entry, part: Str) -> Int {
-  if entry.supply is :on_order(order) { count_in(order.lines, part) } else { 0 }
+spec fn on_order(tallied: TalliedLine, part: Str) -> Int {
+  if tallied.supply is :on_order(order) { count_in(order.lines, part) } else { 0 }
 }
 
 fn add_list(edit sums: Sums, list: Lines) {
@@ -66,8 +67,8 @@ pub fn Tally.total(self, catalog: Catalog) -> Total {
 // How many of each part are on the order as adapters.
 pub fn Tally.adapters(self) -> Sums {
   var sums = Sums()
-  for entry in @entries {
-    :on_order(order) = entry.supply else continue
+  for tallied in @lines {
+    :on_order(order) = tallied.supply else continue
     for part, count in order.chain.adapters() { sums.get_or_insert(part, 0) += count }
   }
 
@@ -95,20 +96,20 @@ pub fn tallies(catalog: Catalog, quotes: [Quote]) -> List<Tally> {
 }
 
 // The lines of one quote that are on its order today and wouldn't be, as they'd stand afterward.
-pub fn taken_off(today: Tally, afterward: Tally) -> List<Entry> {
-  require today.entries.size == afterward.entries.size
-  claim every entry: Entry {
-    result.has(entry) == any at in 0..today.entries.size {
-      afterward.entries[at] == entry
-        and today.entries[at].supply is :on_order(_)
-        and entry.supply is not :on_order(_)
+pub fn taken_off(today: Tally, afterward: Tally) -> List<TalliedLine> {
+  require today.lines.size == afterward.lines.size
+  claim every tallied: TalliedLine {
+    result.has(tallied) == any at in 0..today.lines.size {
+      afterward.lines[at] == tallied
+        and today.lines[at].supply is :on_order(_)
+        and tallied.supply is not :on_order(_)
     }
   }
 
-  var found = List<Entry>()
-  for at, entry in afterward.entries {
-    if today.entries[at].supply is :on_order(_) and entry.supply is not :on_order(_) {
-      found.push(entry)
+  var found = List<TalliedLine>()
+  for at, tallied in afterward.lines {
+    if today.lines[at].supply is :on_order(_) and tallied.supply is not :on_order(_) {
+      found.push(tallied)
     }
   }
 

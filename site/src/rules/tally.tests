@@ -47,7 +47,7 @@ test "the order is all the pieces that a search of every chain gives for the row
       expect (found.parts.get(number) else 0) == pieces.count(piece => piece == number)
     }
 
-    expect found.left_off.map(entry => entry.place)
+    expect found.left_off.map(tallied => tallied.place)
       == List.filled_by(8, at => at + 1).filter(place => chains[place - 1] is none)
   }
 }

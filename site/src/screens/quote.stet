@@ -101,8 +101,8 @@ view RowsForm(id: Str, model: Str) {
 view Sheet(id: Str, quote: Quote, model: Str) {
   live guide = Guide(store.catalog, model)
   live sum = tally(@guide, quote.lines)
-  live updates = @sum.left_off.filter_map(entry => {
-    if entry.supply is :out_of_date(way) { Pick { line: entry.line, way } } else { none }
+  live updates = @sum.left_off.filter_map(tallied => {
+    if tallied.supply is :out_of_date(way) { Pick { line: tallied.line, way } } else { none }
   })
 
   <div class="sheet">
@@ -123,8 +123,8 @@ view Sheet(id: Str, quote: Quote, model: Str) {
         </p>
       }
       <ol class="lines">
-        for entry in @sum.entries key entry.line.id {
-          <QuoteLine guide={@guide} entry={entry} on.revise={revise(id, value)}/>
+        for tallied in @sum.lines key tallied.line.id {
+          <QuoteLine guide={@guide} tallied={tallied} on.revise={revise(id, value)}/>
         }
       </ol>
     </section>

@@ -28,7 +28,7 @@ fn rows_for(catalog: Catalog, book: Book) -> List<Row> {
       id: book.key_at(at),
       name: book.value_at(at).name,
       model: book.value_at(at).model,
-      lines: found[at].entries.size,
+      lines: found[at].lines.size,
       total: wording.money(cents),
       status,
     }

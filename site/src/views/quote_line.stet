@@ -6,7 +6,7 @@ import ../rules/order { Order }
 import ../rules/quote { Line }
 import ../rules/quote_edits { Edit, Pick }
 import ../rules/search { exact_part }
-import ../rules/tally { Entry }
+import ../rules/tally { TalliedLine }
 import ../rules/ways { all_orders }
 import ../store
 import ./chain_view { ChainView }
@@ -15,11 +15,11 @@ import ./one_line { OrderSummary }
 import ./unbroken { Unbroken }
 import ./way_buttons { Ways }
 
-pub view QuoteLine(guide: Guide, entry: Entry, on.revise: Edit) {
-  live line = entry.line
+pub view QuoteLine(guide: Guide, tallied: TalliedLine, on.revise: Edit) {
+  live line = tallied.line
   live number = exact_part(guide.catalog, @line.number)
-  live taken: Order? = if entry.supply is :on_order(order) { order } else { none }
-  live ways = match (@number, entry.supply) {
+  live taken: Order? = if tallied.supply is :on_order(order) { order } else { none }
+  live ways = match (@number, tallied.supply) {
     (some(known), :on_order(_) | :out_of_date(_) | :too_large) =>
       all_orders(guide, known, @line.quantity)
     else => []
@@ -28,7 +28,7 @@ pub view QuoteLine(guide: Guide, entry: Entry, on.revise: Edit) {
   <li class="line" class.left-off={@taken is none}>
     <div class="top">
       <p>
-        <small class="muted">"Line {entry.place}"</small>
+        <small class="muted">"Line {tallied.place}"</small>
         <span class="quoted part-number">
           // An unknown row may have a quantity of its own in it.
           if @number is not none or @line.quantity > 1 { "{@line.quantity.with_commas()} × " }
@@ -44,19 +44,19 @@ pub view QuoteLine(guide: Guide, entry: Entry, on.revise: Edit) {
         class="screen-only"
         type="number"
         min="1"
-        aria-label="How many on line {entry.place}"
+        aria-label="How many on line {tallied.place}"
         value={@line.quantity}
         on.change={on.revise(:set_quantity(@line, value))}
       />
       <button
         class="ghost icon screen-only"
-        aria-label="Remove line {entry.place}"
+        aria-label="Remove line {tallied.place}"
         on.click={on.revise(:remove(@line))}
       >
         <Icon name={icons.x}/>
       </button>
     </div>
-    <Given entry={entry} model={guide.model}/>
+    <Given tallied={tallied} model={guide.model}/>
     if @ways.size > (if @taken is none { 0 } else { 1 }) {
       <Ways
         orders={@ways}
@@ -65,7 +65,7 @@ pub view QuoteLine(guide: Guide, entry: Entry, on.revise: Edit) {
         on.pick={on.revise(:pick([Pick { line: @line, way: value }], guide.model))}
       />
     }
-    match entry.supply {
+    match tallied.supply {
       :on_order(order) => <FoldedChain label="chain" order={order} model={guide.model}/>
       :out_of_date(best) => <FoldedChain
         label="chain for today's best"
@@ -77,12 +77,12 @@ pub view QuoteLine(guide: Guide, entry: Entry, on.revise: Edit) {
   </li>
 }
 
-view Given(entry: Entry, model: Str) {
-  match entry.supply {
+view Given(tallied: TalliedLine, model: Str) {
+  match tallied.supply {
     :on_order(order) => <p class="given"><OrderSummary order={order} model={model}/></p>
     :out_of_date(best) => <div class="versus">
       <span class="badge warning">"Out of date"</span>
-      <OldList line={entry.line}/>
+      <OldList line={tallied.line}/>
       <p>
         <small class="muted">"Today's best"</small>
         <span class="best"><OrderSummary order={best} model={model}/></span>
@@ -92,7 +92,7 @@ view Given(entry: Entry, model: Str) {
       <span class="badge danger">
         if other is :unknown { "Unknown" } else { "Can't be supplied" }
       </span>
-      if entry.line.list is not none { <OldList line={entry.line}/> }
+      if tallied.line.list is not none { <OldList line={tallied.line}/> }
     </div>
   }
 }

@@ -13,8 +13,8 @@ pub view QuoteLosses(after: Catalog) {
       <div>
         <p><a href="/quotes/{loss.id}">{loss.name}</a>" for the {loss.model}"</p>
         <ul>
-          for entry in loss.lines key entry.place {
-            <li>{quote_wording.fate(entry)}</li>
+          for tallied in loss.lines key tallied.place {
+            <li>{quote_wording.fate(tallied)}</li>
           }
         </ul>
       </div>
