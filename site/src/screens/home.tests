@@ -1,4 +1,5 @@
 import test_tabs { css, open_tab }
+import ../steps { enter }
 
 with test_tabs
 
@@ -47,4 +48,20 @@ test "the machine stays chosen for the next number" {
   tab = open_tab("/parts/30-0816?model=RT-5")
   tab.click("Look up")
   expect tab.texts(css(".manual strong")) == ["RT-5 Rotary tiller"]
+}
+
+test "README.md's example gives the list and the total that it shows" {
+  tab = open_tab("/")
+  tab.type("Machine", "GT-12")
+  enter(tab, "Part number", "41-2207")
+  tab.click("Copy the list")
+  expect tab.copied() == """
+    For 1 × 41-2207 on the GT-12:
+    1 × 73-4410 Four-bolt housing, $38.90
+    1 × 73-4419 Deck adapter plate, $14.20 (Needed to make it fit: 1 of 1)
+    4 × 90-0820 Flange bolt, M8, $2.60 (Needed to make it fit: 4 of 4)
+    1 × 58-1152 Spindle shaft, $24.50
+    2 × 20-6204 Sealed bearing, $17.50
+    Total $97.70
+    """
 }
